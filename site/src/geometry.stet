@@ -1,0 +1,43 @@
+// Points and outlines. The unit is a millimeter, on a square sheet whose y points down.
+import vectors { Vec2 }
+
+pub const sheet_size = 1000.0
+
+pub type Point = Vec2<F64>
+
+pub fn point(x: F64, y: F64) -> Point { Vec2 { x, y } }
+
+pub fn distance(a: Point, b: Point) -> F64 { (b - a).length() }
+
+pub fn midpoint(a: Point, b: Point) -> Point { (a + b) * 0.5 }
+
+// The direction at a right angle to the way from `a` to `b`, or zero if they're the same point.
+pub fn normal(a: Point, b: Point) -> Point { point(b.y - a.y, a.x - b.x).normalize_or_zero() }
+
+// The point between `a` and `b` that's nearest to `target`.
+pub fn nearest_on_edge(a: Point, b: Point, target: Point) -> Point {
+  edge = b - a
+  if edge.length_squared() == 0.0 { return a }
+  a + edge * ((target - a).dot(edge) / edge.length_squared()).clamp(0.0, 1.0)
+}
+
+// An outline is a ring of points, so its last point is followed by its first.
+pub fn next_index(index: Int, count: Int) -> Int {
+  if index + 1 == count { 0 } else { index + 1 }
+}
+
+pub fn previous_index(index: Int, count: Int) -> Int {
+  if index == 0 { count - 1 } else { index - 1 }
+}
+
+pub fn perimeter(outline: [Point]) -> F64 {
+  var total = 0.0
+  for i, at in outline { total += distance(at, outline[next_index(i, outline.size)]) }
+  total
+}
+
+pub fn area(outline: [Point]) -> F64 {
+  var doubled = 0.0
+  for i, at in outline { doubled += at.cross(outline[next_index(i, outline.size)]) }
+  doubled.abs() / 2.0
+}
