@@ -1,0 +1,85 @@
+// Splits a stroke into simple loops that touch neither each other nor any living serpent.
+//
+// A closed stroke winds round each cell of the sheet some number of times. The loops are the
+// contour lines of that number: one round the cells that it circles at least once, another round
+// those that it circles twice, and so on, in each direction. That comes to cutting the stroke at
+// every crossing and rejoining the ends, but it needs no special care where the stroke retraces
+// itself or passes through one point many times.
+import ./geometry { Point, area, midpoint, next_index, perimeter, previous_index }
+import ./loops { Loop }
+import ./region { Region, cell_at, cell_count, cell_size, cells_across }
+
+// Anything smaller is a slip of the hand, such as where the two ends of a stroke overlap.
+const least_length = 120.0
+const least_area = 600.0
+
+// A stroke that goes round and round gives a loop for only this many of its turns.
+const most_turns = 8
+
+// The outlines come largest first. `bodies` are those of the serpents that are already there.
+pub fn untangle(stroke: [Point], bodies: [List<Point>]) -> List<List<Point>> {
+  windings = winding_numbers(stroke)
+  taken = Region.along(bodies)
+  inked = Region.along([stroke])
+  var outlines = (contours(windings, 1, taken) + contours(windings, -1, taken))
+    .filter(ring => follows_stroke(ring, inked))
+    .map(smoothed)
+    .filter(outline => perimeter(outline) >= least_length and area(outline) >= least_area)
+  outlines.sort_by(outline => -area(outline).to_int_clamped())
+  outlines
+}
+
+// How many times the stroke goes round the middle of each cell.
+fn winding_numbers(stroke: [Point]) -> List<Int> {
+  var windings = List.filled(cell_count, 0)
+  for i, from in stroke {
+    to = stroke[next_index(i, stroke.size)]
+    for row in first_cell_after(min(from.y, to.y))..first_cell_after(max(from.y, to.y)) {
+      crossing = from.mix(to, ((F64(row) + 0.5) * cell_size - from.y) / (to.y - from.y))
+      windings[cell_at(first_cell_after(crossing.x), row)] += if from.y < to.y { 1 } else { -1 }
+    }
+  }
+
+  // Each row's crossings cancel out, so the sum can run on from one row to the next.
+  for cell in 1..cell_count { windings[cell] += windings[cell - 1] }
+  windings
+}
+
+fn first_cell_after(coordinate: F64) -> Int {
+  (coordinate / cell_size - 0.5).ceil().to_int_clamped(0, cells_across - 1)
+}
+
+// Each level lies strictly inside the one before, so that no two of their borders touch.
+fn contours(windings: [Int], direction: Int, taken: Region) -> List<Loop> {
+  var found = List<Loop>()
+  var level = Region.of(cell => windings[cell] * direction >= 0 and not taken.has(cell))
+  for turns in 1..=most_turns {
+    if not windings.any(winding => winding * direction >= turns) { break }
+    level = level.inner_part(cell => windings[cell] * direction >= turns)
+    found.append(level.borders())
+  }
+
+  found
+}
+
+// A serpent that's inside the stroke leaves a ring-shaped hole in it, whose borders nobody drew.
+fn follows_stroke(ring: Loop, inked: Region) -> Bool {
+  8 * ring.corners.count(corner => inked.has(cell_at(corner.x, corner.y))) >= ring.corners.size
+}
+
+// Irons out the grid's staircases. Steps that don't touch are a whole cell apart, and no point
+// strays half a cell from its corner, so this can't make two of them meet.
+fn smoothed(ring: Loop) -> List<Point> {
+  corners = ring.corners.map(region.position)
+  var outline = corners
+  for _ in 0..12 {
+    outline = List.filled_by(corners.size, i => {
+      between =
+        midpoint(outline[previous_index(i, corners.size)], outline[next_index(i, corners.size)])
+      offset = midpoint(outline[i], between) - corners[i]
+      corners[i] + offset.map(part => part.clamp(-0.48 * cell_size, 0.48 * cell_size))
+    })
+  }
+
+  outline
+}

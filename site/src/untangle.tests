@@ -1,0 +1,71 @@
+import random
+import ./geometry { point }
+import ./helpers { Coordinate, are_simple_and_apart, box, circle, encloses, polygon }
+
+// Whether the outlines have these areas, to within 3%.
+fn have_areas(outlines: [List<Point>], expected: [F64]) -> Bool {
+  outlines.size == expected.size
+    and every i, size in expected { area(outlines[i]).is_near(size, size * 0.03) }
+}
+
+test "a simple stroke gives one loop of its own shape, whichever way it was drawn" {
+  for stroke in [circle(500.0, 400.0, 200.0), circle(500.0, 400.0, 200.0).reversed()] {
+    [outline] = untangle(stroke, []) else panic("there should be one loop")
+    expect outline.all(at => geometry.distance(at, point(500.0, 400.0)).is_near(200.0, 1.5))
+  }
+}
+
+test "a figure of eight gives its two lobes, the larger first" {
+  lobes = untangle(polygon([(100, 400), (700, 700), (700, 300), (100, 600)]), [])
+  expect have_areas(lobes, [80_000.0, 20_000.0])
+  expect encloses(lobes[0], point(600.0, 500.0)) and encloses(lobes[1], point(150.0, 500.0))
+}
+
+test "a five-pointed star gives its outline, with a pentagon nested inside" {
+  star = polygon([(500, 100), (735, 824), (120, 376), (880, 376), (265, 824)])
+  expect have_areas(untangle(star, []), [179_600.0, 55_500.0])
+}
+
+test "a stroke that goes round twice on the same line gives two nested loops" {
+  twice = untangle(box(200, 200, 800, 800) + box(200, 200, 800, 800), [])
+  expect have_areas(twice, [360_000.0, 354_000.0]) and are_simple_and_apart(twice)
+}
+
+test "nothing comes of a dot, a line, a speck or a stroke that's retraced backward" {
+  there = box(200, 200, 800, 800)
+  for stroke in [
+    polygon([]),
+    polygon([(5, 5)]),
+    polygon([(5, 5), (900, 700)]),
+    box(50, 50, 70, 70),
+    there + there.reversed(),
+  ] {
+    expect untangle(stroke, []).is_empty()
+  }
+}
+
+test "a stroke round a serpent or inside one is left whole" {
+  serpent = box(300, 300, 700, 700)
+  expect have_areas(untangle(box(200, 200, 800, 800), [serpent]), [360_000.0])
+  expect have_areas(untangle(box(400, 400, 600, 600), [serpent]), [40_000.0])
+}
+
+test "a stroke across a serpent is cut in two by it" {
+  serpent = box(100, 100, 400, 900)
+  pieces = untangle(box(200, 300, 900, 700), [serpent])
+  expect have_areas(pieces, [196_000.0, 77_000.0]) and are_simple_and_apart(pieces + [serpent])
+}
+
+test "any stroke gives simple loops that keep apart" (corners: List<(Coordinate, Coordinate)>) {
+  serpent = circle(400.0, 450.0, 250.0)
+  stroke = corners.map(((x, y)) => point(F64(x), F64(y)))
+  expect are_simple_and_apart(untangle(stroke, [serpent]) + [serpent])
+}
+
+test "so does a furious scribble" {
+  seed = each(1..=6)
+  var rng = random.new(seed)
+  stroke = List.filled_by(20 * seed, _ => point(1000.0 * rng.float(), 1000.0 * rng.float()))
+  outlines = untangle(stroke, [])
+  expect outlines.size >= 5 and are_simple_and_apart(outlines)
+}
