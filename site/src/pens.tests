@@ -1,0 +1,42 @@
+import ./geometry { point }
+import ./helpers { circle }
+
+type Offset = Int where -20 <= it <= 20
+
+test "a bead in the open goes where it likes, as far as its leash" {
+  pen = Pen { home: point(100.0, 100.0), fences: [] }
+  expect pen.confine(pen.home, point(101.0, 102.0)) == point(101.0, 102.0)
+  expect pen.confine(pen.home, point(100.0, 116.0)) == point(100.0, 104.0)
+}
+
+test "a bead slides along a fence" {
+  pen = Pen { home: point(0.0, 0.0), fences: [Fence { facing: point(1.0, 0.0), limit: 1.0 }] }
+  expect pen.confine(pen.home, point(3.0, 2.0)) == point(1.0, 2.0)
+  expect pen.allows(point(1.0, 2.0)) and not pen.allows(point(1.1, 2.0))
+}
+
+test "a bead never gets through any of its fences" (
+  facings: List<(Offset, Offset)>,
+  x: Offset,
+  y: Offset,
+) {
+  fences = facings.map(((dx, dy)) => Fence {
+    facing: point(F64(dx), F64(dy)).normalize_or_zero(),
+    limit: 0.5,
+  })
+
+  pen = Pen { home: point(0.0, 0.0), fences }
+  reached = pen.confine(pen.home, point(F64(x), F64(y)))
+  expect fences.all(fence => fence.overshoot(reached) <= 1e-8) and reached.length() <= 4.0001
+}
+
+test "a survey finds which bodies are pressed against a pin or each other" {
+  bodies = [circle(300.0, 300.0, 100.0), circle(300.0, 300.0, 109.0), circle(700.0, 700.0, 100.0)]
+  found = survey(bodies, [point(700.0, 790.0), point(300.0, 300.0)])
+  expect found.map(it => (it.touches_pin, it.touches_serpent))
+    == [(false, true), (false, true), (true, false)]
+}
+
+test "a smooth body with nothing near it needs no fences" {
+  expect survey([circle(300.0, 300.0, 100.0)], [])[0].pens.all(pen => pen.fences.is_empty())
+}
