@@ -1,6 +1,6 @@
 // Curve shortening: every part of a body moves toward the inside of its bend, at a speed that
 // equals its curvature.
-import ./geometry { Point, distance, midpoint, next_index, normal, previous_index }
+import ./geometry { Point, distance, midpoint, neighbors, normal }
 import ./pens { Pen }
 
 // Time is in the flow's own unit, in which a free loop loses 2π square millimeters.
@@ -39,10 +39,6 @@ pub fn Body.shorten(edit self, pens: [Pen], steps: Int) -> F64 {
 
   @respace(pens)
   swept
-}
-
-fn neighbors(beads: [Point], index: Int) -> (Point, Point) {
-  (beads[previous_index(index, beads.size)], beads[next_index(index, beads.size)])
 }
 
 // The circle through three beads has a curvature of twice the middle one's height, divided by the

@@ -8,6 +8,9 @@ const squares_across = 40
 // `along` is how far round its body the edge starts, out of `body_length`.
 pub data Edge { body: Int, index: Int, from: Point, to: Point, along: F64, body_length: F64 }
 
+// The indexes of its two beads, in a body that has `count`.
+pub fn Edge.ends(self, count: Int) -> [Int; 2] { [@index, next_index(@index, count)] }
+
 // The shorter way round, between two edges of one body.
 pub fn Edge.distance_along_to(self, other: Edge) -> F64 {
   one_way = (@along - other.along).abs()

@@ -30,6 +30,16 @@ pub fn previous_index(index: Int, count: Int) -> Int {
   if index == 0 { count - 1 } else { index - 1 }
 }
 
+pub fn neighbors(outline: [Point], index: Int) -> (Point, Point) {
+  (outline[previous_index(index, outline.size)], outline[next_index(index, outline.size)])
+}
+
+// The radius of the circle through three points, which is infinite if they're in line.
+pub fn bend_radius(a: Point, b: Point, c: Point) -> F64 {
+  sides = ((b - a).length_squared() * (c - b).length_squared() * (a - c).length_squared()).sqrt()
+  sides / (2.0 * (b - a).cross(c - b).abs())
+}
+
 pub fn perimeter(outline: [Point]) -> F64 {
   var total = 0.0
   for i, at in outline { total += distance(at, outline[next_index(i, outline.size)]) }

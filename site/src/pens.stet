@@ -5,10 +5,11 @@
 // their own sides of it. Each bead then has a pen in which it can go anywhere, whatever the others
 // do.
 import ./edge_index { Edge, EdgeIndex }
-import ./geometry { Point, distance, nearest_on_edge, next_index }
+import ./geometry { Point, bend_radius, distance, nearest_on_edge, neighbors }
 
 // Bodies that are pressed together stop this far apart, middle to middle.
 pub const body_gap = 9.0
+const least_gap = 1.0
 
 // A body stops this far from the middle of a pin.
 pub const pin_gap = 11.0
@@ -19,6 +20,9 @@ const leash = 4.0
 // Within this distance along a body, its parts are close because they're joined.
 const neighborhood = 26.0
 
+// A bead that meets this many fences in one step is in a corner.
+const most_slides = 4
+
 const touching_slack = 0.5
 const rounding_slack = 1e-9
 
@@ -27,7 +31,7 @@ data Fence { facing: Point, limit: F64 }
 
 fn Fence.overshoot(self, at: Point) -> F64 { at.dot(@facing) - @limit }
 
-pub type Pen { home: Point, fences: List<Fence> }
+pub type Pen { home: Point, clearance: F64 = body_gap, fences: List<Fence> }
 
 pub fn Pen.allows(self, at: Point) -> Bool {
   distance(@home, at) <= leash and @fences.all(fence => fence.overshoot(at) <= rounding_slack)
@@ -35,28 +39,42 @@ pub fn Pen.allows(self, at: Point) -> Bool {
 
 // How far a bead gets on its way from `from` to `goal`, sliding along any fence that it meets.
 pub fn Pen.confine(self, from: Point, goal: Point) -> Point {
-  strayed = distance(@home, goal)
-  var to = if strayed > leash { @home.mix(goal, leash / strayed) } else { goal }
-  for fence in @fences {
-    if fence.overshoot(to) > 0.0 { to -= fence.facing * fence.overshoot(to) }
+  to = if @fences.is_empty() { goal } else { @slide(from, goal) }
+  strayed = distance(@home, to)
+  if strayed > leash { @home.mix(to, leash / strayed) } else { to }
+}
+
+fn Pen.slide(self, from: Point, goal: Point) -> Point {
+  var at = from, to = goal
+  for _ in 0..most_slides {
+    (fraction, fence) = @first_in_the_way(at, to) else return to
+    at = at.mix(to, fraction)
+    to -= fence.facing * fence.overshoot(to)
   }
 
-  // Sliding along one fence may have taken it through another, and then it stops short.
+  at
+}
+
+// The first fence between two points, and what fraction of the way along it is.
+fn Pen.first_in_the_way(self, from: Point, to: Point) -> (F64, Fence)? {
+  var first: (F64, Fence)? = none
   for fence in @fences {
-    if fence.overshoot(to) > rounding_slack {
-      room = max(-fence.overshoot(from), 0.0)
-      to = from.mix(to, room / (room + fence.overshoot(to)))
-    }
+    if fence.overshoot(to) <= rounding_slack { continue }
+    room = max(-fence.overshoot(from), 0.0)
+    fraction = room / (room + fence.overshoot(to))
+    if first is some((nearer, _)) and nearer <= fraction { continue }
+    first = (fraction, fence)
   }
 
-  to
+  first
 }
 
 // The pens of one body's beads, and what that body is pressed against.
 pub data Surroundings { pens: List<Pen>, touches_pin: Bool = false, touches_serpent: Bool = false }
 
 pub fn survey(bodies: [List<Point>], pins: [Point]) -> List<Surroundings> {
-  var all = bodies.map(body => Surroundings { pens: body.map(home => Pen { home, fences: [] }) })
+  var all =
+    bodies.map(body => Surroundings { pens: List.filled_by(body.size, i => open_pen(body, i)) })
   index = EdgeIndex(bodies)
   for pin in pins {
     index.visit_near(pin, edge => fence_off_pin(edit all[edge.body], edge, pin))
@@ -69,38 +87,39 @@ pub fn survey(bodies: [List<Point>], pins: [Point]) -> List<Surroundings> {
   all
 }
 
+// A sharp tip may squeeze closer to other bodies than the usual gap, or they could wedge it in.
+fn open_pen(body: [Point], index: Int) -> Pen {
+  (before, after) = neighbors(body, index)
+  home = body[index]
+  clearance = bend_radius(before, home, after).min_ignoring_nan(body_gap)
+  Pen { home, clearance: max(clearance, least_gap), fences: [] }
+}
+
 fn fence_off_pin(edit surroundings: Surroundings, edge: Edge, pin: Point) {
   nearest = nearest_on_edge(edge.from, edge.to, pin)
   gap = distance(nearest, pin)
   if gap >= pin_gap + leash { return }
-  facing = (pin - nearest).normalize() else return
-  surroundings.fence_edge(edge, Fence {
-    facing,
-    limit: nearest.dot(facing) + max(gap - pin_gap, 0.0),
-  })
 
+  // A pin that's exactly on the body has no side yet. It will have after this tick.
+  facing = (pin - nearest).normalize() else return
+  fence = Fence { facing, limit: nearest.dot(facing) + max(gap - pin_gap, 0.0) }
+  for end in edge.ends(surroundings.pens.size) { surroundings.pens[end].fences.push(fence) }
   if gap < pin_gap + touching_slack { surroundings.touches_pin = true }
 }
 
 // A bead is given as the edge that starts from it.
 fn fence_off_bead(edit all: [Surroundings], bead: Edge, edge: Edge) {
   is_neighbor = bead.body == edge.body and bead.distance_along_to(edge) < neighborhood
-  if is_neighbor and not is_folded(bead, edge) { return }
+  if is_neighbor and is_gentle_run(all[bead.body].pens, bead, edge) { return }
   nearest = nearest_on_edge(edge.from, edge.to, bead.from)
   gap = distance(nearest, bead.from)
-  if gap >= body_gap + 2.0 * leash { return }
 
-  // There's no direction if the bead is one of the edge's own ends.
-  if gap < rounding_slack { return }
-  facing = (bead.from - nearest) / gap
-
-  // The two sides of a sharp tip must be free to close in, or it could never draw back.
-  room = if is_neighbor { gap / 3.0 } else { max(gap - body_gap, 0.0) / 2.0 }
-  all[edge.body].fence_edge(edge, Fence { facing, limit: nearest.dot(facing) + room })
-  all[bead.body].pens[bead.index].fences.push(Fence {
-    facing: -facing,
-    limit: room - bead.from.dot(facing),
-  })
+  // The gap is nothing if the bead is one of the edge's own ends.
+  if gap < rounding_slack or gap >= body_gap + 2.0 * leash { return }
+  all[bead.body].pens[bead.index].share_gap(bead.from, nearest, is_neighbor)
+  for end in edge.ends(all[edge.body].pens.size) {
+    all[edge.body].pens[end].share_gap(nearest, bead.from, is_neighbor)
+  }
 
   if bead.body != edge.body and gap < body_gap + touching_slack {
     all[bead.body].touches_serpent = true
@@ -108,10 +127,20 @@ fn fence_off_bead(edit all: [Surroundings], bead: Edge, edge: Edge) {
   }
 }
 
-// Neighbors that run the same way can't cross.
-fn is_folded(a: Edge, b: Edge) -> Bool { (a.to - a.from).dot(b.to - b.from) <= 0.0 }
+// Most of a body is like this, and fencing it off from itself would only cost time.
+fn is_gentle_run(pens: [Pen], bead: Edge, edge: Edge) -> Bool {
+  [start, end] = edge.ends(pens.size)
+  (bead.to - bead.from).dot(edge.to - edge.from) > 0.0
+    and not (pens[bead.index].is_at_tip() or pens[start].is_at_tip() or pens[end].is_at_tip())
+}
 
-fn Surroundings.fence_edge(edit self, edge: Edge, fence: Fence) {
-  @pens[edge.index].fences.push(fence)
-  @pens[next_index(edge.index, @pens.size)].fences.push(fence)
+fn Pen.is_at_tip(self) -> Bool { @clearance < body_gap }
+
+// Each side gets less than half of the gap between them. The two sides of a tip always get some,
+// since it draws back by closing them in.
+fn Pen.share_gap(edit self, own_side: Point, far_side: Point, is_neighbor: Bool) {
+  gap = distance(own_side, far_side)
+  facing = (far_side - own_side) / gap
+  room = if is_neighbor { gap / 3.0 } else { max(gap - @clearance, 0.0) / 2.0 }
+  @fences.push(Fence { facing, limit: own_side.dot(facing) + room })
 }

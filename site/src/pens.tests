@@ -15,6 +15,16 @@ test "a bead slides along a fence" {
   expect pen.allows(point(1.0, 2.0)) and not pen.allows(point(1.1, 2.0))
 }
 
+test "a bead that's sliding along one fence goes on until it meets another" {
+  slanted = point(1.0, 1.0).normalize_or_zero()
+  fences = [
+    Fence { facing: point(0.0, -1.0), limit: 0.0 },
+    Fence { facing: slanted, limit: slanted.x },
+  ]
+  pen = Pen { home: point(0.0, 0.0), fences }
+  expect distance(pen.confine(pen.home, point(3.0, -1.0)), point(1.0, 0.0)) < 1e-6
+}
+
 test "a bead never gets through any of its fences" (
   facings: List<(Offset, Offset)>,
   x: Offset,

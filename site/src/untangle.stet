@@ -5,7 +5,7 @@
 // those that it circles twice, and so on, in each direction. That comes to cutting the stroke at
 // every crossing and rejoining the ends, but it needs no special care where the stroke retraces
 // itself or passes through one point many times.
-import ./geometry { Point, area, midpoint, next_index, perimeter, previous_index }
+import ./geometry { Point, area, midpoint, neighbors, next_index, perimeter }
 import ./loops { Loop }
 import ./region { Region, cell_at, cell_count, cell_size, cells_across }
 
@@ -74,9 +74,8 @@ fn smoothed(ring: Loop) -> List<Point> {
   var outline = corners
   for _ in 0..12 {
     outline = List.filled_by(corners.size, i => {
-      between =
-        midpoint(outline[previous_index(i, corners.size)], outline[next_index(i, corners.size)])
-      offset = midpoint(outline[i], between) - corners[i]
+      (before, after) = neighbors(outline, i)
+      offset = midpoint(outline[i], midpoint(before, after)) - corners[i]
       corners[i] + offset.map(part => part.clamp(-0.48 * cell_size, 0.48 * cell_size))
     })
   }

@@ -1,0 +1,131 @@
+// One serpent's life: it tightens, sheds at regular intervals, and stops.
+import math { tau }
+import ./body { Body, step_time }
+import ./geometry { Point, area, perimeter }
+import ./pens { Surroundings }
+import ./skins { Skins }
+
+pub const tiny_length = 80.0
+
+// A serpent is still once it has gone this many ticks without shortening by a hair.
+const patience = 20
+const hair = 0.01
+
+const free_steps = 3
+const most_steps = 48
+
+// The area that any free serpent swallows in a tick.
+const mouthful = tau * step_time * F64(free_steps)
+
+pub type Phase = tightening | tiny | held
+
+// A serpent that's `width` across sheds about `width / millimeters` skins.
+pub table Spacing | label: Str | millimeters: F64 {
+  often           | "Often"    | 6.0
+  steadily        | "Steadily" | 11.0
+  seldom          | "Seldom"   | 22.0
+}
+
+pub type Interval = Int where it >= 1
+
+pub type Serpent {
+  pub readonly body: Body,
+  pub readonly skins: Skins,
+  pub readonly phase: Phase,
+  // The side of a square with the area that it hatched with.
+  pub readonly width: F64,
+  // These two are in ticks.
+  pub readonly interval: Interval,
+  pub readonly age: Int = 0,
+  steps: Int = free_steps,
+  length_when_last_moved: F64,
+  ticks_still: Int = 0,
+  touches_pin: Bool = false,
+  touches_serpent: Bool = false,
+}
+  // It has stopped as tiny just when it is tiny.
+  claim (@phase == :tiny) == (perimeter(@body.beads) <= tiny_length)
+  // It's never called held unless it has stopped shortening, with something in its way.
+  claim if @phase == :held {
+    @ticks_still >= patience and (@touches_pin or @touches_serpent)
+  }
+
+fn phase_of(outline: [Point]) -> Phase {
+  if perimeter(outline) <= tiny_length { :tiny } else { :tightening }
+}
+
+pub fn Serpent.hatch(outline: [Point], spacing: Spacing) -> Serpent {
+  width = area(outline).sqrt()
+  Serpent {
+    body: Body(outline),
+    skins: Skins(outline),
+    phase: phase_of(outline),
+    width,
+    interval: (width * spacing.millimeters / mouthful).round().to_int_clamped(1, 1000),
+    length_when_last_moved: perimeter(outline),
+  }
+}
+
+pub fn Serpent.length(self) -> F64 { perimeter(@body.beads) }
+
+pub fn Serpent.is_still(self) -> Bool { @phase == :held or @ticks_still >= patience }
+
+pub fn Serpent.tick(edit self, surroundings: Surroundings) {
+  // One that has stopped neither moves nor sheds.
+  claim if old @phase != :tightening { identical(self, old self) } else { @age == old @age + 1 }
+
+  // It sheds only at its regular times.
+  claim if @age % @interval != 0 { identical(@skins, old @skins) }
+
+  if @phase != :tightening { return }
+  swept = @body.shorten(surroundings.pens, @steps)
+  @phase = phase_of(@body.beads)
+  @steps = next_effort(@steps, swept)
+  @touches_pin = surroundings.touches_pin
+  @touches_serpent = surroundings.touches_serpent
+  @age += 1
+  if @age % @interval == 0 {
+    travels = @body.take_travels()
+    @skins.shed(@body.beads, travels)
+  }
+
+  @watch_for_stillness()
+}
+
+// A span between two pins would take minutes to straighten. So a serpent that isn't getting its
+// mouthful pulls harder, by taking more steps in each tick.
+fn next_effort(steps: Int, swept: F64) -> Int {
+  (F64(steps) * mouthful / swept).to_int_clamped(
+    free_steps,
+    steps.clamp(free_steps, most_steps - 1) + 1,
+  )
+}
+
+fn Serpent.watch_for_stillness(edit self) {
+  proved require @phase != :held
+
+  if @length_when_last_moved - @length() >= hair {
+    @length_when_last_moved = @length()
+    @ticks_still = 0
+  } else {
+    @ticks_still += 1
+  }
+}
+
+// One that leans on another serpent may yet be let go, so it waits until they're all still.
+pub fn Serpent.stop_if_held(edit self, are_all_still: Bool) {
+  claim identical(@body, old @body) and identical(@skins, old @skins)
+
+  is_stuck = if @touches_serpent { are_all_still } else { @touches_pin }
+  if @phase == :tightening and @ticks_still >= patience and is_stuck { @phase = :held }
+}
+
+// Lets a held serpent try again, after a pin has gone.
+pub fn Serpent.wake(edit self) {
+  claim @phase != :held
+  claim identical(@body, old @body) and identical(@skins, old @skins)
+
+  if @phase == :held { @phase = :tightening }
+  @ticks_still = 0
+  @steps = free_steps
+}

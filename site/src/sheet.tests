@@ -1,0 +1,154 @@
+import math { tau }
+import random
+import ./geometry { area, nearest_on_edge, point }
+import ./helpers { are_simple_and_apart, box, circle, encloses }
+import ./pens { body_gap, pin_gap }
+
+fn sheet_of(strokes: [List<Point>], pins: [Point] = []) -> Sheet {
+  var sheet = Sheet()
+  for stroke in strokes { _ = sheet.draw(stroke, :steadily) }
+  for pin in pins { sheet.add_pin(pin) }
+  sheet
+}
+
+fn Sheet.run_to_rest(edit self) {
+  for _ in 0..8000 {
+    if not @is_moving() { return }
+    @tick()
+  }
+
+  panic("the sheet should have come to rest")
+}
+
+fn Sheet.phases(self) -> List<serpent.Phase> { @serpents.map(it => it.phase) }
+
+test "a free serpent sheds bands of equal area, and stops when it's tiny" {
+  var sheet = sheet_of([box(300, 300, 700, 700)])
+  sheet.run_to_rest()
+  [only] = sheet.serpents else panic("there should be one serpent")
+  expect only.phase == :tiny and 60.0 < only.length() <= 80.0
+
+  // It's 400 across, so it sheds every 400 × 11 / 60π = 23 ticks, and loses 60π in each tick.
+  expect only.interval == 23 and only.skins.all.size == 37
+  for i in 1..only.skins.all.size {
+    band = area(only.skins.all[i - 1].outline) - area(only.skins.all[i].outline)
+    expect band.is_near(23.0 * 30.0 * tau, 130.0)
+  }
+}
+
+const triangle = [point(350.0, 400.0), point(650.0, 400.0), point(350.0, 800.0)]
+
+// A band round pins is as long as its spans, plus one turn at the pins' gap. The body is a polygon
+// whose edges rest on that circle, so its corners may stand up to 1.3 farther out.
+fn is_taut(held: Serpent, spans: F64) -> Bool {
+  spans + tau * pin_gap <= held.length() <= spans + tau * (pin_gap + 1.3)
+}
+
+test "pins hold a serpent as tight as a rubber band, until they're pulled" {
+  var sheet = sheet_of([box(200, 200, 800, 900)], triangle)
+  sheet.run_to_rest()
+  expect sheet.phases() == [:held]
+  expect is_taut(sheet.serpents[0], 300.0 + 400.0 + 500.0)
+
+  sheet.pull_pin(triangle[2])
+  sheet.run_to_rest()
+  expect sheet.phases() == [:held]
+  expect is_taut(sheet.serpents[0], 600.0)
+
+  // One pin isn't enough to hold it.
+  sheet.pull_pin(triangle[1])
+  sheet.run_to_rest()
+  expect sheet.phases() == [:tiny] and encloses(sheet.serpents[0].body.beads, triangle[0])
+}
+
+test "a pin in a bay snags the body from outside" {
+  horseshoe = helpers.polygon([
+    (200, 200), (400, 200), (400, 600), (600, 600), (600, 200), (800, 200), (800, 800), (200, 800),
+  ])
+  var sheet = sheet_of([horseshoe], [point(300.0, 250.0), point(700.0, 250.0), point(500.0, 550.0)])
+  sheet.run_to_rest()
+  expect sheet.phases() == [:held] and not encloses(sheet.serpents[0].body.beads, sheet.pins[2])
+
+  // It goes down and up the V twice, which is 4 × 360.6 and a little for the bends.
+  expect 1442.0 < sheet.serpents[0].length() < 1600.0
+}
+
+test "nested serpents on the same pins end up side by side" {
+  var sheet = sheet_of([box(300, 300, 750, 850), box(200, 200, 850, 950)], triangle)
+  sheet.run_to_rest()
+  expect sheet.phases() == [:held, :held]
+  expect (sheet.serpents[1].length() - sheet.serpents[0].length()).is_near(tau * body_gap, 8.0)
+}
+
+test "a serpent that has stopped is in nobody's way if it's tiny" {
+  var sheet = sheet_of([circle(500.0, 500.0, 200.0), circle(560.0, 500.0, 60.0)])
+  sheet.run_to_rest()
+  expect sheet.phases() == [:tiny, :tiny]
+}
+
+test "a sheet takes only so many serpents and pins" {
+  var sheet = Sheet()
+  for i in 0..64 {
+    (x, y) = (60 + 110 * (i % 8), 60 + 110 * (i / 8))
+    expect sheet.draw(box(x, y, x + 60, y + 60), :often) == 1
+    sheet.add_pin(point(F64(x), F64(y)))
+  }
+
+  expect sheet.serpents.size == 40 and sheet.pins.size == 60
+}
+
+fn random_point(edit rng: random.Rng) -> Point {
+  point(F64(rng.between(20, 980)), F64(rng.between(20, 980)))
+}
+
+fn Sheet.pins_inside(self) -> List<List<Bool>> {
+  @serpents.map(it => @pins.map(pin => encloses(it.body.beads, pin)))
+}
+
+fn distance_to(outline: [Point], at: Point) -> F64 {
+  var least = F64.infinity()
+  for i, from in outline {
+    least = min(least, distance(at, nearest_on_edge(from, outline[(i + 1) % outline.size], at)))
+  }
+
+  least
+}
+
+// Whether a body has a visible bend that is far from every pin and every other body.
+fn Sheet.has_slack(self, index: Int) -> Bool {
+  beads = @serpents[index].body.beads
+  others = @bodies()
+  any i in 0..beads.size {
+    run = List.filled_by(13, k => beads[(i + k) % beads.size])
+    is_bent = distance(run[6], nearest_on_edge(run[0], run[12], run[6])) > 1.0
+    is_bent
+      and not run.any(at => @pins.any(pin => distance(pin, at) < 45.0))
+      and not any j, other in others { j != index and distance_to(other, run[6]) < 70.0 }
+  }
+}
+
+test "whatever is scribbled and pinned, nothing crosses, no pin slips, and all comes to rest" {
+  set_time_limit(120s)
+
+  // Seeds 5 and 130 once wedged a tip, 39 has a pin on a body, and 65 and 80 once made a kink.
+  seed = each(0, 1, 2, 3, 4, 5, 6, 7, 9, 10, 11, 39, 65, 80, 130)
+  var rng = random.new(seed)
+  strokes =
+    List.filled_by(1 + seed % 3, _ => List.filled_by(4 + seed % 11, _ => random_point(edit rng)))
+  var sheet = sheet_of(strokes, List.filled_by(seed % 4 * 9, _ => random_point(edit rng)))
+
+  // A pin that's exactly on a body is on neither side, so the sides are taken after one tick.
+  sheet.tick()
+  inside = sheet.pins_inside()
+  for tick in 0..8000 {
+    if not sheet.is_moving() { break }
+    sheet.tick()
+    if tick < 50 or tick % 10 == 0 { expect are_simple_and_apart(sheet.bodies()) }
+  }
+
+  expect not sheet.is_moving() and sheet.pins_inside() == inside
+  for i, it in sheet.serpents {
+    expect it.phase == :tiny or not sheet.has_slack(i)
+    if inside[i].count(is_inside => is_inside) < 2 { expect it.phase == :tiny }
+  }
+}
