@@ -2,8 +2,6 @@
 import math { tau }
 import ./geometry { Point, point }
 
-pub type Coordinate = Int where 20 <= it <= 980
-
 pub fn polygon(corners: [(Int, Int)]) -> List<Point> {
   corners.map(((x, y)) => point(F64(x), F64(y)))
 }

@@ -13,15 +13,11 @@ pub type Sheet { pub readonly serpents: List<Serpent> = [], pub readonly pins: L
 
 pub fn Sheet.new() -> Sheet { Sheet {} }
 
-// Hatches a serpent from each of the stroke's loops, for as long as there's room. Returns how many
-// loops there were.
-pub fn Sheet.draw(edit self, stroke: [Point], spacing: Spacing) -> Int {
-  outlines = untangle(stroke, @bodies())
-  for outline in outlines {
+// Hatches a serpent from each of the stroke's loops, for as long as there's room.
+pub fn Sheet.draw(edit self, stroke: [Point], spacing: Spacing) {
+  for outline in untangle(stroke, @bodies()) {
     if @serpents.size < most_serpents { @serpents.push(Serpent.hatch(outline, spacing)) }
   }
-
-  outlines.size
 }
 
 pub fn Sheet.add_pin(edit self, at: Point) {

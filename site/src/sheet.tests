@@ -6,7 +6,7 @@ import ./pens { body_gap, pin_gap }
 
 fn sheet_of(strokes: [List<Point>], pins: [Point] = []) -> Sheet {
   var sheet = Sheet()
-  for stroke in strokes { _ = sheet.draw(stroke, :steadily) }
+  for stroke in strokes { sheet.draw(stroke, :steadily) }
   for pin in pins { sheet.add_pin(pin) }
   sheet
 }
@@ -90,7 +90,7 @@ test "a sheet takes only so many serpents and pins" {
   var sheet = Sheet()
   for i in 0..64 {
     (x, y) = (60 + 110 * (i % 8), 60 + 110 * (i / 8))
-    expect sheet.draw(box(x, y, x + 60, y + 60), :often) == 1
+    sheet.draw(box(x, y, x + 60, y + 60), :often)
     sheet.add_pin(point(F64(x), F64(y)))
   }
 

@@ -1,6 +1,7 @@
 import random
 import ./geometry { point }
-import ./helpers { Coordinate, are_simple_and_apart, box, circle, encloses, polygon }
+import ./helpers { are_simple_and_apart, box, circle, encloses, polygon }
+import ./session { Spot }
 
 // Whether the outlines have these areas, to within 3%.
 fn have_areas(outlines: [List<Point>], expected: [F64]) -> Bool {
@@ -56,9 +57,9 @@ test "a stroke across a serpent is cut in two by it" {
   expect have_areas(pieces, [196_000.0, 77_000.0]) and are_simple_and_apart(pieces + [serpent])
 }
 
-test "any stroke gives simple loops that keep apart" (corners: List<(Coordinate, Coordinate)>) {
+test "any stroke gives simple loops that keep apart" (corners: List<Spot>) {
   serpent = circle(400.0, 450.0, 250.0)
-  stroke = corners.map(((x, y)) => point(F64(x), F64(y)))
+  stroke = corners.map(spot => spot.point())
   expect are_simple_and_apart(untangle(stroke, [serpent]) + [serpent])
 }
 

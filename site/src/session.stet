@@ -1,0 +1,76 @@
+// A sheet, with a record of what was done to it and when. Nothing in the flow is random, so playing
+// the record again gives the same print.
+import ./geometry { Point, point }
+import ./serpent { Spacing }
+import ./sheet { Sheet }
+
+// A whole number of millimeters, leaving a margin for the width of a body.
+pub type Coordinate = Int where 20 <= it <= 980
+
+pub data Spot { x: Coordinate, y: Coordinate }
+
+pub fn Spot.nearest(at: Point) -> Spot {
+  Spot { x: at.x.round().to_int_clamped(20, 980), y: at.y.round().to_int_clamped(20, 980) }
+}
+
+pub fn Spot.point(self) -> Point { point(F64(@x), F64(@y)) }
+
+pub type Change = draw(List<Spot>) | add_pin(Spot) | pull_pin(Spot)
+
+pub data Cue { tick: u32, change: Change }
+
+// The first `played` cues have happened.
+pub type Session {
+  pub readonly spacing: Spacing,
+  pub readonly cues: List<Cue>,
+  pub readonly sheet: Sheet = Sheet(),
+  played: Int = 0,
+  tick: u32 = 0,
+}
+  claim 0 <= @played <= @cues.size
+
+pub fn Session.new(take cues: List<Cue>, spacing: Spacing) -> Session {
+  var session = Session { spacing, cues }
+  session.play_due_cues()
+  session
+}
+
+pub fn Session.is_running(self) -> Bool { @sheet.is_moving() or @played < @cues.size }
+
+// Makes a change now. Returns how many serpents it hatched.
+pub fn Session.make(edit self, take change: Change) -> Int {
+  before = @sheet.serpents.size
+  @perform(change)
+  hatched = @sheet.serpents.size - before
+  if change is :draw(_) and hatched == 0 { return 0 }
+  @cues.insert(@played, Cue { tick: @tick, change })
+  @played += 1
+  hatched
+}
+
+// Moves on by a tick, or to the next cue if there's nothing to watch until then.
+pub fn Session.advance(edit self) {
+  if @sheet.is_moving() {
+    @sheet.tick()
+    @tick = u32.of(Int(@tick) + 1) else @tick
+  } else if @cues.get(@played) is some(next) {
+    @tick = next.tick
+  }
+
+  @play_due_cues()
+}
+
+fn Session.play_due_cues(edit self) {
+  while @played < @cues.size and @cues[@played].tick <= @tick {
+    @perform(copy @cues[@played].change)
+    @played += 1
+  }
+}
+
+fn Session.perform(edit self, change: Change) {
+  match change {
+    :draw(stroke) => @sheet.draw(stroke.map(spot => spot.point()), @spacing)
+    :add_pin(spot) => @sheet.add_pin(spot.point())
+    :pull_pin(spot) => @sheet.pull_pin(spot.point())
+  }
+}
