@@ -7,6 +7,8 @@ pub type Point = Vec2<F64>
 
 pub fn point(x: F64, y: F64) -> Point { Vec2 { x, y } }
 
+pub fn polar(radius: F64, angle: F64) -> Point { point(angle.cos(), angle.sin()) * radius }
+
 pub fn distance(a: Point, b: Point) -> F64 { (b - a).length() }
 
 pub fn midpoint(a: Point, b: Point) -> Point { (a + b) * 0.5 }
