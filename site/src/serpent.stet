@@ -68,6 +68,9 @@ pub fn Serpent.hatch(outline: [Point], spacing: Spacing) -> Serpent {
 
 pub fn Serpent.length(self) -> F64 { perimeter(@body.beads) }
 
+// About how many skins it sheds in all, if nothing holds it.
+pub fn Serpent.full_count(self) -> F64 { @width * @width / (mouthful * F64(@interval)) }
+
 pub fn Serpent.is_still(self) -> Bool { @phase == :held or @ticks_still >= patience }
 
 pub fn Serpent.tick(edit self, surroundings: Surroundings) {
