@@ -4,11 +4,11 @@ with test_tabs
 
 test "the page opens on a serpent that's already shedding, until it's paused" {
   tab = open_tab("/")
-  expect tab.count(css(".serpent")) == 1 and tab.count(css(".bands .skin")) == 1
+  expect tab.count(css(".serpent")) == 1 and tab.count(css(".skin")) == 1
   wait(2s)
   tab.click("Pause")
-  shed = tab.count(css(".bands .skin"))
-  expect 5 <= shed <= 7
+  shed = tab.count(css(".skin"))
+  expect shed == 4
   wait(2s)
-  expect tab.count(css(".bands .skin")) == shed
+  expect tab.count(css(".skin")) == shed
 }

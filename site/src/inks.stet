@@ -1,15 +1,30 @@
 // The colors that a print can be made in.
 
-pub data Color { red: F64, green: F64, blue: F64 }
-pub Color is vector
+pub data Color { red: Int, green: Int, blue: Int }
 
 fn hex(code: Int) -> Color {
-  Color { red: F64(code >> 16), green: F64((code >> 8) & 0xff), blue: F64(code & 0xff) }
+  Color { red: code >> 16, green: (code >> 8) & 0xff, blue: code & 0xff }
 }
 
-fn Color.mix(self, other: Color, part: F64) -> Color { self + (other - self) * part }
+fn mix_channel(from: Int, to: Int, part: F64) -> Int {
+  (F64(from) + (F64(to) - F64(from)) * part).round().to_int_clamped(0, 255)
+}
 
-fn Color.lightness(self) -> F64 { (0.3 * @red + 0.59 * @green + 0.11 * @blue) / 255.0 }
+fn Color.mix(self, other: Color, part: F64) -> Color {
+  Color {
+    red: mix_channel(@red, other.red, part),
+    green: mix_channel(@green, other.green, part),
+    blue: mix_channel(@blue, other.blue, part),
+  }
+}
+
+pub fn Color.deepened(self, amount: F64) -> Color { @mix(hex(0x140c14), amount) }
+
+// A paler tone of the color, or a darker one if it's too pale for that to show.
+pub fn Color.contrasted(self, amount: F64) -> Color {
+  is_pale = 0.3 * F64(@red) + 0.59 * F64(@green) + 0.11 * F64(@blue) > 215.0
+  if is_pale { @deepened(amount / 2.0) } else { @mix(hex(0xfff8e0), amount) }
+}
 
 // The shades run from a serpent's first skin to its last.
 pub table Ink | label: Str  | paper: Literal | line: Literal | body: Literal | shades: [Int; 5] {
@@ -27,13 +42,8 @@ pub fn Ink.shade(self, progress: F64) -> Color {
   hex(@shades[stop]).mix(hex(@shades[stop + 1]), position - F64(stop))
 }
 
-// A paler or darker tone of the color, which shows against it.
-pub fn Color.contrasted(self, amount: F64) -> Color {
-  if @lightness() < 0.5 { @mix(hex(0xfff6dc), amount) } else { @mix(hex(0x2a1410), amount) }
-}
-
 test "the shades run from the first to the last, and stop there" {
   expect Ink.woad.shade(0.0) == hex(0x14285e) and Ink.woad.shade(0.5) == hex(0x5b93c9)
   expect Ink.woad.shade(1.0) == hex(0xf4f3e6) and Ink.woad.shade(7.0) == hex(0xf4f3e6)
-  expect Ink.woad.shade(0.125).red == 29.5
+  expect Ink.woad.shade(0.125).red == 30
 }

@@ -5,7 +5,7 @@ import ./sheet { Sheet }
 const longest_frame = 50.0
 
 // A small serpent would be gone in a blink at the pace that suits a large one, so the pace follows
-// the widest that's moving. It then sheds about three times a second.
+// the widest that's moving. It then sheds about twice a second.
 pub fn ticks_in(milliseconds: F64, sheet: Sheet) -> F64 {
   widths =
     sheet.serpents.filter_map(it => if it.phase == :tightening { some(it.width) } else { none })

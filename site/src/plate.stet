@@ -2,7 +2,8 @@
 // time that a serpent moves.
 import ./geometry { sheet_size }
 import ./paths { closed_path }
-import ./print { Print, impressions_of }
+import ./impressions { impressions_of }
+import ./print { Print }
 import ./studio
 
 pub view Plate() {
@@ -10,7 +11,7 @@ pub view Plate() {
 
   <div class="plate">
     <svg id="print" viewBox="0 0 {sheet_size} {sheet_size}" aria-hidden="true">
-      <Print impressions={@impressions} ink={:verdigris}/>
+      <Print impressions={@impressions} ink={studio.ink} pattern={studio.pattern}/>
     </svg>
     <svg id="life" viewBox="0 0 {sheet_size} {sheet_size}" role="img" aria-label="The sheet">
       for i, serpent in studio.session.sheet.serpents key i {

@@ -21,9 +21,9 @@ pub type Phase = tightening | tiny | held
 
 // A serpent that's `width` across sheds about `width / millimeters` skins.
 pub table Spacing | label: Str | millimeters: F64 {
-  often           | "Often"    | 6.0
-  steadily        | "Steadily" | 11.0
-  seldom          | "Seldom"   | 22.0
+  often           | "Often"    | 9.0
+  steadily        | "Steadily" | 16.0
+  seldom          | "Seldom"   | 28.0
 }
 
 pub type Interval = Int where it >= 1

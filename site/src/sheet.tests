@@ -28,11 +28,11 @@ test "a free serpent sheds bands of equal area, and stops when it's tiny" {
   [only] = sheet.serpents else panic("there should be one serpent")
   expect only.phase == :tiny and 60.0 < only.length() <= 80.0
 
-  // It's 400 across, so it sheds every 400 × 11 / 60π = 23 ticks, and loses 60π in each tick.
-  expect only.interval == 23 and only.skins.all.size == 37
+  // It's 400 across, so it sheds every 400 × 16 / 60π = 34 ticks, and loses 60π in each tick.
+  expect only.interval == 34 and only.skins.all.size == 25
   for i in 1..only.skins.all.size {
     band = area(only.skins.all[i - 1].outline) - area(only.skins.all[i].outline)
-    expect band.is_near(23.0 * 30.0 * tau, 130.0)
+    expect band.is_near(34.0 * 30.0 * tau, 130.0)
   }
 }
 

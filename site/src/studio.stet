@@ -1,10 +1,14 @@
 // The page's state: the session on the sheet, and the clock that moves it.
 import ./examples { Example }
+import ./inks { Ink }
 import ./pace
+import ./patterns { Pattern }
 import ./session { Session }
 
 pub var session = Session(Example.coral.cues(Random.below(1_000_000)), :steadily)
 pub var is_paused = false
+pub var ink = Ink.verdigris
+pub var pattern = Pattern.scales
 
 pub live is_running = @session.is_running()
 

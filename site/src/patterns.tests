@@ -1,0 +1,35 @@
+import ./geometry { point }
+import ./helpers { circle }
+import ./sheet { Sheet }
+
+// The first two skins of a circle whose radius is 100.
+fn two_skins() -> (Skin, Skin) {
+  var sheet = Sheet()
+  sheet.draw(circle(500.0, 500.0, 100.0), :seldom)
+  while sheet.serpents[0].skins.all.size < 2 { sheet.tick() }
+  (sheet.serpents[0].skins.first(), sheet.serpents[0].skins.latest())
+}
+
+fn radius(at: Point) -> F64 { distance(at, point(500.0, 500.0)) }
+
+test "the marks go all round a skin, and reach back to the one before" {
+  (_, second) = two_skins()
+  marks = Pattern.teeth.marks(second)
+  expect marks.sum(mark => distance(mark.from, mark.to)).is_near(second.length, 2.0)
+  expect marks.all(
+    mark => radius(mark.from) < 95.0 and radius(mark.from + mark.back).is_near(100.0, 1.0)
+  )
+}
+
+test "the shape that was drawn has no marks" {
+  (first, _) = two_skins()
+  expect Pattern.all.all(pattern => pattern.path(first) == "")
+}
+
+test "each pattern has its own shape" {
+  mark = Mark { from: point(0.0, 0.0), to: point(10.0, 0.0), back: point(0.0, 20.0) }
+  expect Pattern.scales.shape(mark) == "M0.0,0.0C0.0,25.0 10.0,25.0 10.0,0.0"
+  expect Pattern.teeth.shape(mark) == "M0.0,0.0 5.0,19.0 10.0,0.0"
+  expect Pattern.hachures.shape(mark) == "M3.2,0.0 5.0,18.0 6.8,0.0"
+  expect Pattern.beads.shape(mark) == "M5.0,10.0m-7.2 0a7.2 7.2 0 1 0 14.4 0a7.2 7.2 0 1 0 -14.4 0"
+}
