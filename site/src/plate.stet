@@ -1,7 +1,7 @@
 // The sheet as it's shown. The print is a layer of its own, so that it isn't painted again each
 // time that a serpent moves.
+import ./figures { PinFigure, SerpentFigure }
 import ./geometry { sheet_size }
-import ./paths { closed_path }
 import ./impressions { impressions_of }
 import ./print { Print }
 import ./studio
@@ -15,14 +15,9 @@ pub view Plate() {
     </svg>
     <svg id="life" viewBox="0 0 {sheet_size} {sheet_size}" role="img" aria-label="The sheet">
       for i, serpent in studio.session.sheet.serpents key i {
-        <path
-          class="serpent"
-          d={closed_path(serpent.body.beads)}
-          fill="none"
-          stroke="#c2402a"
-          stroke-width="9"
-        />
+        <SerpentFigure beads={serpent.body.beads} ink={studio.ink}/>
       }
+      for i, pin in studio.session.sheet.pins key i { <PinFigure at={pin}/> }
     </svg>
   </div>
 }
