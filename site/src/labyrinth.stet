@@ -3,12 +3,12 @@ import math { tau }
 import random { Rng }
 import ./geometry { Point, midpoint, neighbors, polar }
 
-const rings = 4
-const sectors = 15
-const sectors_between_doors = 5
-const hall_radius = 150.0
-const ring_spacing = 80.0
-const half_corridor = 27.0
+const rings = 5
+const sectors = 18
+const sectors_between_doors = 6
+const hall_radius = 140.0
+const ring_spacing = 66.0
+const half_corridor = 22.0
 
 // A sector isn't wrapped, so that a corridor can run on past the top of the circle.
 data Room { ring: Int, sector: Int }

@@ -72,7 +72,7 @@ fn follows_stroke(ring: Loop, inked: Region) -> Bool {
 fn smoothed(ring: Loop) -> List<Point> {
   corners = ring.corners.map(region.position)
   var outline = corners
-  for _ in 0..12 {
+  for _ in 0..40 {
     outline = List.filled_by(corners.size, i => {
       (before, after) = neighbors(outline, i)
       offset = midpoint(outline[i], midpoint(before, after)) - corners[i]
