@@ -6,4 +6,4 @@
 .plate { position: relative; }
 .plate svg { display: block; width: 100%; }
 #print { will-change: transform; }
-#life { position: absolute; inset: 0; }
+#surface { position: absolute; inset: 0; cursor: crosshair; touch-action: none; }

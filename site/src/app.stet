@@ -1,9 +1,11 @@
+import widgets/toasts
 import ./examples { Example }
+import ./hand
 import ./plate { Plate }
 import ./studio
 
 view Page() {
-  <main class="studio dark">
+  <main class="studio dark" on.keydown.escape={hand.cancel()}>
     <header>
       <h1>"The Serpent Draws Tighter"</h1>
       for example in Example.all {
@@ -14,5 +16,6 @@ view Page() {
       </button>
     </header>
     <Plate/>
+    <toasts.ToastList/>
   </main>
 }

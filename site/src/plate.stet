@@ -2,22 +2,60 @@
 // time that a serpent moves.
 import ./figures { PinFigure, SerpentFigure }
 import ./geometry { sheet_size }
+import ./gesture { Gesture }
+import ./hand
 import ./impressions { impressions_of }
+import ./paths { open_path }
 import ./print { Print }
 import ./studio
 
 pub view Plate() {
   live impressions = impressions_of(studio.session.sheet.serpents)
+  live is_drawing = hand.gesture is some(gesture) and not gesture.is_tap()
 
-  <div class="plate">
+  <div
+    class="plate"
+    class.making-way={@is_drawing and studio.is_opening}
+    style.background-color={studio.ink.paper}
+  >
     <svg id="print" viewBox="0 0 {sheet_size} {sheet_size}" aria-hidden="true">
       <Print impressions={@impressions} ink={studio.ink} pattern={studio.pattern}/>
     </svg>
-    <svg id="life" viewBox="0 0 {sheet_size} {sheet_size}" role="img" aria-label="The sheet">
-      for i, serpent in studio.session.sheet.serpents key i {
-        <SerpentFigure beads={serpent.body.beads} ink={studio.ink}/>
-      }
-      for i, pin in studio.session.sheet.pins key i { <PinFigure at={pin}/> }
+    <svg
+      id="surface"
+      viewBox="0 0 {sheet_size} {sheet_size}"
+      role="img"
+      aria-label="The sheet"
+      on.pointerdown={hand.press(event)}
+      on.pointermove={hand.drag(event)}
+      on.pointerup={hand.release(event)}
+      on.pointercancel={hand.interrupt(event)}
+    >
+      <g id="figures">
+        for i, serpent in studio.session.sheet.serpents key i {
+          <SerpentFigure beads={serpent.body.beads} ink={studio.ink}/>
+        }
+        for i, pin in studio.session.sheet.pins key i { <PinFigure at={pin}/> }
+      </g>
+      if hand.gesture is some(gesture) { <WetStroke gesture={gesture}/> }
     </svg>
   </div>
+}
+
+// The dotted line shows how the stroke will be closed.
+view WetStroke(gesture: Gesture) {
+  live points = gesture.spots.map(spot => spot.point())
+  live stroke = open_path(@points)
+
+  <g class="wet-stroke" fill="none" stroke-linecap="round" stroke-linejoin="round">
+    <path d={@stroke} stroke={studio.ink.paper} stroke-width="11"/>
+    <path class="line" d={@stroke} stroke={studio.ink.body} stroke-width="7"/>
+    <path
+      class="closing"
+      d={open_path([@points[@points.size - 1], @points[0]])}
+      stroke={studio.ink.body}
+      stroke-width="4"
+      stroke-dasharray="0 12"
+    />
+  </g>
 }

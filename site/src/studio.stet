@@ -1,19 +1,26 @@
 // The page's state: the session on the sheet, and the clock that moves it.
+import widgets/toasts
 import ./examples { Example }
+import ./hand
 import ./inks { Ink }
+import ./notices
 import ./pace
 import ./patterns { Pattern }
-import ./session { Session }
+import ./session { Change, Session }
 
 pub var session = Session(Example.coral.cues(Random.below(1_000_000)), :steadily)
+
+// The page opens on an example, which makes way for the first stroke.
+pub var is_opening = true
 pub var is_paused = false
 pub var ink = Ink.verdigris
 pub var pattern = Pattern.scales
 
 pub live is_running = @session.is_running()
 
+// The serpents wait for a hand that's on the sheet, so that it can aim between them.
 task tighten {
-  run while @is_running and not @is_paused
+  run while @is_running and not @is_paused and hand.gesture is none
 
   var last_frame = await Window.next_frame()
   var ticks_due = 0.0
@@ -28,9 +35,21 @@ task tighten {
   }
 }
 
+pub fn make(change: Change) {
+  is_stroke = change is :draw(_)
+  var next = if is_stroke and @is_opening { Session([], @session.spacing) } else { copy @session }
+  if notices.refusal(change, next.sheet) is some(why) { return toasts.show(why) }
+  hatched = next.make(change)
+  if is_stroke and notices.after_stroke(hatched, next.sheet) is some(notice) { toasts.show(notice) }
+  if is_stroke and hatched == 0 { return }
+  @session = next
+  if is_stroke { @is_opening = false }
+}
+
 pub fn toggle_pause() { @is_paused = not @is_paused }
 
 pub fn show_example(example: Example) {
   @session = Session(example.cues(Random.below(1_000_000)), @session.spacing)
+  @is_opening = false
   @is_paused = false
 }

@@ -1,0 +1,33 @@
+// A stroke that's still being drawn. If it never goes anywhere, it's a tap.
+import ./geometry { Point, distance }
+import ./session { Change, Spot }
+import ./sheet { Sheet }
+
+// Points that are closer than this add nothing but the shaking of the hand.
+const least_step = 3.0
+
+// `slack` is how far a tap may wander, which is farther for a finger or on a small screen.
+pub type Gesture { pub readonly spots: List<Spot>, slack: F64 }
+  claim not @spots.is_empty()
+
+pub fn Gesture.new(at: Point, slack: F64) -> Gesture {
+  Gesture { spots: [Spot.nearest(at)], slack }
+}
+
+pub fn Gesture.extend(edit self, to: Point) {
+  spot = Spot.nearest(to)
+  if distance(@spots[@spots.size - 1].point(), spot.point()) >= least_step { @spots.push(spot) }
+}
+
+pub fn Gesture.is_tap(self) -> Bool {
+  @spots.all(spot => distance(spot.point(), @spots[0].point()) <= @slack)
+}
+
+// A tap pulls out the pin that it's on, or else puts one in.
+pub fn Gesture.meaning(self, sheet: Sheet) -> Change {
+  if not @is_tap() { return :draw(@spots) }
+  match sheet.pin_near(@spots[0].point(), 8.0 + @slack) {
+    some(pin) => :pull_pin(Spot.nearest(pin))
+    none => :add_pin(@spots[0])
+  }
+}

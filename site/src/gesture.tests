@@ -1,0 +1,25 @@
+import ./geometry { point }
+
+test "a tap pulls the nearest pin in reach, and otherwise adds one" {
+  var sheet = Sheet()
+  sheet.add_pin(point(100.0, 100.0))
+  sheet.add_pin(point(120.0, 100.0))
+  expect Gesture(point(112.0, 100.0), 8.0).meaning(sheet) == :pull_pin(Spot { x: 120, y: 100 })
+  expect Gesture(point(140.0, 100.0), 8.0).meaning(sheet) == :add_pin(Spot { x: 140, y: 100 })
+}
+
+test "a wobbly tap is a tap, but a loop that ends where it began isn't" {
+  var gesture = Gesture(point(100.0, 100.0), 8.0)
+  gesture.extend(point(105.0, 104.0))
+  expect gesture.is_tap()
+  gesture.extend(point(300.0, 100.0))
+  gesture.extend(point(100.0, 100.0))
+  expect not gesture.is_tap()
+}
+
+test "a stroke that leaves the sheet runs along its margin" {
+  var gesture = Gesture(point(100.0, 100.0), 8.0)
+  gesture.extend(point(-500.0, 2000.0))
+  gesture.extend(point(-600.0, 2100.0))
+  expect gesture.spots == [Spot { x: 100, y: 100 }, Spot { x: 20, y: 980 }]
+}

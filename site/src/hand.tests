@@ -1,0 +1,78 @@
+import test_tabs { css, open_tab, wait }
+import ./geometry { area, distance }
+import ./page_helpers { count, draw, open_with, points_of, square, surface, tap, trace_through }
+
+with test_tabs
+
+test "the first stroke replaces the opening example, and becomes a serpent of its own shape" {
+  tab = open_with([(200, 100), (600, 100), (600, 400), (200, 400)])
+  expect count(tab, ".serpent") == 1 and count(tab, ".wet-stroke") == 0
+  skin = points_of(tab, ".skin")
+  expect area(skin).is_near(400.0 * 300.0, 1500.0)
+  expect skin.all(at => 197.0 < at.x < 603.0 and 97.0 < at.y < 403.0)
+  expect points_of(tab, ".trunk").all(at => skin.has(at))
+
+  draw(tab, square(50, 900))
+  expect count(tab, ".serpent") == 2
+}
+
+test "a stroke that crosses itself is split before it moves, and the page says so" {
+  tab = open_with([(200, 300), (800, 700), (800, 300), (200, 700)])
+  expect count(tab, ".serpent") == 2 and count(tab, ".skin") == 2
+  expect tab.is_visible("Your stroke was split into 2 serpents.")
+}
+
+test "a stroke that's too thin is explained, and changes nothing" {
+  tab = open_tab("/")
+  before = points_of(tab, ".trunk").size
+  draw(tab, [(100, 100), (500, 500)])
+  expect tab.is_visible("That loop was too small or thin to hatch. Try a rounder one.")
+  expect points_of(tab, ".trunk").size == before
+}
+
+test "a tap puts in a pin, and another pulls it out" {
+  tab = open_with(square(200, 800))
+  tap(tab, 400, 600)
+  expect tab.attribute(css(".pin"), "transform") == "translate(400.0,600.0)"
+  tap(tab, 405, 595)
+  expect count(tab, ".pin") == 0
+}
+
+test "the serpents wait while a stroke is drawn, and Escape drops it" {
+  tab = open_with(square(400, 600))
+  trace_through(tab, square(200, 800))
+  expect distance(points_of(tab, ".closing")[0], point(200.0, 800.0)) < 2.0
+  wait(2s)
+  expect count(tab, ".skin") == 1
+
+  tab.press("escape")
+  tab.pointer_up()
+  wait(2s)
+  expect count(tab, ".serpent") == 1 and count(tab, ".skin") > 1 and count(tab, ".pin") == 0
+}
+
+test "a second finger is ignored, and a touch that's interrupted draws nothing" {
+  tab = open_with(square(100, 300))
+  tab.finger_down(surface(), 500.0, 500.0)
+  tab.finger_move(surface(), 800.0, 500.0)
+  tab.finger_down(surface(), 200.0, 700.0, finger: 2)
+  tab.finger_up(finger: 2)
+  tab.finger_move(surface(), 800.0, 800.0)
+  expect points_of(tab, ".line").all(at => at.x > 490.0)
+  tab.cancel_touch()
+  expect count(tab, ".serpent") == 1 and count(tab, ".pin") == 0 and count(tab, ".line") == 0
+}
+
+test "a right click does nothing" {
+  tab = open_with(square(100, 300))
+  tab.right_click(surface())
+  expect count(tab, ".pin") == 0 and count(tab, ".line") == 0
+}
+
+test "the page says when the pins have run out" {
+  tab = open_with(square(100, 300))
+  tab.click("Pause")
+  for i in 0..61 { tap(tab, 100 + 50 * (i % 16), 400 + 50 * (i / 16)) }
+  expect count(tab, ".pin") == 60
+  expect tab.is_visible("All 60 pins are in. Tap one to pull it out.")
+}

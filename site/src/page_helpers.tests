@@ -1,0 +1,42 @@
+// Ways to use the page in a test, and to read its drawings back.
+import test_tabs { BrowserTab, css, open_tab }
+import ./geometry { Point, point }
+
+pub fn surface() -> Text { css("#surface") }
+
+pub fn square(from: Int, to: Int) -> List<(Int, Int)> {
+  [(from, from), (to, from), (to, to), (from, to)]
+}
+
+// Draws through the corners, and leaves the button down.
+pub fn trace_through(tab: BrowserTab, corners: [(Int, Int)]) {
+  for i, (x, y) in corners {
+    tab.point_at(surface(), F64(x), F64(y))
+    if i == 0 { tab.pointer_down() }
+  }
+}
+
+pub fn draw(tab: BrowserTab, corners: [(Int, Int)]) {
+  trace_through(tab, corners)
+  tab.pointer_up()
+}
+
+pub fn tap(tab: BrowserTab, x: Int, y: Int) { draw(tab, [(x, y)]) }
+
+// A page with just this stroke on it.
+pub fn open_with(corners: [(Int, Int)]) -> BrowserTab {
+  tab = open_tab("/")
+  tab.set_frame_rate(20)
+  draw(tab, corners)
+  tab
+}
+
+pub fn count(tab: BrowserTab, selector: Str) -> Int { tab.count(css(selector)) }
+
+pub fn points_of(tab: BrowserTab, selector: Str) -> List<Point> {
+  path = tab.attribute(css(selector), "d") else panic("that isn't a path")
+  path.replace("M", "").replace("Z", "").split(' ').list().map(pair => {
+    (x, y) = pair.cut(',')
+    point(x.to_float() else panic("no x"), (y else "").to_float() else panic("no y"))
+  })
+}
