@@ -1,9 +1,110 @@
 @import "stet/look";
 
-@palette { color: #d9a441; gray: warm }
+@palette { color: #e0b050; gray: warm }
 
-.studio { display: grid; grid-template-columns: 16rem min(100dvh, 60rem); }
-.plate { position: relative; }
+:root {
+  --font-heading: "Iowan Old Style", "Palatino Linotype", Palatino, Georgia, "Liberation Serif", serif;
+  --gold: #e8c477;
+  --night: #101a1c;
+  --panel: #ffffff0d;
+  --rule: #ffffff1f;
+  background: var(--night);
+}
+
+body { background: radial-gradient(ellipse at 50% 40%, #1d3034, var(--night) 75%); }
+
+/* The frame: one column on a phone, and the sheet between two panels on a wide screen. */
+
+.studio {
+  display: grid;
+  gap: 1.25rem;
+  max-width: 46rem;
+  min-height: 100dvh;
+  margin-inline: auto;
+  padding: 1rem 0.75rem 2rem;
+  align-content: start;
+  background: none;
+}
+
+.studio > * { min-width: 0; }
+
+@media (min-width: 68rem) {
+  .studio {
+    --sheet: max(30rem, min(100dvh - 7.75rem, 100vw - 38rem));
+    grid-template: "header stage ledger" auto "controls stage ledger" 1fr / 16rem var(--sheet) 15rem;
+    justify-content: center;
+    align-content: center;
+    gap: 1.25rem 1.75rem;
+    max-width: none;
+    padding: 0.75rem 1rem;
+  }
+
+  .studio > header { grid-area: header; padding-top: 1.9rem; }
+  .stage { grid-area: stage; }
+  .controls { grid-area: controls; }
+}
+
+h1 { margin: 0 0 0.6rem; font-size: 2.1rem; font-weight: 400; line-height: 1.05; letter-spacing: -0.01em; }
+h1 em { color: var(--gold); white-space: nowrap; }
+.studio > header p { margin: 0; color: var(--muted-foreground); line-height: 1.45; }
+
+h2, legend {
+  margin: 0 0 0.5rem;
+  padding: 0;
+  color: var(--muted-foreground);
+  font: 600 0.7rem var(--font-sans);
+  letter-spacing: 0.09em;
+  text-transform: uppercase;
+}
+
+/* The sheet */
+
+.stage { display: grid; gap: 0.6rem; align-content: start; }
+.hint { margin: 0; color: var(--gold); font: italic 1.1rem/1.6rem var(--font-heading); text-align: center; }
+
+@media (max-width: 34rem) {
+  /* It keeps room for two lines, so that the sheet doesn't jump when the words change. */
+  .hint { display: grid; align-items: end; min-height: 2.6rem; font-size: 1rem; line-height: 1.3rem; }
+}
+
+.plate { position: relative; box-shadow: 0 1rem 3rem #0009; user-select: none; }
 .plate svg { display: block; width: 100%; }
 #print { will-change: transform; }
 #surface { position: absolute; inset: 0; cursor: crosshair; touch-action: none; }
+#print, #figures { transition: opacity 0.25s; }
+.making-way :is(#print, #figures) { opacity: 0.08; }
+.pin { cursor: pointer; }
+
+.toolbar { display: flex; flex-wrap: wrap; justify-content: space-between; gap: 0.5rem; }
+.toolbar .row { --gap: 0.25rem; }
+.pause { min-width: 5.75rem; }
+
+/* The choices */
+
+.controls { display: grid; gap: 1.25rem; align-content: start; }
+fieldset { display: block; min-width: 0; margin: 0; padding: 0; border: 0; }
+.segmented { background: var(--panel); }
+.controls .segmented { display: flex; width: 100%; }
+.controls .segmented button { flex: auto; padding-inline: 0.3rem; font-size: 0.82rem; }
+
+.examples { display: grid; grid-template-columns: repeat(auto-fit, minmax(4.75rem, 1fr)); gap: 0.4rem; }
+
+.examples button {
+  display: grid;
+  justify-items: center;
+  gap: 0.2rem;
+  padding: 0.5rem 0 0.35rem;
+  border-radius: var(--radius);
+  background: var(--panel);
+  font-size: 0.8rem;
+}
+
+.examples button:hover { background: var(--rule); }
+.examples svg { width: 3.4rem; height: 3.4rem; }
+.examples path { fill: #6fb59033; stroke: #8fcfae; stroke-width: 18; stroke-linejoin: round; }
+.examples circle { fill: var(--gold); }
+
+.inks { display: flex; gap: 0.55rem; }
+.inks button { width: auto; padding: 3px; border-radius: 50%; }
+.inks button[aria-pressed="true"] { box-shadow: 0 0 0 2px var(--gold); }
+.inks svg { display: block; width: 2.3rem; height: 2.3rem; }

@@ -1,21 +1,26 @@
 import widgets/toasts
-import ./examples { Example }
+import widgets/tooltips
+import ./controls { Controls }
 import ./hand
 import ./plate { Plate }
 import ./studio
+import ./toolbar { Toolbar }
 
 view Page() {
   <main class="studio dark" on.keydown.escape={hand.cancel()}>
     <header>
-      <h1>"The Serpent Draws Tighter"</h1>
-      for example in Example.all {
-        <button on.click={studio.show_example(example)}>{example.label}</button>
-      }
-      <button on.click={studio.toggle_pause()}>
-        if studio.is_paused { "Play" } else { "Pause" }
-      </button>
+      <h1>"The Serpent " <em>"Draws Tighter"</em></h1>
+      <p>
+        "Draw a loop, as tangled as you like. It will swallow its tail, moving fastest where it bends most, and shed its skins into a print."
+      </p>
     </header>
-    <Plate/>
+    <section class="stage" aria-label="Drawing">
+      <p class="hint" role="status">{studio.hint}</p>
+      <Plate/>
+      <Toolbar/>
+    </section>
+    <Controls/>
     <toasts.ToastList/>
+    <tooltips.Tooltips/>
   </main>
 }

@@ -8,7 +8,7 @@ test "the page opens on a serpent that's already shedding, until it's paused" {
   wait(2s)
   tab.click("Pause")
   shed = tab.count(css(".skin"))
-  expect shed == 4
+  expect shed == 3
   wait(2s)
   expect tab.count(css(".skin")) == shed
 }

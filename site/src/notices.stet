@@ -1,4 +1,4 @@
-// What the page says when a change didn't do the obvious thing.
+// What the page says about the sheet, and about a change that didn't do the obvious thing.
 import ./session { Change }
 import ./sheet { Sheet, most_pins, most_serpents }
 
@@ -24,4 +24,26 @@ pub fn after_stroke(hatched: Int, sheet: Sheet) -> Text? {
 
   if hatched > 1 { return "Your stroke was split into {hatched} serpents." }
   none
+}
+
+// The line above the sheet, which suggests what to try next.
+pub fn hint(sheet: Sheet, is_opening: Bool, is_paused: Bool) -> Str {
+  if is_opening {
+    return "Drag on the sheet to draw your own loop. Tap it to put in a pin."
+  }
+
+  if sheet.serpents.is_empty() {
+    return "Drag on the sheet to draw a loop. Let go, and it hatches."
+  }
+
+  if is_paused {
+    return "Paused. Add loops and pins at your leisure, and then press Play."
+  }
+
+  if sheet.is_moving() {
+    return "Tap to put a pin in its way, or draw another loop inside it."
+  }
+
+  if sheet.serpents.any(it => it.phase == :held) { return "Held tight. Tap a pin to pull it out." }
+  "The print is finished. Draw over it, or clear the sheet."
 }

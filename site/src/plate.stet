@@ -7,6 +7,7 @@ import ./hand
 import ./impressions { impressions_of }
 import ./paths { open_path }
 import ./print { Print }
+import ./settings
 import ./studio
 
 pub view Plate() {
@@ -16,10 +17,10 @@ pub view Plate() {
   <div
     class="plate"
     class.making-way={@is_drawing and studio.is_opening}
-    style.background-color={studio.ink.paper}
+    style.background-color={settings.ink.paper}
   >
     <svg id="print" viewBox="0 0 {sheet_size} {sheet_size}" aria-hidden="true">
-      <Print impressions={@impressions} ink={studio.ink} pattern={studio.pattern}/>
+      <Print impressions={@impressions} ink={settings.ink} pattern={settings.pattern}/>
     </svg>
     <svg
       id="surface"
@@ -33,7 +34,7 @@ pub view Plate() {
     >
       <g id="figures">
         for i, serpent in studio.session.sheet.serpents key i {
-          <SerpentFigure beads={serpent.body.beads} ink={studio.ink}/>
+          <SerpentFigure beads={serpent.body.beads} ink={settings.ink}/>
         }
         for i, pin in studio.session.sheet.pins key i { <PinFigure at={pin}/> }
       </g>
@@ -48,12 +49,12 @@ view WetStroke(gesture: Gesture) {
   live stroke = open_path(@points)
 
   <g class="wet-stroke" fill="none" stroke-linecap="round" stroke-linejoin="round">
-    <path d={@stroke} stroke={studio.ink.paper} stroke-width="11"/>
-    <path class="line" d={@stroke} stroke={studio.ink.body} stroke-width="7"/>
+    <path d={@stroke} stroke={settings.ink.paper} stroke-width="11"/>
+    <path class="line" d={@stroke} stroke={settings.ink.body} stroke-width="7"/>
     <path
       class="closing"
       d={open_path([@points[@points.size - 1], @points[0]])}
-      stroke={studio.ink.body}
+      stroke={settings.ink.body}
       stroke-width="4"
       stroke-dasharray="0 12"
     />

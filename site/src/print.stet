@@ -43,7 +43,7 @@ view Band(skin: Frozen<Skin>, color: Color, pattern: Pattern) {
   live edge = color.deepened(0.4)
   live mark = color.contrasted(pattern.contrast)
 
-  <g stroke="rgb({@edge.red} {@edge.green} {@edge.blue})">
+  <g class="band" stroke="rgb({@edge.red} {@edge.green} {@edge.blue})">
     <path class="skin" d={@outline} fill="rgb({color.red} {color.green} {color.blue})"/>
     <path
       class="marks"

@@ -2,21 +2,19 @@
 import widgets/toasts
 import ./examples { Example }
 import ./hand
-import ./inks { Ink }
 import ./notices
-import ./pace
-import ./patterns { Pattern }
-import ./session { Change, Session }
+import ./serpent { Spacing }
+import ./session { Change, Cue, Session }
+import ./settings
 
 pub var session = Session(Example.coral.cues(Random.below(1_000_000)), :steadily)
 
 // The page opens on an example, which makes way for the first stroke.
 pub var is_opening = true
 pub var is_paused = false
-pub var ink = Ink.verdigris
-pub var pattern = Pattern.scales
 
 pub live is_running = @session.is_running()
+pub live hint = notices.hint(@session.sheet, @is_opening, @is_paused)
 
 // The serpents wait for a hand that's on the sheet, so that it can aim between them.
 task tighten {
@@ -26,7 +24,7 @@ task tighten {
   var ticks_due = 0.0
   loop {
     now = await Window.next_frame()
-    ticks_due += pace.ticks_in(now - last_frame, @session.sheet)
+    ticks_due += settings.speed.ticks_in(now - last_frame, @session.sheet)
     last_frame = now
     while ticks_due >= 1.0 {
       @session.advance()
@@ -48,8 +46,24 @@ pub fn make(change: Change) {
 
 pub fn toggle_pause() { @is_paused = not @is_paused }
 
+fn start_over(cues: [Cue], spacing: Spacing) { @session = Session(cues, spacing) }
+
+pub fn replay() {
+  start_over(copy @session.cues, @session.spacing)
+  @is_paused = false
+}
+
+pub fn set_spacing(spacing: Spacing) {
+  if spacing != @session.spacing { start_over(copy @session.cues, spacing) }
+}
+
 pub fn show_example(example: Example) {
-  @session = Session(example.cues(Random.below(1_000_000)), @session.spacing)
+  start_over(example.cues(Random.below(1_000_000)), @session.spacing)
   @is_opening = false
   @is_paused = false
+}
+
+pub fn clear() {
+  start_over([], @session.spacing)
+  @is_opening = false
 }

@@ -1,0 +1,80 @@
+// The choices beside the sheet.
+import ./examples { Example }
+import ./geometry { sheet_size }
+import ./inks { Ink }
+import ./paths { closed_path }
+import ./patterns { Pattern }
+import ./serpent { Spacing }
+import ./settings
+import ./studio
+
+pub view Controls() {
+  <div class="controls">
+    <Choices title="Start from" class="examples">
+      for example in Example.all {
+        <button class="plain" on.click={studio.show_example(example)}>
+          <Thumbnail example={example}/>
+          {example.label}
+        </button>
+      }
+    </Choices>
+    <Choices title="Ink" class="inks">
+      for ink in Ink.all {
+        <button
+          class="plain"
+          aria-label={ink.label}
+          data-tip={ink.label}
+          aria-pressed={settings.ink == ink}
+          on.click={settings.set_ink(ink)}
+        >
+          <Swatch ink={ink}/>
+        </button>
+      }
+    </Choices>
+    <Choices title="Skin pattern" class="segmented">
+      for pattern in Pattern.all {
+        <button aria-pressed={settings.pattern == pattern} on.click={settings.set_pattern(pattern)}>
+          {pattern.label}
+        </button>
+      }
+    </Choices>
+    <Choices title="Shed (starts the print again)" class="segmented">
+      for spacing in Spacing.all {
+        <button
+          aria-pressed={studio.session.spacing == spacing}
+          on.click={studio.set_spacing(spacing)}
+        >
+          {spacing.label}
+        </button>
+      }
+    </Choices>
+  </div>
+}
+
+view Choices(title: Str, children: view(), ...div) {
+  <fieldset>
+    <legend>{title}</legend>
+    <div ...>children()</div>
+  </fieldset>
+}
+
+view Thumbnail(example: Example) {
+  <svg viewBox="0 0 {sheet_size} {sheet_size}" aria-hidden="true">
+    for i, cue in example.cues(3) key i {
+      match cue.change {
+        :draw(stroke) => <path d={closed_path(stroke.map(spot => spot.point()))}/>
+        :add_pin(spot) | :pull_pin(spot) => <circle cx={spot.x} cy={spot.y} r="30"/>
+      }
+    }
+  </svg>
+}
+
+view Swatch(ink: Ink) {
+  <svg viewBox="-20 -20 40 40" aria-hidden="true">
+    <circle r="20" fill={ink.paper}/>
+    for ring in 0..5 {
+      color = ink.shade(F64(ring) / 4.0)
+      <circle r={17 - 3 * ring} fill="rgb({color.red} {color.green} {color.blue})"/>
+    }
+  </svg>
+}

@@ -1,0 +1,36 @@
+// The buttons under the sheet.
+import icons { Icon }
+import ./pace { Speed }
+import ./settings
+import ./studio
+
+pub view Toolbar() {
+  live is_blank = studio.session.cues.is_empty()
+
+  <div class="toolbar">
+    <div class="row">
+      <button class="pause" on.click={studio.toggle_pause()}>
+        if studio.is_paused {
+          <Icon name={icons.play}/>"Play"
+        } else {
+          <Icon name={icons.pause}/>"Pause"
+        }
+      </button>
+      <button class="ghost" disabled={@is_blank} on.click={studio.replay()}>
+        <Icon name={icons.rotate_ccw}/>"Replay"
+      </button>
+    </div>
+    <div class="segmented" role="group" aria-label="Speed">
+      for speed in Speed.all {
+        <button aria-pressed={settings.speed == speed} on.click={settings.set_speed(speed)}>
+          {speed.label}
+        </button>
+      }
+    </div>
+    <div class="row">
+      <button class="ghost" disabled={@is_blank} on.click={studio.clear()}>
+        <Icon name={icons.eraser}/>"Clear"
+      </button>
+    </div>
+  </div>
+}
