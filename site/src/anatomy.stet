@@ -18,7 +18,7 @@ pub data Anatomy {
 
 pub fn anatomy_of(beads: [Point]) -> Anatomy {
   length = perimeter(beads)
-  scale = (length / 400.0).sqrt().clamp(0.5, 1.0)
+  scale = (length / 500.0).sqrt().clamp(0.4, 1.0)
   tail = last_stretch(beads, min(tail_length, length / 3.0))
   facing = last_stretch(beads, head_length * scale)[0] - beads[0]
   Anatomy {

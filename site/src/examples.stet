@@ -1,12 +1,12 @@
 // Ready-made drawings. Each seed gives a different one of its kind.
 import math { pi, tau }
 import random { Rng }
-import ./geometry { Point, polar, sheet_size }
+import ./geometry { Point, distance, polar, sheet_size }
 import ./labyrinth
 import ./session { Change, Cue, Spot }
 
 pub table Example | label: Str {
-  coral           | "Coral"
+  surf            | "Surf"
   labyrinth       | "Labyrinth"
   spiral          | "Spiral"
   knot            | "Knot"
@@ -17,7 +17,7 @@ pub table Example | label: Str {
 pub fn Example.cues(self, seed: Int) -> List<Cue> {
   var rng = random.new(seed)
   changes: List<Change> = match self {
-    :coral => [stroke(coral(edit rng))]
+    :surf => [stroke(surf(edit rng))]
     :labyrinth => [stroke(labyrinth.outline(edit rng))]
     :spiral => [stroke(spiral(edit rng))]
     :knot => [stroke(knot(edit rng))]
@@ -37,16 +37,22 @@ fn round_once(count: Int, at_angle: fn(F64) -> Point) -> List<Point> {
   List.filled_by(count, i => at_angle(tau * F64(i) / F64(count)))
 }
 
-// Arms of uneven length, which all curl the same way.
-fn coral(edit rng: Rng) -> List<Point> {
-  arms = F64(rng.between(7, 9))
-  (first, second) = (tau * rng.float(), tau * rng.float())
-  round_once(720, angle => {
-    arm = 0.5
-      + 0.5 * (1.7 * (arms * angle + 0.9 * (2.0 * angle + first).sin()).sin()).tanh() / 0.935
-    radius = 190.0 + arm * (240.0 + 30.0 * (3.0 * angle + second).sin())
-    polar(radius, angle + 0.3 * (radius / 75.0 + first).sin() + radius / 420.0)
-  })
+// A circle that's stirred at points round its edge, as in marbling. Stirring never makes a
+// crossing.
+fn surf(edit rng: Rng) -> List<Point> {
+  count = rng.between(5, 7)
+  var outline = round_once(1600, angle => polar(345.0, angle))
+  for center in round_once(count, angle => polar(345.0, angle - pi / 2.0)) {
+    (reach, twist) = (170.0 + 10.0 * rng.float(), 6.4 + 2.0 * rng.float())
+    outline = outline.map(at => stirred(at, center, reach, twist))
+  }
+
+  outline
+}
+
+fn stirred(at: Point, center: Point, reach: F64, twist: F64) -> Point {
+  nearness = max(1.0 - distance(at, center) / reach, 0.0)
+  center + (at - center).rotate(polar(1.0, twist * nearness * nearness * (3.0 - 2.0 * nearness)))
 }
 
 // Arms that wind out from a round middle.
@@ -80,9 +86,9 @@ fn nest(edit rng: Rng) -> List<Change> {
 // A flower with a pin in each petal, and another in each bay.
 fn snare(edit rng: Rng) -> List<Change> {
   petals = rng.between(5, 7)
-  var changes: List<Change> = [stroke(flower(320.0, 145.0, petals, -pi / 2.0))]
+  var changes: List<Change> = [stroke(flower(295.0, 175.0, petals, -pi / 2.0))]
   for i in 0..2 * petals {
-    radius = if i % 2 == 0 { 330.0 } else { 205.0 }
+    radius = if i % 2 == 0 { 255.0 } else { 145.0 }
     changes.push(:add_pin(centered(polar(radius, pi * F64(i) / F64(petals) - pi / 2.0))))
   }
 

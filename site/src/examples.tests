@@ -9,7 +9,7 @@ test "each example hatches what its name promises" {
 
 test "each example plays out without a crossing, and only the snare is held" {
   set_time_limit(120s)
-  example = each(Example.coral, :labyrinth, :spiral, :knot, :nest, :snare)
+  example = each(Example.surf, :labyrinth, :spiral, :knot, :nest, :snare)
   var session = Session(example.cues(1), :steadily)
   for tick in 0..5000 {
     session.advance()

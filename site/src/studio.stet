@@ -7,7 +7,7 @@ import ./serpent { Spacing }
 import ./session { Change, Cue, Session }
 import ./settings
 
-pub var session = Session(Example.coral.cues(Random.below(1_000_000)), :steadily)
+pub var session = Session(Example.surf.cues(Random.below(1_000_000)), :steadily)
 
 // The page opens on an example, which makes way for the first stroke.
 pub var is_opening = true
