@@ -42,6 +42,7 @@ body { background: radial-gradient(ellipse at 50% 40%, #1d3034, var(--night) 75%
   .studio > header { grid-area: header; padding-top: 1.9rem; }
   .stage { grid-area: stage; }
   .controls { grid-area: controls; }
+  .ledger { grid-area: ledger; padding-top: 2.2rem; }
 }
 
 h1 { margin: 0 0 0.6rem; font-size: 2.1rem; font-weight: 400; line-height: 1.05; letter-spacing: -0.01em; }
@@ -108,3 +109,36 @@ fieldset { display: block; min-width: 0; margin: 0; padding: 0; border: 0; }
 .inks button { width: auto; padding: 3px; border-radius: 50%; }
 .inks button[aria-pressed="true"] { box-shadow: 0 0 0 2px var(--gold); }
 .inks svg { display: block; width: 2.3rem; height: 2.3rem; }
+
+/* The ledger */
+
+.ledger { display: grid; gap: 1.5rem; align-content: start; }
+.ledger p { margin: 0; }
+.serpents ul { display: grid; gap: 0.3rem; max-height: 14.6rem; margin: 0; padding: 0; overflow-y: auto; list-style: none; }
+
+.serpents button {
+  display: grid;
+  grid-template-columns: 1fr auto;
+  align-items: baseline;
+  width: 100%;
+  padding: 0.4rem 0.65rem;
+  border-radius: var(--radius);
+  outline-offset: -2px;
+  text-align: start;
+}
+
+.serpents button:hover, .serpents button[aria-pressed="true"] { background: var(--panel); }
+.serpents button[aria-pressed="true"] { box-shadow: inset 2px 0 var(--gold); }
+.serpents .name { font: 1.1rem var(--font-heading); }
+.serpents small { color: var(--muted-foreground); }
+.serpents .length, .phase { text-align: end; }
+.phase { font-size: 0.78rem; }
+.phase-tightening { color: #8fcfae; }
+.phase-held { color: var(--gold); }
+.phase-tiny { color: var(--muted-foreground); }
+
+.skins { display: grid; gap: 0.25rem; }
+.skins svg { width: 100%; height: 6.5rem; border-bottom: 1px solid var(--rule); }
+.skins .traced { fill: #fff; }
+.skins input { width: 100%; margin: 0; }
+.reading { display: flex; justify-content: space-between; }

@@ -2,6 +2,7 @@ import widgets/toasts
 import widgets/tooltips
 import ./controls { Controls }
 import ./hand
+import ./ledger { Ledger }
 import ./plate { Plate }
 import ./studio
 import ./toolbar { Toolbar }
@@ -20,6 +21,7 @@ view Page() {
       <Toolbar/>
     </section>
     <Controls/>
+    <aside class="ledger"><Ledger/></aside>
     <toasts.ToastList/>
     <tooltips.Tooltips/>
   </main>

@@ -11,16 +11,19 @@ pub data Impression {
   skins: List<Frozen<Skin>>,
 }
 
+pub fn impression_of(serpent: Serpent, index: Int) -> Impression {
+  Impression {
+    number: index + 1,
+    width: serpent.width,
+    full_count: serpent.full_count(),
+    is_finished: serpent.phase != :tightening,
+    skins: serpent.skins.all,
+  }
+}
+
 // The widest come first, so that they don't cover those nested inside them.
 pub fn impressions_of(serpents: [Serpent]) -> List<Impression> {
-  var all = List.filled_by(serpents.size, i => Impression {
-    number: i + 1,
-    width: serpents[i].width,
-    full_count: serpents[i].full_count(),
-    is_finished: serpents[i].phase != :tightening,
-    skins: serpents[i].skins.all,
-  })
-
+  var all = List.filled_by(serpents.size, i => impression_of(serpents[i], i))
   all.sort_with((a, b) => a.width > b.width)
   all
 }

@@ -5,7 +5,8 @@ import ./geometry { sheet_size }
 import ./gesture { Gesture }
 import ./hand
 import ./impressions { impressions_of }
-import ./paths { open_path }
+import ./inspector
+import ./paths { closed_path, open_path }
 import ./print { Print }
 import ./settings
 import ./studio
@@ -32,6 +33,7 @@ pub view Plate() {
       on.pointerup={hand.release(event)}
       on.pointercancel={hand.interrupt(event)}
     >
+      if inspector.traced is some(skin) { <Tracing outline={closed_path(skin.outline)}/> }
       <g id="figures">
         for i, serpent in studio.session.sheet.serpents key i {
           <SerpentFigure beads={serpent.body.beads} ink={settings.ink}/>
@@ -41,6 +43,13 @@ pub view Plate() {
       if hand.gesture is some(gesture) { <WetStroke gesture={gesture}/> }
     </svg>
   </div>
+}
+
+view Tracing(outline: Str) {
+  <g fill="none" stroke-linejoin="round">
+    <path d={outline} stroke="#1d1210" stroke-width="7"/>
+    <path class="tracing" d={outline} stroke="#fff" stroke-width="3.5"/>
+  </g>
 }
 
 // The dotted line shows how the stroke will be closed.

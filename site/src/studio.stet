@@ -2,6 +2,7 @@
 import widgets/toasts
 import ./examples { Example }
 import ./hand
+import ./inspector
 import ./notices
 import ./serpent { Spacing }
 import ./session { Change, Cue, Session }
@@ -41,12 +42,18 @@ pub fn make(change: Change) {
   if is_stroke and notices.after_stroke(hatched, next.sheet) is some(notice) { toasts.show(notice) }
   if is_stroke and hatched == 0 { return }
   @session = next
-  if is_stroke { @is_opening = false }
+  if is_stroke {
+    @is_opening = false
+    inspector.choose_serpent(@session.sheet.serpents.size - hatched)
+  }
 }
 
 pub fn toggle_pause() { @is_paused = not @is_paused }
 
-fn start_over(cues: [Cue], spacing: Spacing) { @session = Session(cues, spacing) }
+fn start_over(cues: [Cue], spacing: Spacing) {
+  @session = Session(cues, spacing)
+  inspector.choose_serpent(0)
+}
 
 pub fn replay() {
   start_over(copy @session.cues, @session.spacing)

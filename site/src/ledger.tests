@@ -1,0 +1,88 @@
+import test_tabs { BrowserTab, css, open_tab, wait }
+import ./geometry { perimeter }
+import ./page_helpers { count, draw, open_with, points_of, square, tap }
+
+with test_tabs
+
+// The length that an element shows, in millimeters.
+fn length_in(tab: BrowserTab, selector: Str) -> F64 {
+  10.0
+    * (tab.texts(css(selector))[0].replace(" cm", "").to_float() else panic("that isn't a length"))
+}
+
+fn skin_on_sheet(tab: BrowserTab, number: Int) -> F64 {
+  perimeter(points_of(tab, ".band:nth-child({number}) .skin"))
+}
+
+test "each serpent's row says what it's doing, from hatching to being held and let go" {
+  tab = open_with(square(350, 650))
+  draw(tab, square(50, 150))
+  tap(tab, 400, 500)
+  tap(tab, 600, 500)
+  expect tab.texts(css(".name")) == ["Ouroboros", "Jörmungandr"]
+  expect tab.texts(css(".phase")) == ["Tightening", "Tightening"]
+  expect tab.texts(css(".count")) == ["1 skin", "1 skin"]
+  expect length_in(tab, "li:first-child .length").is_near(1200.0, 10.0)
+
+  tab.click("Fast")
+  wait(8s)
+  expect tab.texts(css(".phase")) == ["Held tight", "Tiny"]
+  expect tab.is_visible("Held tight. Tap a pin to pull it out.")
+
+  // There and back between the pins is 400, and once round a pin is about 73.
+  expect length_in(tab, "li:first-child .length").is_near(473.0, 5.0)
+  expect tab.texts(css(".count"))[0]
+    == "{count(tab, "#print .impression:nth-of-type(1) .skin")} skins"
+
+  tap(tab, 600, 500)
+  expect tab.texts(css(".phase")) == ["Tightening", "Tiny"]
+  wait(3s)
+  expect tab.texts(css(".phase")) == ["Tiny", "Tiny"]
+  expect tab.is_visible("The print is finished. Draw over it, or clear the sheet.")
+}
+
+test "the slider, the chart and the sheet agree on every skin, and each is shorter than the last" {
+  tab = open_with(square(400, 600))
+  tab.click("Fast")
+  wait(3s)
+  expect count(tab, ".skins rect") == 13
+  for number in 1..=13 {
+    tab.type("Trace a skin", "{number}")
+    length = skin_on_sheet(tab, number)
+    expect tab.is_visible("Skin {number} of 13")
+    expect length_in(tab, ".reading .number").is_near(length, 1.0)
+    bar = tab.attribute(css(".skins rect:nth-child({number})"), "height") else ""
+    expect (bar.to_float() else 0.0).is_near(100.0 * length / skin_on_sheet(tab, 1), 0.2)
+    if number > 1 { expect length < skin_on_sheet(tab, number - 1) }
+  }
+}
+
+test "a traced skin is picked out on the sheet, until the slider goes back to the end" {
+  tab = open_with(square(400, 600))
+  wait(2s)
+  tab.type("Trace a skin", "2")
+  wait(6s)
+  expect tab.is_visible("Skin 2 of 13")
+  expect points_of(tab, ".tracing") == points_of(tab, ".band:nth-child(2) .skin")
+  tab.type("Trace a skin", "13")
+  expect count(tab, ".tracing") == 0
+}
+
+test "the slider follows the latest skin" {
+  tab = open_tab("/")
+  wait(2s)
+  expect tab.value("Trace a skin") == "{count(tab, ".skin")}"
+}
+
+test "the chart shows the serpent that's chosen, and starts afresh with a new sheet" {
+  tab = open_tab("/")
+  tab.click("Nest")
+  tab.click(css(".serpents li:nth-child(3) button"))
+  expect tab.texts(css(".skins h2")) == ["Mehen’s skins"]
+  expect length_in(tab, ".reading .number") == length_in(tab, "li:nth-child(3) .length")
+  tab.click("Spiral")
+  expect tab.texts(css(".skins h2")) == ["Ouroboros’s skins"]
+  tab.click("Clear")
+  expect count(tab, ".skins") == 0
+    and tab.is_visible("None yet. Each loop that you draw is listed here.")
+}
