@@ -1,14 +1,14 @@
 import widgets/toasts
 import widgets/tooltips
+import ./commands
 import ./controls { Controls }
-import ./hand
 import ./ledger { Ledger }
 import ./plate { Plate }
 import ./studio
 import ./toolbar { Toolbar }
 
 view Page() {
-  <main class="studio dark" on.keydown.escape={hand.cancel()}>
+  <main class="studio dark" on.keydown={commands.hear(event)}>
     <header>
       <h1>"The Serpent " <em>"Draws Tighter"</em></h1>
       <p>

@@ -41,9 +41,9 @@ fn round_once(count: Int, at_angle: fn(F64) -> Point) -> List<Point> {
 // crossing.
 fn surf(edit rng: Rng) -> List<Point> {
   count = rng.between(5, 7)
-  var outline = round_once(1600, angle => polar(345.0, angle))
-  for center in round_once(count, angle => polar(345.0, angle - pi / 2.0)) {
-    (reach, twist) = (170.0 + 10.0 * rng.float(), 6.4 + 2.0 * rng.float())
+  var outline = round_once(1600, angle => polar(320.0, angle))
+  for center in round_once(count, angle => polar(320.0, angle - pi / 2.0)) {
+    (reach, twist) = (192.0 + 10.0 * rng.float(), 6.4 + 2.0 * rng.float())
     outline = outline.map(at => stirred(at, center, reach, twist))
   }
 

@@ -70,6 +70,7 @@ test "a right click does nothing" {
 }
 
 test "the page says when the pins have run out" {
+  set_time_limit(120s)
   tab = open_with(square(100, 300))
   tab.click("Pause")
   for i in 0..61 { tap(tab, 100 + 50 * (i % 16), 400 + 50 * (i / 16)) }

@@ -1,4 +1,5 @@
 // The page's state: the session on the sheet, and the clock that moves it.
+import extra/undo
 import widgets/toasts
 import ./examples { Example }
 import ./hand
@@ -14,6 +15,13 @@ pub var session = Session(Example.surf.cues(Random.below(1_000_000)), :steadily)
 pub var is_opening = true
 pub var is_paused = false
 
+// Undo goes back to the moment before a change, with the serpents where they were then.
+data Snapshot { session: Session, is_opening: Bool }
+
+var history = undo.History<Snapshot>.new(max_steps: 50)
+
+pub live can_undo = @history.can_undo()
+pub live can_redo = @history.can_redo()
 pub live is_running = @session.is_running()
 pub live hint = notices.hint(@session.sheet, @is_opening, @is_paused)
 
@@ -41,6 +49,7 @@ pub fn make(change: Change) {
   hatched = next.make(change)
   if is_stroke and notices.after_stroke(hatched, next.sheet) is some(notice) { toasts.show(notice) }
   if is_stroke and hatched == 0 { return }
+  remember()
   @session = next
   if is_stroke {
     @is_opening = false
@@ -61,16 +70,40 @@ pub fn replay() {
 }
 
 pub fn set_spacing(spacing: Spacing) {
-  if spacing != @session.spacing { start_over(copy @session.cues, spacing) }
+  if spacing == @session.spacing { return }
+  remember()
+  start_over(copy @session.cues, spacing)
 }
 
 pub fn show_example(example: Example) {
+  remember()
   start_over(example.cues(Random.below(1_000_000)), @session.spacing)
   @is_opening = false
   @is_paused = false
 }
 
 pub fn clear() {
+  remember()
   start_over([], @session.spacing)
   @is_opening = false
+}
+
+fn snapshot() -> Snapshot { Snapshot { session: @session, is_opening: @is_opening } }
+
+fn remember() { @history.record(snapshot()) }
+
+fn restore(take moment: Snapshot) {
+  @session = moment.session
+  @is_opening = moment.is_opening
+  inspector.choose_serpent(0)
+}
+
+pub fn step_back() {
+  var moment = snapshot()
+  if @history.undo(edit moment) { restore(moment) }
+}
+
+pub fn step_forward() {
+  var moment = snapshot()
+  if @history.redo(edit moment) { restore(moment) }
 }

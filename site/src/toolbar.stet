@@ -28,6 +28,24 @@ pub view Toolbar() {
       }
     </div>
     <div class="row">
+      <button
+        class="ghost icon"
+        aria-label="Undo"
+        data-tip="Undo"
+        disabled={not studio.can_undo}
+        on.click={studio.step_back()}
+      >
+        <Icon name={icons.undo_2}/>
+      </button>
+      <button
+        class="ghost icon"
+        aria-label="Redo"
+        data-tip="Redo"
+        disabled={not studio.can_redo}
+        on.click={studio.step_forward()}
+      >
+        <Icon name={icons.redo_2}/>
+      </button>
       <button class="ghost" disabled={@is_blank} on.click={studio.clear()}>
         <Icon name={icons.eraser}/>"Clear"
       </button>
