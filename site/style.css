@@ -142,3 +142,7 @@ fieldset { display: block; min-width: 0; margin: 0; padding: 0; border: 0; }
 .skins .traced { fill: #fff; }
 .skins input { width: 100%; margin: 0; }
 .reading { display: flex; justify-content: space-between; }
+
+.keepsakes { display: grid; gap: 0.4rem; }
+.keepsakes h2 { margin-bottom: 0.1rem; }
+.keepsakes button { width: 100%; }

@@ -2,6 +2,7 @@ import widgets/toasts
 import widgets/tooltips
 import ./commands
 import ./controls { Controls }
+import ./keepsakes { Keepsakes }
 import ./ledger { Ledger }
 import ./plate { Plate }
 import ./studio
@@ -21,7 +22,7 @@ view Page() {
       <Toolbar/>
     </section>
     <Controls/>
-    <aside class="ledger"><Ledger/></aside>
+    <aside class="ledger"><Ledger/><Keepsakes/></aside>
     <toasts.ToastList/>
     <tooltips.Tooltips/>
   </main>

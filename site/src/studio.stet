@@ -1,33 +1,51 @@
-// The page's state: the session on the sheet, and the clock that moves it.
+// The page's state: the session on the sheet, its history, and the clock that moves it.
 import extra/undo
 import widgets/toasts
+import ./design { Design }
 import ./examples { Example }
 import ./hand
 import ./inspector
+import ./keeping
 import ./notices
 import ./serpent { Spacing }
-import ./session { Change, Cue, Session }
+import ./session { Change, Session }
 import ./settings
 
-pub var session = Session(Example.surf.cues(Random.below(1_000_000)), :steadily)
+// A page with no drawing of the person's opens on an example, which makes way for their first
+// stroke.
+data Scene { session: Session, is_opening: Bool = false }
 
-// The page opens on an example, which makes way for the first stroke.
-pub var is_opening = true
-pub var is_paused = false
+var scene = first_scene()
 
 // Undo goes back to the moment before a change, with the serpents where they were then.
-data Snapshot { session: Session, is_opening: Bool }
+var history = undo.History<Scene>.new(max_steps: 50)
 
-var history = undo.History<Snapshot>.new(max_steps: 50)
+pub var is_paused = false
 
+pub live session = @scene.session
+pub live is_opening = @scene.is_opening
+pub live is_blank = @session.cues.is_empty()
 pub live can_undo = @history.can_undo()
 pub live can_redo = @history.can_redo()
-pub live is_running = @session.is_running()
 pub live hint = notices.hint(@session.sheet, @is_opening, @is_paused)
+
+fn first_scene() -> Scene {
+  saved = keeping.saved_design()
+  spacing = saved?.spacing else Spacing.steadily
+  if saved is some(design) and not design.cues.is_empty() {
+    return Scene { session: Session(design.cues, spacing) }
+  }
+
+  Scene { session: fresh(:surf, spacing), is_opening: true }
+}
+
+fn fresh(example: Example, spacing: Spacing) -> Session {
+  Session(example.cues(Random.below(1_000_000)), spacing)
+}
 
 // The serpents wait for a hand that's on the sheet, so that it can aim between them.
 task tighten {
-  run while @is_running and not @is_paused and hand.gesture is none
+  run while @session.is_running() and not @is_paused and hand.gesture is none
 
   var last_frame = await Window.next_frame()
   var ticks_due = 0.0
@@ -36,74 +54,77 @@ task tighten {
     ticks_due += settings.speed.ticks_in(now - last_frame, @session.sheet)
     last_frame = now
     while ticks_due >= 1.0 {
-      @session.advance()
+      @scene.session.advance()
       ticks_due -= 1.0
     }
   }
 }
 
-pub fn make(change: Change) {
-  is_stroke = change is :draw(_)
-  var next = if is_stroke and @is_opening { Session([], @session.spacing) } else { copy @session }
-  if notices.refusal(change, next.sheet) is some(why) { return toasts.show(why) }
-  hatched = next.make(change)
-  if is_stroke and notices.after_stroke(hatched, next.sheet) is some(notice) { toasts.show(notice) }
-  if is_stroke and hatched == 0 { return }
-  remember()
-  @session = next
-  if is_stroke {
-    @is_opening = false
-    inspector.choose_serpent(@session.sheet.serpents.size - hatched)
-  }
-}
-
 pub fn toggle_pause() { @is_paused = not @is_paused }
 
-fn start_over(cues: [Cue], spacing: Spacing) {
-  @session = Session(cues, spacing)
+// Every change that the person makes to the sheet is one step to undo, and is saved.
+fn move_on_to(take next: Scene) {
+  @history.record(replace(edit @scene, next))
+  keeping.save()
+}
+
+pub fn make(change: Change) {
+  is_stroke = change is :draw(_)
+  var next = if is_stroke and @is_opening {
+    Scene { session: Session([], @session.spacing) }
+  } else {
+    copy @scene
+  }
+
+  if notices.refusal(change, next.session.sheet) is some(why) { return toasts.show(why) }
+  hatched = next.session.make(change)
+  if is_stroke {
+    if notices.after_stroke(hatched, next.session.sheet) is some(notice) { toasts.show(notice) }
+    if hatched == 0 { return }
+    inspector.choose_serpent(next.session.sheet.serpents.size - hatched)
+  }
+
+  move_on_to(next)
+}
+
+fn play_from_start() {
+  @is_paused = false
   inspector.choose_serpent(0)
 }
 
 pub fn replay() {
-  start_over(copy @session.cues, @session.spacing)
-  @is_paused = false
+  @scene.session = Session(@session.cues, @session.spacing)
+  play_from_start()
 }
 
 pub fn set_spacing(spacing: Spacing) {
   if spacing == @session.spacing { return }
-  remember()
-  start_over(copy @session.cues, spacing)
+  move_on_to(Scene { session: Session(@session.cues, spacing), is_opening: @is_opening })
+  play_from_start()
 }
 
 pub fn show_example(example: Example) {
-  remember()
-  start_over(example.cues(Random.below(1_000_000)), @session.spacing)
-  @is_opening = false
-  @is_paused = false
+  move_on_to(Scene { session: fresh(example, @session.spacing) })
+  play_from_start()
 }
 
-pub fn clear() {
-  remember()
-  start_over([], @session.spacing)
-  @is_opening = false
+pub fn open(design: Design) {
+  @history.record(replace(edit @scene, Scene { session: Session(design.cues, design.spacing) }))
+  settings.adopt(design)
+  play_from_start()
 }
 
-fn snapshot() -> Snapshot { Snapshot { session: @session, is_opening: @is_opening } }
-
-fn remember() { @history.record(snapshot()) }
-
-fn restore(take moment: Snapshot) {
-  @session = moment.session
-  @is_opening = moment.is_opening
-  inspector.choose_serpent(0)
-}
+pub fn clear() { move_on_to(Scene { session: Session([], @session.spacing) }) }
 
 pub fn step_back() {
-  var moment = snapshot()
-  if @history.undo(edit moment) { restore(moment) }
+  if @history.undo(edit @scene) { after_history_step() }
 }
 
 pub fn step_forward() {
-  var moment = snapshot()
-  if @history.redo(edit moment) { restore(moment) }
+  if @history.redo(edit @scene) { after_history_step() }
+}
+
+fn after_history_step() {
+  inspector.choose_serpent(0)
+  keeping.save()
 }

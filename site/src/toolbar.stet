@@ -5,8 +5,6 @@ import ./settings
 import ./studio
 
 pub view Toolbar() {
-  live is_blank = studio.session.cues.is_empty()
-
   <div class="toolbar">
     <div class="row">
       <button class="pause" on.click={studio.toggle_pause()}>
@@ -16,7 +14,7 @@ pub view Toolbar() {
           <Icon name={icons.pause}/>"Pause"
         }
       </button>
-      <button class="ghost" disabled={@is_blank} on.click={studio.replay()}>
+      <button class="ghost" disabled={studio.is_blank} on.click={studio.replay()}>
         <Icon name={icons.rotate_ccw}/>"Replay"
       </button>
     </div>
@@ -46,7 +44,7 @@ pub view Toolbar() {
       >
         <Icon name={icons.redo_2}/>
       </button>
-      <button class="ghost" disabled={@is_blank} on.click={studio.clear()}>
+      <button class="ghost" disabled={studio.is_blank} on.click={studio.clear()}>
         <Icon name={icons.eraser}/>"Clear"
       </button>
     </div>

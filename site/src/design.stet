@@ -1,0 +1,73 @@
+// All that's needed to make a print again, written as text that can go in a link.
+//
+// The parts are joined by dots, as in "woad.beads.often.draw-0-c8c8ioc8ioio.pin-35-fkfk". Each cue
+// has its tick, and then two base-32 digits for each coordinate.
+import ./inks { Ink }
+import ./patterns { Pattern }
+import ./serpent { Spacing }
+import ./session { Change, Coordinate, Cue, Spot }
+
+pub data Design { ink: Ink, pattern: Pattern, spacing: Spacing, cues: List<Cue> }
+
+const digits = "0123456789abcdefghijklmnopqrstuv"
+
+pub fn Design.written(self) -> Text {
+  var parts: List<Text> = [@ink.name, @pattern.name, @spacing.name]
+  for cue in @cues {
+    parts.push(match cue.change {
+      :draw(stroke) => "draw-{cue.tick}-{stroke.map(write_spot).join("")}"
+      :add_pin(spot) => "pin-{cue.tick}-{write_spot(spot)}"
+      :pull_pin(spot) => "pull-{cue.tick}-{write_spot(spot)}"
+    })
+  }
+
+  parts.join(".")
+}
+
+fn write_spot(spot: Spot) -> Text {
+  [spot.x / 32, spot.x % 32, spot.y / 32, spot.y % 32]
+    .map(digit => "{Char(digits[digit])}")
+    .join("")
+}
+
+// It's none if the text isn't a design.
+pub fn read_design(text: Str) -> Design? {
+  parts = text.split('.').list()
+  [ink, pattern, spacing, ..] = parts else return none
+  var cues = List<Cue>()
+  for part in parts[3..] { cues.push(try read_cue(part)) }
+  Design {
+    ink: try Ink.from_name(ink),
+    pattern: try Pattern.from_name(pattern),
+    spacing: try Spacing.from_name(spacing),
+    cues,
+  }
+}
+
+fn read_cue(text: Str) -> Cue? {
+  [kind, tick, places] = text.split('-').list() else return none
+  spots = try read_spots(places)
+  change: Change = match kind {
+    "draw" => :draw(spots)
+    "pin" if spots.size == 1 => :add_pin(spots[0])
+    "pull" if spots.size == 1 => :pull_pin(spots[0])
+    else => return none
+  }
+
+  Cue { tick: try u32.of(try tick.parse_digits(10)), change }
+}
+
+fn read_spots(text: [u8]) -> List<Spot>? {
+  if text.size % 4 != 0 { return none }
+  var spots = List<Spot>()
+  for at in 0..text.size by 4 {
+    spots.push(Spot {
+      x: try read_coordinate(text[at..at + 2]),
+      y: try read_coordinate(text[at + 2..at + 4]),
+    })
+  }
+
+  spots
+}
+
+fn read_coordinate(text: [u8]) -> Coordinate? { Coordinate.of(try text.parse_digits(32)) }

@@ -1,0 +1,78 @@
+import test_tabs { css, open_blank_tab, open_tab, wait }
+import ./page_helpers { count, draw, open_with, points_of, square, tap }
+
+with test_tabs
+
+const triangle_link = "/#woad.beads.often.draw-0-c8c8ioc8ioio.pin-0-hkfk"
+
+test "a drawing and its ink are still there after a reload" {
+  tab = open_with(square(400, 600))
+  shape = points_of(tab, ".skin")
+  tab.click("Ember")
+  tab.reload()
+  expect points_of(tab, ".skin") == shape and tab.attribute(css(".paper"), "fill") == "#f7ecdc"
+
+  // It's the person's own now, so the next stroke joins it.
+  draw(tab, square(100, 300))
+  expect count(tab, ".serpent") == 2
+}
+
+test "a copied link makes the very same print in another browser" {
+  tab = open_with([(350, 350), (650, 400), (500, 500), (600, 650), (350, 600)])
+  tab.click("Hachures")
+  wait(1s)
+  tap(tab, 420, 430)
+  tap(tab, 420, 560)
+  tab.click("Fast")
+  wait(6s)
+  tab.click("Copy a link")
+  (_, fragment) = (tab.copied() else "").cut('#')
+
+  other = open_tab("/#{fragment else ""}", browser: "friend")
+  other.click("Fast")
+  wait(6s)
+  expect other.texts(css(".phase")) == ["Held tight"]
+  for part in [".trunk", ".band:nth-child(3) .marks", ".band:last-child .skin"] {
+    expect other.attribute(css(part), "d") == tab.attribute(css(part), "d")
+  }
+}
+
+test "opening a link doesn't lose the person's own drawing" {
+  tab = open_tab("/")
+  tab.click("Nest")
+  tab.visit(triangle_link)
+  expect count(tab, ".serpent") == 1 and count(tab, ".pin") == 1
+  expect tab.attribute("Woad", "aria-pressed") == "true"
+  expect count(open_tab("/"), ".serpent") == 3
+  tab.click("Undo")
+  expect count(tab, ".serpent") == 3
+}
+
+test "a change to a linked drawing outlasts a reload" {
+  tab = open_tab(triangle_link)
+  tap(tab, 100, 100)
+  expect tab.address() == "/"
+  tab.reload()
+  expect count(tab, ".pin") == 2
+}
+
+test "a damaged link is explained, and damaged storage is ignored" {
+  tab = open_blank_tab()
+  tab.store(:local, "design", "rubbish")
+  tab.visit("/#woad.beads.often.draw-0-c8c")
+  expect tab.is_visible("That link is damaged, so its drawing couldn’t be opened.")
+  expect count(tab, ".serpent") == 1
+}
+
+test "the download has every skin, serpent and pin, but not the tracing" {
+  tab = open_tab(triangle_link)
+  wait(1s)
+  tab.type("Trace a skin", "2")
+  tab.click("Download as SVG")
+  [file] = tab.downloads() else panic("there should be one download")
+  svg = file.text()
+  expect file.name == "serpent.svg" and svg.starts_with("<svg xmlns=")
+  expect svg.split_text("class=\"skin\"").list().size - 1 == count(tab, ".skin")
+  expect svg.contains(tab.attribute(css(".trunk"), "d") else "no trunk")
+  expect svg.contains("class=\"pin\"") and not svg.contains("tracing")
+}
