@@ -53,10 +53,17 @@ task tighten {
     now = await Window.next_frame()
     ticks_due += settings.speed.ticks_in(now - last_frame, @session.sheet)
     last_frame = now
-    while ticks_due >= 1.0 {
-      @scene.session.advance()
-      ticks_due -= 1.0
-    }
+    advance_by(ticks_due.to_int_clamped(0, 1000))
+    ticks_due -= ticks_due.floor()
+  }
+}
+
+// A crowded sheet runs slower, and doesn't make the page stop answering.
+fn advance_by(ticks: Int) {
+  deadline = Clock.monotonic() + 20ms
+  for _ in 0..ticks {
+    @scene.session.advance()
+    if Clock.monotonic() >= deadline { return }
   }
 }
 
