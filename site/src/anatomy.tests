@@ -12,6 +12,6 @@ test "the head faces the tail, which takes up where the trunk leaves off" {
   expect distance(tail_outline[tail_outline.size / 2], head).is_near(2.0, 1e-6)
 }
 
-test "a tiny serpent is drawn much smaller" {
+test "a serpent that is nearly tiny is drawn much smaller" {
   expect anatomy_of(circle(500.0, 500.0, 12.0)).scale == 0.4
 }

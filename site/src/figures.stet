@@ -1,13 +1,25 @@
 // The things that sit on top of the print.
 import ./anatomy { anatomy_of, trunk_width }
-import ./geometry { Point }
+import ./geometry { Point, middle }
 import ./inks { Ink }
 import ./paths { closed_path, open_path, pair }
+import ./sheet { Sheet }
 
 const ivory: Literal = "#fff4d6"
 const dark: Literal = "#1d1210"
 
-pub view SerpentFigure(beads: List<Point>, ink: Ink) {
+// The living pass over the tiny ones.
+pub view Figures(sheet: Sheet, ink: Ink) {
+  for i, serpent in sheet.serpents key i {
+    if serpent.phase == :tiny { <TinyFigure beads={serpent.body.beads} ink={ink}/> }
+  }
+  for i, serpent in sheet.serpents key i {
+    if serpent.phase != :tiny { <SerpentFigure beads={serpent.body.beads} ink={ink}/> }
+  }
+  for i, pin in sheet.pins key i { <PinFigure at={pin}/> }
+}
+
+view SerpentFigure(beads: List<Point>, ink: Ink) {
   live parts = anatomy_of(beads)
   live trunk = open_path(@parts.trunk)
   live tail = closed_path(@parts.tail_outline)
@@ -38,6 +50,15 @@ pub view SerpentFigure(beads: List<Point>, ink: Ink) {
   </g>
 }
 
+// A tiny serpent is too small for its bands to be seen.
+view TinyFigure(beads: List<Point>, ink: Ink) {
+  <g class="serpent tiny" transform="translate({pair(middle(beads))})" fill="none">
+    <circle r="9" stroke={dark} stroke-width="4.6"/>
+    <circle r="9" stroke={ink.body} stroke-width="3"/>
+    <g transform="translate(0 -9) rotate(180) scale(0.26)"><Head ink={ink}/></g>
+  </g>
+}
+
 // It faces right, with its jaws closed round the tail.
 view Head(ink: Ink) {
   <path
@@ -55,7 +76,7 @@ view Head(ink: Ink) {
   }
 }
 
-pub view PinFigure(at: Point) {
+view PinFigure(at: Point) {
   <g class="pin" transform="translate({pair(at)})">
     <circle cx="2" cy="3" r="8" fill={dark} opacity="0.35"/>
     <circle r="7.5" fill="#e8bb52" stroke={dark} stroke-width="1.5"/>

@@ -48,6 +48,12 @@ pub fn perimeter(outline: [Point]) -> F64 {
   total
 }
 
+pub fn middle(points: [Point]) -> Point {
+  var total = point(0.0, 0.0)
+  for at in points { total += at }
+  total / F64(points.size)
+}
+
 pub fn area(outline: [Point]) -> F64 {
   var doubled = 0.0
   for i, at in outline { doubled += at.cross(outline[next_index(i, outline.size)]) }

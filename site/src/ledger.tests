@@ -37,7 +37,7 @@ test "each serpent's row says what it's doing, from hatching to being held and l
   tap(tab, 600, 500)
   expect tab.texts(css(".phase")) == ["Tightening", "Tiny"]
   wait(3s)
-  expect tab.texts(css(".phase")) == ["Tiny", "Tiny"]
+  expect tab.texts(css(".phase")) == ["Tiny", "Tiny"] and count(tab, ".tiny") == 2
   expect tab.is_visible("The print is finished. Draw over it, or clear the sheet.")
 }
 

@@ -1,6 +1,6 @@
 // The sheet as it's shown. The print is a layer of its own, so that it isn't painted again each
 // time that a serpent moves.
-import ./figures { PinFigure, SerpentFigure }
+import ./figures { Figures }
 import ./geometry { sheet_size }
 import ./gesture { Gesture }
 import ./hand
@@ -34,12 +34,7 @@ pub view Plate() {
       on.pointercancel={hand.interrupt(event)}
     >
       if inspector.traced is some(skin) { <Tracing outline={closed_path(skin.outline)}/> }
-      <g id="figures">
-        for i, serpent in studio.session.sheet.serpents key i {
-          <SerpentFigure beads={serpent.body.beads} ink={settings.ink}/>
-        }
-        for i, pin in studio.session.sheet.pins key i { <PinFigure at={pin}/> }
-      </g>
+      <g id="figures"><Figures sheet={studio.session.sheet} ink={settings.ink}/></g>
       if hand.gesture is some(gesture) { <WetStroke gesture={gesture}/> }
     </svg>
   </div>
