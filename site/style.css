@@ -75,6 +75,8 @@ h2, legend {
 #print, #figures { transition: opacity 0.25s; }
 .making-way :is(#print, #figures) { opacity: 0.08; }
 .pin { cursor: pointer; }
+.cursor { fill: #fff8; stroke: #1d1210; stroke-width: 3; }
+#surface:focus:not(:focus-visible) { outline: none; }
 
 .toolbar { display: flex; flex-wrap: wrap; justify-content: space-between; gap: 0.5rem; }
 .toolbar .row { --gap: 0.25rem; }

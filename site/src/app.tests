@@ -1,4 +1,4 @@
-import test_tabs { css, open_tab, wait }
+import test_tabs { css, open_blank_tab, open_tab, wait }
 
 with test_tabs
 
@@ -11,4 +11,12 @@ test "the page opens on a serpent that's already shedding, until it's paused" {
   expect shed == 3
   wait(2s)
   expect tab.count(css(".skin")) == shed
+}
+
+test "it waits to be played for someone who has asked for less motion" {
+  tab = open_blank_tab()
+  tab.set_reduced_motion(true)
+  tab.visit("/")
+  wait(2s)
+  expect tab.count(css(".skin")) == 1 and tab.is_visible("Play")
 }

@@ -1,12 +1,16 @@
 // What the person's hand is doing on the sheet.
 import ./geometry { Point, point, sheet_size }
 import ./gesture { Gesture }
+import ./session { Spot }
 import ./studio
 
 pub var gesture: Gesture? = none
 
 // Only the pointer that began a gesture can go on with it.
 var pointer_id: Int? = none
+
+// The keyboard's pen, which appears once a key is pressed on the sheet.
+pub var cursor: Spot? = none
 
 fn position(event: PointerEvent) -> Point { point(event.x, event.y) * (sheet_size / event.width) }
 
@@ -15,6 +19,7 @@ pub fn press(event: PointerEvent) {
   slack_in_pixels = if event.touch { 10.0 } else { 6.0 }
   @gesture = Gesture(position(event), slack_in_pixels * sheet_size / event.width)
   @pointer_id = event.id
+  @cursor = none
 }
 
 pub fn drag(event: PointerEvent) {
@@ -30,6 +35,39 @@ pub fn release(event: PointerEvent) {
 
 pub fn interrupt(event: PointerEvent) {
   if @pointer_id == event.id { cancel() }
+}
+
+pub fn press_key(event: KeyEvent) {
+  if event.ctrl or event.meta or event.alt or @pointer_id is not none { return }
+  stride = if event.shift { 5.0 } else { 25.0 }
+  match event.key {
+    "ArrowLeft" => move_cursor(point(-stride, 0.0))
+    "ArrowRight" => move_cursor(point(stride, 0.0))
+    "ArrowUp" => move_cursor(point(0.0, -stride))
+    "ArrowDown" => move_cursor(point(0.0, stride))
+    " " | "Enter" => if not event.repeat { lower_or_lift_pen(is_tap: event.key == "Enter") }
+    else => return
+  }
+
+  event.prevent_default()
+}
+
+fn move_cursor(step: Point) {
+  from = @cursor?.point() else point(sheet_size, sheet_size) / 2.0
+  @cursor = Spot.nearest(from + step)
+  if edit @gesture is some(gesture) { gesture.extend(from + step) }
+}
+
+fn lower_or_lift_pen(is_tap: Bool = false) {
+  at = @cursor else return move_cursor(point(0.0, 0.0))
+  if @gesture is not none { return finish() }
+  @gesture = Gesture(at.point(), 4.0)
+  if is_tap { finish() }
+}
+
+pub fn put_pen_away() {
+  if @cursor is not none { cancel() }
+  @cursor = none
 }
 
 fn finish() {

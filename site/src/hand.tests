@@ -1,4 +1,4 @@
-import test_tabs { css, open_tab, wait }
+import test_tabs { BrowserTab, css, open_tab, wait }
 import ./geometry { area, distance }
 import ./page_helpers { count, draw, open_with, points_of, square, surface, tap, trace_through }
 
@@ -76,4 +76,37 @@ test "the page says when the pins have run out" {
   for i in 0..61 { tap(tab, 100 + 50 * (i % 16), 400 + 50 * (i / 16)) }
   expect count(tab, ".pin") == 60
   expect tab.is_visible("All 60 pins are in. Tap one to pull it out.")
+}
+
+fn press_times(tab: BrowserTab, key: Str, times: Int) {
+  for _ in 0..times { tab.press(key) }
+}
+
+test "a loop can be drawn and pinned with the keyboard alone" {
+  tab = open_tab("/")
+  tab.click("Pause")
+  tab.press_in(surface(), "space")
+  expect tab.is_visible("Arrows move the pen, Space starts or ends a loop, and Enter pins.")
+  tab.press("space")
+  for key in ["right", "down", "left"] { press_times(tab, key, 4) }
+  tab.press("space")
+  expect area(points_of(tab, ".skin")).is_near(100.0 * 100.0, 300.0)
+
+  tab.press("shift+right")
+  tab.press("up")
+  tab.press("enter")
+  expect tab.attribute(css(".pin"), "transform") == "translate(505.0,575.0)"
+  tab.press("enter")
+  expect count(tab, ".pin") == 0
+}
+
+test "leaving the sheet drops the keyboard's stroke, and the serpents go on" {
+  tab = open_tab("/")
+  tab.press_in(surface(), "left")
+  tab.press("space")
+  tab.press("left")
+  expect count(tab, ".line") == 1 and count(tab, ".cursor") == 1
+  tab.press("tab")
+  wait(1s)
+  expect count(tab, ".line") == 0 and count(tab, ".cursor") == 0 and count(tab, ".skin") > 1
 }

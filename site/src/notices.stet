@@ -47,3 +47,5 @@ pub fn hint(sheet: Sheet, is_opening: Bool, is_paused: Bool) -> Str {
   if sheet.serpents.any(it => it.phase == :held) { return "Held tight. Tap a pin to pull it out." }
   "The print is finished. Draw over it, or clear the sheet."
 }
+
+pub const keyboard_hint = "Arrows move the pen, Space starts or ends a loop, and Enter pins."

@@ -26,8 +26,11 @@ pub view Plate() {
     <svg
       id="surface"
       viewBox="0 0 {sheet_size} {sheet_size}"
-      role="img"
-      aria-label="The sheet"
+      role="application"
+      tabindex="0"
+      on.keydown={hand.press_key(event)}
+      on.blur={hand.put_pen_away()}
+      aria-label="The sheet. Press an arrow key to draw with the keyboard."
       on.pointerdown={hand.press(event)}
       on.pointermove={hand.drag(event)}
       on.pointerup={hand.release(event)}
@@ -36,6 +39,7 @@ pub view Plate() {
       if inspector.traced is some(skin) { <Tracing outline={closed_path(skin.outline)}/> }
       <g id="figures"><Figures sheet={studio.session.sheet} ink={settings.ink}/></g>
       if hand.gesture is some(gesture) { <WetStroke gesture={gesture}/> }
+      if hand.cursor is some(spot) { <circle class="cursor" cx={spot.x} cy={spot.y} r="12"/> }
     </svg>
   </div>
 }

@@ -20,14 +20,14 @@ var scene = first_scene()
 // Undo goes back to the moment before a change, with the serpents where they were then.
 var history = undo.History<Scene>.new(max_steps: 50)
 
-pub var is_paused = false
+pub var is_paused = Window.matches_media("(prefers-reduced-motion: reduce)")
 
 pub live session = @scene.session
 pub live is_opening = @scene.is_opening
 pub live is_blank = @session.cues.is_empty()
 pub live can_undo = @history.can_undo()
 pub live can_redo = @history.can_redo()
-pub live hint = notices.hint(@session.sheet, @is_opening, @is_paused)
+pub live hint = if hand.cursor is none { notices.hint(@session.sheet, @is_opening, @is_paused) } else { notices.keyboard_hint }
 
 fn first_scene() -> Scene {
   saved = keeping.saved_design()
