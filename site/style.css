@@ -61,7 +61,7 @@ h2, legend {
 /* The sheet */
 
 .stage { display: grid; gap: 0.6rem; align-content: start; }
-.hint { margin: 0; color: var(--gold); font: italic 1.1rem/1.6rem var(--font-heading); text-align: center; }
+.hint { margin: 0; color: var(--gold); font: italic 1.1rem/1.6rem var(--font-heading); text-align: center; text-wrap: balance; }
 
 @media (max-width: 34rem) {
   /* It keeps room for two lines, so that the sheet doesn't jump when the words change. */
@@ -70,10 +70,10 @@ h2, legend {
 
 .plate { position: relative; box-shadow: 0 1rem 3rem #0009; user-select: none; }
 .plate svg { display: block; width: 100%; }
-#print { will-change: transform; }
+.print-layer { will-change: transform; }
 #surface { position: absolute; inset: 0; cursor: crosshair; touch-action: none; }
-#print, #figures { transition: opacity 0.25s; }
-.making-way :is(#print, #figures) { opacity: 0.08; }
+.print-layer, #figures { transition: opacity 0.25s; }
+.making-way :is(.print-layer, #figures) { opacity: 0.08; }
 .pin { cursor: pointer; }
 .cursor { fill: #fff8; stroke: #1d1210; stroke-width: 3; }
 #surface:focus:not(:focus-visible) { outline: none; }
@@ -81,6 +81,13 @@ h2, legend {
 .toolbar { display: flex; flex-wrap: wrap; justify-content: space-between; gap: 0.5rem; }
 .toolbar .row { --gap: 0.25rem; }
 .pause { min-width: 5.75rem; }
+.pause, .keepsakes button:not(.primary) { background: var(--rule); }
+.pause:hover, .keepsakes button:not(.primary):hover { background: #ffffff30; }
+
+@media (max-width: 34rem) {
+  .toolbar .segmented { order: 1; width: 100%; }
+  .toolbar .segmented button { flex: 1; }
+}
 
 /* The choices */
 
@@ -90,7 +97,11 @@ fieldset { display: block; min-width: 0; margin: 0; padding: 0; border: 0; }
 .controls .segmented { display: flex; width: 100%; }
 .controls .segmented button { flex: auto; padding-inline: 0.3rem; font-size: 0.82rem; }
 
-.examples { display: grid; grid-template-columns: repeat(auto-fit, minmax(4.75rem, 1fr)); gap: 0.4rem; }
+.examples { display: grid; grid-template-columns: repeat(3, 1fr); gap: 0.4rem; }
+
+@media (34rem < width < 68rem) {
+  .examples { grid-template-columns: repeat(6, 1fr); }
+}
 
 .examples button {
   display: grid;
@@ -148,3 +159,11 @@ fieldset { display: block; min-width: 0; margin: 0; padding: 0; border: 0; }
 .keepsakes { display: grid; gap: 0.4rem; }
 .keepsakes h2 { margin-bottom: 0.1rem; }
 .keepsakes button { width: 100%; }
+
+/* Dialogs */
+
+dialog { background: #172528; }
+dialog > header { display: flex; align-items: center; justify-content: space-between; }
+dialog h2 { margin: 0; color: var(--gold); font: italic 1.5rem var(--font-heading); letter-spacing: 0; text-transform: none; }
+.close-look { width: min(100vw - 1rem, 100dvh - 6rem); max-width: none; max-height: none; padding: 0.75rem; }
+.close-look svg[role="img"] { display: block; width: 100%; }

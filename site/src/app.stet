@@ -2,6 +2,7 @@ import widgets/toasts
 import widgets/tooltips
 import ./commands
 import ./controls { Controls }
+import ./dialogs { Explanation }
 import ./keepsakes { Keepsakes }
 import ./ledger { Ledger }
 import ./plate { Plate }
@@ -9,11 +10,14 @@ import ./studio
 import ./toolbar { Toolbar }
 
 view Page() {
+  var is_explaining = false
+
   <main class="studio dark" on.keydown={commands.hear(event)}>
     <header>
       <h1>"The Serpent " <em>"Draws Tighter"</em></h1>
       <p>
-        "Draw a loop, as tangled as you like. It will swallow its tail, moving fastest where it bends most, and shed its skins into a print."
+        "Draw a loop, as tangled as you like. It will swallow its tail, moving fastest where it bends most, and shed its skins into a print. "
+        <button class="link" on.click={@is_explaining = true}>"How it works"</button>
       </p>
     </header>
     <section class="stage" aria-label="Drawing">
@@ -23,6 +27,7 @@ view Page() {
     </section>
     <Controls/>
     <aside class="ledger"><Ledger/><Keepsakes/></aside>
+    if @is_explaining { <Explanation on.close={@is_explaining = false}/> }
     <toasts.ToastList/>
     <tooltips.Tooltips/>
   </main>

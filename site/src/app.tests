@@ -20,3 +20,32 @@ test "it waits to be played for someone who has asked for less motion" {
   wait(2s)
   expect tab.count(css(".skin")) == 1 and tab.is_visible("Play")
 }
+
+test "each dialog opens, and closes by its button or Escape" {
+  tab = open_tab("/")
+  tab.click("How it works")
+  expect tab.has_text(css("dialog"), "curve shortening") and tab.has_text(css("dialog"), "Replay")
+  tab.click("Close")
+  tab.click("Look closer")
+  expect tab.count(css("dialog")) == 1 and tab.count(css("dialog use")) == 2
+  tab.press("escape")
+  expect tab.count(css("dialog")) == 0
+}
+
+test "it fits a phone, a tablet and a laptop" {
+  tab = open_tab("/")
+  tab.click("Pause")
+  for (width, height) in [(320, 640), (390, 800), (820, 1180), (1100, 700), (1280, 800)] {
+    tab.resize(width, height)
+    sheet = tab.bounding_box(css("#surface"))
+    expect not tab.overflows_horizontally(css("html"))
+    expect sheet.width.is_near(sheet.height, 1.0) and sheet.y + sheet.height <= F64(height)
+  }
+}
+
+test "it survives being used at random" {
+  set_time_limit(120s)
+  tab = open_tab("/")
+  tab.set_frame_rate(4)
+  tab.run_random_steps(60)
+}

@@ -1,9 +1,12 @@
-// The buttons for taking a print away.
+// The buttons for admiring a print, and taking it away.
 import icons { Icon }
+import ./dialogs { CloseLook }
 import ./keeping
 import ./studio
 
 pub view Keepsakes() {
+  var is_looking = false
+
   <section class="keepsakes">
     <h2>"Keep it"</h2>
     <button class="primary" disabled={studio.is_blank} on.click={keeping.download()}>
@@ -12,5 +15,7 @@ pub view Keepsakes() {
     <button disabled={studio.is_blank} on.click={keeping.copy_link()}>
       <Icon name={icons.link}/>"Copy a link"
     </button>
+    <button disabled={studio.is_blank} on.click={@is_looking = true}><Icon name={icons.zoom_in}/>"Look closer"</button>
   </section>
+  if @is_looking { <CloseLook on.close={@is_looking = false}/> }
 }

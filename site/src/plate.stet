@@ -20,8 +20,8 @@ pub view Plate() {
     class.making-way={@is_drawing and studio.is_opening}
     style.background-color={settings.ink.paper}
   >
-    <svg id="print" viewBox="0 0 {sheet_size} {sheet_size}" aria-hidden="true">
-      <Print impressions={@impressions} ink={settings.ink} pattern={settings.pattern}/>
+    <svg class="print-layer" viewBox="0 0 {sheet_size} {sheet_size}" aria-hidden="true">
+      <g id="print"><Print impressions={@impressions} ink={settings.ink} pattern={settings.pattern}/></g>
     </svg>
     <svg
       id="surface"

@@ -1,0 +1,47 @@
+// A close look at the print, and an explanation of it.
+import extra/zoomable { Zoomable }
+import icons { Icon }
+import widgets/dialog { Dialog }
+import widgets/shortcuts
+import ./commands
+import ./geometry { sheet_size }
+
+view Heading(title: Str, on.close) {
+  <header>
+    <h2>{title}</h2>
+    <button class="ghost icon" aria-label="Close" on.click={on.close()}><Icon name={icons.x}/></button>
+  </header>
+}
+
+pub view CloseLook(on.close) {
+  <Dialog class="close-look" aria-label="A closer look" on.close={on.close()}>
+    <Heading title="A closer look" on.close={on.close()}/>
+    <Zoomable label="The print" wheel_zooms={true}>
+      <svg viewBox="0 0 {sheet_size} {sheet_size}" role="img" aria-label="The print">
+        <use href="#print"/>
+        <use href="#figures"/>
+      </svg>
+    </Zoomable>
+  </Dialog>
+}
+
+pub view Explanation(on.close) {
+  <Dialog class="explanation" aria-label="How it works" on.close={on.close()}>
+    <Heading title="How it works" on.close={on.close()}/>
+    <p>
+      "Every part of a serpent moves toward the inside of its bend, and the sharper the bend, the "
+      "faster it goes. This is called "
+      <em>"curve shortening"</em>
+      ". However tangled a loop is, it never runs into itself, and grows rounder as it shrinks."
+    </p>
+    <p>
+      "A free serpent swallows area at a steady rate, so each skin encloses the same amount less "
+      "than the one before. The skins are far apart where it rushed, and close where it crept."
+    </p>
+    <p>
+      "A stroke is cut wherever it crosses itself or a living serpent, and each loop hatches. Pins "
+      "snag a body from either side. It takes at least two to hold one tight."
+    </p>
+    <shortcuts.Sheet commands={commands.all}/>
+  </Dialog>
+}
