@@ -1,6 +1,6 @@
 // A close look at the print, and an explanation of it.
-import extra/zoomable { Zoomable }
 import icons { Icon }
+import extra/zoomable { Zoomable }
 import widgets/dialog { Dialog }
 import widgets/shortcuts
 import ./commands
@@ -9,7 +9,9 @@ import ./geometry { sheet_size }
 view Heading(title: Str, on.close) {
   <header>
     <h2>{title}</h2>
-    <button class="ghost icon" aria-label="Close" on.click={on.close()}><Icon name={icons.x}/></button>
+    <button class="ghost icon" aria-label="Close" on.click={on.close()}>
+      <Icon name={icons.x}/>
+    </button>
   </header>
 }
 

@@ -15,7 +15,9 @@ pub view Keepsakes() {
     <button disabled={studio.is_blank} on.click={keeping.copy_link()}>
       <Icon name={icons.link}/>"Copy a link"
     </button>
-    <button disabled={studio.is_blank} on.click={@is_looking = true}><Icon name={icons.zoom_in}/>"Look closer"</button>
+    <button disabled={studio.is_blank} on.click={@is_looking = true}>
+      <Icon name={icons.zoom_in}/>"Look closer"
+    </button>
   </section>
   if @is_looking { <CloseLook on.close={@is_looking = false}/> }
 }

@@ -21,7 +21,9 @@ pub view Plate() {
     style.background-color={settings.ink.paper}
   >
     <svg class="print-layer" viewBox="0 0 {sheet_size} {sheet_size}" aria-hidden="true">
-      <g id="print"><Print impressions={@impressions} ink={settings.ink} pattern={settings.pattern}/></g>
+      <g id="print">
+        <Print impressions={@impressions} ink={settings.ink} pattern={settings.pattern}/>
+      </g>
     </svg>
     <svg
       id="surface"

@@ -77,8 +77,13 @@ pub fn Serpent.tick(edit self, surroundings: Surroundings) {
   // One that has stopped neither moves nor sheds.
   claim if old @phase != :tightening { identical(self, old self) } else { @age == old @age + 1 }
 
-  // It sheds only at its regular times.
+  // It sheds only at its regular times, and always then if it is a millimeter shorter.
   claim if @age % @interval != 0 { identical(@skins, old @skins) }
+  claim if old @phase == :tightening
+      and @age % @interval == 0
+      and old @skins.latest().length - @length() >= 1.0 {
+    @skins.all.size == old @skins.all.size + 1 and identical(@skins.latest().outline, @body.beads)
+  }
 
   if @phase != :tightening { return }
   swept = @body.shorten(surroundings.pens, @steps)
@@ -118,6 +123,9 @@ fn Serpent.watch_for_stillness(edit self) {
 // One that leans on another serpent may yet be let go, so it waits until they're all still.
 pub fn Serpent.stop_if_held(edit self, are_all_still: Bool) {
   claim identical(@body, old @body) and identical(@skins, old @skins)
+  claim if old @phase == :tightening and @is_still() and @touches_pin and are_all_still {
+    @phase == :held
+  }
 
   is_stuck = if @touches_serpent { are_all_still } else { @touches_pin }
   if @phase == :tightening and @ticks_still >= patience and is_stuck { @phase = :held }

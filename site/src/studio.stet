@@ -27,7 +27,12 @@ pub live is_opening = @scene.is_opening
 pub live is_blank = @session.cues.is_empty()
 pub live can_undo = @history.can_undo()
 pub live can_redo = @history.can_redo()
-pub live hint = if hand.cursor is none { notices.hint(@session.sheet, @is_opening, @is_paused) } else { notices.keyboard_hint }
+
+pub live hint = if hand.cursor is none {
+  notices.hint(@session.sheet, @is_opening, @is_paused)
+} else {
+  notices.keyboard_hint
+}
 
 fn first_scene() -> Scene {
   saved = keeping.saved_design()
