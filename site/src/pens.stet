@@ -11,6 +11,9 @@ import ./geometry { Point, bend_radius, distance, nearest_on_edge, neighbors }
 pub const body_gap = 9.0
 const least_gap = 1.0
 
+// Two beads that came to the same point would have no direction in which to be fenced apart.
+const least_neighbor_gap = 0.01
+
 // A body stops this far from the middle of a pin.
 pub const pin_gap = 11.0
 
@@ -136,11 +139,16 @@ fn is_gentle_run(pens: [Pen], bead: Edge, edge: Edge) -> Bool {
 
 fn Pen.is_at_tip(self) -> Bool { @clearance < body_gap }
 
-// Each side gets less than half of the gap between them. The two sides of a tip always get some,
-// since it draws back by closing them in.
+// Each side gets less than half of the gap between them. The two sides of a tip get some until they
+// all but touch, since it draws back by closing them in.
 fn Pen.share_gap(edit self, own_side: Point, far_side: Point, is_neighbor: Bool) {
   gap = distance(own_side, far_side)
   facing = (far_side - own_side) / gap
-  room = if is_neighbor { gap / 3.0 } else { max(gap - @clearance, 0.0) / 2.0 }
+  room = if is_neighbor {
+    max(gap - least_neighbor_gap, 0.0) / 3.0
+  } else {
+    max(gap - @clearance, 0.0) / 2.0
+  }
+
   @fences.push(Fence { facing, limit: own_side.dot(facing) + room })
 }

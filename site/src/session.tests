@@ -1,4 +1,5 @@
-import ./helpers { box }
+import random
+import ./helpers { are_simple_and_apart, box }
 
 fn square(from: Int, to: Int) -> Change { :draw(box(from, from, to, to).map(Spot.nearest)) }
 
@@ -52,4 +53,32 @@ test "an empty wait is skipped, however long it is" {
 test "a stroke that hatches nothing isn't recorded" {
   var session = Session([], :often)
   expect session.make(square(500, 505)) == 0 and session.cues.is_empty()
+}
+
+fn random_spot(edit rng: random.Rng, low: Int, high: Int) -> Spot {
+  Spot.nearest(point(F64(rng.between(low, high)), F64(rng.between(low, high))))
+}
+
+test "nothing crosses when strokes and crowded pins come and go among moving serpents" {
+  set_time_limit(120s)
+
+  // With all but the first of these, two beads of a squeezed tip once met and then crossed.
+  seed = each(0, 198, 587, 605, 701)
+  var rng = random.new(seed), session = Session([], :seldom)
+  for _ in 0..4 {
+    _ = session.make(:draw(List.filled_by(7, _ => random_spot(edit rng, 200, 800))))
+    for _ in 0..12 { _ = session.make(:add_pin(random_spot(edit rng, 400, 600))) }
+    if rng.choice(session.sheet.pins) is some(pin) {
+      _ = session.make(:pull_pin(Spot.nearest(pin)))
+    }
+
+    for _ in 0..5 * rng.below(30) {
+      session.advance()
+      living = session.sheet.serpents.filter(it => it.phase != :tiny)
+      expect are_simple_and_apart(living.map(it => it.body.beads))
+    }
+  }
+
+  session.advance_by(3000)
+  expect not session.is_running()
 }
