@@ -1,4 +1,5 @@
 import test_tabs { css, open_blank_tab, open_tab, wait }
+import ./page_helpers { open_with, points_of }
 
 with test_tabs
 
@@ -48,4 +49,18 @@ test "it survives being used at random" {
   tab = open_tab("/")
   tab.set_frame_rate(4)
   tab.run_random_steps(60)
+}
+
+test "a finished print is cut to the shape that was drawn, and shaded from there to its coil" {
+  tab = open_with([(100, 500), (300, 500), (300, 700), (100, 700)])
+  tab.click("Fast")
+  wait(3s)
+  expect points_of(tab, "#shape-1 path") == points_of(tab, ".band:first-child .skin")
+  expect tab.attribute(css(".band:first-child .skin"), "fill") == "rgb(18 63 77)"
+  expect tab.attribute(css(".band:last-child .skin"), "fill") == "rgb(226 130 58)"
+
+  coil = tab.bounding_box(css(".tiny"))
+  sheet = tab.bounding_box(css("#surface"))
+  expect ((coil.x + coil.width / 2.0 - sheet.x) / sheet.width).is_near(0.2, 0.01)
+  expect ((coil.y + coil.height / 2.0 - sheet.y) / sheet.height).is_near(0.6, 0.01)
 }

@@ -110,3 +110,21 @@ test "leaving the sheet drops the keyboard's stroke, and the serpents go on" {
   wait(1s)
   expect count(tab, ".line") == 0 and count(tab, ".cursor") == 0 and count(tab, ".skin") > 1
 }
+
+test "the page says when the sheet is full, and lists all that it kept" {
+  set_time_limit(120s)
+  tab = open_tab("/")
+  tab.click("Pause")
+
+  // Each zigzag, with its way back, makes a row of diamonds.
+  for top in [100, 300, 500, 700] {
+    there = List.filled_by(13, i => (80 + 70 * i, top + 120 * (i % 2)))
+    back = List.filled_by(13, i => (920 - 70 * i, top + 120 * ((i + 1) % 2)))
+    draw(tab, there + back)
+  }
+
+  expect count(tab, ".serpent") == 40 and tab.texts(css(".name")).last() == "Tiamat IV"
+  expect tab.is_visible("The sheet is now full, so any more loops were left out.")
+  draw(tab, square(850, 950))
+  expect tab.is_visible("A sheet holds 40 serpents. Clear it to draw more.")
+}
