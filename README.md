@@ -18,7 +18,7 @@ It's a web page of HTML and SVG, written in Stet. Stet's pages are experimental,
 
 **A stroke that crosses itself is split into simple loops before it moves.** The loops are traced on a 2.5 mm grid. It's proved that each traced loop is closed and never crosses or touches itself, and that no two from one tracing share a corner. Finding them from the stroke, keeping the different levels of nesting apart, and smoothing them are only tested, on known shapes and on generated strokes.
 
-**Each skin is shorter than the one before, and skins are numbered without gaps.** This is proved, for the length of each skin's own outline. It holds because the length is checked at every shedding, and a skin that wouldn't be a millimeter shorter isn't shed. That happens when a serpent is nearly taut.
+**Each skin is shorter than the one before, and skins are numbered without gaps.** This is proved, for the length of each skin's own outline. Measuring an outline is only tested. The rule holds because the length is checked at every shedding, and a skin that wouldn't be a millimeter shorter isn't shed. That happens when a serpent is nearly taut.
 
 **It sheds at regular intervals.** It's proved that a tick sheds only at the serpent's interval, and always does then if the body is a millimeter shorter than its last skin. The intervals are in the flow's own time. The pace on the screen follows the widest serpent that's moving.
 

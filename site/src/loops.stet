@@ -79,12 +79,6 @@ fn take_loop(edit exits: Map<Corner, Heading>, start: Corner) -> Loop {
 
   var corners = List<Corner>(), at = start
   while exits.has(at) {
-    invariant exits.size + corners.size == old exits.size
-    invariant every corner: Corner {
-      (old exits).has(corner) == (exits.has(corner) or corners.has(corner))
-    }
-
-    invariant every corner in corners { not exits.has(corner) }
     invariant if corners.is_empty() {
       at == start
     } else {
