@@ -167,3 +167,7 @@ dialog > header { display: flex; align-items: center; justify-content: space-bet
 dialog h2 { margin: 0; color: var(--gold); font: italic 1.5rem var(--font-heading); letter-spacing: 0; text-transform: none; }
 .close-look { width: min(100vw - 1rem, 100dvh - 6rem); max-width: none; max-height: none; padding: 0.75rem; }
 .close-look svg[role="img"] { display: block; width: 100%; }
+
+/* Any wider, and a toast would cover the toolbar. */
+.toasts { max-width: 16.5rem; }
+.toast { min-width: 0; background: #24373b; }

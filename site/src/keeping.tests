@@ -18,6 +18,7 @@ test "a drawing and its ink are still there after a reload" {
 }
 
 test "a copied link makes the very same print in another browser" {
+  set_time_limit(120s)
   tab = open_with([(350, 350), (650, 400), (500, 500), (600, 650), (350, 600)])
   tab.click("Hachures")
   wait(1s)

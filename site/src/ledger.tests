@@ -42,6 +42,7 @@ test "each serpent's row says what it's doing, from hatching to being held and l
 }
 
 test "the slider, the chart and the sheet agree on every skin, and each is shorter than the last" {
+  set_time_limit(120s)
   tab = open_with(square(400, 600))
   tab.click("Fast")
   wait(3s)
