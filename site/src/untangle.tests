@@ -32,6 +32,30 @@ test "a stroke that goes round twice on the same line gives two nested loops" {
   expect have_areas(twice, [360_000.0, 354_000.0]) and are_simple_and_apart(twice)
 }
 
+test "a stroke that goes round and round gives a loop for each of its first eight turns" {
+  turns = each(7, 8, 9, 12)
+  squares = List.filled_by(turns, i => box(100 + 25 * i, 100 + 25 * i, 900 - 25 * i, 900 - 25 * i))
+  outlines = untangle(squares.flat_map(square => square + [square[0]]), [])
+  expect have_areas(outlines, squares[..min(turns, 8)].map(square => area(square)))
+}
+
+test "turns that retrace the very same line give only three loops" {
+  stroke = List.filled(each(3, 4, 9), box(200, 200, 800, 800)).flat_map(square => square)
+  expect untangle(stroke, []).size == 3
+}
+
+test "a loop of 6 cm² is kept, and one that's a cell shorter is dropped" {
+  [sliver] = untangle(box(100, 100, 233, 105), []) else panic("there should be one loop")
+  expect 600.0 <= area(sliver) < 612.5
+  expect untangle(box(100, 100, 230, 105), []).is_empty()
+}
+
+test "a loop 12 cm long is kept, and one that's a cell narrower is dropped" {
+  [speck] = untangle(box(100, 100, 135, 130), []) else panic("there should be one loop")
+  expect 120.0 <= perimeter(speck) < 125.0
+  expect untangle(box(100, 100, 133, 130), []).is_empty()
+}
+
 test "nothing comes of a dot, a line, a speck or a stroke that's retraced backward" {
   there = box(200, 200, 800, 800)
   for stroke in [
