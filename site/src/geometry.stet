@@ -54,8 +54,23 @@ pub fn middle(points: [Point]) -> Point {
   total / F64(points.size)
 }
 
-pub fn area(outline: [Point]) -> F64 {
+pub fn area(outline: [Point]) -> F64 { signed_area(outline).abs() }
+
+// It's positive if the outline runs clockwise.
+pub fn signed_area(outline: [Point]) -> F64 {
   var doubled = 0.0
   for i, at in outline { doubled += at.cross(outline[next_index(i, outline.size)]) }
-  doubled.abs() / 2.0
+  doubled / 2.0
+}
+
+// A point is inside if an odd number of edges pass to its right.
+pub fn is_inside(at: Point, outline: [Point]) -> Bool {
+  var crossings = 0
+  for i, from in outline {
+    to = outline[next_index(i, outline.size)]
+    if (from.y > at.y) == (to.y > at.y) { continue }
+    if ((to - from).cross(at - from) > 0.0) == (to.y > from.y) { crossings += 1 }
+  }
+
+  crossings % 2 == 1
 }

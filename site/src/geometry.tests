@@ -1,3 +1,5 @@
+import ./helpers
+
 test "a 3-4-5 triangle measures the same in either direction" {
   triangle = [point(1.0, 1.0), point(4.0, 1.0), point(4.0, 5.0)]
   expect perimeter(triangle) == 12.0 and area(triangle) == 6.0
@@ -12,4 +14,14 @@ test "the nearest point of an edge is never past its ends" {
   expect nearest_on_edge(a, b, point(-4.0, 7.0)) == a
   expect nearest_on_edge(a, b, point(14.0, 7.0)) == b
   expect nearest_on_edge(a, a, b) == a
+}
+
+test "a point is inside an outline but not in its bay, whichever way it runs" {
+  cup = helpers.polygon([(0, 0), (2, 0), (3, 4), (4, 0), (6, 0), (6, 6), (0, 6)])
+  expect signed_area(cup) == 32.0 and signed_area(cup.reversed()) == -32.0
+  for outline in [cup, cup.reversed()] {
+    row = [-1.0, 1.0, 3.0, 5.0, 7.0].map(x => is_inside(point(x, 2.0), outline))
+    expect row == [false, true, false, true, false]
+    expect is_inside(point(1.0, 4.0), outline) and not is_inside(point(3.0, 7.0), outline)
+  }
 }

@@ -5,7 +5,9 @@
 // their own sides of it. Each bead then has a pen in which it can go anywhere, whatever the others
 // do.
 import ./edge_index { Edge, EdgeIndex }
-import ./geometry { Point, bend_radius, distance, nearest_on_edge, neighbors }
+import ./geometry {
+  Point, bend_radius, distance, is_inside, nearest_on_edge, neighbors, signed_area,
+}
 
 // Bodies that are pressed together stop this far apart, middle to middle.
 pub const body_gap = 9.0
@@ -80,7 +82,7 @@ pub fn survey(bodies: [List<Point>], pins: [Point]) -> List<Surroundings> {
     bodies.map(body => Surroundings { pens: List.filled_by(body.size, i => open_pen(body, i)) })
   index = EdgeIndex(bodies)
   for pin in pins {
-    index.visit_near(pin, edge => fence_off_pin(edit all[edge.body], edge, pin))
+    index.visit_near(pin, edge => fence_off_pin(edit all[edge.body], bodies[edge.body], edge, pin))
   }
 
   for bead in index.edges {
@@ -90,7 +92,8 @@ pub fn survey(bodies: [List<Point>], pins: [Point]) -> List<Surroundings> {
   all
 }
 
-// A sharp tip may squeeze closer to other bodies than the usual gap, or they could wedge it in.
+// A sharp tip may squeeze closer than the usual gap to other bodies, and to pins that it isn't
+// hooked round, or they could wedge it in.
 fn open_pen(body: [Point], index: Int) -> Pen {
   (before, after) = neighbors(body, index)
   home = body[index]
@@ -98,16 +101,28 @@ fn open_pen(body: [Point], index: Int) -> Pen {
   Pen { home, clearance: max(clearance, least_gap), fences: [] }
 }
 
-fn fence_off_pin(edit surroundings: Surroundings, edge: Edge, pin: Point) {
+fn fence_off_pin(edit surroundings: Surroundings, body: [Point], edge: Edge, pin: Point) {
   nearest = nearest_on_edge(edge.from, edge.to, pin)
   gap = distance(nearest, pin)
   if gap >= pin_gap + leash { return }
 
   // A pin that's exactly on the body has no side yet. It will have after this tick.
   facing = (pin - nearest).normalize() else return
-  fence = Fence { facing, limit: nearest.dot(facing) + max(gap - pin_gap, 0.0) }
-  for end in edge.ends(surroundings.pens.size) { surroundings.pens[end].fences.push(fence) }
+  for end in edge.ends(body.size) {
+    edit pen = surroundings.pens[end]
+    may_squeeze = pen.is_at_tip() and not bends_round(body, end, pin)
+    room = max(gap - if may_squeeze { pen.clearance } else { pin_gap }, 0.0)
+    pen.fences.push(Fence { facing, limit: nearest.dot(facing) + room })
+  }
+
   if gap < pin_gap + touching_slack { surroundings.touches_pin = true }
+}
+
+// Whether the pin is on the side of the body that this bead bends toward.
+fn bends_round(body: [Point], index: Int, pin: Point) -> Bool {
+  (before, after) = neighbors(body, index)
+  bends_inward = (body[index] - before).cross(after - body[index]) * signed_area(body) > 0.0
+  bends_inward == is_inside(pin, body)
 }
 
 // A bead is given as the edge that starts from it.

@@ -1,5 +1,6 @@
 import random
 import ./helpers { are_simple_and_apart, box }
+import ./sheet_helpers { has_no_slipped_pin, is_rightly_at_rest, living_bodies }
 
 fn square(from: Int, to: Int) -> Change { :draw(box(from, from, to, to).map(Spot.nearest)) }
 
@@ -59,26 +60,36 @@ fn random_spot(edit rng: random.Rng, low: Int, high: Int) -> Spot {
   Spot.nearest(point(F64(rng.between(low, high)), F64(rng.between(low, high))))
 }
 
-test "nothing crosses when strokes and crowded pins come and go among moving serpents" {
+// Moves on, and expects that nothing crosses and no pin slips on the way.
+fn Session.watch_for(edit self, ticks: Int) {
+  start = copy @sheet
+  for _ in 0..ticks {
+    if not @is_running() { break }
+    @advance()
+    expect are_simple_and_apart(living_bodies(@sheet))
+  }
+
+  expect has_no_slipped_pin(start, @sheet)
+}
+
+fn Session.pull_any_pin(edit self, edit rng: random.Rng) {
+  if rng.choice(@sheet.pins) is some(pin) { _ = @make(:pull_pin(Spot.nearest(pin))) }
+}
+
+test "nothing crosses, slips or wedges when strokes and crowded pins come and go among moving serpents" {
   set_time_limit(120s)
 
-  // With all but the first of these, two beads of a squeezed tip once met and then crossed.
-  seed = each(0, 198, 587, 605, 701)
+  // With 23 and 328, pins once wedged a tip. With the four after those, two beads of a squeezed tip
+  // once met and then crossed.
+  seed = each(0, 23, 328, 198, 587, 605, 701)
   var rng = random.new(seed), session = Session([], :seldom)
   for _ in 0..4 {
     _ = session.make(:draw(List.filled_by(7, _ => random_spot(edit rng, 200, 800))))
     for _ in 0..12 { _ = session.make(:add_pin(random_spot(edit rng, 400, 600))) }
-    if rng.choice(session.sheet.pins) is some(pin) {
-      _ = session.make(:pull_pin(Spot.nearest(pin)))
-    }
-
-    for _ in 0..5 * rng.below(30) {
-      session.advance()
-      living = session.sheet.serpents.filter(it => it.phase != :tiny)
-      expect are_simple_and_apart(living.map(it => it.body.beads))
-    }
+    session.pull_any_pin(edit rng)
+    session.watch_for(5 * rng.below(30))
   }
 
-  session.advance_by(3000)
-  expect not session.is_running()
+  session.watch_for(3000)
+  expect not session.is_running() and is_rightly_at_rest(session.sheet)
 }

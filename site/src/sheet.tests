@@ -1,8 +1,9 @@
 import math { tau }
 import random
-import ./geometry { area, nearest_on_edge, point }
+import ./geometry { area, point }
 import ./helpers { are_simple_and_apart, box, circle, encloses }
 import ./pens { body_gap, pin_gap }
+import ./sheet_helpers { is_rightly_at_rest }
 
 fn sheet_of(strokes: [List<Point>], pins: [Point] = []) -> Sheet {
   var sheet = Sheet()
@@ -73,6 +74,14 @@ test "a pin in a bay snags the body from outside" {
   expect 1442.0 < sheet.serpents[0].length() < 1600.0
 }
 
+test "pins that pinch a thin serpent from outside don't hold it" {
+  pins =
+    helpers.polygon([(305, 492), (305, 507), (each(590, 594, 597), each(492, 494)), (594, 507)])
+  var sheet = sheet_of([box(300, 495, 600, 505)], pins)
+  sheet.run_to_rest()
+  expect sheet.phases() == [:tiny]
+}
+
 test "nested serpents on the same pins end up side by side" {
   var sheet = sheet_of([box(300, 300, 750, 850), box(200, 200, 850, 950)], triangle)
   sheet.run_to_rest()
@@ -105,28 +114,6 @@ fn Sheet.pins_inside(self) -> List<List<Bool>> {
   @serpents.map(it => @pins.map(pin => encloses(it.body.beads, pin)))
 }
 
-fn distance_to(outline: [Point], at: Point) -> F64 {
-  var least = F64.infinity()
-  for i, from in outline {
-    least = min(least, distance(at, nearest_on_edge(from, outline[(i + 1) % outline.size], at)))
-  }
-
-  least
-}
-
-// Whether a body has a visible bend that is far from every pin and every other body.
-fn Sheet.has_slack(self, index: Int) -> Bool {
-  beads = @serpents[index].body.beads
-  others = @bodies()
-  any i in 0..beads.size {
-    run = List.filled_by(13, k => beads[(i + k) % beads.size])
-    is_bent = distance(run[6], nearest_on_edge(run[0], run[12], run[6])) > 1.0
-    is_bent
-      and not run.any(at => @pins.any(pin => distance(pin, at) < 45.0))
-      and not any j, other in others { j != index and distance_to(other, run[6]) < 70.0 }
-  }
-}
-
 test "whatever is scribbled and pinned, nothing crosses, no pin slips, and all comes to rest" {
   set_time_limit(120s)
 
@@ -146,9 +133,5 @@ test "whatever is scribbled and pinned, nothing crosses, no pin slips, and all c
     if tick < 50 or tick % 10 == 0 { expect are_simple_and_apart(sheet.bodies()) }
   }
 
-  expect not sheet.is_moving() and sheet.pins_inside() == inside
-  for i, it in sheet.serpents {
-    expect it.phase == :tiny or not sheet.has_slack(i)
-    if inside[i].count(is_inside => is_inside) < 2 { expect it.phase == :tiny }
-  }
+  expect is_rightly_at_rest(sheet) and sheet.pins_inside() == inside
 }
