@@ -1,6 +1,6 @@
 // Curve shortening: every part of a body moves toward the inside of its bend, at a speed that
 // equals its curvature.
-import ./geometry { Point, distance, midpoint, neighbors, normal }
+import ./geometry { Point, distance, midpoint, neighbors, normal, perimeter }
 import ./pens { Pen }
 
 // Time is in the flow's own unit, in which a free loop loses 2π square millimeters.
@@ -13,8 +13,11 @@ const fewest_beads = 8
 // A bead that went all the way to the middle of its neighbors would flip back and forth.
 const greatest_pull = 0.8
 
+// A settling body has come loose if it shortens by this much in a tick, or nothing is near it.
+const loosening = 1.0
+
 // `travels` has how far each bead has moved along its normal since they were last taken.
-pub type Body { pub readonly beads: List<Point>, travels: List<F64> }
+pub type Body { pub readonly beads: List<Point>, travels: List<F64>, is_settling: Bool = false }
 
 pub fn Body.new(outline: [Point]) -> Body {
   Body { beads: outline, travels: List.filled(outline.size, 0.0) }
@@ -25,32 +28,78 @@ pub fn Body.take_travels(edit self) -> List<F64> {
 }
 
 // Takes some steps inside the beads' pens, and returns the area that the body swept over.
+//
+// Beads that slide along fences can spread out round a pin, and lengthen a body that's nearly taut.
+// Once that would happen, it settles the rest of the way with more care.
 pub fn Body.shorten(edit self, pens: [Pen], steps: Int) -> F64 {
-  start = copy @beads
-  for _ in 0..steps { @beads = stepped(@beads, pens) }
+  claim perimeter(@beads) <= perimeter(old @beads) or identical(@beads, old @beads)
 
-  var swept = 0.0
-  for i, at in @beads {
-    (before, after) = neighbors(@beads, i)
-    travel = (at - start[i]).dot(normal(before, after))
-    @travels[i] += travel
+  if not @is_settling {
+    if @move_unless_longer(flowed(@beads, pens, steps), pens) is some(swept) { return swept }
+  }
+
+  length = perimeter(@beads)
+  swept = @move_unless_longer(settled(@beads, pens, steps), pens) else 0.0
+  @is_settling = length - perimeter(@beads) < loosening and not pens.all(pen => pen.is_open())
+  swept
+}
+
+// Returns the area that it swept over, or none if it stayed where it was.
+fn Body.move_unless_longer(edit self, take beads: List<Point>, pens: [Pen]) -> F64? {
+  var moved = Body { beads, travels: @travels }, swept = 0.0
+  for i, at in moved.beads {
+    (before, after) = neighbors(moved.beads, i)
+    travel = (at - @beads[i]).dot(normal(before, after))
+    moved.travels[i] += travel
     swept += travel.abs() * distance(before, after) / 2.0
   }
 
-  @respace(pens)
+  moved.respace(pens)
+  if not (perimeter(moved.beads) <= perimeter(@beads)) { return none }
+  self = moved
   swept
+}
+
+// All the beads take each step together.
+fn flowed(start: [Point], pens: [Pen], steps: Int) -> List<Point> {
+  var beads: List<Point> = start
+  for _ in 0..steps {
+    beads = List.filled_by(beads.size, i => stepped(beads, i, pens[i]))
+  }
+
+  beads
+}
+
+// The beads take turns, and each stays put if a fence would turn its step into a detour. Stopping
+// them all would leave the spans between pins slack.
+fn settled(start: [Point], pens: [Pen], steps: Int) -> List<Point> {
+  var beads: List<Point> = start
+  for _ in 0..steps {
+    for i in 0..beads.size {
+      to = stepped(beads, i, pens[i])
+      if pens[i].is_open() or way_through(beads, i, to) <= way_through(beads, i, beads[i]) {
+        beads[i] = to
+      }
+    }
+  }
+
+  beads
+}
+
+// How long a bead's two edges are if it's at this point.
+fn way_through(beads: [Point], index: Int, at: Point) -> F64 {
+  (before, after) = neighbors(beads, index)
+  distance(before, at) + distance(at, after)
 }
 
 // The circle through three beads has a curvature of twice the middle one's height, divided by the
 // lengths of its two edges. Heading for the midpoint also keeps the beads evenly spaced.
-fn stepped(beads: [Point], pens: [Pen]) -> List<Point> {
-  List.filled_by(beads.size, i => {
-    at = beads[i]
-    (before, after) = neighbors(beads, i)
-    edges = ((at - before).length_squared() * (after - at).length_squared()).sqrt()
-    pull = min(2.0 * step_time / edges, greatest_pull)
-    pens[i].confine(at, at.mix(midpoint(before, after), pull))
-  })
+fn stepped(beads: [Point], index: Int, pen: Pen) -> Point {
+  at = beads[index]
+  (before, after) = neighbors(beads, index)
+  edges = ((at - before).length_squared() * (after - at).length_squared()).sqrt()
+  pull = min(2.0 * step_time / edges, greatest_pull)
+  pen.confine(at, at.mix(midpoint(before, after), pull))
 }
 
 // Removing a bead is like moving it between its neighbors, so its pen has to allow that. The first
@@ -60,7 +109,7 @@ fn Body.respace(edit self, pens: [Pen]) {
   var may_remove = false, spare = @beads.size - fewest_beads
   for i, at in @beads {
     (before, after) = neighbors(@beads, i)
-    is_crowded = distance(before, at) + distance(at, after) < 0.95 * longest_edge
+    is_crowded = way_through(@beads, i, at) < 0.95 * longest_edge
     if may_remove and spare > 0 and is_crowded and pens[i].allows(midpoint(before, after)) {
       may_remove = false
       spare -= 1

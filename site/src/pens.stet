@@ -38,13 +38,15 @@ fn Fence.overshoot(self, at: Point) -> F64 { at.dot(@facing) - @limit }
 
 pub type Pen { home: Point, clearance: F64 = body_gap, fences: List<Fence> }
 
+pub fn Pen.is_open(self) -> Bool { @fences.is_empty() }
+
 pub fn Pen.allows(self, at: Point) -> Bool {
   distance(@home, at) <= leash and @fences.all(fence => fence.overshoot(at) <= rounding_slack)
 }
 
 // How far a bead gets on its way from `from` to `goal`, sliding along any fence that it meets.
 pub fn Pen.confine(self, from: Point, goal: Point) -> Point {
-  to = if @fences.is_empty() { goal } else { @slide(from, goal) }
+  to = if @is_open() { goal } else { @slide(from, goal) }
   strayed = distance(@home, to)
   if strayed > leash { @home.mix(to, leash / strayed) } else { to }
 }

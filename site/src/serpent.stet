@@ -45,6 +45,9 @@ pub type Serpent {
 }
   // It has stopped as tiny just when it is tiny.
   claim (@phase == :tiny) == (perimeter(@body.beads) <= tiny_length)
+  // It never gets longer, so it's never longer than its last skin.
+  claim every method { perimeter(@body.beads) <= perimeter(old @body.beads) }
+  claim perimeter(@body.beads) <= @skins.latest().length
   // It's never called held unless it has stopped shortening, with something in its way.
   claim if @phase == :held {
     @ticks_still >= patience and (@touches_pin or @touches_serpent)

@@ -62,6 +62,20 @@ test "pins hold a serpent as tight as a rubber band, until they're pulled" {
   expect sheet.phases() == [:tiny] and encloses(sheet.serpents[0].body.beads, triangle[0])
 }
 
+test "a serpent with a pin close inside each corner doesn't swell to make room for them" {
+  inset = each(2, 4, 6, 10, 14)
+  var sheet =
+    sheet_of([box(450, 450, 550, 550)], box(450 + inset, 450 + inset, 550 - inset, 550 - inset))
+  while sheet.is_moving() {
+    length = sheet.serpents[0].length()
+    sheet.tick()
+    expect sheet.serpents[0].length() <= length
+  }
+
+  expect sheet.phases() == [:held]
+  expect sheet.serpents[0].length() <= 4.0 * F64(100 - 2 * inset) + tau * (pin_gap + 1.3)
+}
+
 test "a pin in a bay snags the body from outside" {
   horseshoe = helpers.polygon([
     (200, 200), (400, 200), (400, 600), (600, 600), (600, 200), (800, 200), (800, 800), (200, 800),
