@@ -40,8 +40,8 @@ pub type Serpent {
   steps: Int = free_steps,
   length_when_last_moved: F64,
   ticks_still: Int = 0,
-  touches_pin: Bool = false,
-  touches_serpent: Bool = false,
+  pub readonly touches_pin: Bool = false,
+  pub readonly touches_serpent: Bool = false,
 }
   // It has stopped as tiny just when it is tiny.
   claim (@phase == :tiny) == (perimeter(@body.beads) <= tiny_length)
@@ -74,7 +74,7 @@ pub fn Serpent.length(self) -> F64 { perimeter(@body.beads) }
 // About how many skins it sheds in all, if nothing holds it.
 pub fn Serpent.full_count(self) -> F64 { @width * @width / (mouthful * F64(@interval)) }
 
-pub fn Serpent.is_still(self) -> Bool { @phase == :held or @ticks_still >= patience }
+pub fn Serpent.is_still(self) -> Bool { @phase != :tiny and @ticks_still >= patience }
 
 pub fn Serpent.tick(edit self, surroundings: Surroundings) {
   // One that has stopped neither moves nor sheds.
@@ -126,9 +126,9 @@ fn Serpent.watch_for_stillness(edit self) {
 // One that leans on another serpent may yet be let go, so it waits until they're all still.
 pub fn Serpent.stop_if_held(edit self, are_all_still: Bool) {
   claim identical(@body, old @body) and identical(@skins, old @skins)
-  claim if old @phase == :tightening and @is_still() and @touches_pin and are_all_still {
-    @phase == :held
-  }
+  claim if @touches_serpent and not are_all_still { @phase == old @phase }
+  claim if @is_still() and @touches_serpent and are_all_still { @phase == :held }
+  claim if @is_still() and @touches_pin and not @touches_serpent { @phase == :held }
 
   is_stuck = if @touches_serpent { are_all_still } else { @touches_pin }
   if @phase == :tightening and @ticks_still >= patience and is_stuck { @phase = :held }
@@ -136,7 +136,7 @@ pub fn Serpent.stop_if_held(edit self, are_all_still: Bool) {
 
 // Lets a held serpent try again, after a pin has gone.
 pub fn Serpent.wake(edit self) {
-  claim @phase != :held
+  claim @phase != :held and not @is_still()
   claim identical(@body, old @body) and identical(@skins, old @skins)
 
   if @phase == :held { @phase = :tightening }

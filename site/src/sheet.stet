@@ -1,6 +1,6 @@
 // The sheet of paper, with its serpents and pins.
 import ./geometry { Point, distance }
-import ./pens { survey }
+import ./pens { Surroundings, survey }
 import ./serpent { Serpent, Spacing }
 import ./untangle { untangle }
 
@@ -25,6 +25,12 @@ pub fn Sheet.add_pin(edit self, at: Point) {
 }
 
 pub fn Sheet.pull_pin(edit self, at: Point) {
+  // Any of them may have been leaning on it, or on one that was.
+  claim if (old @pins).has(at) {
+    @pins.size == old @pins.size - 1
+      and every serpent in @serpents { serpent.phase != :held and not serpent.is_still() }
+  }
+
   index = @pins.find(at) else return
   _ = @pins.remove(index)
   for edit serpent in @serpents { serpent.wake() }
@@ -42,14 +48,51 @@ fn Sheet.bodies(self) -> List<List<Point>> {
 }
 
 pub fn Sheet.tick(edit self) {
+  claim @serpents.size == old @serpents.size
+
+  // One that leans on another isn't called held while any is moving, or has only just gone.
+  claim every i, serpent in @serpents {
+    if serpent.phase == :held and old @serpents[i].phase != :held and serpent.touches_serpent {
+      every j, other in @serpents { other.is_still() or old @serpents[j].phase == :tiny }
+    }
+  }
+
   surroundings = survey(@bodies(), @pins)
+  are_all_still = tick_each(edit @serpents, surroundings)
+  stop_those_held(edit @serpents, are_all_still)
+}
+
+// Returns whether all that were living are now still.
+fn tick_each(edit serpents: [Serpent], surroundings: [Surroundings]) -> Bool {
   var are_all_still = true
-  for i in 0..@serpents.size {
-    edit serpent = @serpents[i]
+  for i in 0..serpents.size {
+    invariant every j in i..serpents.size { identical(serpents[j], old serpents[j]) }
+    invariant every j in 0..i {
+      (serpents[j].phase == :held) == (old serpents[j].phase == :held)
+    }
+
+    invariant are_all_still
+      == every j in 0..i { serpents[j].is_still() or old serpents[j].phase == :tiny }
+
+    edit serpent = serpents[i]
     if serpent.phase == :tiny { continue }
     serpent.tick(surroundings[i])
     if not serpent.is_still() { are_all_still = false }
   }
 
-  for edit serpent in @serpents { serpent.stop_if_held(are_all_still) }
+  are_all_still
+}
+
+fn stop_those_held(edit serpents: [Serpent], are_all_still: Bool) {
+  for i in 0..serpents.size {
+    invariant every j in i..serpents.size { identical(serpents[j], old serpents[j]) }
+    invariant every j in 0..i {
+      serpents[j].is_still() == old serpents[j].is_still()
+        and if serpents[j].touches_serpent and not are_all_still {
+          serpents[j].phase == old serpents[j].phase
+        }
+    }
+
+    serpents[i].stop_if_held(are_all_still)
+  }
 }

@@ -103,6 +103,31 @@ test "nested serpents on the same pins end up side by side" {
   expect (sheet.serpents[1].length() - sheet.serpents[0].length()).is_near(tau * body_gap, 8.0)
 }
 
+test "pulling a pin lets go of every serpent that it held, even through another" {
+  var sheet = sheet_of([box(300, 300, 750, 850), box(200, 200, 850, 950)], triangle)
+  sheet.run_to_rest()
+  sheet.pull_pin(triangle[2])
+  expect sheet.phases() == [:tightening, :tightening]
+  sheet.run_to_rest()
+  expect is_taut(sheet.serpents[0], 600.0) and is_taut(sheet.serpents[1], 600.0 + tau * body_gap)
+}
+
+test "serpents that lean on each other wait for the rest, but one on its own pins doesn't" {
+  pins = helpers.polygon([(100, 100), (200, 100), (100, 300), (200, 300)])
+  strokes = [
+    box(70, 270, 230, 330),
+    box(70, 70, 230, 130),
+    box(50, 50, 250, 150),
+    box(400, 400, 900, 900),
+  ]
+  var sheet = sheet_of(strokes, pins)
+  for _ in 0..500 { sheet.tick() }
+  expect sheet.serpents.map(it => it.is_still()) == [true, true, true, false]
+  expect sheet.phases() == [:held, :tightening, :tightening, :tightening]
+  sheet.run_to_rest()
+  expect sheet.phases() == [:held, :held, :held, :tiny]
+}
+
 test "a serpent that has stopped is in nobody's way if it's tiny" {
   var sheet = sheet_of([circle(500.0, 500.0, 200.0), circle(560.0, 500.0, 60.0)])
   sheet.run_to_rest()
