@@ -76,6 +76,8 @@ pub fn Serpent.full_count(self) -> F64 { @width * @width / (mouthful * F64(@inte
 
 pub fn Serpent.is_still(self) -> Bool { @phase != :tiny and @ticks_still >= patience }
 
+pub fn Serpent.is_snagged(self) -> Bool { @is_still() and @touches_pin }
+
 pub fn Serpent.tick(edit self, surroundings: Surroundings) {
   // One that has stopped neither moves nor sheds.
   claim if old @phase != :tightening { identical(self, old self) } else { @age == old @age + 1 }

@@ -93,3 +93,44 @@ test "nothing crosses, slips or wedges when strokes and crowded pins come and go
   session.watch_for(3000)
   expect not session.is_running() and is_rightly_at_rest(session.sheet)
 }
+
+test "one pin never holds anything, wherever it's put among strokes and moving serpents" {
+  set_time_limit(120s)
+  seed = each(0..12)
+  var rng = random.new(seed), session = Session([], :seldom)
+  for _ in 0..5 {
+    _ = session.make(:draw(List.filled_by(7, _ => random_spot(edit rng, 300, 700))))
+    session.watch_for(rng.below(40))
+
+    // The pin moves to somewhere on or beside a body, where it's most likely to catch.
+    beads = living_bodies(session.sheet).flat_map(body => body)
+    bead = rng.choice(beads) else continue
+    session.pull_any_pin(edit rng)
+    beside = point(F64(rng.between(-12, 12)), F64(rng.between(-12, 12)))
+    _ = session.make(:add_pin(Spot.nearest(bead + beside)))
+    session.watch_for(rng.below(40))
+  }
+
+  session.watch_for(3000)
+  expect session.sheet.pins.size == 1 and session.sheet.serpents.all(it => it.phase == :tiny)
+}
+
+test "held serpents go on to a new rest as their pins are pulled, and the last pin holds none" {
+  set_time_limit(120s)
+  seed = each(0, 1, 2, 244, 311)
+  var rng = random.new(seed), session = Session([], :seldom)
+  for _ in 0..3 {
+    _ = session.make(:draw(List.filled_by(6, _ => random_spot(edit rng, 250, 750))))
+    for _ in 0..6 { _ = session.make(:add_pin(random_spot(edit rng, 350, 650))) }
+    session.watch_for(rng.below(200))
+  }
+
+  while session.sheet.pins.size > 1 {
+    session.watch_for(3000)
+    expect is_rightly_at_rest(session.sheet)
+    for _ in 0..min(3, session.sheet.pins.size - 1) { session.pull_any_pin(edit rng) }
+  }
+
+  session.watch_for(3000)
+  expect session.sheet.serpents.all(it => it.phase == :tiny)
+}

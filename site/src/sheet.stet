@@ -10,6 +10,10 @@ pub const most_pins = 60
 // Serpents are in the order that they hatched, and are never removed.
 pub type Sheet { pub readonly serpents: List<Serpent> = [], pub readonly pins: List<Point> = [] }
   claim @serpents.size <= most_serpents and @pins.size <= most_pins
+  // Nothing is held unless there are two pins, and a held serpent is pressed against a pin.
+  claim if @serpents.any(it => it.phase == :held) {
+    @pins.size >= 2 and @serpents.any(it => it.phase == :held and it.touches_pin)
+  }
 
 pub fn Sheet.new() -> Sheet { Sheet {} }
 
@@ -57,9 +61,27 @@ pub fn Sheet.tick(edit self) {
     }
   }
 
+  // With two pins in, one that's still against pins alone is held.
+  claim every serpent in @serpents {
+    if @pins.size >= 2 and serpent.is_snagged() and not serpent.touches_serpent {
+      serpent.phase == :held
+    }
+  }
+
+  // So is one that leans on another, once they're all still and any of them is against a pin.
+  claim if @pins.size >= 2
+      and @serpents.any(it => it.is_snagged())
+      and every j, other in @serpents { other.is_still() or old @serpents[j].phase == :tiny } {
+    every serpent in @serpents {
+      if serpent.is_still() and serpent.touches_serpent { serpent.phase == :held }
+    }
+  }
+
   surroundings = survey(@bodies(), @pins)
   are_all_still = tick_each(edit @serpents, surroundings)
-  stop_those_held(edit @serpents, are_all_still)
+  if @pins.size >= 2 and @serpents.any(it => it.is_snagged()) {
+    stop_those_held(edit @serpents, are_all_still)
+  }
 }
 
 // Returns whether all that were living are now still.
@@ -68,7 +90,11 @@ fn tick_each(edit serpents: [Serpent], surroundings: [Surroundings]) -> Bool {
   for i in 0..serpents.size {
     invariant every j in i..serpents.size { identical(serpents[j], old serpents[j]) }
     invariant every j in 0..i {
-      (serpents[j].phase == :held) == (old serpents[j].phase == :held)
+      if old serpents[j].phase == :tightening {
+        serpents[j].phase != :held
+      } else {
+        identical(serpents[j], old serpents[j])
+      }
     }
 
     invariant are_all_still
@@ -88,9 +114,19 @@ fn stop_those_held(edit serpents: [Serpent], are_all_still: Bool) {
     invariant every j in i..serpents.size { identical(serpents[j], old serpents[j]) }
     invariant every j in 0..i {
       serpents[j].is_still() == old serpents[j].is_still()
-        and if serpents[j].touches_serpent and not are_all_still {
-          serpents[j].phase == old serpents[j].phase
-        }
+        and serpents[j].touches_pin == old serpents[j].touches_pin
+        and serpents[j].touches_serpent == old serpents[j].touches_serpent
+        and serpents[j].phase
+          == if serpents[j].is_still()
+              and (if serpents[j].touches_serpent {
+                are_all_still
+              } else {
+                serpents[j].touches_pin
+              }) {
+                :held
+              } else {
+                old serpents[j].phase
+              }
     }
 
     serpents[i].stop_if_held(are_all_still)
