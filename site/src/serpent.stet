@@ -48,10 +48,44 @@ pub type Serpent {
   // It never gets longer, so it's never longer than its last skin.
   claim every method { perimeter(@body.beads) <= perimeter(old @body.beads) }
   claim perimeter(@body.beads) <= @skins.latest().length
+  // The count of still ticks is of ticks in which, all together, it has shortened by under a hair.
+  claim 0 <= @ticks_still <= @age
+  claim perimeter(@body.beads) <= @length_when_last_moved
+  claim not (@length_when_last_moved - perimeter(@body.beads) >= hair)
+  claim every method { counts_on(old self, self) }
   // It's never called held unless it has stopped shortening, with something in its way.
   claim if @phase == :held {
     @ticks_still >= patience and (@touches_pin or @touches_serpent)
   }
+
+// Whether the count of still ticks has gone on from an earlier one, or else has started again
+// since.
+spec fn counts_on(earlier: Serpent, later: Serpent) -> Bool {
+  spec still_since = later.age - later.ticks_still
+  earlier.age <= later.age
+    and (still_since > earlier.age
+      or (still_since >= earlier.age - earlier.ticks_still
+        and identical(later.length_when_last_moved, earlier.length_when_last_moved)))
+}
+
+// A held serpent has shortened by less than 0.01 mm in the last 20 ticks of its life.
+pub proof fn held_is_still(life: [Serpent], then: Int, now: Int) {
+  require every i in 1..life.size { counts_on(life[i - 1], life[i]) }
+  require 0 <= then <= now < life.size
+  require life[now].phase == :held and life[then].age >= life[now].age - 20
+
+  claim life[now].age >= 20 and not (life[then].length() - life[now].length() >= 0.01)
+
+  prove every i in then..life.size { counts_on(life[then], life[i]) }
+  prove life[then].length() <= life[now].length_when_last_moved
+
+  shorter_loses_less(life[then].length(), life[now].length_when_last_moved, life[now].length())
+}
+
+proof fn shorter_loses_less(shorter: F64, longer: F64, left: F64) {
+  require shorter <= longer
+  claim if shorter - left >= hair { longer - left >= hair }
+}
 
 fn phase_of(outline: [Point]) -> Phase {
   if perimeter(outline) <= tiny_length { :tiny } else { :tightening }
@@ -90,6 +124,11 @@ pub fn Serpent.tick(edit self, surroundings: Surroundings) {
     @skins.all.size == old @skins.all.size + 1 and identical(@skins.latest().outline, @body.beads)
   }
 
+  // A tick in which it doesn't shorten always counts toward being still.
+  claim if old @phase == :tightening and identical(@length(), old @length()) {
+    @ticks_still == old @ticks_still + 1
+  }
+
   if @phase != :tightening { return }
   swept = @body.shorten(surroundings.pens, @steps)
   @phase = phase_of(@body.beads)
@@ -102,7 +141,13 @@ pub fn Serpent.tick(edit self, surroundings: Surroundings) {
     @skins.shed(@body.beads, travels)
   }
 
-  @watch_for_stillness()
+  length = perimeter(@body.beads)
+  if @length_when_last_moved - length >= hair {
+    @length_when_last_moved = length
+    @ticks_still = 0
+  } else {
+    @ticks_still += 1
+  }
 }
 
 // A span between two pins would take minutes to straighten. So a serpent that isn't getting its
@@ -112,17 +157,6 @@ fn next_effort(steps: Int, swept: F64) -> Int {
     free_steps,
     steps.clamp(free_steps, most_steps - 1) + 1,
   )
-}
-
-fn Serpent.watch_for_stillness(edit self) {
-  proved require @phase != :held
-
-  if @length_when_last_moved - @length() >= hair {
-    @length_when_last_moved = @length()
-    @ticks_still = 0
-  } else {
-    @ticks_still += 1
-  }
 }
 
 // One that leans on another serpent may yet be let go, so it waits until they're all still.
