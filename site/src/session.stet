@@ -1,6 +1,7 @@
 // A sheet, with a record of what was done to it and when. Nothing in the flow is random, so playing
 // the record again gives the same print.
 import ./geometry { Point, point }
+import ./promises { keeps_held, keeps_print, leaves_stopped, takes_no_time, takes_one_tick }
 import ./serpent { Spacing }
 import ./sheet { Sheet }
 
@@ -28,6 +29,9 @@ pub type Session {
   tick: u32 = 0,
 }
   claim 0 <= @played <= @cues.size
+  claim every method { keeps_print(old @sheet.serpents, @sheet.serpents) }
+  claim every method { leaves_stopped(old @sheet.serpents, @sheet.serpents) }
+  claim every method except [advance] { takes_no_time(old @sheet.serpents, @sheet.serpents) }
 
 pub fn Session.new(take cues: List<Cue>, spacing: Spacing) -> Session {
   var session = Session { spacing, cues }
@@ -39,6 +43,8 @@ pub fn Session.is_running(self) -> Bool { @sheet.is_moving() or @played < @cues.
 
 // Makes a change now. Returns how many serpents it hatched.
 pub fn Session.make(edit self, take change: Change) -> Int {
+  claim old change is :pull_pin(_) or keeps_held(old @sheet.serpents, @sheet.serpents)
+
   before = @sheet.serpents.size
   @perform(change)
   hatched = @sheet.serpents.size - before
@@ -50,6 +56,10 @@ pub fn Session.make(edit self, take change: Change) -> Int {
 
 // Moves on by a tick, or to the next cue if there's nothing to watch until then.
 pub fn Session.advance(edit self) {
+  claim takes_one_tick(old @sheet.serpents, @sheet.serpents)
+  claim keeps_held(old @sheet.serpents, @sheet.serpents)
+    or any i in old @played..@played { @cues[i].change is :pull_pin(_) }
+
   if @sheet.is_moving() {
     @sheet.tick()
     @tick = u32.of(Int(@tick) + 1) else @tick

@@ -1,6 +1,7 @@
 // The sheet of paper, with its serpents and pins.
 import ./geometry { Point, distance }
 import ./pens { Surroundings, survey }
+import ./promises { keeps_held, keeps_print, leaves_stopped, takes_no_time, takes_one_tick }
 import ./serpent { Serpent, Spacing }
 import ./untangle { untangle }
 
@@ -14,6 +15,10 @@ pub type Sheet { pub readonly serpents: List<Serpent> = [], pub readonly pins: L
   claim if @serpents.any(it => it.phase == :held) {
     @pins.size >= 2 and @serpents.any(it => it.phase == :held and it.touches_pin)
   }
+  claim every method { keeps_print(old @serpents, @serpents) }
+  claim every method { leaves_stopped(old @serpents, @serpents) }
+  claim every method except [pull_pin] { keeps_held(old @serpents, @serpents) }
+  claim every method except [tick] { takes_no_time(old @serpents, @serpents) }
 
 pub fn Sheet.new() -> Sheet { Sheet {} }
 
@@ -33,6 +38,8 @@ pub fn Sheet.pull_pin(edit self, at: Point) {
   claim if (old @pins).has(at) {
     @pins.size == old @pins.size - 1
       and every serpent in @serpents { serpent.phase != :held and not serpent.is_still() }
+  } else {
+    identical(self, old self)
   }
 
   index = @pins.find(at) else return
@@ -52,7 +59,8 @@ fn Sheet.bodies(self) -> List<List<Point>> {
 }
 
 pub fn Sheet.tick(edit self) {
-  claim @serpents.size == old @serpents.size
+  claim @serpents.size == old @serpents.size and identical(@pins, old @pins)
+  claim takes_one_tick(old @serpents, @serpents)
 
   // One that leans on another isn't called held while any is moving, or has only just gone.
   claim every i, serpent in @serpents {
@@ -86,17 +94,16 @@ pub fn Sheet.tick(edit self) {
 
 // Returns whether all that were living are now still.
 fn tick_each(edit serpents: [Serpent], surroundings: [Surroundings]) -> Bool {
+  claim takes_one_tick(old serpents, serpents) and keeps_print(old serpents, serpents)
+  claim every j, was in old serpents {
+    if was.phase == :tightening { serpents[j].phase != :held } else { identical(serpents[j], was) }
+  }
+
+  claim result == every j, was in old serpents { serpents[j].is_still() or was.phase == :tiny }
+
   var are_all_still = true
   for i in 0..serpents.size {
     invariant every j in i..serpents.size { identical(serpents[j], old serpents[j]) }
-    invariant every j in 0..i {
-      if old serpents[j].phase == :tightening {
-        serpents[j].phase != :held
-      } else {
-        identical(serpents[j], old serpents[j])
-      }
-    }
-
     invariant are_all_still
       == every j in 0..i { serpents[j].is_still() or old serpents[j].phase == :tiny }
 
@@ -110,25 +117,16 @@ fn tick_each(edit serpents: [Serpent], surroundings: [Surroundings]) -> Bool {
 }
 
 fn stop_those_held(edit serpents: [Serpent], are_all_still: Bool) {
-  for i in 0..serpents.size {
-    invariant every j in i..serpents.size { identical(serpents[j], old serpents[j]) }
-    invariant every j in 0..i {
-      serpents[j].is_still() == old serpents[j].is_still()
-        and serpents[j].touches_pin == old serpents[j].touches_pin
-        and serpents[j].touches_serpent == old serpents[j].touches_serpent
-        and serpents[j].phase
-          == if serpents[j].is_still()
-              and (if serpents[j].touches_serpent {
-                are_all_still
-              } else {
-                serpents[j].touches_pin
-              }) {
-                :held
-              } else {
-                old serpents[j].phase
-              }
-    }
+  claim takes_no_time(old serpents, serpents)
+  claim every j, was in old serpents { is_judged(was, serpents[j], are_all_still) }
 
-    serpents[i].stop_if_held(are_all_still)
-  }
+  for edit serpent in serpents { serpent.stop_if_held(are_all_still) }
+}
+
+spec fn is_judged(was: Serpent, now: Serpent, are_all_still: Bool) -> Bool {
+  spec is_stuck = if was.touches_serpent { are_all_still } else { was.touches_pin }
+  now.phase == (if was.is_still() and is_stuck { :held } else { was.phase })
+    and now.is_still() == was.is_still()
+    and now.touches_pin == was.touches_pin
+    and now.touches_serpent == was.touches_serpent
 }
