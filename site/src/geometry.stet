@@ -74,3 +74,23 @@ pub fn is_inside(at: Point, outline: [Point]) -> Bool {
 
   crossings % 2 == 1
 }
+
+// Whether one edge is wholly to the left of the other, or wholly above it.
+pub spec fn is_clear_of(a: Point, b: Point, c: Point, d: Point) -> Bool {
+  (a.x < c.x and a.x < d.x and b.x < c.x and b.x < d.x)
+    or (a.y < c.y and a.y < d.y and b.y < c.y and b.y < d.y)
+}
+
+pub spec fn edges_are_apart(outline: [Point], i: Int, j: Int) -> Bool {
+  spec after_j = if j + 1 == outline.size { 0 } else { j + 1 }
+  after_j == i
+    or is_clear_of(outline[i], outline[i + 1], outline[j], outline[after_j])
+    or is_clear_of(outline[j], outline[after_j], outline[i], outline[i + 1])
+}
+
+// No edge crosses or touches another, apart from the two that it's joined to.
+pub spec fn is_simple(outline: [Point]) -> Bool {
+  outline.size >= 4 and every j in 2..outline.size {
+    every i in 0..j - 1 { edges_are_apart(outline, i, j) }
+  }
+}

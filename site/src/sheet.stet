@@ -1,5 +1,5 @@
 // The sheet of paper, with its serpents and pins.
-import ./geometry { Point, distance }
+import ./geometry { Point, distance, is_simple }
 import ./pens { Surroundings, survey }
 import ./promises { keeps_held, keeps_print, leaves_stopped, takes_no_time, takes_one_tick }
 import ./serpent { Serpent, Spacing }
@@ -11,6 +11,8 @@ pub const most_pins = 60
 // Serpents are in the order that they hatched, and are never removed.
 pub type Sheet { pub readonly serpents: List<Serpent> = [], pub readonly pins: List<Point> = [] }
   claim @serpents.size <= most_serpents and @pins.size <= most_pins
+  // Every serpent hatched as a simple loop.
+  claim every serpent in @serpents { is_simple(serpent.skins.all[0].outline) }
   // Nothing is held unless there are two pins, and a held serpent is pressed against a pin.
   claim if @serpents.any(it => it.phase == :held) {
     @pins.size >= 2 and @serpents.any(it => it.phase == :held and it.touches_pin)
@@ -24,9 +26,21 @@ pub fn Sheet.new() -> Sheet { Sheet {} }
 
 // Hatches a serpent from each of the stroke's loops, for as long as there's room.
 pub fn Sheet.draw(edit self, stroke: [Point], spacing: Spacing) {
+  spec loops = untangle(stroke, old @bodies())
+  claim @serpents.size == min(old @serpents.size + loops.size, most_serpents)
+  claim every i, serpent in @serpents[old @serpents.size..] { has_hatched(serpent, loops[i]) }
+
   for outline in untangle(stroke, @bodies()) {
     if @serpents.size < most_serpents { @serpents.push(Serpent.hatch(outline, spacing)) }
   }
+}
+
+// Its body and its only skin are this outline, and it's about to move.
+spec fn has_hatched(serpent: Serpent, outline: [Point]) -> Bool {
+  serpent.phase == :tightening
+    and serpent.skins.all.size == 1
+    and identical(serpent.body.beads[..], outline)
+    and identical(serpent.skins.all[0].outline[..], outline)
 }
 
 pub fn Sheet.add_pin(edit self, at: Point) {

@@ -5,9 +5,10 @@
 // those that it circles twice, and so on, in each direction. That comes to cutting the stroke at
 // every crossing and rejoining the ends, but it needs no special care where the stroke retraces
 // itself or passes through one point many times.
-import ./geometry { Point, area, midpoint, neighbors, next_index, perimeter }
+import ./geometry { Point, area, is_simple, next_index, perimeter }
 import ./loops { Loop }
 import ./region { Region, cell_at, cell_count, cell_size, cells_across }
+import ./smoothing { smoothed }
 
 // Anything smaller is a slip of the hand, such as where the two ends of a stroke overlap.
 const least_length = 120.0
@@ -18,6 +19,11 @@ const most_turns = 8
 
 // The outlines come largest first. `bodies` are those of the serpents that are already there.
 pub fn untangle(stroke: [Point], bodies: [List<Point>]) -> List<List<Point>> {
+  claim every outline in result { is_simple(outline) }
+
+  // Nothing hatches that's under 12 cm long or 6 cm².
+  claim every outline in result { perimeter(outline) >= 120.0 and area(outline) >= 600.0 }
+
   windings = winding_numbers(stroke)
   taken = Region.along(bodies)
   inked = Region.along([stroke])
@@ -65,20 +71,4 @@ fn contours(windings: [Int], direction: Int, taken: Region) -> List<Loop> {
 // A serpent that's inside the stroke leaves a ring-shaped hole in it, whose borders nobody drew.
 fn follows_stroke(ring: Loop, inked: Region) -> Bool {
   8 * ring.corners.count(corner => inked.has(cell_at(corner.x, corner.y))) >= ring.corners.size
-}
-
-// Irons out the grid's staircases. Steps that don't touch are a whole cell apart, and no point
-// strays half a cell from its corner, so this can't make two of them meet.
-fn smoothed(ring: Loop) -> List<Point> {
-  corners = ring.corners.map(region.position)
-  var outline = corners
-  for _ in 0..40 {
-    outline = List.filled_by(corners.size, i => {
-      (before, after) = neighbors(outline, i)
-      offset = midpoint(outline[i], midpoint(before, after)) - corners[i]
-      corners[i] + offset.map(part => part.clamp(-0.48 * cell_size, 0.48 * cell_size))
-    })
-  }
-
-  outline
 }
