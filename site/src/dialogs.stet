@@ -37,8 +37,9 @@ pub view Explanation(on.close) {
       ". However tangled a loop is, it never runs into itself, and grows rounder as it shrinks."
     </p>
     <p>
-      "A free serpent swallows area at a steady rate, so each skin encloses the same amount less "
-      "than the one before. The skins are far apart where it rushed, and close where it crept."
+      "Once its sharpest points have worn away, a free serpent swallows area at a steady rate, so "
+      "each skin encloses about the same amount less than the one before. The skins are far apart "
+      "where it rushed, and close where it crept."
     </p>
     <p>
       "A stroke is cut wherever it crosses itself or a living serpent, and each loop hatches. Pins "

@@ -1,6 +1,6 @@
 import math { tau }
 import random
-import ./geometry { area, point }
+import ./geometry { area, bend_radius, point }
 import ./helpers { are_simple_and_apart, box, circle, encloses }
 import ./pens { body_gap, pin_gap }
 import ./sheet_helpers { is_rightly_at_rest }
@@ -37,6 +37,59 @@ test "a free serpent sheds bands of equal area, and stops when it's tiny" {
   }
 }
 
+// The area between each skin and the next, as a share of what curve shortening takes in that time.
+fn bands_of(serpent: Serpent) -> List<F64> {
+  areas = serpent.skins.all.map(skin => area(skin.outline))
+  List.filled_by(
+    areas.size - 1,
+    i => (areas[i] - areas[i + 1]) / (F64(serpent.interval) * 30.0 * tau),
+  )
+}
+
+// Whether none of its bends has a radius under a centimeter.
+fn is_blunt(outline: [Point]) -> Bool {
+  every i, at in outline {
+    bend_radius(at, outline[(i + 1) % outline.size], outline[(i + 2) % outline.size]) >= 10.0
+  }
+}
+
+fn comb(tooth: Int) -> List<Point> {
+  teeth = List.filled_by(8, i => 300 + 2 * tooth * i).flat_map(left => helpers.polygon([
+    (left, 300),
+    (left + tooth, 300),
+    (left + tooth, 500),
+    (left + 2 * tooth, 500),
+  ]))
+  teeth + helpers.polygon([(300 + 16 * tooth, 700), (300, 700)])
+}
+
+test "a star's and a comb's first bands are thin, since their points can't go fast enough" {
+  star = helpers.polygon([(500, 100), (735, 824), (120, 376), (880, 376), (265, 824)])
+  for (stroke, thin) in [(star, [0.59, 1.0]), (comb(15), [0.67, 0.68])] {
+    var sheet = sheet_of([stroke])
+    sheet.run_to_rest()
+    expect every i, band in bands_of(sheet.serpents[0]) { band.is_near(thin.get(i) else 1.0, 0.02) }
+  }
+}
+
+test "whatever its shape, a free serpent's bands are equal once its sharp bends have gone" {
+  set_time_limit(120s)
+  seed = each(0..24)
+  var rng = random.new(seed), sheet = Sheet()
+  largest = untangle(List.filled_by(3 + seed % 12, _ => random_point(edit rng)), [])[0]
+  sheet.draw(largest, Spacing.all[seed % 3])
+  sheet.run_to_rest()
+  skins = sheet.serpents[0].skins.all
+  var judged = 0
+  for i, band in bands_of(sheet.serpents[0]) {
+    if not (is_blunt(skins[i].outline) and is_blunt(skins[i + 1].outline)) { continue }
+    expect band.is_near(1.0, 0.03)
+    judged += 1
+  }
+
+  expect judged > 0
+}
+
 const triangle = [point(350.0, 400.0), point(650.0, 400.0), point(350.0, 800.0)]
 
 // A band round pins is as long as its spans, plus one turn at the pins' gap. The body is a polygon
@@ -60,6 +113,21 @@ test "pins hold a serpent as tight as a rubber band, until they're pulled" {
   sheet.pull_pin(triangle[1])
   sheet.run_to_rest()
   expect sheet.phases() == [:tiny] and encloses(sheet.serpents[0].body.beads, triangle[0])
+}
+
+test "a snagged serpent pulls harder, but sheds after the same number of ticks" {
+  var sheet = sheet_of([box(200, 200, 800, 900)], triangle)
+  var shed_at = List<Int>()
+  while sheet.is_moving() {
+    skins = sheet.serpents[0].skins.all.size
+    sheet.tick()
+    if sheet.serpents[0].skins.all.size > skins { shed_at.push(sheet.serpents[0].age) }
+  }
+
+  // It's 648 across, so its interval is 55. At a free serpent's rate it would take 1,840 ticks to
+  // lose the area outside its pins, and it hardly takes longer.
+  expect shed_at == List.filled_by(shed_at.size, i => 55 * (i + 1))
+  expect 1800 < sheet.serpents[0].age < 2100
 }
 
 test "a serpent with a pin close inside each corner doesn't swell to make room for them" {
