@@ -1,3 +1,4 @@
+import math { pi }
 import ./helpers
 
 test "a 3-4-5 triangle measures the same in either direction" {
@@ -6,6 +7,14 @@ test "a 3-4-5 triangle measures the same in either direction" {
   expect middle(triangle).x == 3.0
   expect bend_radius(triangle[0], triangle[1], triangle[2]) == 2.5
   expect perimeter(triangle.reversed()) == 12.0 and area(triangle.reversed()) == 6.0
+}
+
+test "a regular polygon measures what its formulas say, however many sides it has" {
+  radius = each(16.0, 17.0, 100.0, 499.0)
+  outline = helpers.circle(500.0, 480.0, radius)
+  (sides, half_angle) = (F64(outline.size), pi / F64(outline.size))
+  expect perimeter(outline).is_near(2.0 * sides * radius * half_angle.sin(), 1e-8)
+  expect area(outline).is_near(sides * radius * radius * half_angle.sin() * half_angle.cos(), 1e-6)
 }
 
 test "the nearest point of an edge is never past its ends" {

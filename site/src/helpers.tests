@@ -1,6 +1,6 @@
 // Shapes to test with, and slow, plain answers to questions about them.
 import math { tau }
-import ./geometry { Point, point }
+import ./geometry { Point, distance, nearest_on_edge, point }
 
 pub fn polygon(corners: [(Int, Int)]) -> List<Point> {
   corners.map(((x, y)) => point(F64(x), F64(y)))
@@ -28,6 +28,15 @@ pub fn encloses(outline: [Point], at: Point) -> Bool {
   }
 
   is_inside
+}
+
+pub fn distance_to(outline: [Point], at: Point) -> F64 {
+  var least = F64.infinity()
+  for i, from in outline {
+    least = min(least, distance(at, nearest_on_edge(from, outline[(i + 1) % outline.size], at)))
+  }
+
+  least
 }
 
 data Edge { outline: Int, index: Int, from: Point, to: Point }

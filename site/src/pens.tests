@@ -1,5 +1,6 @@
+import random
 import ./geometry { point }
-import ./helpers { circle }
+import ./helpers { circle, distance_to }
 
 type Offset = Int where -20 <= it <= 20
 
@@ -45,6 +46,22 @@ test "a survey finds which bodies are pressed against a pin or each other" {
   found = survey(bodies, [point(700.0, 790.0), point(300.0, 300.0)])
   expect found.map(it => (it.touches_pin, it.touches_serpent))
     == [(false, true), (false, true), (true, false)]
+}
+
+test "it finds just what measuring every bead, edge and pin finds" {
+  var rng = random.new(each(0..40))
+
+  // Two rings and a pin, each within 2 mm of being pressed against the next, anywhere on the sheet.
+  (x, y) = (160.0 + 680.0 * rng.float(), 160.0 + 680.0 * rng.float())
+  radius = 40.0 + 60.0 * rng.float()
+  outer = radius + 7.5 + 4.0 * rng.float()
+  bodies = [circle(x, y, radius), circle(x, y, outer)]
+  pin = point(x, y) + geometry.polar(outer + 9.5 + 4.0 * rng.float(), 7.0 * rng.float())
+
+  are_pressed = bodies[0].any(at => distance_to(bodies[1], at) < 9.5)
+    or bodies[1].any(at => distance_to(bodies[0], at) < 9.5)
+  expect survey(bodies, [pin]).map(it => (it.touches_pin, it.touches_serpent))
+    == [(false, are_pressed), (distance_to(bodies[1], pin) < 11.5, are_pressed)]
 }
 
 test "a smooth body with nothing near it needs no fences" {

@@ -43,8 +43,8 @@ pub type Serpent {
   pub readonly touches_pin: Bool = false,
   pub readonly touches_serpent: Bool = false,
 }
-  // It has stopped as tiny just when it is tiny.
-  claim (@phase == :tiny) == (perimeter(@body.beads) <= tiny_length)
+  // It has stopped as tiny just when it's 8 cm long or less.
+  claim (@phase == :tiny) == (perimeter(@body.beads) <= 80.0)
   // It never gets longer, so it's never longer than its last skin.
   claim every method { perimeter(@body.beads) <= perimeter(old @body.beads) }
   claim perimeter(@body.beads) <= @skins.latest().length

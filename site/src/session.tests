@@ -1,4 +1,5 @@
 import random
+import ./design { Design, read_design }
 import ./helpers { are_simple_and_apart, box }
 import ./sheet_helpers { has_no_slipped_pin, is_rightly_at_rest, living_bodies }
 
@@ -133,4 +134,25 @@ test "held serpents go on to a new rest as their pins are pulled, and the last p
 
   session.watch_for(3000)
   expect session.sheet.serpents.all(it => it.phase == :tiny)
+}
+
+test "any mix of strokes, pins and waits plays again exactly, from the text of its link" {
+  set_time_limit(120s)
+  var rng = random.new(each(0..8)), session = Session([], :often)
+  for _ in 0..20 {
+    match rng.below(6) {
+      0 => _ = session.make(:draw(List.filled_by(5, _ => random_spot(edit rng, 350, 650))))
+      1 | 2 => _ = session.make(:add_pin(random_spot(edit rng, 420, 580)))
+      3 => session.pull_any_pin(edit rng)
+      4 => session.advance_by(rng.below(40))
+      else => session.finish()
+    }
+  }
+
+  session.finish()
+  link = Design { ink: :woad, pattern: :beads, spacing: :often, cues: session.cues }.written()
+  design = read_design(link) else panic("the link should be readable")
+  var again = Session(design.cues, design.spacing)
+  again.finish()
+  expect again == session and not session.sheet.serpents.is_empty()
 }

@@ -1,6 +1,6 @@
 // Slow, plain answers to questions about a whole sheet.
 import ./geometry { Point, distance, nearest_on_edge }
-import ./helpers { encloses }
+import ./helpers { distance_to, encloses }
 import ./sheet { Sheet }
 
 // There's one for each serpent, which is empty if it's tiny.
@@ -30,15 +30,6 @@ pub fn is_rightly_at_rest(sheet: Sheet) -> Bool {
         sheet.pins.count(pin => encloses(serpent.body.beads, pin)) >= 2 and not has_slack(sheet, i)
     }
   }
-}
-
-fn distance_to(outline: [Point], at: Point) -> F64 {
-  var least = F64.infinity()
-  for i, from in outline {
-    least = min(least, distance(at, nearest_on_edge(from, outline[(i + 1) % outline.size], at)))
-  }
-
-  least
 }
 
 // Whether a body has a visible bend that is far from every pin and every other body.
