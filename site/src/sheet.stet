@@ -11,6 +11,10 @@ pub const most_pins = 60
 // Serpents are in the order that they hatched, and are never removed.
 pub type Sheet { pub readonly serpents: List<Serpent> = [], pub readonly pins: List<Point> = [] }
   claim @serpents.size <= most_serpents and @pins.size <= most_pins
+  // No two pins are in the same place, so pulling one leaves none there.
+  claim every j, pin in @pins {
+    every earlier in @pins[..j] { earlier != pin }
+  }
   // Every serpent hatched as a simple loop.
   claim every serpent in @serpents { is_simple(serpent.skins.all[0].outline) }
   // Nothing is held unless there are two pins, and a held serpent is pressed against a pin.
@@ -44,10 +48,18 @@ spec fn has_hatched(serpent: Serpent, outline: [Point]) -> Bool {
 }
 
 pub fn Sheet.add_pin(edit self, at: Point) {
+  claim if old @pins.size < most_pins and not (old @pins).has(at) {
+    identical(@pins, old @pins + [at])
+  } else {
+    identical(self, old self)
+  }
+
   if @pins.size < most_pins and not @pins.has(at) { @pins.push(at) }
 }
 
 pub fn Sheet.pull_pin(edit self, at: Point) {
+  claim not @pins.has(at)
+
   // Any of them may have been leaning on it, or on one that was.
   claim if (old @pins).has(at) {
     @pins.size == old @pins.size - 1

@@ -37,6 +37,14 @@ test "a free serpent sheds bands of equal area, and stops when it's tiny" {
   }
 }
 
+test "shedding often gives a skin for each 9 mm of width, and seldom one for each 28" {
+  (spacing, interval, skins) = each((Spacing.often, 19, 45), (Spacing.seldom, 59, 15))
+  var sheet = Sheet()
+  sheet.draw(box(300, 300, 700, 700), spacing)
+  sheet.run_to_rest()
+  expect sheet.serpents[0].interval == interval and sheet.serpents[0].skins.all.size == skins
+}
+
 // The area between each skin and the next, as a share of what curve shortening takes in that time.
 fn bands_of(serpent: Serpent) -> List<F64> {
   areas = serpent.skins.all.map(skin => area(skin.outline))
