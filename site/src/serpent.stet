@@ -77,7 +77,6 @@ pub proof fn held_is_still(life: [Serpent], then: Int, now: Int) {
   claim life[now].age >= 20 and not (life[then].length() - life[now].length() >= 0.01)
 
   prove every i in then..life.size { counts_on(life[then], life[i]) }
-  prove life[then].length() <= life[now].length_when_last_moved
 
   shorter_loses_less(life[then].length(), life[now].length_when_last_moved, life[now].length())
 }

@@ -129,10 +129,6 @@ fn tick_each(edit serpents: [Serpent], surroundings: [Surroundings]) -> Bool {
 
   var are_all_still = true
   for i in 0..serpents.size {
-    invariant every j in i..serpents.size { identical(serpents[j], old serpents[j]) }
-    invariant are_all_still
-      == every j in 0..i { serpents[j].is_still() or old serpents[j].phase == :tiny }
-
     edit serpent = serpents[i]
     if serpent.phase == :tiny { continue }
     serpent.tick(surroundings[i])
