@@ -16,27 +16,55 @@ It's a web page of HTML and SVG, written in Stet. Stet's pages are experimental,
 
 ## The rules, and how they're checked
 
-**A stroke that crosses itself is split into simple loops before it moves.** The loops are traced on a 2.5 mm grid. It's proved that each traced loop is closed and never crosses or touches itself, and that no two from one tracing share a corner. Finding them from the stroke, keeping the different levels of nesting apart, and smoothing them are only tested, on known shapes and on generated strokes.
+The proofs are about a sheet and the session that records it. Undo, Replay, Clear, an example, a link and a new spacing swap the whole session for another, and are only tested. "Length" is what `perimeter` gives, and that's only tested too.
 
-**Each skin is shorter than the one before, and skins are numbered without gaps.** This is proved, for the length of each skin's own outline. Measuring an outline is only tested. The rule holds because the length is checked at every shedding, and a skin that wouldn't be a millimeter shorter isn't shed. That happens when a serpent is nearly taut.
+**A stroke that crosses itself is split into simple loops before it moves.** The loops are traced on a 2.5 mm grid, and then smoothed.
 
-**It sheds at regular intervals.** It's proved that a tick sheds only at the serpent's interval, and always does then if the body is a millimeter shorter than its last skin. The intervals are in the flow's own time. The pace on the screen follows the widest serpent that's moving.
+- Proved: the smoothed outline that hatches never crosses or touches itself, and is at least 12 cm long and 6 cm² in area. Each such outline becomes the body and first skin of a serpent, while there's room.
+- Checked at run time: that the tracing closes up, and stays on the grid. Otherwise the stroke ends in a panic.
+- Only tested: that the loops are the stroke's own and none is missing, and that they keep apart from each other and from living serpents. The proof that two loops share no corner covers just one level of nesting, before smoothing.
 
-**A serpent stops when it's tiny or held tight by pins.** It's proved that it's called tiny just when it's 8 cm long or less, and that a tick neither moves a stopped serpent nor makes it shed. It's also proved that it's called held only when it has been counted as still for 20 ticks, and was last found touching a pin or another serpent. Finding what it touches is only tested. So is that a held body is taut, and that every sheet comes to rest.
+**Each skin is shorter than the one before, and skins are numbered without gaps.**
+
+- Proved: both of those, for the length of each skin's own outline. No tick, stroke, pin or advance of a session removes a serpent, or removes or changes a skin.
+- Checked at run time: the length, at every shedding. A skin that wouldn't be a millimeter shorter isn't shed, which happens when a serpent is nearly taut.
+
+**A serpent never gets longer.**
+
+- Proved: that, and so it's never longer than its last skin.
+- Checked at run time: the length, at every tick. A move that would lengthen a body is tried again with more care, or else not made.
+- Only tested: that it does shorten, until it's tiny or taut.
+
+**It sheds at regular intervals.** An interval is a number of ticks.
+
+- Proved: each tick of a sheet or a session makes every moving serpent one tick older. It sheds only at its interval, which never changes, and always does then if it's a millimeter shorter than its last skin.
+- Only tested: how long the interval is, for each spacing.
+
+Ticks aren't even in the flow's own time. A tick is 3 steps of the flow, but a serpent that's held back takes up to 48. Nor are they even on the screen, where the pace follows the widest serpent that's moving.
+
+**A serpent stops when it's tiny or held tight by pins.**
+
+- Proved: it's called tiny just when it's 8 cm long or less.
+- Proved: it's called held only when it has shortened by under 0.01 mm in its last 20 ticks, and was last found touching a pin or another serpent. If it touches another, it waits until they're all still.
+- Proved: once it has been counted as still for 20 ticks, with two pins in, it's held if it touches pins alone. If it touches another serpent, it's held when all are still and one of them touches a pin.
+- Proved, because it's checked at every tick: nothing is held unless the sheet has two pins, and some held serpent was found touching a pin.
+- Proved: no tick, stroke, pin or advance moves a stopped serpent or makes it shed. A held one stays held until a pin is pulled, and that wakes every one.
+- Only tested: finding what it touches, that a held body is taut and goes round at least two pins, and that every sheet comes to rest. With one pin, they all end up tiny.
 
 These are only tested:
 
 - The motion is curve shortening: a circle, an ellipse and a horseshoe move as the theory says.
-- No body crosses itself or another, and none passes through a pin, on random scribbles with random pins.
+- A free serpent's bands are equal in area, to within 3%, between skins that have no bend under 1 cm in radius. At sharper bends it falls behind the theory, since no part of it goes more than 4 mm in a tick. So a five-pointed star's first band has 59% of the area of the later ones, and a long sliver's may never even out.
+- No body crosses itself or another, and none passes through a pin, on random scribbles and while strokes and pins come and go.
 - A replay or a link gives exactly the same print.
 - The page's gestures, figures, chart and download show what the rules worked out.
 
 ## What the brief left open
 
 - A stroke is closed by a straight line. It's also cut where it crosses a living serpent, so that bodies never cross.
-- Loops under 12 cm long or 6 cm² are dropped as slips of the hand. A stroke that circles one place more than eight times gives only eight loops there.
-- Pins snag from either side. One pin can't hold a serpent, which ends up tiny round it. A serpent that's wrapped round a held one is held too, and pulling any pin lets them all try again.
-- A snagged serpent pulls harder, so that it's taut in seconds and not minutes. Its length can waver slightly as it settles round the pins.
+- Loops under 12 cm long or 6 cm² are dropped as slips of the hand. A stroke that circles one place more than eight times gives only eight loops there, or three if it retraces the very same line.
+- Pins snag from either side. One pin can't hold a serpent, which ends up tiny round it. A thin tip slips out from between pins that it isn't hooked round. A serpent that's wrapped round a held one is held too, and pulling any pin lets them all try again.
+- A snagged serpent pulls harder, so that it's taut in seconds and not minutes. It doesn't swell to make room for a pin that's put close to it.
 - Skin 1 is the shape that was drawn. Where a body swells outside that shape, its skins are only faint lines.
 - A tiny serpent is in nobody's way.
 - The serpents wait while you draw. Your first stroke replaces the opening example.
@@ -49,9 +77,9 @@ It's all in site/src.
 
 | Part | Files |
 |-|-|
-| Splitting a stroke | untangle, region, loops |
+| Splitting a stroke | untangle, region, loops, smoothing |
 | The flow | body, pens, edge_index, geometry |
-| Serpents and their record | skins, serpent, sheet, session, design |
+| Serpents and their record | skins, serpent, sheet, session, promises, design |
 | Working out what to show | impressions, patterns, inks, anatomy, paths, pace, gesture, notices, examples, labyrinth |
 | The page's state | studio, hand, settings, inspector, keeping, commands |
 | Views | app, plate, print, figures, toolbar, controls, ledger, keepsakes, dialogs |
