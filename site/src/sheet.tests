@@ -179,6 +179,18 @@ test "nested serpents on the same pins end up side by side" {
   expect (sheet.serpents[1].length() - sheet.serpents[0].length()).is_near(tau * body_gap, 8.0)
 }
 
+// The stroke goes round the same line again and again, in whole millimeters as a person's does.
+fn retraced(ring: [Point], turns: Int) -> List<Point> {
+  List.filled(turns, copy ring).flat_map(it => it).map(at => point(at.x.round(), at.y.round()))
+}
+
+test "a circle that's drawn three times round ends as three tiny serpents" {
+  set_time_limit(120s)
+  var sheet = sheet_of([retraced(circle(500.0, 500.0, 64.0), 3)])
+  for _ in 0..200 { sheet.tick() }
+  expect sheet.phases() == [:tiny, :tiny, :tiny]
+}
+
 test "pulling a pin lets go of every serpent that it held, even through another" {
   var sheet = sheet_of([box(300, 300, 750, 850), box(200, 200, 850, 950)], triangle)
   sheet.run_to_rest()
