@@ -191,6 +191,21 @@ test "a circle that's drawn three times round ends as three tiny serpents" {
   expect sheet.phases() == [:tiny, :tiny, :tiny]
 }
 
+test "with no pins, serpents that hatch side by side are all tiny about when the theory says" {
+  set_time_limit(120s)
+  var rng = random.new(each(0..12))
+  (radius, depth, lobes) = (55.0 + 20.0 * rng.float(), 0.1 * rng.float(), F64(rng.below(4)))
+  ring = List.filled_by(60, i => {
+    angle = tau * F64(i) / 60.0
+    point(500.0, 500.0) + geometry.polar(radius * (1.0 + depth * (lobes * angle).cos()), angle)
+  })
+
+  // Each has to wait for the one inside it to draw away, which is given 20 ticks.
+  var sheet = sheet_of([retraced(ring, 3)])
+  for _ in 0..(area(ring) / (30.0 * tau)).to_int_clamped(0, 1000) + 40 { sheet.tick() }
+  expect sheet.phases() == [:tiny, :tiny, :tiny]
+}
+
 test "pulling a pin lets go of every serpent that it held, even through another" {
   var sheet = sheet_of([box(300, 300, 750, 850), box(200, 200, 850, 950)], triangle)
   sheet.run_to_rest()

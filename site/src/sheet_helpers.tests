@@ -1,5 +1,5 @@
 // Slow, plain answers to questions about a whole sheet.
-import ./geometry { Point, distance, nearest_on_edge }
+import ./geometry { Point, distance, nearest_on_edge, neighbors }
 import ./helpers { distance_to, encloses }
 import ./sheet { Sheet }
 
@@ -27,7 +27,9 @@ pub fn is_rightly_at_rest(sheet: Sheet) -> Bool {
       :tightening => false
       :tiny => true
       :held =>
-        sheet.pins.count(pin => encloses(serpent.body.beads, pin)) >= 2 and not has_slack(sheet, i)
+        sheet.pins.count(pin => encloses(serpent.body.beads, pin)) >= 2
+          and not has_slack(sheet, i)
+          and not has_loose_corner(sheet, i)
     }
   }
 }
@@ -43,4 +45,32 @@ fn has_slack(sheet: Sheet, index: Int) -> Bool {
       and not run.any(at => sheet.pins.any(pin => distance(pin, at) < 45.0))
       and not any j, other in others { j != index and distance_to(other, run[6]) < 70.0 }
   }
+}
+
+// Whether a body turns by over 3° at a bead, with no pin or body close by on the inside of the turn.
+// Something on the outside can't be what holds it.
+fn has_loose_corner(sheet: Sheet, index: Int) -> Bool {
+  beads = sheet.serpents[index].body.beads
+  any i, at in beads {
+    (before, after) = neighbors(beads, i)
+    turn = (at - before).cross(after - at).atan2((at - before).dot(after - at))
+    inward = (nearest_on_edge(before, after, at) - at).normalize_or_zero()
+    turn.abs().to_degrees() > 3.0
+      and not props(sheet, index, i).any(it => distance(it, at) < 18.0 and (it - at).dot(inward) > 0.0)
+  }
+}
+
+// What a bead might rest on: the pins, the far parts of its own body, and the nearest point of each
+// other body.
+fn props(sheet: Sheet, index: Int, bead: Int) -> List<Point> {
+  own = sheet.serpents[index].body.beads
+  var found = sheet.pins + List.filled_by(max(own.size - 13, 0), k => own[(bead + 7 + k) % own.size])
+  for j, other in living_bodies(sheet) {
+    nearest = List
+      .filled_by(other.size, k => nearest_on_edge(other[k], other[(k + 1) % other.size], own[bead]))
+      .min_by(it => distance(it, own[bead]).ordered_bits())
+    if j != index and nearest is some(it) { found.push(it) }
+  }
+
+  found
 }
