@@ -1,6 +1,6 @@
 // Curve shortening: every part of a body moves toward the inside of its bend, at a speed that
 // equals its curvature.
-import ./geometry { Point, distance, midpoint, neighbors, normal, perimeter }
+import ./geometry { Point, distance, midpoint, nearest_on_edge, neighbors, normal, perimeter }
 import ./pens { Pen }
 
 // Time is in the flow's own unit, in which a free loop loses 2π square millimeters.
@@ -70,20 +70,30 @@ fn flowed(start: [Point], pens: [Pen], steps: Int) -> List<Point> {
   beads
 }
 
-// The beads take turns, and each stays put if a fence would turn its step into a detour. Stopping
-// them all would leave the spans between pins slack.
+// The beads take turns, and none takes a step that a fence would turn into a detour. Stopping them
+// all would leave the spans between pins slack.
 fn settled(start: [Point], pens: [Pen], steps: Int) -> List<Point> {
   var beads: List<Point> = start
   for _ in 0..steps {
-    for i in 0..beads.size {
-      to = stepped(beads, i, pens[i])
-      if pens[i].is_open() or way_through(beads, i, to) <= way_through(beads, i, beads[i]) {
-        beads[i] = to
-      }
-    }
+    for i in 0..beads.size { beads[i] = stepped_with_care(beads, i, pens[i]) }
   }
 
   beads
+}
+
+fn stepped_with_care(beads: [Point], index: Int, pen: Pen) -> Point {
+  at = beads[index]
+  to = stepped(beads, index, pen)
+  if pen.is_open() { return to }
+  way = way_through(beads, index, at)
+  if to != at and way_through(beads, index, to) <= way { return to }
+
+  // The usual step is mostly along the body, and a body that's close outside can bar that way for
+  // every bead. Straight in is still open. At a tip, that would only heap the beads together.
+  if pen.is_at_tip() { return at }
+  (before, after) = neighbors(beads, index)
+  inward = pen.confine(at, nearest_on_edge(before, after, at))
+  if way_through(beads, index, inward) < way { inward } else { at }
 }
 
 // How long a bead's two edges are if it's at this point.

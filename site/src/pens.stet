@@ -154,7 +154,7 @@ fn is_gentle_run(pens: [Pen], bead: Edge, edge: Edge) -> Bool {
     and not (pens[bead.index].is_at_tip() or pens[start].is_at_tip() or pens[end].is_at_tip())
 }
 
-fn Pen.is_at_tip(self) -> Bool { @clearance < body_gap }
+pub fn Pen.is_at_tip(self) -> Bool { @clearance < body_gap }
 
 // Each side gets less than half of the gap between them. The two sides of a tip get some until they
 // all but touch, since it draws back by closing them in.
