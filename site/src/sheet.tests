@@ -172,6 +172,14 @@ test "pins that pinch a thin serpent from outside don't hold it" {
   expect sheet.phases() == [:tiny]
 }
 
+test "a sliver whose tip is squeezed to a point beside a pin isn't held by it" {
+  sliver = helpers.polygon([(287, 773), (468, 289), (473, 288), (292, 772)])
+  pins = helpers.polygon([(330, 672), (457, 312), (468, 292), (395, 476), (303, 747), (441, 348)])
+  var sheet = sheet_of([sliver], pins)
+  sheet.run_to_rest()
+  expect is_rightly_at_rest(sheet)
+}
+
 test "nested serpents on the same pins end up side by side" {
   var sheet = sheet_of([box(300, 300, 750, 850), box(200, 200, 850, 950)], triangle)
   sheet.run_to_rest()
