@@ -180,6 +180,19 @@ test "a sliver whose tip is squeezed to a point beside a pin isn't held by it" {
   expect is_rightly_at_rest(sheet)
 }
 
+fn nudge(edit rng: random.Rng) -> Point { point(F64(rng.between(-8, 8)), F64(rng.between(-8, 8))) }
+
+test "wherever pins are put by the tips of a sliver, it ends up tiny or taut round two of them" {
+  set_time_limit(120s)
+  var rng = random.new(each(0..600))
+  (from, across) = (point(400.0, 400.0), geometry.polar(7.0, tau * rng.float()))
+  to = from + geometry.polar(150.0, tau * rng.float())
+  var sheet = sheet_of([[from, to, to + across, from + across]])
+  for part in [0.0, 0.1, 0.2, 0.8, 0.9, 1.0] { sheet.add_pin(from.mix(to, part) + nudge(edit rng)) }
+  sheet.run_to_rest()
+  expect is_rightly_at_rest(sheet)
+}
+
 test "nested serpents on the same pins end up side by side" {
   var sheet = sheet_of([box(300, 300, 750, 850), box(200, 200, 850, 950)], triangle)
   sheet.run_to_rest()
