@@ -6,7 +6,8 @@
 // do.
 import ./edge_index { Edge, EdgeIndex }
 import ./geometry {
-  Point, bend_radius, distance, is_inside, nearest_on_edge, neighbors, signed_area,
+  Point, bend_radius, distance, is_inside, nearest_on_edge, neighbors, next_index, previous_index,
+  signed_area,
 }
 
 // Bodies that are pressed together stop this far apart, middle to middle.
@@ -24,6 +25,10 @@ const leash = 4.0
 
 // Within this distance along a body, its parts are close because they're joined.
 const neighborhood = 26.0
+
+// Beads this close together are a heap. A body has at least 8, so skipping 3 never goes all round.
+const heap_size = 1.5
+const most_skipped = 3
 
 // A bead that meets this many fences in one step is in a corner.
 const most_slides = 4
@@ -97,10 +102,28 @@ pub fn survey(bodies: [List<Point>], pins: [Point]) -> List<Surroundings> {
 // A sharp tip may squeeze closer than the usual gap to other bodies, and to pins that it isn't
 // hooked round, or they could wedge it in.
 fn open_pen(body: [Point], index: Int) -> Pen {
-  (before, after) = neighbors(body, index)
   home = body[index]
-  clearance = bend_radius(before, home, after).min_ignoring_nan(body_gap)
+  var clearance = body_gap
+  for (before, after) in [neighbors(body, index), neighbors_past_heap(body, index)] {
+    clearance = bend_radius(before, home, after).min_ignoring_nan(clearance)
+  }
+
   Pen { home, clearance: max(clearance, least_gap), fences: [] }
+}
+
+// Beads heap up at a tip that's squeezed. Those at the edge of the heap are nearly in line with
+// their neighbors, so the bend that they're part of only shows from farther off.
+fn neighbors_past_heap(body: [Point], index: Int) -> (Point, Point) {
+  var before = previous_index(index, body.size), after = next_index(index, body.size)
+  for _ in 0..most_skipped {
+    if distance(body[before], body[index]) < heap_size {
+      before = previous_index(before, body.size)
+    }
+
+    if distance(body[after], body[index]) < heap_size { after = next_index(after, body.size) }
+  }
+
+  (body[before], body[after])
 }
 
 fn fence_off_pin(edit surroundings: Surroundings, body: [Point], edge: Edge, pin: Point) {
@@ -122,7 +145,7 @@ fn fence_off_pin(edit surroundings: Surroundings, body: [Point], edge: Edge, pin
 
 // Whether the pin is on the side of the body that this bead bends toward.
 fn bends_round(body: [Point], index: Int, pin: Point) -> Bool {
-  (before, after) = neighbors(body, index)
+  (before, after) = neighbors_past_heap(body, index)
   bends_inward = (body[index] - before).cross(after - body[index]) * signed_area(body) > 0.0
   bends_inward == is_inside(pin, body)
 }
