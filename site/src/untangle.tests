@@ -82,6 +82,25 @@ test "a stroke across a serpent is cut in two by it" {
   expect have_areas(pieces, [196_000.0, 77_000.0]) and are_simple_and_apart(pieces + [serpent])
 }
 
+test "a stroke that's close round a serpent hatches no second loop between them" {
+  expect have_areas(untangle(box(288, 288, 712, 712), [box(300, 300, 700, 700)]), [180_000.0])
+}
+
+// It has five bays, each 6 cm wide and 50 deep, and fills the square from 200 to 860.
+fn comb() -> List<Point> {
+  teeth = List
+    .filled_by(5, i => 200 + 120 * i)
+    .flat_map(left => polygon([(left, 200), (left + 60, 200), (left + 60, 700), (left + 120, 700)]))
+  teeth + polygon([(800, 200), (860, 200), (860, 860), (200, 860)])
+}
+
+test "a stroke across a mazy serpent loses no piece for being mostly walled by it" {
+  pieces = untangle(box(100, 220, 960, 960), [comb()])
+  for bay in 0..5 {
+    expect pieces.any(piece => encloses(piece, point(F64(290 + 120 * bay), 450.0)))
+  }
+}
+
 test "any stroke gives simple loops that keep apart" (corners: List<Spot>) {
   serpent = circle(400.0, 450.0, 250.0)
   stroke = corners.map(spot => spot.point())
