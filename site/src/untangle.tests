@@ -101,6 +101,36 @@ test "a stroke across a mazy serpent loses no piece for being mostly walled by i
   }
 }
 
+test "near a serpent or across it, each open place in a plain stroke is in just one new loop" {
+  var rng = random.new(each(0..40))
+
+  // Each side is up to 6 cm inside the comb's square, or up to 4 cm outside it.
+  [left, top, right, bottom] = List.filled_by(4, _ => rng.between(-60, 40)) else panic("four")
+  stroke = box(200 - left, 200 - top, 860 + right, 860 + bottom)
+  outlines = untangle(stroke, [comb()])
+  for i in 0..900 {
+    at = point(F64(20 + 30 * (i % 30)), F64(20 + 30 * (i / 30)))
+    if distance_to(stroke, at) < 25.0 or distance_to(comb(), at) < 25.0 { continue }
+    loops = outlines.count(outline => encloses(outline, at))
+    if not encloses(stroke, at) {
+      expect loops == 0
+    } else if encloses(comb(), at) or top > 0 {
+      // A serpent's inside, or a bay, may be walled off from the stroke, and is then no piece of
+      // it.
+      expect loops <= 1
+    } else {
+      expect loops == 1
+    }
+  }
+}
+
+test "a stroke that keeps 17 mm or more outside a serpent is the only loop that hatches" {
+  gap = F64(each(17..30))
+  (radius, off_center) = each((200.0, 0.0), (80.0, 0.0), (200.0, 30.0), (80.0, 150.0))
+  stroke = circle(500.0 + off_center, 500.0, radius + off_center + gap)
+  expect have_areas(untangle(stroke, [circle(500.0, 500.0, radius)]), [area(stroke)])
+}
+
 test "any stroke gives simple loops that keep apart" (corners: List<Spot>) {
   serpent = circle(400.0, 450.0, 250.0)
   stroke = corners.map(spot => spot.point())
