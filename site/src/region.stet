@@ -41,6 +41,13 @@ fn Region.add_around(edit self, at: Point) {
 
 pub fn Region.has(self, cell: Int) -> Bool { @cells[cell] }
 
+// Whether it has all four cells that meet at this corner.
+pub fn Region.is_all_round(self, corner: Corner) -> Bool {
+  cell = cell_at(corner.x, corner.y)
+  above = cell - cells_across
+  @cells[above - 1] and @cells[above] and @cells[cell - 1] and @cells[cell]
+}
+
 // The wanted cells that are surrounded by this region. The result's border keeps a cell away from
 // this one's, and from the edge of the sheet.
 pub fn Region.inner_part(self, is_wanted: fn(Int) -> Bool) -> Region {

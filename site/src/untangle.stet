@@ -27,10 +27,9 @@ pub fn untangle(stroke: [Point], bodies: [List<Point>]) -> List<List<Point>> {
   windings = winding_numbers(stroke)
   taken = Region.along(bodies)
   inked = Region.along([stroke])
-  var outlines = (contours(windings, 1, taken) + contours(windings, -1, taken))
-    .filter(ring => follows_stroke(ring, inked))
-    .map(smoothed)
-    .filter(outline => perimeter(outline) >= least_length and area(outline) >= least_area)
+  var outlines = (contours(windings, 1, taken, inked) + contours(windings, -1, taken, inked)).map(
+    smoothed
+  ).filter(outline => perimeter(outline) >= least_length and area(outline) >= least_area)
   outlines.sort_by(outline => -area(outline).to_int_clamped())
   outlines
 }
@@ -56,19 +55,25 @@ fn first_cell_after(coordinate: F64) -> Int {
 }
 
 // Each level lies strictly inside the one before, so that no two of their borders touch.
-fn contours(windings: [Int], direction: Int, taken: Region) -> List<Loop> {
+fn contours(windings: [Int], direction: Int, taken: Region, inked: Region) -> List<Loop> {
   var found = List<Loop>()
-  var level = Region.of(cell => windings[cell] * direction >= 0 and not taken.has(cell))
+  var uncut = Region.of(cell => windings[cell] * direction >= 0)
+  var level = Region.of(cell => uncut.has(cell) and not taken.has(cell))
   for turns in 1..=most_turns {
     if not windings.any(winding => winding * direction >= turns) { break }
+    uncut = uncut.inner_part(cell => windings[cell] * direction >= turns)
     level = level.inner_part(cell => windings[cell] * direction >= turns)
-    found.append(level.borders())
+    found.append(level.borders().filter(ring => follows_stroke(ring, uncut, inked)))
   }
 
   found
 }
 
-// A serpent that's inside the stroke leaves a ring-shaped hole in it, whose borders nobody drew.
-fn follows_stroke(ring: Loop, inked: Region) -> Bool {
-  8 * ring.corners.count(corner => inked.has(cell_at(corner.x, corner.y))) >= ring.corners.size
+// `uncut` is what the ring's level would be with no serpents, so the ring's corners that are inside
+// that were made by a serpent. If that's all of them, nobody drew it. The rest have to be by the
+// ink, which they aren't once a line that's retraced has pushed a few levels inward.
+fn follows_stroke(ring: Loop, uncut: Region, inked: Region) -> Bool {
+  drawn = ring.corners.filter(corner => not uncut.is_all_round(corner))
+  by_ink = drawn.count(corner => inked.has(cell_at(corner.x, corner.y)))
+  by_ink > 0 and 8 * by_ink >= drawn.size
 }
