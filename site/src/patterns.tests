@@ -1,5 +1,6 @@
 import ./geometry { point }
-import ./helpers { circle }
+import ./helpers { circle, polygon }
+import ./serpent
 import ./sheet { Sheet }
 
 // The first two skins of a circle whose radius is 100.
@@ -32,4 +33,20 @@ test "each pattern has its own shape" {
   expect Pattern.teeth.shape(mark) == "M0.0,0.0 5.0,19.0 10.0,0.0"
   expect Pattern.hachures.shape(mark) == "M3.2,0.0 5.0,18.0 6.8,0.0"
   expect Pattern.beads.shape(mark) == "M5.0,10.0m-7.2 0a7.2 7.2 0 1 0 14.4 0a7.2 7.2 0 1 0 -14.4 0"
+}
+
+// The skins of a long serpent that draws taut between two pins. Near the end it shortens so slowly
+// that it lets some of its turns go by.
+fn skins_between_pins(bulge: Int, spacing: serpent.Spacing) -> List<Frozen<Skin>> {
+  var sheet = Sheet()
+  top = [(50, 490), (500, 490 - bulge), (950, 490)]
+  sheet.draw(polygon(top + [(950, 510), (500, 510 + bulge), (50, 510)]), spacing)
+  for x in [65.0, 935.0] { sheet.add_pin(point(x, 500.0)) }
+  while sheet.is_moving() { sheet.tick() }
+  sheet.serpents[0].skins.all
+}
+
+test "the last skin of a serpent that draws taut slowly has its pattern" {
+  last = skins_between_pins(30, :often).last() else panic("it should have shed")
+  expect not Pattern.teeth.marks(last).is_empty()
 }
