@@ -1,5 +1,5 @@
 import ./geometry { point }
-import ./helpers { circle, polygon }
+import ./helpers { circle, distance_to, polygon }
 import ./serpent
 import ./sheet { Sheet }
 
@@ -49,4 +49,17 @@ fn skins_between_pins(bulge: Int, spacing: serpent.Spacing) -> List<Frozen<Skin>
 test "the last skin of a serpent that draws taut slowly has its pattern" {
   last = skins_between_pins(30, :often).last() else panic("it should have shed")
   expect not Pattern.teeth.marks(last).is_empty()
+}
+
+test "however many turns went by, a skin is as deep as the band between it and the one before" {
+  set_time_limit(120s)
+  skins = skins_between_pins(each(30, 60, 100), each(serpent.Spacing.all))
+
+  // The first band is left out, since the corners that were drawn don't move along one normal.
+  expect skins.size > 2
+  for i in 2..skins.size {
+    deepest = skins[i].depths.map(depth => depth.abs()).max() else 0.0
+    widest = skins[i].outline.map(at => distance_to(skins[i - 1].outline, at)).max() else 0.0
+    expect deepest.is_near(widest, 0.1 * widest)
+  }
 }
