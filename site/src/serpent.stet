@@ -135,7 +135,7 @@ pub fn Serpent.tick(edit self, surroundings: Surroundings) {
   @touches_pin = surroundings.touches_pin
   @touches_serpent = surroundings.touches_serpent
   @age += 1
-  if @age % @interval == 0 {
+  if @age % @interval == 0 and @skins.would_accept(@body.beads) {
     travels = @body.take_travels()
     @skins.shed(@body.beads, travels)
   }

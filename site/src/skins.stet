@@ -29,6 +29,10 @@ pub fn Skins.first(self) -> read Skin { @all[0] }
 
 pub fn Skins.latest(self) -> read Skin { @all[@all.size - 1] }
 
+pub fn Skins.would_accept(self, outline: [Point]) -> Bool {
+  @latest().length - perimeter(outline) >= least_shortening
+}
+
 // Adds a skin, unless it wouldn't be shorter than the latest.
 pub fn Skins.shed(edit self, outline: [Point], depths: [F64]) {
   spec is_shorter = old @latest().length - perimeter(outline) >= least_shortening
@@ -41,8 +45,8 @@ pub fn Skins.shed(edit self, outline: [Point], depths: [F64]) {
   // What has been printed is never changed.
   claim every i, skin in old @all { identical(@all[i], skin) }
 
-  length = perimeter(outline)
-  if @latest().length - length >= least_shortening {
+  if @would_accept(outline) {
+    length = perimeter(outline)
     @all.push(Frozen.of(Skin { number: @all.size + 1, length, outline, depths }))
   }
 }
