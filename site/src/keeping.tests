@@ -57,6 +57,23 @@ test "a change to a linked drawing outlasts a reload" {
   expect count(tab, ".pin") == 2
 }
 
+test "choosing an ink in a tab that was left open doesn't erase a drawing from another" {
+  idle = open_tab("/")
+  tab = open_with(square(400, 600))
+  shape = points_of(tab, ".skin")
+  idle.click("Ember")
+  tab.reload()
+  expect points_of(tab, ".skin") == shape
+}
+
+test "trying another ink on a linked print doesn't replace the person's own drawing" {
+  tab = open_with(square(400, 600))
+  shape = points_of(tab, ".skin")
+  tab.visit(triangle_link)
+  tab.click("Ember")
+  expect points_of(open_tab("/"), ".skin") == shape
+}
+
 test "a damaged link is explained, and damaged storage is ignored" {
   tab = open_blank_tab()
   tab.store(:local, "design", "rubbish")
