@@ -1,4 +1,4 @@
-import test_tabs { css, open_blank_tab, open_tab, wait }
+import test_tabs { BrowserTab, css, open_blank_tab, open_tab, wait }
 import ./page_helpers { count, draw, open_with, points_of, square, tap }
 
 with test_tabs
@@ -72,6 +72,49 @@ test "trying another ink on a linked print doesn't replace the person's own draw
   tab.visit(triangle_link)
   tab.click("Ember")
   expect points_of(open_tab("/"), ".skin") == shape
+}
+
+const own_cues = "draw-0-cgcgiocgioiocgio"
+
+fn saved_cues(tab: BrowserTab) -> Text {
+  (tab.stored(:local, "design") else "").split('.').list()[3..].join(".")
+}
+
+// A tab whose sheet isn't the saved drawing, which another tab has made since it opened.
+fn tab_showing(start: Str) -> BrowserTab {
+  tab = open_blank_tab()
+  if start == "an older drawing" {
+    tab.store(:local, "design", "ember.teeth.steadily.pin-0-c8c8")
+  }
+
+  tab.visit(if start == "a link" { triangle_link } else { "/" })
+  tab.store(:local, "design", "ember.teeth.steadily.{own_cues}")
+  tab
+}
+
+test "nothing but a change to the strokes and pins can replace the saved drawing" {
+  set_time_limit(120s)
+  tab = tab_showing(each("the opening example", "an older drawing", "a link"))
+  for label in ["Graphite", "Hachures", "Slow", "Pause", "Replay", "Seldom", "Undo", "Redo"] {
+    tab.click(label)
+    expect saved_cues(tab) == own_cues
+  }
+}
+
+test "clearing or replacing a print that isn't the person's leaves their drawing alone" {
+  set_time_limit(120s)
+  (start, change) = each(("the opening example", "Clear"), ("a link", "Clear"), ("a link", "Knot"))
+  tab = tab_showing(start)
+  for label in [change, "Undo", "Undo", "Redo", "Redo"] {
+    if not tab.is_disabled(label) { tab.click(label) }
+    expect saved_cues(tab) == own_cues
+  }
+}
+
+test "a pin in the opening example leaves the saved drawing alone" {
+  tab = tab_showing("the opening example")
+  tap(tab, 500, 500)
+  expect count(tab, ".pin") == 1 and saved_cues(tab) == own_cues
 }
 
 test "a damaged link is explained, and damaged storage is ignored" {
