@@ -4,6 +4,8 @@ import router
 import widgets/toasts
 import ./design { Design, read_design }
 import ./geometry { sheet_size }
+import ./serpent { Spacing }
+import ./session { Cue }
 import ./settings
 import ./studio
 
@@ -20,17 +22,21 @@ fn current_design() -> Design {
 
 pub fn saved_design() -> Design? { read_design(try Storage.get(:local, storage_key)) }
 
-// Only the person's own changes are saved, so just opening a link doesn't lose their drawing.
-pub fn save() {
-  design = if studio.is_opening {
-    Design { ..current_design(), cues: [] }
-  } else {
-    current_design()
-  }
+pub fn save_drawing(cues: [Cue], spacing: Spacing) {
+  save(Design { ink: settings.ink, pattern: settings.pattern, spacing, cues })
+}
 
-  _ = Storage.set(:local, storage_key, design.written())
+// Saves one choice, and leaves the rest of what's saved as it is.
+pub fn save_part(change: fn(edit Design)) {
+  var design = saved_design() else Design { ..current_design(), cues: [] }
+  change(edit design)
+  save(design)
+}
 
-  // The link no longer describes the sheet, and a reload would go back to it.
+fn save(design: Design) { _ = Storage.set(:local, storage_key, design.written()) }
+
+// Once a link no longer describes the sheet, a reload mustn't go back to it.
+pub fn leave_link() {
   if router.fragment() != "" { router.replace("/") }
 }
 

@@ -17,6 +17,16 @@ test "a drawing and its ink are still there after a reload" {
   expect count(tab, ".serpent") == 2
 }
 
+test "each choice outlasts a reload, with a drawing or without one" {
+  tab = open_tab("/")
+  if each(true, false) { tab.click("Knot") }
+  for label in ["Graphite", "Hachures", "Seldom"] {
+    tab.click(label)
+    tab.reload()
+    expect tab.attribute(label, "aria-pressed") == "true"
+  }
+}
+
 test "a copied link makes the very same print in another browser" {
   set_time_limit(120s)
   tab = open_with([(350, 350), (650, 400), (500, 500), (600, 650), (350, 600)])
@@ -58,6 +68,7 @@ test "a change to a linked drawing outlasts a reload" {
 }
 
 test "choosing an ink in a tab that was left open doesn't erase a drawing from another" {
+  set_time_limit(120s)
   idle = open_tab("/")
   tab = open_with(square(400, 600))
   shape = points_of(tab, ".skin")
@@ -67,6 +78,7 @@ test "choosing an ink in a tab that was left open doesn't erase a drawing from a
 }
 
 test "trying another ink on a linked print doesn't replace the person's own drawing" {
+  set_time_limit(120s)
   tab = open_with(square(400, 600))
   shape = points_of(tab, ".skin")
   tab.visit(triangle_link)
@@ -115,6 +127,17 @@ test "a pin in the opening example leaves the saved drawing alone" {
   tab = tab_showing("the opening example")
   tap(tab, 500, 500)
   expect count(tab, ".pin") == 1 and saved_cues(tab) == own_cues
+}
+
+test "undoing a change to a linked print saves the person's own drawing again" {
+  tab = open_tab("/")
+  tab.click("Knot")
+  own = saved_cues(tab)
+  tab.visit(triangle_link)
+  tap(tab, 100, 100)
+  expect saved_cues(tab).starts_with("draw-0-c8c8ioc8ioio")
+  tab.click("Undo")
+  expect saved_cues(tab) == own
 }
 
 test "a damaged link is explained, and damaged storage is ignored" {

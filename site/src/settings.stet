@@ -4,6 +4,7 @@ import ./inks { Ink }
 import ./keeping
 import ./pace { Speed }
 import ./patterns { Pattern }
+import ./studio
 
 pub var ink = keeping.saved_design()?.ink else Ink.verdigris
 pub var pattern = keeping.saved_design()?.pattern else Pattern.scales
@@ -11,12 +12,12 @@ pub var speed = Speed.normal
 
 pub fn set_ink(choice: Ink) {
   @ink = choice
-  keeping.save()
+  if not studio.is_visiting { keeping.save_part(design => design.ink = choice) }
 }
 
 pub fn set_pattern(choice: Pattern) {
   @pattern = choice
-  keeping.save()
+  if not studio.is_visiting { keeping.save_part(design => design.pattern = choice) }
 }
 
 pub fn set_speed(choice: Speed) { @speed = choice }

@@ -8,12 +8,19 @@ import ./inspector
 import ./keeping
 import ./notices
 import ./serpent { Spacing }
-import ./session { Change, Session }
+import ./session { Change, Cue, Session }
 import ./settings
 
 // A page with no drawing of the person's opens on an example, which makes way for their first
-// stroke.
-data Scene { session: Session, is_opening: Bool = false }
+// stroke. A link sets their drawing aside, and it's still the one to keep until they draw or pin.
+data Scene { session: Session, is_opening: Bool = false, set_aside: Drawing? = none }
+
+data Drawing { spacing: Spacing, cues: List<Cue> }
+
+fn Scene.own_drawing(self) -> Drawing {
+  if @set_aside is some(drawing) { return drawing }
+  Drawing { spacing: @session.spacing, cues: if @is_opening { [] } else { @session.cues } }
+}
 
 var scene = first_scene()
 
@@ -24,6 +31,7 @@ pub var is_paused = Window.matches_media("(prefers-reduced-motion: reduce)")
 
 pub live session = @scene.session
 pub live is_opening = @scene.is_opening
+pub live is_visiting = @scene.set_aside is not none
 pub live is_blank = @session.cues.is_empty()
 pub live can_undo = @history.can_undo()
 pub live can_redo = @history.can_redo()
@@ -74,10 +82,27 @@ fn advance_by(ticks: Int) {
 
 pub fn toggle_pause() { @is_paused = not @is_paused }
 
-// Every change that the person makes to the sheet is one step to undo, and is saved.
+// Every change that the person makes to the sheet is one step to undo.
 fn move_on_to(take next: Scene) {
-  @history.record(replace(edit @scene, next))
-  keeping.save()
+  before = replace(edit @scene, next)
+  save_changes_since(before)
+  @history.record(before)
+}
+
+// Only what has changed is saved, since another tab may have saved a drawing in the meantime.
+fn save_changes_since(before: Scene) {
+  (was, now) = (before.own_drawing(), @scene.own_drawing())
+  if now.cues != was.cues {
+    keeping.save_drawing(now.cues, now.spacing)
+  } else if now.spacing != was.spacing {
+    keeping.save_part(design => design.spacing = now.spacing)
+  }
+
+  if @session.cues != before.session.cues { keeping.leave_link() }
+}
+
+fn start_again_with(take session: Session) {
+  move_on_to(Scene { session, set_aside: @scene.set_aside })
 }
 
 pub fn make(change: Change) {
@@ -85,7 +110,7 @@ pub fn make(change: Change) {
   var next = if is_stroke and @is_opening {
     Scene { session: Session([], @session.spacing) }
   } else {
-    copy @scene
+    Scene { session: @session, is_opening: @is_opening }
   }
 
   if notices.refusal(change, next.session.sheet) is some(why) { return toasts.show(why) }
@@ -111,32 +136,35 @@ pub fn replay() {
 
 pub fn set_spacing(spacing: Spacing) {
   if spacing == @session.spacing { return }
-  move_on_to(Scene { session: Session(@session.cues, spacing), is_opening: @is_opening })
+  move_on_to(Scene { ..@scene, session: Session(@session.cues, spacing) })
   play_from_start()
 }
 
 pub fn show_example(example: Example) {
-  move_on_to(Scene { session: fresh(example, @session.spacing) })
+  start_again_with(fresh(example, @session.spacing))
   play_from_start()
 }
 
 pub fn open(design: Design) {
-  @history.record(replace(edit @scene, Scene { session: Session(design.cues, design.spacing) }))
+  linked = Scene { session: Session(design.cues, design.spacing), set_aside: @scene.own_drawing() }
+  @history.record(replace(edit @scene, linked))
   settings.adopt(design)
   play_from_start()
 }
 
-pub fn clear() { move_on_to(Scene { session: Session([], @session.spacing) }) }
+pub fn clear() { start_again_with(Session([], @session.spacing)) }
 
 pub fn step_back() {
-  if @history.undo(edit @scene) { after_history_step() }
+  before = copy @scene
+  if @history.undo(edit @scene) { after_history_step(before) }
 }
 
 pub fn step_forward() {
-  if @history.redo(edit @scene) { after_history_step() }
+  before = copy @scene
+  if @history.redo(edit @scene) { after_history_step(before) }
 }
 
-fn after_history_step() {
+fn after_history_step(before: Scene) {
   inspector.choose_serpent(0)
-  keeping.save()
+  save_changes_since(before)
 }
