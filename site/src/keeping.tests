@@ -160,3 +160,10 @@ test "the download has every skin, serpent and pin, but not the tracing" {
   expect svg.contains(tab.attribute(css(".trunk"), "d") else "no trunk")
   expect svg.contains("class=\"pin\"") and not svg.contains("tracing")
 }
+
+test "the page says so when a drawing can't be saved" {
+  tab = open_tab("/")
+  tab.set_storage_full(true)
+  tab.click("Knot")
+  expect tab.is_visible("This browser couldn’t save that. Copy a link to keep your drawing.")
+}
