@@ -3,11 +3,15 @@ import widgets/tooltips
 import ./commands
 import ./controls { Controls }
 import ./dialogs { Explanation }
+import ./keeping
 import ./keepsakes { Keepsakes }
 import ./ledger { Ledger }
 import ./plate { Plate }
 import ./studio
 import ./toolbar { Toolbar }
+
+// Every save goes through the function that reports a failure.
+claim never uses Storage.set except [keeping.save]
 
 view Page() {
   var is_explaining = false

@@ -33,7 +33,12 @@ pub fn save_part(change: fn(edit Design)) {
   save(design)
 }
 
-fn save(design: Design) { _ = Storage.set(:local, storage_key, design.written()) }
+pub fn save(design: Design) {
+  // A save never fails without the person being told.
+  claim after Storage.set returned false { toasts.show called }
+
+  _ = Storage.set(:local, storage_key, design.written())
+}
 
 // Once a link no longer describes the sheet, a reload mustn't go back to it.
 pub fn leave_link() {

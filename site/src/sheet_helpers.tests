@@ -26,10 +26,9 @@ pub fn is_rightly_at_rest(sheet: Sheet) -> Bool {
     match serpent.phase {
       :tightening => false
       :tiny => true
-      :held =>
-        sheet.pins.count(pin => encloses(serpent.body.beads, pin)) >= 2
-          and not has_slack(sheet, i)
-          and not has_loose_corner(sheet, i)
+      :held => sheet.pins.count(pin => encloses(serpent.body.beads, pin)) >= 2
+        and not has_slack(sheet, i)
+        and not has_loose_corner(sheet, i)
     }
   }
 }
@@ -47,8 +46,8 @@ fn has_slack(sheet: Sheet, index: Int) -> Bool {
   }
 }
 
-// Whether a body turns by over 3° at a bead, with no pin or body close by on the inside of the turn.
-// Something on the outside can't be what holds it.
+// Whether a body turns by over 3° at a bead, with no pin or body close by on the inside of the
+// turn. Something on the outside can't be what holds it.
 fn has_loose_corner(sheet: Sheet, index: Int) -> Bool {
   beads = sheet.serpents[index].body.beads
   any i, at in beads {
@@ -56,7 +55,8 @@ fn has_loose_corner(sheet: Sheet, index: Int) -> Bool {
     turn = (at - before).cross(after - at).atan2((at - before).dot(after - at))
     inward = (nearest_on_edge(before, after, at) - at).normalize_or_zero()
     turn.abs().to_degrees() > 3.0
-      and not props(sheet, index, i).any(it => distance(it, at) < 18.0 and (it - at).dot(inward) > 0.0)
+      and not props(sheet, index, i)
+        .any(it => distance(it, at) < 18.0 and (it - at).dot(inward) > 0.0)
   }
 }
 
@@ -64,7 +64,8 @@ fn has_loose_corner(sheet: Sheet, index: Int) -> Bool {
 // other body.
 fn props(sheet: Sheet, index: Int, bead: Int) -> List<Point> {
   own = sheet.serpents[index].body.beads
-  var found = sheet.pins + List.filled_by(max(own.size - 13, 0), k => own[(bead + 7 + k) % own.size])
+  var found =
+    sheet.pins + List.filled_by(max(own.size - 13, 0), k => own[(bead + 7 + k) % own.size])
   for j, other in living_bodies(sheet) {
     nearest = List
       .filled_by(other.size, k => nearest_on_edge(other[k], other[(k + 1) % other.size], own[bead]))
