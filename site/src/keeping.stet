@@ -37,7 +37,9 @@ pub fn save(design: Design) {
   // A save never fails without the person being told.
   claim after Storage.set returned false { toasts.show called }
 
-  _ = Storage.set(:local, storage_key, design.written())
+  if not Storage.set(:local, storage_key, design.written()) {
+    toasts.show("This browser couldn’t save that. Copy a link to keep your drawing.")
+  }
 }
 
 // Once a link no longer describes the sheet, a reload mustn't go back to it.
