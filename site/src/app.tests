@@ -22,6 +22,14 @@ test "it waits to be played for someone who has asked for less motion" {
   expect tab.count(css(".skin")) == 1 and tab.is_visible("Play")
 }
 
+test "a link waits to be played for them too" {
+  tab = open_blank_tab()
+  tab.set_reduced_motion(true)
+  tab.visit("/#woad.beads.often.draw-0-c8c8ioc8ioio")
+  wait(2s)
+  expect tab.count(css(".skin")) == 1 and tab.is_visible("Play")
+}
+
 test "each dialog opens, and closes by its button or Escape" {
   tab = open_tab("/")
   tab.click("How it works")
