@@ -30,6 +30,19 @@ test "a link waits to be played for them too" {
   expect tab.count(css(".skin")) == 1 and tab.is_visible("Play")
 }
 
+test "however they come to a print, it moves by itself just if they haven't asked for less motion" {
+  set_time_limit(120s)
+  (wants_less, design) = (each(true, false), "woad.beads.often.draw-0-c8c8ioc8ioio")
+  tab = open_blank_tab()
+  tab.set_reduced_motion(wants_less)
+  way = each("the example", "a saved drawing", "a link", "a link in an open tab")
+  if way == "a saved drawing" { tab.store(:local, "design", design) }
+  if way != "a link" { tab.visit("/") }
+  if way.starts_with("a link") { tab.visit("/#{design}") }
+  wait(1s)
+  expect (tab.count(css(".skin")) == 1) == wants_less
+}
+
 test "each dialog opens, and closes by its button or Escape" {
   tab = open_tab("/")
   tab.click("How it works")
