@@ -27,7 +27,7 @@ var scene = first_scene()
 // Undo goes back to the moment before a change, with the serpents where they were then.
 var history = undo.History<Scene>.new(max_steps: 50)
 
-pub var is_paused = Window.matches_media("(prefers-reduced-motion: reduce)")
+pub var is_paused = wants_less_motion()
 
 pub live session = @scene.session
 pub live is_opening = @scene.is_opening
@@ -41,6 +41,8 @@ pub live hint = if hand.cursor is none {
 } else {
   notices.keyboard_hint
 }
+
+fn wants_less_motion() -> Bool { Window.matches_media("(prefers-reduced-motion: reduce)") }
 
 fn first_scene() -> Scene {
   saved = keeping.saved_design()
@@ -149,7 +151,8 @@ pub fn open(design: Design) {
   linked = Scene { session: Session(design.cues, design.spacing), set_aside: @scene.own_drawing() }
   @history.record(replace(edit @scene, linked))
   settings.adopt(design)
-  play_from_start()
+  @is_paused = wants_less_motion()
+  inspector.choose_serpent(0)
 }
 
 pub fn clear() { start_again_with(Session([], @session.spacing)) }
