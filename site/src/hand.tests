@@ -111,6 +111,19 @@ test "leaving the sheet drops the keyboard's stroke, and the serpents go on" {
   expect count(tab, ".line") == 0 and count(tab, ".cursor") == 0 and count(tab, ".skin") > 1
 }
 
+test "a stroke that's half drawn with the keyboard is still there after a look at another window" {
+  tab = open_tab("/")
+  tab.click("Pause")
+  tab.press_in(surface(), "space")
+  tab.press("space")
+  for key in ["right", "down"] { press_times(tab, key, 4) }
+  tab.hide()
+  tab.show()
+  press_times(tab, "left", 4)
+  tab.press("space")
+  expect area(points_of(tab, ".skin")).is_near(100.0 * 100.0, 300.0)
+}
+
 test "the page says when the sheet is full, and lists all that it kept" {
   set_time_limit(120s)
   tab = open_tab("/")
