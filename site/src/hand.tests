@@ -124,6 +124,30 @@ test "a stroke that's half drawn with the keyboard is still there after a look a
   expect area(points_of(tab, ".skin")).is_near(100.0 * 100.0, 300.0)
 }
 
+test "a keyboard's stroke stays as it is through whatever happens while the sheet has the focus" {
+  set_time_limit(120s)
+  tab = open_tab("/")
+  tab.set_frame_rate(4)
+  tab.press_in(surface(), "space")
+  for key in ["space", "right", "down"] { tab.press(key) }
+  stroke = points_of(tab, ".line")
+  for key in ["p", "r", "x", "ctrl+z", "ctrl+shift+z", "p"] {
+    tab.press(key)
+    tab.hide()
+    wait(1m)
+    tab.show()
+    expect count(tab, ".line") == 1 and points_of(tab, ".line") == stroke
+  }
+}
+
+test "a drag is dropped on leaving the window, since its end may never be reported" {
+  tab = open_with(square(100, 300))
+  trace_through(tab, square(400, 600))
+  tab.hide()
+  tab.show()
+  expect count(tab, ".line") == 0
+}
+
 test "the page says when the sheet is full, and lists all that it kept" {
   set_time_limit(120s)
   tab = open_tab("/")
