@@ -1,4 +1,5 @@
 // What the person's hand is doing on the sheet.
+import browser
 import ./geometry { Point, point, sheet_size }
 import ./gesture { Gesture }
 import ./session { Spot }
@@ -65,7 +66,9 @@ fn lower_or_lift_pen(is_tap: Bool = false) {
   if is_tap { finish() }
 }
 
+// The sheet also loses the focus when its window does, but then it gets it back.
 pub fn put_pen_away() {
+  if not document.has_focus() { return }
   if @cursor is not none { cancel() }
   @cursor = none
 }
@@ -84,6 +87,6 @@ pub fn cancel() {
 task cancel_on_leaving {
   loop {
     await Window.wait_for(["blur"])
-    cancel()
+    if @pointer_id is not none { cancel() }
   }
 }

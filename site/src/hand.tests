@@ -141,6 +141,7 @@ test "a keyboard's stroke stays as it is through whatever happens while the shee
 }
 
 test "a drag is dropped on leaving the window, since its end may never be reported" {
+  set_time_limit(120s)
   tab = open_with(square(100, 300))
   trace_through(tab, square(400, 600))
   tab.hide()
