@@ -31,6 +31,7 @@ pub type Session {
   claim 0 <= @played <= @cues.size
   claim every method { keeps_print(old @sheet.serpents, @sheet.serpents) }
   claim every method { leaves_stopped(old @sheet.serpents, @sheet.serpents) }
+  claim every method except [make] { identical(@cues, old @cues) }
   claim every method except [advance] { takes_no_time(old @sheet.serpents, @sheet.serpents) }
 
 pub fn Session.new(take cues: List<Cue>, spacing: Spacing) -> Session {
@@ -44,6 +45,19 @@ pub fn Session.is_running(self) -> Bool { @sheet.is_moving() or @played < @cues.
 // Makes a change now. Returns how many serpents it hatched.
 pub fn Session.make(edit self, take change: Change) -> Int {
   claim old change is :pull_pin(_) or keeps_held(old @sheet.serpents, @sheet.serpents)
+
+  // A pin that's pulled is gone from the sheet, and then nothing is held.
+  claim if old change is :pull_pin(spot) and (old @sheet.pins).has(spot.point()) {
+    not @sheet.pins.has(spot.point()) and @sheet.serpents.all(it => it.phase != :held)
+  }
+
+  // Whatever changed the sheet is recorded, at this moment, and no earlier cue is lost.
+  claim if old change is :draw(_) and @sheet.serpents.size == old @sheet.serpents.size {
+    identical(@cues, old @cues)
+  } else {
+    spec (played, cues) = (old @played, old @cues)
+    @cues == cues[..played] + [Cue { tick: @tick, change: old change }] + cues[played..]
+  }
 
   before = @sheet.serpents.size
   @perform(change)

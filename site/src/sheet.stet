@@ -24,6 +24,7 @@ pub type Sheet { pub readonly serpents: List<Serpent> = [], pub readonly pins: L
   claim every method { keeps_print(old @serpents, @serpents) }
   claim every method { leaves_stopped(old @serpents, @serpents) }
   claim every method except [pull_pin] { keeps_held(old @serpents, @serpents) }
+  claim every method except [add_pin, pull_pin] { identical(@pins, old @pins) }
   claim every method except [tick] { takes_no_time(old @serpents, @serpents) }
 
 pub fn Sheet.new() -> Sheet { Sheet {} }
@@ -59,6 +60,7 @@ pub fn Sheet.add_pin(edit self, at: Point) {
 
 pub fn Sheet.pull_pin(edit self, at: Point) {
   claim not @pins.has(at)
+  claim every pin in old @pins { pin == at or @pins.any(it => identical(it, pin)) }
 
   // Any of them may have been leaning on it, or on one that was.
   claim if (old @pins).has(at) {
