@@ -49,7 +49,13 @@ Ticks aren't even in the flow's own time. A tick is 3 steps of the flow, but a s
 - Proved: once it has been counted as still for 20 ticks, with two pins in, it's held if it touches pins alone. If it touches another serpent, it's held when all are still and one of them touches a pin.
 - Proved, because it's checked at every tick: nothing is held unless the sheet has two pins, and some held serpent was found touching a pin.
 - Proved: no tick, stroke, pin or advance moves a stopped serpent or makes it shed. A held one stays held until a pin is pulled, and that wakes every one.
-- Only tested: finding what it touches, that a held body is taut and goes round at least two pins, and that every sheet comes to rest. With one pin, they all end up tiny.
+- Only tested: finding what it touches, that a held body is taut and goes round at least two pins, and that every sheet comes to rest. With one pin, they all end up tiny. The proofs would allow a body that was stuck for some other reason to be called held, and that still happens now and then: see Known faults.
+
+**A drawing is recorded and saved.**
+
+- Proved: a session records each pin, pull and stroke that hatches, with its tick, and never drops one. No stroke or tick moves a pin, and a pull takes out only its own.
+- Proved: if the browser refuses a save, the page says so.
+- Only tested: that the record is what's saved, and that no ink, pattern, spacing or link replaces it.
 
 These are only tested:
 
@@ -59,17 +65,23 @@ These are only tested:
 - A replay or a link gives exactly the same print.
 - The page's gestures, figures, chart and download show what the rules worked out.
 
+## Known faults
+
+- A sliver's tip can still be wedged among crowded pins, and called held though it goes round fewer than two. About one in several thousand such sheets did that. Put this after the page's address to see it: `#woad.beads.seldom.draw-0-gvdsnqm1njm8goe3.pin-0-lmk7.pin-0-n5lc.pin-0-kmie.draw-61-osocca84c482omoa.pin-61-esbl.pin-61-cm8k.pin-61-gjds.pin-61-hbet.pin-61-e5as.pin-61-i7g4.pin-61-i6fl.draw-137-hikop0gcovglhhl1.pin-164-eiat.pin-164-lujj.pin-164-h4e9.pin-164-kdi3.pin-164-kqjc.pin-164-dlac`
+- Loops that hatch a few millimeters apart all the way round are slow to work out. Three take about a hundred times as long as one.
+
 ## What the brief left open
 
-- A stroke is closed by a straight line. It's also cut where it crosses a living serpent, so that bodies never cross.
+- A stroke is closed by a straight line. It's also cut where it crosses a living serpent or comes within about 1.5 cm of one, so that bodies never cross.
 - Loops under 12 cm long or 6 cm² are dropped as slips of the hand. A stroke that circles one place more than eight times gives only eight loops there, or three if it retraces the very same line.
-- Pins snag from either side. One pin can't hold a serpent, which ends up tiny round it. A thin tip slips out from between pins that it isn't hooked round. A serpent that's wrapped round a held one is held too, and pulling any pin lets them all try again.
+- Pins snag from either side, and one that's put right on a body's line may end up on either. One pin can't hold a serpent, which ends up tiny round it. A thin tip slips out from between pins that it isn't hooked round. A serpent that's wrapped round a held one is held too, and pulling any pin lets them all try again.
 - A snagged serpent pulls harder, so that it's taut in seconds and not minutes. It doesn't swell to make room for a pin that's put close to it.
 - Skin 1 is the shape that was drawn. Where a body swells outside that shape, its skins are only faint lines.
 - A tiny serpent is in nobody's way.
-- The serpents wait while you draw. Your first stroke replaces the opening example.
+- The serpents wait while you draw. Your first stroke replaces the opening example. A stroke is dropped by Escape or by tabbing off the sheet, and a drag also by leaving the window.
 - A sheet holds 40 serpents and 60 pins.
-- Your drawing is saved in the browser, and plays again from the start after a reload. With several tabs, the last change wins. Opening a link doesn't replace it until you change something.
+- Your drawing is saved in the browser, and plays again from the start after a reload. There's room for one, and Undo doesn't outlast a reload. So Clear or an example replaces it, and so does a stroke or a pin on a linked print, or on another tab's drawing. Choosing an ink, a pattern or a spacing never does. Pins in the opening example aren't saved.
+- For someone who has asked for less motion, the page and each link open paused.
 
 ## The code
 
