@@ -67,3 +67,7 @@ test "it finds just what measuring every bead, edge and pin finds" {
 test "a smooth body with nothing near it needs no fences" {
   expect survey([circle(300.0, 300.0, 100.0)], [])[0].pens.all(pen => pen.fences.is_empty())
 }
+
+pub fn count_fences(surroundings: Surroundings) -> Int {
+  surroundings.pens.sum(pen => pen.fences.size)
+}
