@@ -38,3 +38,19 @@ test "a circle drawn three times round takes under ten times the work of three t
   apart = [300.0, 240.0, 180.0].map(radius => round_and_round(1, _ => radius))
   expect work_of_three([round_and_round(3, _ => 300.0)]) < 10 * work_of_three(apart)
 }
+
+test "so does any rounded shape, however steady the hand that goes over it" {
+  set_time_limit(300s)
+  seed = each(0..6)
+  var rng = random.new(seed)
+  (radius, depth, lobes) = (170.0 + 50.0 * rng.float(), 12.0 * rng.float(), F64(rng.below(4)))
+  shake = F64(seed)
+  sketch = round_and_round(
+    3,
+    angle => radius + depth * (lobes * angle).cos() + shake * (1.37 * angle).sin(),
+  )
+  apart = [1.0, 0.8, 0.6].map(
+    scale => round_and_round(1, angle => scale * (radius + depth * (lobes * angle).cos()))
+  )
+  expect work_of_three([sketch]) < 10 * work_of_three(apart)
+}
