@@ -40,7 +40,7 @@ The proofs are about a sheet and the session that records it. Undo, Replay, Clea
 - Proved: each tick of a sheet or a session makes every moving serpent one tick older. It sheds only at its interval, which never changes, and always does then if it's a millimeter shorter than its last skin.
 - Only tested: how long the interval is, for each spacing.
 
-Ticks aren't even in the flow's own time. A tick is 3 steps of the flow, but a serpent that's held back takes up to 48. Nor are they even on the screen, where the pace follows the widest serpent that's moving.
+Ticks aren't even in the flow's own time. A tick is 3 steps of the flow, but a serpent that's held back takes up to 48, unless it's just waiting for a closely nested one to draw away. Nor are they even on the screen, where the pace follows the widest serpent that's moving.
 
 **A serpent stops when it's tiny or held tight by pins.**
 
@@ -68,7 +68,6 @@ These are only tested:
 ## Known faults
 
 - A sliver's tip can still be wedged among crowded pins, and called held though it goes round fewer than two. About one in several thousand such sheets did that. Put this after the page's address to see it: `#woad.beads.seldom.draw-0-gvdsnqm1njm8goe3.pin-0-lmk7.pin-0-n5lc.pin-0-kmie.draw-61-osocca84c482omoa.pin-61-esbl.pin-61-cm8k.pin-61-gjds.pin-61-hbet.pin-61-e5as.pin-61-i7g4.pin-61-i6fl.draw-137-hikop0gcovglhhl1.pin-164-eiat.pin-164-lujj.pin-164-h4e9.pin-164-kdi3.pin-164-kqjc.pin-164-dlac`
-- Loops that hatch a few millimeters apart all the way round are slow to work out. Three take about a hundred times as long as one.
 
 ## What the brief left open
 

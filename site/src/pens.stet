@@ -6,8 +6,8 @@
 // do.
 import ./edge_index { Edge, EdgeIndex }
 import ./geometry {
-  Point, bend_radius, distance, is_inside, nearest_on_edge, neighbors, next_index, previous_index,
-  signed_area,
+  Point, bend_radius, distance, is_inside, nearest_on_edge, neighbors, next_index, perimeter,
+  previous_index, signed_area,
 }
 
 // Bodies that are pressed together stop this far apart, middle to middle.
@@ -22,6 +22,12 @@ pub const pin_gap = 11.0
 
 // No bead goes farther than this in a tick, so things that are farther apart need no fence.
 const leash = 4.0
+
+// Closely nested bodies run side by side for most of the way round, as when a line was drawn over.
+// Their gentle bends are slow anyway, and on a short leash they need far fewer fences.
+const short_leash = 1.0
+const gentle_radius = 30.0
+const nesting_samples = 8
 
 // Within this distance along a body, its parts are close because they're joined.
 const neighborhood = 26.0
@@ -41,19 +47,19 @@ data Fence { facing: Point, limit: F64 }
 
 fn Fence.overshoot(self, at: Point) -> F64 { at.dot(@facing) - @limit }
 
-pub type Pen { home: Point, clearance: F64 = body_gap, fences: List<Fence> }
+pub type Pen { home: Point, leash: F64 = leash, clearance: F64 = body_gap, fences: List<Fence> }
 
 pub fn Pen.is_open(self) -> Bool { @fences.is_empty() }
 
 pub fn Pen.allows(self, at: Point) -> Bool {
-  distance(@home, at) <= leash and @fences.all(fence => fence.overshoot(at) <= rounding_slack)
+  distance(@home, at) <= @leash and @fences.all(fence => fence.overshoot(at) <= rounding_slack)
 }
 
 // How far a bead gets on its way from `from` to `goal`, sliding along any fence that it meets.
 pub fn Pen.confine(self, from: Point, goal: Point) -> Point {
   to = if @is_open() { goal } else { @slide(from, goal) }
   strayed = distance(@home, to)
-  if strayed > leash { @home.mix(to, leash / strayed) } else { to }
+  if strayed > @leash { @home.mix(to, @leash / strayed) } else { to }
 }
 
 fn Pen.slide(self, from: Point, goal: Point) -> Point {
@@ -81,13 +87,24 @@ fn Pen.first_in_the_way(self, from: Point, to: Point) -> (F64, Fence)? {
   first
 }
 
-// The pens of one body's beads, and what that body is pressed against.
-pub data Surroundings { pens: List<Pen>, touches_pin: Bool = false, touches_serpent: Bool = false }
+// The pens of one body's beads, and what that body is pressed against. It's in a queue if it's
+// closely nested and no body touches a pin, so that it only has to wait for another to draw away.
+pub data Surroundings {
+  pens: List<Pen>,
+  touches_pin: Bool = false,
+  touches_serpent: Bool = false,
+  is_in_queue: Bool,
+}
 
 pub fn survey(bodies: [List<Point>], pins: [Point]) -> List<Surroundings> {
-  var all =
-    bodies.map(body => Surroundings { pens: List.filled_by(body.size, i => open_pen(body, i)) })
   index = EdgeIndex(bodies)
+  var all = List<Surroundings>()
+  for number, body in bodies {
+    is_nested = is_closely_nested(bodies, number, index)
+    pens = List.filled_by(body.size, i => open_pen(body, i, is_nested))
+    all.push(Surroundings { pens, is_in_queue: is_nested })
+  }
+
   for pin in pins {
     index.visit_near(pin, edge => fence_off_pin(edit all[edge.body], bodies[edge.body], edge, pin))
   }
@@ -96,19 +113,55 @@ pub fn survey(bodies: [List<Point>], pins: [Point]) -> List<Surroundings> {
     index.visit_near(bead.from, edge => fence_off_bead(edit all, bead, edge))
   }
 
+  if all.any(it => it.touches_pin) {
+    for edit surroundings in all { surroundings.is_in_queue = false }
+  }
+
   all
+}
+
+fn is_closely_nested(bodies: [List<Point>], number: Int, index: EdgeIndex) -> Bool {
+  body = bodies[number]
+  if body.is_empty() or bodies.size == 1 { return false }
+  length = perimeter(body)
+  var partners = List<Int>()
+  for sample in 0..nesting_samples {
+    at = body[sample * body.size / nesting_samples]
+    if partner_near(at, number, length, index) is some(other) { partners.push(other) }
+  }
+
+  nested = partners.count(it => is_inside(body[0], bodies[it]) or is_inside(bodies[it][0], body))
+  2 * nested > nesting_samples
+}
+
+// Another body of much the same length, that's near enough to this bead for a fence.
+fn partner_near(at: Point, number: Int, length: F64, index: EdgeIndex) -> Int? {
+  var partner: Int? = none
+  index.visit_near(at, edge => {
+    if edge.body == number { return }
+    gap = distance(at, nearest_on_edge(edge.from, edge.to, at))
+    is_alike = min(length, edge.body_length) > 0.75 * max(length, edge.body_length)
+    if is_alike and gap < body_gap + 2.0 * leash { partner = edge.body }
+  })
+
+  partner
 }
 
 // A sharp tip may squeeze closer than the usual gap to other bodies, and to pins that it isn't
 // hooked round, or they could wedge it in.
-fn open_pen(body: [Point], index: Int) -> Pen {
+fn open_pen(body: [Point], index: Int, is_nested: Bool) -> Pen {
   home = body[index]
-  var clearance = body_gap
+  var radius = F64.infinity()
   for (before, after) in [neighbors(body, index), neighbors_past_heap(body, index)] {
-    clearance = bend_radius(before, home, after).min_ignoring_nan(clearance)
+    radius = bend_radius(before, home, after).min_ignoring_nan(radius)
   }
 
-  Pen { home, clearance: max(clearance, least_gap), fences: [] }
+  Pen {
+    home,
+    leash: if is_nested and radius >= gentle_radius { short_leash } else { leash },
+    clearance: radius.clamp(least_gap, body_gap),
+    fences: [],
+  }
 }
 
 // Beads heap up at a tip that's squeezed. Those at the edge of the heap are nearly in line with
@@ -154,6 +207,7 @@ fn bends_round(body: [Point], index: Int, pin: Point) -> Bool {
 fn fence_off_bead(edit all: [Surroundings], bead: Edge, edge: Edge) {
   is_neighbor = bead.body == edge.body and bead.distance_along_to(edge) < neighborhood
   if is_neighbor and is_gentle_run(all[bead.body].pens, bead, edge) { return }
+  if is_passing_by(all, bead, edge) { return }
   nearest = nearest_on_edge(edge.from, edge.to, bead.from)
   gap = distance(nearest, bead.from)
 
@@ -168,6 +222,20 @@ fn fence_off_bead(edit all: [Surroundings], bead: Edge, edge: Edge) {
     all[bead.body].touches_serpent = true
     all[edge.body].touches_serpent = true
   }
+}
+
+// Whether the bead is beyond an end of the edge, and too far for them to meet on their short
+// leashes. It's for the edge that's straight across to keep the gap.
+fn is_passing_by(all: [Surroundings], bead: Edge, edge: Edge) -> Bool {
+  if all[bead.body].pens[bead.index].leash != short_leash { return false }
+  (from_start, from_end, along) = (bead.from - edge.from, bead.from - edge.to, edge.to - edge.from)
+  pens = all[edge.body].pens
+  [start, end] = edge.ends(pens.size)
+  from_start.dot(along) * from_end.dot(along) > 0.0
+    and from_start.length_squared() > (2.0 * short_leash).powi(2)
+    and from_end.length_squared() > (2.0 * short_leash).powi(2)
+    and pens[start].leash == short_leash
+    and pens[end].leash == short_leash
 }
 
 // Most of a body is like this, and fencing it off from itself would only cost time.

@@ -131,7 +131,7 @@ pub fn Serpent.tick(edit self, surroundings: Surroundings) {
   if @phase != :tightening { return }
   swept = @body.shorten(surroundings.pens, @steps)
   @phase = phase_of(@body.beads)
-  @steps = next_effort(@steps, swept)
+  @steps = if surroundings.is_in_queue { free_steps } else { next_effort(@steps, swept) }
   @touches_pin = surroundings.touches_pin
   @touches_serpent = surroundings.touches_serpent
   @age += 1
