@@ -156,3 +156,15 @@ test "any mix of strokes, pins and waits plays again exactly, from the text of i
   again.finish()
   expect again == session and not session.sheet.serpents.is_empty()
 }
+
+test "a sliver that goes round one pin slips free of the pins that crowd its tip" {
+  set_time_limit(120s)
+  link = "woad.beads.seldom.draw-0-gvdsnqm1njm8goe3.pin-0-lmk7.pin-0-n5lc.pin-0-kmie.draw-61-osocca84c482omoa.pin-61-esbl.pin-61-cm8k.pin-61-gjds.pin-61-hbet.pin-61-e5as.pin-61-i7g4.pin-61-i6fl.draw-137-hikop0gcovglhhl1.pin-164-eiat.pin-164-lujj.pin-164-h4e9.pin-164-kdi3.pin-164-kqjc.pin-164-dlac"
+  design = read_design(link) else panic("the link should be readable")
+  var session = Session(design.cues, design.spacing)
+  session.advance_by(164)
+  session.watch_for(3000)
+  (serpents, pins) = (session.sheet.serpents, session.sheet.pins)
+  expect serpents.map(it => it.phase) == [:held, :tiny, :tiny, :tiny]
+  expect pins.count(pin => helpers.encloses(serpents[0].body.beads, pin)) == 3
+}
