@@ -1,5 +1,5 @@
 // The sheet of paper, with its serpents and pins.
-import ./geometry { Point, distance, is_simple }
+import ./geometry { Point, distance, is_inside, is_simple }
 import ./pens { Surroundings, survey }
 import ./promises { keeps_held, keeps_print, leaves_stopped, takes_no_time, takes_one_tick }
 import ./serpent { Serpent, Spacing }
@@ -20,6 +20,10 @@ pub type Sheet { pub readonly serpents: List<Serpent> = [], pub readonly pins: L
   // Nothing is held unless there are two pins, and a held serpent is pressed against a pin.
   claim if @serpents.any(it => it.phase == :held) {
     @pins.size >= 2 and @serpents.any(it => it.phase == :held and it.touches_pin)
+  }
+  // One that's held goes round at least two pins.
+  claim every serpent in @serpents {
+    serpent.phase != :held or @pins.count(pin => is_inside(pin, serpent.body.beads)) >= 2
   }
   claim every method { keeps_print(old @serpents, @serpents) }
   claim every method { leaves_stopped(old @serpents, @serpents) }

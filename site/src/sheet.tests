@@ -3,7 +3,7 @@ import random
 import ./geometry { area, bend_radius, point }
 import ./helpers { are_simple_and_apart, box, circle, encloses }
 import ./pens { body_gap, pin_gap }
-import ./sheet_helpers { is_rightly_at_rest }
+import ./sheet_helpers { has_no_slipped_pin, is_rightly_at_rest }
 
 fn sheet_of(strokes: [List<Point>], pins: [Point] = []) -> Sheet {
   var sheet = Sheet()
@@ -191,6 +191,25 @@ test "wherever pins are put by the tips of a sliver, it ends up tiny or taut rou
   for part in [0.0, 0.1, 0.2, 0.8, 0.9, 1.0] { sheet.add_pin(from.mix(to, part) + nudge(edit rng)) }
   sheet.run_to_rest()
   expect is_rightly_at_rest(sheet)
+}
+
+test "however many pins crowd a sliver from outside, it gets past them all and ends up tiny" {
+  set_time_limit(120s)
+  var rng = random.new(each(0..400))
+  (from, heading) = (point(400.0, 400.0), tau * rng.float())
+  (to, across) = (from + geometry.polar(150.0, heading), geometry.polar(7.0, heading + 1.0))
+  var sheet = sheet_of([[from, to, to + across, from + across]])
+  beads = copy sheet.serpents[0].body.beads
+  for _ in 0..50 {
+    pin = beads[rng.below(beads.size)] + nudge(edit rng) * rng.float()
+
+    // One that's right on the line may end up inside.
+    if not encloses(beads, pin) and helpers.distance_to(beads, pin) > 1e-9 { sheet.add_pin(pin) }
+  }
+
+  start = copy sheet
+  sheet.run_to_rest()
+  expect sheet.phases() == [:tiny] and has_no_slipped_pin(start, sheet)
 }
 
 test "nested serpents on the same pins end up side by side" {
