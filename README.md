@@ -46,10 +46,10 @@ Ticks aren't even in the flow's own time. A tick is 3 steps of the flow, but a s
 
 - Proved: it's called tiny just when it's 8 cm long or less.
 - Proved: it's called held only when it has shortened by under 0.01 mm in its last 20 ticks, and was last found touching a pin or another serpent. If it touches another, it waits until they're all still.
-- Proved: once it has been counted as still for 20 ticks, with two pins in, it's held if it touches pins alone. If it touches another serpent, it's held when all are still and one of them touches a pin.
-- Proved, because it's checked at every tick: nothing is held unless the sheet has two pins, and some held serpent was found touching a pin.
+- Proved: once it has been counted as still for 20 ticks, one that goes round two pins is held if it touches pins alone. If it touches another serpent, it's held when all are still and one that goes round two pins touches a pin.
+- Proved, because it's checked at every tick: no serpent is held unless it goes round at least two pins, and some held serpent was found touching a pin.
 - Proved: no tick, stroke, pin or advance moves a stopped serpent or makes it shed. A held one stays held until a pin is pulled, and that wakes every one.
-- Only tested: finding what it touches, that a held body is taut and goes round at least two pins, and that every sheet comes to rest. With one pin, they all end up tiny. The proofs would allow a body that was stuck for some other reason to be called held, and that still happens now and then: see Known faults.
+- Only tested: finding what it touches and which pins it goes round, that a held body is taut, and that every sheet comes to rest. One that goes round fewer than two pins ends up tiny.
 
 **A drawing is recorded and saved.**
 
@@ -65,15 +65,11 @@ These are only tested:
 - A replay or a link gives exactly the same print.
 - The page's gestures, figures, chart and download show what the rules worked out.
 
-## Known faults
-
-- A sliver's tip can still be wedged among crowded pins, and called held though it goes round fewer than two. About one in several thousand such sheets did that. Put this after the page's address to see it: `#woad.beads.seldom.draw-0-gvdsnqm1njm8goe3.pin-0-lmk7.pin-0-n5lc.pin-0-kmie.draw-61-osocca84c482omoa.pin-61-esbl.pin-61-cm8k.pin-61-gjds.pin-61-hbet.pin-61-e5as.pin-61-i7g4.pin-61-i6fl.draw-137-hikop0gcovglhhl1.pin-164-eiat.pin-164-lujj.pin-164-h4e9.pin-164-kdi3.pin-164-kqjc.pin-164-dlac`
-
 ## What the brief left open
 
 - A stroke is closed by a straight line. It's also cut where it crosses a living serpent or comes within about 1.5 cm of one, so that bodies never cross.
 - Loops under 12 cm long or 6 cm² are dropped as slips of the hand. A stroke that circles one place more than eight times gives only eight loops there, or three if it retraces the very same line.
-- Pins snag from either side, and one that's put right on a body's line may end up on either. One pin can't hold a serpent, which ends up tiny round it. A thin tip slips out from between pins that it isn't hooked round. A serpent that's wrapped round a held one is held too, and pulling any pin lets them all try again.
+- Pins snag from either side, and one that's put right on a body's line may end up on either. One pin can't hold a serpent, which ends up tiny round it. A thin tip slips out from between pins that it isn't hooked round. If it's wedged for 10 ticks all the same, and goes round fewer than two pins, it brushes right past them. A serpent that's wrapped round a held one is held too, and pulling any pin lets them all try again.
 - A snagged serpent pulls harder, so that it's taut in seconds and not minutes. It doesn't swell to make room for a pin that's put close to it.
 - Skin 1 is the shape that was drawn. Where a body swells outside that shape, its skins are only faint lines.
 - A tiny serpent is in nobody's way.

@@ -17,8 +17,9 @@ const least_gap = 1.0
 // Two beads that came to the same point would have no direction in which to be fenced apart.
 const least_neighbor_gap = 0.01
 
-// A body stops this far from the middle of a pin.
+// A body stops this far from the middle of a pin, unless it has to squeeze past.
 pub const pin_gap = 11.0
+const least_pin_gap = 0.01
 
 // No bead goes farther than this in a tick, so things that are farther apart need no fence.
 const leash = 4.0
@@ -96,17 +97,20 @@ pub data Surroundings {
   is_in_queue: Bool,
 }
 
-pub fn survey(bodies: [List<Point>], pins: [Point]) -> List<Surroundings> {
+// `wedged` has the indexes of any bodies that are stuck, though nothing can hold them.
+pub fn survey(bodies: [List<Point>], pins: [Point], wedged: [Int] = []) -> List<Surroundings> {
   index = EdgeIndex(bodies)
   var all = List<Surroundings>()
   for number, body in bodies {
     is_nested = is_closely_nested(bodies, number, index)
-    pens = List.filled_by(body.size, i => open_pen(body, i, is_nested))
+    pens = List.filled_by(body.size, i => open_pen(body, i, is_nested, wedged.has(number)))
     all.push(Surroundings { pens, is_in_queue: is_nested })
   }
 
   for pin in pins {
-    index.visit_near(pin, edge => fence_off_pin(edit all[edge.body], bodies[edge.body], edge, pin))
+    index.visit_near(pin, edge => {
+      fence_off_pin(edit all[edge.body], bodies[edge.body], edge, pin, wedged.has(edge.body))
+    })
   }
 
   for bead in index.edges {
@@ -148,20 +152,17 @@ fn partner_near(at: Point, number: Int, length: F64, index: EdgeIndex) -> Int? {
 }
 
 // A sharp tip may squeeze closer than the usual gap to other bodies, and to pins that it isn't
-// hooked round, or they could wedge it in.
-fn open_pen(body: [Point], index: Int, is_nested: Bool) -> Pen {
+// hooked round, or they could wedge it in. If they do all the same, the rest of it may squeeze too.
+fn open_pen(body: [Point], index: Int, is_nested: Bool, is_wedged: Bool) -> Pen {
   home = body[index]
   var radius = F64.infinity()
   for (before, after) in [neighbors(body, index), neighbors_past_heap(body, index)] {
     radius = bend_radius(before, home, after).min_ignoring_nan(radius)
   }
 
-  Pen {
-    home,
-    leash: if is_nested and radius >= gentle_radius { short_leash } else { leash },
-    clearance: radius.clamp(least_gap, body_gap),
-    fences: [],
-  }
+  if is_nested and radius >= gentle_radius { return Pen { home, leash: short_leash, fences: [] } }
+  clearance = if is_wedged { least_gap } else { radius.clamp(least_gap, body_gap) }
+  Pen { home, clearance, fences: [] }
 }
 
 // Beads heap up at a tip that's squeezed. Those at the edge of the heap are nearly in line with
@@ -179,17 +180,32 @@ fn neighbors_past_heap(body: [Point], index: Int) -> (Point, Point) {
   (body[before], body[after])
 }
 
-fn fence_off_pin(edit surroundings: Surroundings, body: [Point], edge: Edge, pin: Point) {
+fn fence_off_pin(
+  edit surroundings: Surroundings,
+  body: [Point],
+  edge: Edge,
+  pin: Point,
+  is_wedged: Bool,
+) {
   nearest = nearest_on_edge(edge.from, edge.to, pin)
   gap = distance(nearest, pin)
   if gap >= pin_gap + leash { return }
 
   // A pin that's exactly on the body has no side yet. It will have after this tick.
   facing = (pin - nearest).normalize() else return
+  may_brush_past = is_wedged and not is_inside(pin, body)
   for end in edge.ends(body.size) {
     edit pen = surroundings.pens[end]
     may_squeeze = pen.is_at_tip() and not bends_round(body, end, pin)
-    room = max(gap - if may_squeeze { pen.clearance } else { pin_gap }, 0.0)
+    kept = if may_brush_past {
+      least_pin_gap
+    } else if may_squeeze {
+      pen.clearance
+    } else {
+      pin_gap
+    }
+
+    room = max(gap - kept, 0.0)
     pen.fences.push(Fence { facing, limit: nearest.dot(facing) + room })
   }
 

@@ -1,7 +1,7 @@
 // One serpent's life: it tightens, sheds at regular intervals, and stops.
 import math { tau }
 import ./body { Body, step_time }
-import ./geometry { Point, area, perimeter }
+import ./geometry { Point, area, is_inside, perimeter }
 import ./pens { Surroundings }
 import ./skins { Skins }
 
@@ -10,6 +10,9 @@ pub const tiny_length = 80.0
 // A serpent is still once it has gone this many ticks without shortening by a hair.
 const patience = 20
 const hair = 0.01
+
+// It has stalled after this many, so one that's wedged gets free before the rest give up on it.
+const ticks_to_stall = 10
 
 const free_steps = 3
 const most_steps = 48
@@ -40,6 +43,7 @@ pub type Serpent {
   steps: Int = free_steps,
   length_when_last_moved: F64,
   ticks_still: Int = 0,
+  has_stalled: Bool = false,
   pub readonly touches_pin: Bool = false,
   pub readonly touches_serpent: Bool = false,
 }
@@ -109,7 +113,16 @@ pub fn Serpent.full_count(self) -> F64 { @width * @width / (mouthful * F64(@inte
 
 pub fn Serpent.is_still(self) -> Bool { @phase != :tiny and @ticks_still >= patience }
 
-pub fn Serpent.is_snagged(self) -> Bool { @is_still() and @touches_pin }
+pub fn Serpent.goes_round_two(self, pins: [Point]) -> Bool {
+  pins.count(pin => is_inside(pin, @body.beads)) >= 2
+}
+
+pub fn Serpent.is_snagged(self, pins: [Point]) -> Bool {
+  @is_still() and @touches_pin and @goes_round_two(pins)
+}
+
+// A loop round one pin or none always has a way out, however tight.
+pub fn Serpent.is_wedged(self, pins: [Point]) -> Bool { @has_stalled and not @goes_round_two(pins) }
 
 pub fn Serpent.tick(edit self, surroundings: Surroundings) {
   // One that has stopped neither moves nor sheds.
@@ -146,6 +159,7 @@ pub fn Serpent.tick(edit self, surroundings: Surroundings) {
     @ticks_still = 0
   } else {
     @ticks_still += 1
+    if @ticks_still >= ticks_to_stall and not surroundings.is_in_queue { @has_stalled = true }
   }
 }
 
@@ -176,5 +190,6 @@ pub fn Serpent.wake(edit self) {
 
   if @phase == :held { @phase = :tightening }
   @ticks_still = 0
+  @has_stalled = false
   @steps = free_steps
 }

@@ -90,6 +90,10 @@ fn Sheet.bodies(self) -> List<List<Point>> {
   @serpents.map(serpent => if serpent.phase == :tiny { [] } else { serpent.body.beads })
 }
 
+fn Sheet.wedged(self) -> List<Int> {
+  List.filled_by(@serpents.size, i => i).filter(i => @serpents[i].is_wedged(@pins))
+}
+
 pub fn Sheet.tick(edit self) {
   claim @serpents.size == old @serpents.size and identical(@pins, old @pins)
   claim takes_one_tick(old @serpents, @serpents)
@@ -101,26 +105,25 @@ pub fn Sheet.tick(edit self) {
     }
   }
 
-  // With two pins in, one that's still against pins alone is held.
+  // One that's still against pins alone, and goes round two, is held.
   claim every serpent in @serpents {
-    if @pins.size >= 2 and serpent.is_snagged() and not serpent.touches_serpent {
-      serpent.phase == :held
-    }
+    if serpent.is_snagged(@pins) and not serpent.touches_serpent { serpent.phase == :held }
   }
 
-  // So is one that leans on another, once they're all still and any of them is against a pin.
-  claim if @pins.size >= 2
-      and @serpents.any(it => it.is_snagged())
+  // So is one that leans on another, once they're all still and any of them is snagged.
+  claim if @serpents.any(it => it.is_snagged(@pins))
       and every j, other in @serpents { other.is_still() or old @serpents[j].phase == :tiny } {
     every serpent in @serpents {
-      if serpent.is_still() and serpent.touches_serpent { serpent.phase == :held }
+      if serpent.is_still() and serpent.touches_serpent and serpent.goes_round_two(@pins) {
+        serpent.phase == :held
+      }
     }
   }
 
-  surroundings = survey(@bodies(), @pins)
+  surroundings = survey(@bodies(), @pins, @wedged())
   are_all_still = tick_each(edit @serpents, surroundings)
-  if @pins.size >= 2 and @serpents.any(it => it.is_snagged()) {
-    stop_those_held(edit @serpents, are_all_still)
+  if @serpents.any(it => it.is_snagged(@pins)) {
+    stop_those_held(edit @serpents, @pins, are_all_still)
   }
 }
 
@@ -144,16 +147,19 @@ fn tick_each(edit serpents: [Serpent], surroundings: [Surroundings]) -> Bool {
   are_all_still
 }
 
-fn stop_those_held(edit serpents: [Serpent], are_all_still: Bool) {
+fn stop_those_held(edit serpents: [Serpent], pins: [Point], are_all_still: Bool) {
   claim takes_no_time(old serpents, serpents)
-  claim every j, was in old serpents { is_judged(was, serpents[j], are_all_still) }
+  claim every j, was in old serpents { is_judged(was, serpents[j], pins, are_all_still) }
 
-  for edit serpent in serpents { serpent.stop_if_held(are_all_still) }
+  for edit serpent in serpents {
+    if serpent.is_still() and serpent.goes_round_two(pins) { serpent.stop_if_held(are_all_still) }
+  }
 }
 
-spec fn is_judged(was: Serpent, now: Serpent, are_all_still: Bool) -> Bool {
+spec fn is_judged(was: Serpent, now: Serpent, pins: [Point], are_all_still: Bool) -> Bool {
   spec is_stuck = if was.touches_serpent { are_all_still } else { was.touches_pin }
-  now.phase == (if was.is_still() and is_stuck { :held } else { was.phase })
+  now.phase
+      == (if was.is_still() and is_stuck and was.goes_round_two(pins) { :held } else { was.phase })
     and now.is_still() == was.is_still()
     and now.touches_pin == was.touches_pin
     and now.touches_serpent == was.touches_serpent
