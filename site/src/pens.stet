@@ -100,11 +100,12 @@ pub data Surroundings {
 // `wedged` has the indexes of any bodies that are stuck, though nothing can hold them.
 pub fn survey(bodies: [List<Point>], pins: [Point], wedged: [Int] = []) -> List<Surroundings> {
   index = EdgeIndex(bodies)
+  is_any_snagged = pins.any(pin => is_touched(pin, index))
   var all = List<Surroundings>()
   for number, body in bodies {
-    is_nested = is_closely_nested(bodies, number, index)
-    pens = List.filled_by(body.size, i => open_pen(body, i, is_nested, wedged.has(number)))
-    all.push(Surroundings { pens, is_in_queue: is_nested })
+    is_in_queue = not is_any_snagged and is_closely_nested(bodies, number, index)
+    pens = List.filled_by(body.size, i => open_pen(body, i, is_in_queue, wedged.has(number)))
+    all.push(Surroundings { pens, is_in_queue })
   }
 
   for pin in pins {
@@ -117,11 +118,16 @@ pub fn survey(bodies: [List<Point>], pins: [Point], wedged: [Int] = []) -> List<
     index.visit_near(bead.from, edge => fence_off_bead(edit all, bead, edge))
   }
 
-  if all.any(it => it.touches_pin) {
-    for edit surroundings in all { surroundings.is_in_queue = false }
-  }
-
   all
+}
+
+fn is_touched(pin: Point, index: EdgeIndex) -> Bool {
+  var gap = F64.infinity()
+  index.visit_near(pin, edge => {
+    gap = min(gap, distance(pin, nearest_on_edge(edge.from, edge.to, pin)))
+  })
+
+  gap < pin_gap + touching_slack
 }
 
 fn is_closely_nested(bodies: [List<Point>], number: Int, index: EdgeIndex) -> Bool {
@@ -153,14 +159,14 @@ fn partner_near(at: Point, number: Int, length: F64, index: EdgeIndex) -> Int? {
 
 // A sharp tip may squeeze closer than the usual gap to other bodies, and to pins that it isn't
 // hooked round, or they could wedge it in. If they do all the same, the rest of it may squeeze too.
-fn open_pen(body: [Point], index: Int, is_nested: Bool, is_wedged: Bool) -> Pen {
+fn open_pen(body: [Point], index: Int, is_in_queue: Bool, is_wedged: Bool) -> Pen {
   home = body[index]
   var radius = F64.infinity()
   for (before, after) in [neighbors(body, index), neighbors_past_heap(body, index)] {
     radius = bend_radius(before, home, after).min_ignoring_nan(radius)
   }
 
-  if is_nested and radius >= gentle_radius { return Pen { home, leash: short_leash, fences: [] } }
+  if is_in_queue and radius >= gentle_radius { return Pen { home, leash: short_leash, fences: [] } }
   clearance = if is_wedged { least_gap } else { radius.clamp(least_gap, body_gap) }
   Pen { home, clearance, fences: [] }
 }
