@@ -167,3 +167,20 @@ test "the page says so when a drawing can't be saved" {
   tab.click("Knot")
   expect tab.is_visible("This browser couldn’t save that. Copy a link to keep your drawing.")
 }
+
+fn squares(times: Int) -> Text {
+  "woad.beads.often" + ".draw-0-6868p068p0p068p0".repeat(times)
+}
+
+fn expect_refused(design: Str) {
+  tab = tab_showing("an older drawing")
+  tab.visit("/#{design}")
+  expect tab.is_visible("That link is too large to open.")
+  expect count(tab, ".serpent") == 0 and count(tab, ".pin") == 1 and saved_cues(tab) == own_cues
+}
+
+test "a link of 100 strokes opens, and one with more is too large" {
+  set_time_limit(120s)
+  for times in [101, 2000] { expect_refused(squares(times)) }
+  expect count(open_tab("/#{squares(100)}"), ".serpent") == 1
+}
