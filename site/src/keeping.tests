@@ -184,3 +184,14 @@ test "a link of 100 strokes opens, and one with more is too large" {
   for times in [101, 2000] { expect_refused(squares(times)) }
   expect count(open_tab("/#{squares(100)}"), ".serpent") == 1
 }
+
+test "a link with too much of anything else is refused too" {
+  set_time_limit(120s)
+  (start, part, times) = each(
+    ("", ".pin-0-c8c8.pull-0-c8c8", 2501),
+    (".draw-0-", "c8c8", 100_001),
+    (".draw-0-", "6868p068", 834),
+    (".pin-", "0", 1_000_000),
+  )
+  expect_refused("woad.beads.often{start}{part.repeat(times)}")
+}
