@@ -75,6 +75,7 @@ These are only tested:
 - A tiny serpent is in nobody's way.
 - The serpents wait while you draw. Your first stroke replaces the opening example. A stroke is dropped by Escape or by tabbing off the sheet, and a drag also by leaving the window.
 - A sheet holds 40 serpents and 60 pins.
+- A link holds 100 strokes, with 100,000 points and 1 km of line in all, and 5,000 pins and pulls, in at most a million characters. A larger one is refused, and so is a stroke or tap that would take a drawing past those limits. A drawing that was saved larger still opens, but gets no link.
 - Your drawing is saved in the browser, and plays again from the start after a reload. There's room for one, and Undo doesn't outlast a reload. So Clear or an example replaces it, and so does a stroke or a pin on a linked print, or on another tab's drawing. Choosing an ink, a pattern or a spacing never does. Pins in the opening example aren't saved.
 - For someone who has asked for less motion, the page and each link open paused.
 

@@ -2,6 +2,7 @@
 //
 // The parts are joined by dots, as in "woad.beads.often.draw-0-c8c8ioc8ioio.pin-35-fkfk". Each cue
 // has its tick, and then two base-32 digits for each coordinate.
+import ./geometry { perimeter }
 import ./inks { Ink }
 import ./patterns { Pattern }
 import ./serpent { Spacing }
@@ -10,6 +11,40 @@ import ./session { Change, Coordinate, Cue, Spot }
 pub data Design { ink: Ink, pattern: Pattern, spacing: Spacing, cues: List<Cue> }
 
 const digits = "0123456789abcdefghijklmnopqrstuv"
+
+// Any more could hang the tab. A tap is a pin or a pull, and the line is all the strokes' length.
+const most_strokes = 100
+const most_taps = 5000
+const most_points = 100_000
+const longest_line = 1_000_000.0
+const longest_link = 1_000_000
+
+pub fn fits_in_link(cues: [Cue]) -> Bool {
+  claim if result { cues.count(is_stroke) <= 100 and cues.size <= 5100 }
+
+  strokes = cues.count(is_stroke)
+  if strokes > most_strokes or cues.size - strokes > most_taps { return false }
+  var points = 0, line = 0.0
+  for cue in cues {
+    :draw(stroke) = cue.change else continue
+    points += stroke.size
+    line += perimeter(stroke.map(spot => spot.point()))
+  }
+
+  points <= most_points and line <= longest_line
+}
+
+fn is_stroke(cue: Cue) -> Bool { cue.change is :draw(_) }
+
+pub type Link = sound(Design) | damaged | too_large
+
+pub fn read_link(text: Str) -> Link {
+  claim if result is :sound(design) { fits_in_link(design.cues) }
+
+  if text.size > longest_link { return :too_large }
+  design = read_design(text) else return :damaged
+  if fits_in_link(design.cues) { :sound(design) } else { :too_large }
+}
 
 pub fn Design.written(self) -> Text {
   var parts: List<Text> = [@ink.name, @pattern.name, @spacing.name]

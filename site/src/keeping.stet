@@ -2,7 +2,7 @@
 import browser
 import router
 import widgets/toasts
-import ./design { Design, read_design }
+import ./design { Design, fits_in_link, read_design, read_link }
 import ./geometry { sheet_size }
 import ./serpent { Spacing }
 import ./session { Cue }
@@ -51,14 +51,21 @@ task open_link {
   restart on router.fragment()
 
   if router.fragment() == "" { return }
-  match read_design(router.fragment()) {
-    some(design) => studio.open(design)
-    none => toasts.show("That link is damaged, so its drawing couldn’t be opened.", kind: :error)
+  match read_link(router.fragment()) {
+    :sound(design) => studio.open(design)
+    :too_large => toasts.show("That link is too large to open.", kind: :error)
+    :damaged =>
+      toasts.show("That link is damaged, so its drawing couldn’t be opened.", kind: :error)
   }
 }
 
 pub action copy_link() {
   skip if running
+
+  // Only a drawing that was saved before there were limits can be over them.
+  if not fits_in_link(studio.session.cues) {
+    return toasts.show("This drawing is too large for a link.", kind: :error)
+  }
 
   (page, _) = window.location.href.cut('#')
   if await Clipboard.write("{page}#{current_design().written()}") {

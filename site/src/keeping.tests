@@ -195,3 +195,15 @@ test "a link with too much of anything else is refused too" {
   )
   expect_refused("woad.beads.often{start}{part.repeat(times)}")
 }
+
+test "a drawing can't outgrow its link, and one that was saved larger still opens" {
+  set_time_limit(120s)
+  times = each(100, 101)
+  tab = open_blank_tab()
+  tab.store(:local, "design", squares(times))
+  tab.visit("/")
+  draw(tab, square(400, 600))
+  expect count(tab, ".serpent") == 1 and tab.has_text(css("body"), "too large to keep")
+  tab.click("Copy a link")
+  expect tab.is_visible("This drawing is too large for a link.") == (times == 101)
+}

@@ -1,14 +1,18 @@
 // What the page says about the sheet, and about a change that didn't do the obvious thing.
-import ./session { Change }
+import ./design { fits_in_link }
+import ./session { Change, Cue, Session }
 import ./sheet { Sheet, most_pins, most_serpents }
 
 // Why the sheet can't take this change at all.
-pub fn refusal(change: Change, sheet: Sheet) -> Text? {
+pub fn refusal(change: Change, session: Session) -> Text? {
+  sheet = session.sheet
   match change {
     :draw(_) if sheet.serpents.size >= most_serpents =>
       "A sheet holds {most_serpents} serpents. Clear it to draw more."
     :add_pin(_) if sheet.pins.size >= most_pins =>
       "All {most_pins} pins are in. Tap one to pull it out."
+    _ if not fits_in_link(session.cues + [Cue { tick: 0, change }]) =>
+      "That would make this drawing too large to keep. Clear the sheet to draw more."
     else => none
   }
 }

@@ -115,7 +115,7 @@ pub fn make(change: Change) {
     Scene { session: @session, is_opening: @is_opening }
   }
 
-  if notices.refusal(change, next.session.sheet) is some(why) { return toasts.show(why) }
+  if notices.refusal(change, next.session) is some(why) { return toasts.show(why) }
   hatched = next.session.make(change)
   if is_stroke {
     if notices.after_stroke(hatched, next.session.sheet) is some(notice) { toasts.show(notice) }
