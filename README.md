@@ -68,7 +68,7 @@ These are only tested:
 ## What the brief left open
 
 - A stroke is closed by a straight line. It's also cut where it crosses a living serpent or comes within about 1.5 cm of one, so that bodies never cross.
-- Loops under 12 cm long or 6 cm² are dropped as slips of the hand. A stroke that circles one place more than eight times gives only eight loops there, or three if it retraces the very same line.
+- Loops under 12 cm long or 6 cm² are dropped as slips of the hand. A stroke that circles one place more than eight times gives only eight loops there, or three if it retraces the very same line, and the page says that turns were left out. If a stroke hatches nothing, but would have on an empty sheet, the page says that it was too close to a serpent.
 - Pins snag from either side, and one that's put right on a body's line may end up on either. One pin can't hold a serpent, which ends up tiny round it. A thin tip slips out from between pins that it isn't hooked round. If it's wedged for 10 ticks all the same, and goes round fewer than two pins, it brushes right past them. A serpent that's wrapped round a held one is held too, and pulling any pin lets them all try again.
 - A snagged serpent pulls harder, so that it's taut in seconds and not minutes. It doesn't swell to make room for a pin that's put close to it.
 - Skin 1 is the shape that was drawn. Where a body swells outside that shape, its skins are only faint lines.

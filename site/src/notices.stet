@@ -1,7 +1,9 @@
 // What the page says about the sheet, and about a change that didn't do the obvious thing.
 import ./design { fits_in_link }
+import ./geometry { Point }
 import ./session { Change, Cue, Session }
 import ./sheet { Sheet, most_pins, most_serpents }
+import ./untangle { loses_turns, untangle }
 
 // Why the sheet can't take this change at all.
 pub fn refusal(change: Change, session: Session) -> Text? {
@@ -17,8 +19,22 @@ pub fn refusal(change: Change, session: Session) -> Text? {
   }
 }
 
-pub fn after_stroke(hatched: Int, sheet: Sheet) -> Text? {
+pub fn after_stroke(stroke: [Point], hatched: Int, sheet: Sheet) -> List<Text> {
+  var remarks = List<Text>()
+  if about_hatching(stroke, hatched, sheet) is some(remark) { remarks.push(remark) }
+  if hatched > 0 and loses_turns(stroke) {
+    remarks.push("That went round so often that some turns were left out.")
+  }
+
+  remarks
+}
+
+fn about_hatching(stroke: [Point], hatched: Int, sheet: Sheet) -> Text? {
   if hatched == 0 {
+    if not untangle(stroke, []).is_empty() {
+      return "That stroke was too close to a serpent to hatch. Leave more room."
+    }
+
     return "That loop was too small or thin to hatch. Try a rounder one."
   }
 

@@ -117,8 +117,9 @@ pub fn make(change: Change) {
 
   if notices.refusal(change, next.session) is some(why) { return toasts.show(why) }
   hatched = next.session.make(change)
-  if is_stroke {
-    if notices.after_stroke(hatched, next.session.sheet) is some(notice) { toasts.show(notice) }
+  if change is :draw(spots) {
+    stroke = spots.map(spot => spot.point())
+    for notice in notices.after_stroke(stroke, hatched, next.session.sheet) { toasts.show(notice) }
     if hatched == 0 { return }
     inspector.choose_serpent(next.session.sheet.serpents.size - hatched)
   }

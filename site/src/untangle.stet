@@ -29,9 +29,30 @@ pub fn untangle(stroke: [Point], bodies: [List<Point>]) -> List<List<Point>> {
   inked = Region.along([stroke])
   var outlines = (contours(windings, 1, taken, inked) + contours(windings, -1, taken, inked)).map(
     smoothed
-  ).filter(outline => perimeter(outline) >= least_length and area(outline) >= least_area)
+  ).filter(outline => is_big_enough(outline))
   outlines.sort_by(outline => -area(outline).to_int_clamped())
   outlines
+}
+
+fn is_big_enough(outline: [Point]) -> Bool {
+  perimeter(outline) >= least_length and area(outline) >= least_area
+}
+
+// Whether a loop that's big enough to hatch is left out, for being a turn or a retracing too many.
+pub fn loses_turns(stroke: [Point]) -> Bool {
+  windings = winding_numbers(stroke)
+  inked = Region.along([stroke])
+  for direction in [1, -1] {
+    var level = Region.of(cell => windings[cell] * direction >= 0)
+    for turns in 1..=most_turns + 1 {
+      if not windings.any(winding => winding * direction >= turns) { break }
+      level = level.inner_part(cell => windings[cell] * direction >= turns)
+      lost = level.borders().filter(ring => turns > most_turns or not follows_stroke(ring, level, inked))
+      if lost.any(ring => is_big_enough(smoothed(ring))) { return true }
+    }
+  }
+
+  false
 }
 
 // How many times the stroke goes round the middle of each cell.
