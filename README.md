@@ -55,6 +55,8 @@ Ticks aren't even in the flow's own time. A tick is 3 steps of the flow, but a s
 
 - Proved: a session records each pin, pull and stroke that hatches, with its tick, and never drops one. No stroke or tick moves a pin, and a pull takes out only its own.
 - Proved: if the browser refuses a save, the page says so.
+- Proved: the list of earlier drawings never has more than eight. Adding one puts it in, and taking one out loses no other.
+- Only tested: which changes list a drawing, the list's order, that it has none twice, and that whatever is saved or linked opens again.
 - Only tested: that the record is what's saved, and that no ink, pattern, spacing or link replaces it.
 
 These are only tested:
@@ -76,7 +78,8 @@ These are only tested:
 - The serpents wait while you draw. Your first stroke replaces the opening example. A stroke is dropped by Escape or by tabbing off the sheet, and a drag also by leaving the window.
 - A sheet holds 40 serpents and 60 pins.
 - A link holds 100 strokes, with 100,000 points and 1 km of line in all, and 5,000 pins and pulls, in at most a million characters. A larger one is refused, and so is a stroke or tap that would take a drawing past those limits. A drawing that was saved larger still opens, but gets no link.
-- Your drawing is saved in the browser, and plays again from the start after a reload. There's room for one, and Undo doesn't outlast a reload. So Clear or an example replaces it, and so does a stroke or a pin on a linked print, or on another tab's drawing. Choosing an ink, a pattern or a spacing never does. Pins in the opening example aren't saved.
+- Your drawing is saved in the browser, and plays again from the start after a reload. Undo doesn't outlast a reload. Clear or an example replaces it, and so does a stroke or a pin on a linked print, or on another tab's drawing. Choosing an ink, a pattern or a spacing never does. Pins in the opening example aren't saved.
+- A drawing that's replaced joins "Earlier drawings", which keeps the newest eight. Blank sheets and untouched examples don't, and nor does adding to a drawing or undoing that. The same strokes and pins are listed once, in their latest ink. Choosing one swaps it with the saved drawing, and Undo swaps them back, inks and all. If the list can't be saved, the saved drawing is left alone.
 - For someone who has asked for less motion, the page and each link open paused.
 
 ## The code
@@ -87,9 +90,9 @@ It's all in site/src.
 |-|-|
 | Splitting a stroke | untangle, region, loops, smoothing |
 | The flow | body, pens, edge_index, geometry |
-| Serpents and their record | skins, serpent, sheet, session, promises, design |
+| Serpents and their record | skins, serpent, sheet, session, promises, design, shelf |
 | Working out what to show | impressions, patterns, inks, anatomy, paths, pace, gesture, notices, examples, labyrinth |
 | The page's state | studio, hand, settings, inspector, keeping, commands |
-| Views | app, plate, print, figures, toolbar, controls, ledger, keepsakes, dialogs |
+| Views | app, plate, print, figures, toolbar, controls, ledger, keepsakes, earlier, dialogs |
 
 It uses Stet's look, icons, dialog, toasts, tooltips, shortcuts, extra/undo and extra/zoomable. Zoomable is only in "Look closer", since on the sheet a drag has to draw. extra/data_table is left out, since the serpents are a short list to pick from, with nothing to sort or filter.

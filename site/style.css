@@ -156,6 +156,14 @@ fieldset { display: block; min-width: 0; margin: 0; padding: 0; border: 0; }
 .skins input { width: 100%; margin: 0; }
 .reading { display: flex; justify-content: space-between; }
 
+.earlier ul { display: grid; grid-template-columns: repeat(auto-fill, minmax(3.4rem, 1fr)); gap: 0.4rem; margin: 0; padding: 0; list-style: none; }
+.earlier li { margin: 0; }
+.earlier button { display: block; width: 100%; height: auto; padding: 0; border-radius: 3px; }
+.earlier button:hover { box-shadow: 0 0 0 2px var(--gold); }
+.earlier svg { display: block; width: 100%; height: auto; }
+.earlier path { fill: currentColor; fill-opacity: 0.25; stroke: currentColor; stroke-width: 18; stroke-linejoin: round; }
+.earlier circle { fill: currentColor; }
+
 .keepsakes { display: grid; gap: 0.4rem; }
 .keepsakes h2 { margin-bottom: 0.1rem; }
 .keepsakes button { width: 100%; }

@@ -3,6 +3,7 @@ import widgets/tooltips
 import ./commands
 import ./controls { Controls }
 import ./dialogs { Explanation }
+import ./earlier { EarlierDrawings }
 import ./keeping
 import ./keepsakes { Keepsakes }
 import ./ledger { Ledger }
@@ -30,7 +31,7 @@ view Page() {
       <Toolbar/>
     </section>
     <Controls/>
-    <aside class="ledger"><Ledger/><Keepsakes/></aside>
+    <aside class="ledger"><Ledger/><Keepsakes/><EarlierDrawings/></aside>
     if @is_explaining { <Explanation on.close={@is_explaining = false}/> }
     <toasts.ToastList/>
     <tooltips.Tooltips/>

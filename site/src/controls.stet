@@ -5,6 +5,7 @@ import ./inks { Ink }
 import ./paths { closed_path }
 import ./patterns { Pattern }
 import ./serpent { Spacing }
+import ./session { Cue }
 import ./settings
 import ./studio
 
@@ -13,7 +14,7 @@ pub view Controls() {
     <Choices title="Start from" class="examples">
       for example in Example.all {
         <button class="plain" on.click={studio.show_example(example)}>
-          <Thumbnail example={example}/>
+          <Thumbnail cues={example.cues(3)}/>
           {example.label}
         </button>
       }
@@ -58,9 +59,9 @@ view Choices(title: Str, children: view(), ...div) {
   </fieldset>
 }
 
-view Thumbnail(example: Example) {
+pub view Thumbnail(cues: List<Cue>) {
   <svg viewBox="0 0 {sheet_size} {sheet_size}" aria-hidden="true">
-    for i, cue in example.cues(3) key i {
+    for i, cue in cues key i {
       match cue.change {
         :draw(stroke) => <path d={closed_path(stroke.map(spot => spot.point()))}/>
         :add_pin(spot) | :pull_pin(spot) => <circle cx={spot.x} cy={spot.y} r="30"/>

@@ -1,15 +1,31 @@
 // Keeps a print: in the browser for next time, in a link, or in a file.
 import browser
 import router
+import storage
 import widgets/toasts
 import ./design { Design, fits_in_link, read_design, read_link }
 import ./geometry { sheet_size }
-import ./serpent { Spacing }
-import ./session { Cue }
 import ./settings
+import ./shelf { Cause, Shelf, read_shelf }
 import ./studio
 
 const storage_key = "design"
+const shelf_key = "earlier"
+
+// The last example that was saved, by which an untouched one is told from a person's drawing.
+const example_key = "example"
+
+pub var earlier = saved_shelf()
+live other_tabs = storage.watch(shelf_key, on.outside_change: read_shelf_again())
+
+fn saved_shelf() -> Shelf { read_shelf(Storage.get(:local, shelf_key) else "") }
+
+fn read_shelf_again() { @earlier = saved_shelf() }
+
+pub fn is_saved_example(design: Design) -> Bool {
+  example = read_design(Storage.get(:local, example_key) else "") else return false
+  example.cues == design.cues
+}
 
 fn current_design() -> Design {
   Design {
@@ -22,24 +38,35 @@ fn current_design() -> Design {
 
 pub fn saved_design() -> Design? { read_design(try Storage.get(:local, storage_key)) }
 
-pub fn save_drawing(cues: [Cue], spacing: Spacing) {
-  save(Design { ink: settings.ink, pattern: settings.pattern, spacing, cues })
+// The shelf is saved first, so that a drawing is never replaced unless it's safe there.
+pub fn save_drawing(design: Design, is_example: Bool, cause: Cause) {
+  before = saved_shelf()
+  var after = copy before, outgoing = saved_design()
+  if outgoing is some(saved) and is_saved_example(saved) { outgoing = none }
+  after.exchange(outgoing, design.cues, cause)
+  if after != before and not save(shelf_key, after.written()) { return }
+  if save(storage_key, design.written()) {
+    if is_example { _ = save(example_key, design.written()) }
+    @earlier = after
+  } else if after != before {
+    _ = save(shelf_key, before.written())
+  }
 }
 
 // Saves one choice, and leaves the rest of what's saved as it is.
 pub fn save_part(change: fn(edit Design)) {
   var design = saved_design() else Design { ..current_design(), cues: [] }
   change(edit design)
-  save(design)
+  _ = save(storage_key, design.written())
 }
 
-pub fn save(design: Design) {
+pub fn save(name: Str, text: Str) -> Bool {
   // A save never fails without the person being told.
   claim after Storage.set returned false { toasts.show called }
 
-  if not Storage.set(:local, storage_key, design.written()) {
-    toasts.show("This browser couldn’t save that. Copy a link to keep your drawing.")
-  }
+  if Storage.set(:local, name, text) { return true }
+  toasts.show("This browser couldn’t save that. Copy a link to keep your drawing.")
+  false
 }
 
 // Once a link no longer describes the sheet, a reload mustn't go back to it.

@@ -1,5 +1,4 @@
 // The person's choices of how a print looks, and how fast it's made.
-import ./design { Design }
 import ./inks { Ink }
 import ./keeping
 import ./pace { Speed }
@@ -22,7 +21,7 @@ pub fn set_pattern(choice: Pattern) {
 
 pub fn set_speed(choice: Speed) { @speed = choice }
 
-pub fn adopt(design: Design) {
-  @ink = design.ink
-  @pattern = design.pattern
+pub fn adopt(new_ink: Ink, new_pattern: Pattern) {
+  @ink = new_ink
+  @pattern = new_pattern
 }

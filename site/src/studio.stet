@@ -4,22 +4,40 @@ import widgets/toasts
 import ./design { Design }
 import ./examples { Example }
 import ./hand
+import ./inks { Ink }
 import ./inspector
 import ./keeping
 import ./notices
+import ./patterns { Pattern }
 import ./serpent { Spacing }
 import ./session { Change, Cue, Session }
 import ./settings
+import ./shelf { Cause }
 
 // A page with no drawing of the person's opens on an example, which makes way for their first
 // stroke. A link sets their drawing aside, and it's still the one to keep until they draw or pin.
-data Scene { session: Session, is_opening: Bool = false, set_aside: Drawing? = none }
+data Scene {
+  session: Session,
+  is_opening: Bool = false,
+  // Whether the drawing to keep is an untouched example.
+  is_example: Bool = false,
+  set_aside: Design? = none,
+  step: Step = :replacement,
+  // The ink and pattern that it had when it was last on the sheet.
+  look: (Ink, Pattern)? = none,
+}
 
-data Drawing { spacing: Spacing, cues: List<Cue> }
+// What led to a scene. A choice is of an earlier drawing, from this place in the list.
+type Step = addition | takeover | replacement | choice(place: Size)
 
-fn Scene.own_drawing(self) -> Drawing {
-  if @set_aside is some(drawing) { return drawing }
-  Drawing { spacing: @session.spacing, cues: if @is_opening { [] } else { @session.cues } }
+fn own_drawing(shown: Scene) -> Design {
+  if shown.set_aside is some(drawing) { return drawing }
+  Design {
+    ink: settings.ink,
+    pattern: settings.pattern,
+    spacing: shown.session.spacing,
+    cues: if shown.is_opening { [] } else { shown.session.cues },
+  }
 }
 
 var scene = first_scene()
@@ -48,7 +66,7 @@ fn first_scene() -> Scene {
   saved = keeping.saved_design()
   spacing = saved?.spacing else Spacing.steadily
   if saved is some(design) and not design.cues.is_empty() {
-    return Scene { session: Session(design.cues, spacing) }
+    return Scene { session: Session(design.cues, spacing), is_example: keeping.is_saved_example(design) }
   }
 
   Scene { session: fresh(:surf, spacing), is_opening: true }
@@ -84,27 +102,42 @@ fn advance_by(ticks: Int) {
 
 pub fn toggle_pause() { @is_paused = not @is_paused }
 
+fn scene_as_shown() -> Scene { Scene { ..@scene, look: (settings.ink, settings.pattern) } }
+
 // Every change that the person makes to the sheet is one step to undo.
 fn move_on_to(take next: Scene) {
-  before = replace(edit @scene, next)
-  save_changes_since(before)
+  before = scene_as_shown()
+  @scene = next
+  save_changes_since(before, copy @scene.step)
   @history.record(before)
 }
 
 // Only what has changed is saved, since another tab may have saved a drawing in the meantime.
-fn save_changes_since(before: Scene) {
-  (was, now) = (before.own_drawing(), @scene.own_drawing())
-  if now.cues != was.cues {
-    keeping.save_drawing(now.cues, now.spacing)
+fn save_changes_since(before: Scene, step: Step, is_undone: Bool = false) {
+  (was, now) = (own_drawing(before), own_drawing(@scene))
+  is_choice = step is :choice(_)
+  if now.cues != was.cues or is_choice {
+    cause: Cause = match step {
+      :addition => :edited(was.cues)
+      :takeover if is_undone => :takeover_undone(was.cues)
+      :choice(place) if is_undone => :choice_undone(place)
+      else => :replaced
+    }
+
+    keeping.save_drawing(now, @scene.is_example, cause)
   } else if now.spacing != was.spacing {
     keeping.save_part(design => design.spacing = now.spacing)
   }
 
-  if @session.cues != before.session.cues { keeping.leave_link() }
+  if @session.cues != before.session.cues or is_choice { keeping.leave_link() }
 }
 
-fn start_again_with(take session: Session) {
-  move_on_to(Scene { session, set_aside: @scene.set_aside })
+fn start_again_with(take session: Session, is_example: Bool = false) {
+  move_on_to(Scene {
+    session,
+    is_example: if @is_visiting { @scene.is_example } else { is_example },
+    set_aside: @scene.set_aside,
+  })
 }
 
 pub fn make(change: Change) {
@@ -124,6 +157,7 @@ pub fn make(change: Change) {
     inspector.choose_serpent(next.session.sheet.serpents.size - hatched)
   }
 
+  next.step = if @is_visiting { :takeover } else { :addition }
   move_on_to(next)
 }
 
@@ -139,36 +173,48 @@ pub fn replay() {
 
 pub fn set_spacing(spacing: Spacing) {
   if spacing == @session.spacing { return }
-  move_on_to(Scene { ..@scene, session: Session(@session.cues, spacing) })
+  move_on_to(Scene { ..@scene, session: Session(@session.cues, spacing), step: :addition })
   play_from_start()
 }
 
 pub fn show_example(example: Example) {
-  start_again_with(fresh(example, @session.spacing))
+  start_again_with(fresh(example, @session.spacing), is_example: true)
   play_from_start()
 }
 
 pub fn open(design: Design) {
-  linked = Scene { session: Session(design.cues, design.spacing), set_aside: @scene.own_drawing() }
+  linked = Scene { session: Session(design.cues, design.spacing), is_example: @scene.is_example, set_aside: own_drawing(@scene) }
   @history.record(replace(edit @scene, linked))
-  settings.adopt(design)
+  settings.adopt(design.ink, design.pattern)
   @is_paused = wants_less_motion()
   inspector.choose_serpent(0)
 }
 
 pub fn clear() { start_again_with(Session([], @session.spacing)) }
 
+pub fn bring_back(design: Design, place: Size) {
+  before = scene_as_shown()
+  @scene = Scene { session: Session(design.cues, design.spacing), step: :choice(place) }
+  settings.adopt(design.ink, design.pattern)
+  save_changes_since(before, :choice(place))
+  @history.record(before)
+  play_from_start()
+}
+
 pub fn step_back() {
-  before = copy @scene
-  if @history.undo(edit @scene) { after_history_step(before) }
+  before = scene_as_shown()
+  @scene.look = before.look
+  if @history.undo(edit @scene) { after_history_step(before, before.step, is_undone: true) }
 }
 
 pub fn step_forward() {
-  before = copy @scene
-  if @history.redo(edit @scene) { after_history_step(before) }
+  before = scene_as_shown()
+  @scene.look = before.look
+  if @history.redo(edit @scene) { after_history_step(before, copy @scene.step) }
 }
 
-fn after_history_step(before: Scene) {
+fn after_history_step(before: Scene, step: Step, is_undone: Bool = false) {
+  if step is :choice(_) and @scene.look is some((ink, pattern)) { settings.adopt(ink, pattern) }
   inspector.choose_serpent(0)
-  save_changes_since(before)
+  save_changes_since(before, step, is_undone: is_undone)
 }

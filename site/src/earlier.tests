@@ -1,0 +1,82 @@
+import test_tabs { BrowserTab, css, open_tab }
+import ./page_helpers { count, draw, open_with, points_of, square, tap }
+
+with test_tabs
+
+// Where each entry's first stroke begins, across the sheet, to the nearest centimeter.
+fn listed(tab: BrowserTab) -> List<Int> {
+  List.filled_by(count(tab, ".earlier li"), i => {
+    start = points_of(tab, ".earlier li:nth-child({i + 1}) path:first-of-type")[0]
+    (start.x / 10.0).round().to_int_clamped()
+  })
+}
+
+fn entry(number: Int) -> Text { css(".earlier li:nth-child({number}) button") }
+
+test "a drawing outlasts examples, Clear and reloads, and comes back in its own ink" {
+  set_time_limit(120s)
+  tab = open_tab("/")
+  for label in ["Pause", "Ember"] { tab.click(label) }
+  draw(tab, square(100, 300))
+  draw(tab, square(600, 900))
+  for label in ["Undo", "Redo", "Nest", "Woad", "Knot"] { tab.click(label) }
+  if each(false, true) { tab.reload() }
+  tab.click("Clear")
+  tab.reload()
+  expect listed(tab) == [10] and tab.is_visible("Earlier drawings")
+  tab.press_in(entry(1), "enter")
+  for _ in 0..2 {
+    expect count(tab, ".serpent") == 2 and tab.attribute("Ember", "aria-pressed") == "true"
+    expect not tab.is_visible("Earlier drawings")
+    tab.reload()
+  }
+}
+
+test "a pin in a linked print lists the drawing, and choosing swaps them in one step" {
+  set_time_limit(120s)
+  tab = open_with(square(100, 300))
+  tab.visit("/#woad.beads.often.draw-0-c8c8ioc8ioio.pin-0-hkfk")
+  expect listed(tab).is_empty()
+  tap(tab, 100, 100)
+  tab.reload()
+  expect listed(tab) == [10]
+  triangle = tab.stored(:local, "design")
+  tab.click(entry(1))
+  expect listed(tab) == [39] and count(tab, ".earlier circle") == 2
+  tab.click("Undo")
+  expect listed(tab) == [10] and tab.stored(:local, "design") == triangle
+  expect tab.attribute("Woad", "aria-pressed") == "true"
+}
+
+test "the list keeps the newest eight, and fits a phone" {
+  set_time_limit(120s)
+  tab = open_tab("/")
+  for i in 1..=9 {
+    draw(tab, square(50 * i, 50 * i + 200))
+    tab.click("Clear")
+  }
+
+  newest = listed(tab)
+  expect newest == [45, 40, 35, 30, 25, 20, 15, 10]
+  for label in ["Undo", "Clear"] { tab.click(label) }
+  expect listed(tab) == newest
+  tab.click(entry(8))
+  tab.click("Undo")
+  expect listed(tab) == newest
+  tab.resize(320, 640)
+  expect not tab.overflows_horizontally(css("html"))
+}
+
+test "two tabs lose neither drawing, even when storage is full" {
+  set_time_limit(120s)
+  idle = open_tab("/")
+  tab = open_with(square(100, 300))
+  draw(idle, square(400, 600))
+  expect listed(idle) == [10]
+  tap(tab, 900, 900)
+  expect listed(tab) == [40, 10]
+  tab.set_storage_full(true)
+  tab.click(entry(1))
+  tab.reload()
+  expect listed(tab) == [40, 10]
+}

@@ -1,0 +1,50 @@
+// The drawings that have been replaced, newest first. A drawing is known by its strokes and pins.
+import ./design { Design, read_design }
+import ./session { Cue }
+
+const room = 8
+
+pub type Shelf { pub readonly designs: List<Design> }
+  claim @designs.size <= 8
+
+pub fn Shelf.written(self) -> Text { @designs.map(design => design.written()).join("\n") }
+
+// A line that's damaged doesn't cost the others.
+pub fn read_shelf(text: Str) -> Shelf {
+  var designs = text.lines().filter_map(line => read_design(line))
+  designs.truncate(room)
+  Shelf { designs }
+}
+
+pub fn Shelf.add(edit self, design: Design, place: Size) {
+  claim if place < 8 { @designs.has(design) }
+
+  @remove(design.cues)
+  at = min(place, @designs.size)
+  @designs.insert(at, design)
+  @designs.truncate(room)
+  prove if place < room { @designs[at] == design }
+}
+
+pub fn Shelf.remove(edit self, cues: [Cue]) {
+  claim every design in old @designs { design.cues == cues or @designs.has(design) }
+
+  @designs.retain(design => design.cues != cues)
+}
+
+// Why a drawing is being saved. An edit is a stroke or a tap on one's own drawing, or undoing that.
+// A takeover is the first on a linked print. Both have the cues that the sheet had just before.
+pub type Cause =
+  edited(List<Cue>) | takeover_undone(List<Cue>) | replaced | choice_undone(place: Size)
+
+// `outgoing` is the person's drawing that was saved until now, which may be another tab's.
+pub fn Shelf.exchange(edit self, outgoing: Design?, incoming: [Cue], cause: Cause) {
+  if cause is not :edited(_) { @remove(incoming) }
+  design = outgoing else return
+  if design.cues.is_empty() or design.cues == incoming { return }
+  match cause {
+    :edited(was) | :takeover_undone(was) => if design.cues != was { @add(design, 0) }
+    :replaced => @add(design, 0)
+    :choice_undone(place) => @add(design, place)
+  }
+}
