@@ -35,7 +35,10 @@ pub fn Shelf.remove(edit self, cues: [Cue]) {
 // Why a drawing is being saved. An edit is a stroke or a tap on one's own drawing, or undoing that.
 // A takeover is the first on a linked print. Both have the cues that the sheet had just before.
 pub type Cause =
-  edited(List<Cue>) | takeover_undone(List<Cue>) | replaced | choice_undone(place: Size)
+  | edited(List<Cue>)
+  | takeover_undone(List<Cue>)
+  | replaced
+  | choice_undone(place: Size)
 
 // `outgoing` is the person's drawing that was saved until now, which may be another tab's.
 pub fn Shelf.exchange(edit self, outgoing: Design?, incoming: [Cue], cause: Cause) {

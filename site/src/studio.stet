@@ -66,7 +66,10 @@ fn first_scene() -> Scene {
   saved = keeping.saved_design()
   spacing = saved?.spacing else Spacing.steadily
   if saved is some(design) and not design.cues.is_empty() {
-    return Scene { session: Session(design.cues, spacing), is_example: keeping.is_saved_example(design) }
+    return Scene {
+      session: Session(design.cues, spacing),
+      is_example: keeping.is_saved_example(design),
+    }
   }
 
   Scene { session: fresh(:surf, spacing), is_opening: true }
@@ -183,7 +186,12 @@ pub fn show_example(example: Example) {
 }
 
 pub fn open(design: Design) {
-  linked = Scene { session: Session(design.cues, design.spacing), is_example: @scene.is_example, set_aside: own_drawing(@scene) }
+  linked = Scene {
+    session: Session(design.cues, design.spacing),
+    is_example: @scene.is_example,
+    set_aside: own_drawing(@scene),
+  }
+
   @history.record(replace(edit @scene, linked))
   settings.adopt(design.ink, design.pattern)
   @is_paused = wants_less_motion()

@@ -47,7 +47,8 @@ pub fn loses_turns(stroke: [Point]) -> Bool {
     for turns in 1..=most_turns + 1 {
       if not windings.any(winding => winding * direction >= turns) { break }
       level = level.inner_part(cell => windings[cell] * direction >= turns)
-      lost = level.borders().filter(ring => turns > most_turns or not follows_stroke(ring, level, inked))
+      lost =
+        level.borders().filter(ring => turns > most_turns or not follows_stroke(ring, level, inked))
       if lost.any(ring => is_big_enough(smoothed(ring))) { return true }
     }
   }
