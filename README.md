@@ -5,7 +5,9 @@ Draw a loop, as tangled as you like, and it becomes a serpent swallowing its tai
 - **Drag** on the sheet to draw. Draw inside or round a serpent to nest them.
 - **Tap** to put in a pin, or to pull one out.
 - With the keyboard, the arrows move a pen, Space starts or ends a loop, and Enter pins.
-- Choose an ink and a pattern, trace any skin with the slider, and download the print or copy a link to it.
+- Turn on **Draft** to build a shape from freehand pieces and corners, and hatch it when it's ready.
+- Choose a **symmetry** to have each stroke mirrored, or repeated round the middle 2 to 12 times.
+- Choose an ink and a pattern, trace any skin with the slider, and download the print or copy a link to it. "Skins only" leaves the bodies, coils and pins out of the file.
 
 It's a web page of HTML and SVG, written in Stet. Stet's pages are experimental, and this one has only been tried in Chromium.
 
@@ -81,6 +83,27 @@ These are only tested:
 - Your drawing is saved in the browser, and plays again from the start after a reload. Undo doesn't outlast a reload. Clear or an example replaces it, and so does a stroke or a pin on a linked print, or on another tab's drawing. Choosing an ink, a pattern or a spacing never does. Pins in the opening example aren't saved.
 - A drawing that's replaced joins "Earlier drawings", which keeps the newest eight. Blank sheets and untouched examples don't, and nor does adding to a drawing or undoing that. The same strokes and pins are listed once, in their latest ink. Choosing one swaps it with the saved drawing, and Undo swaps them back, inks and all. If the list can't be saved, the saved drawing is left alone.
 - For someone who has asked for less motion, the page and each link open paused.
+
+## Drafts
+
+- While Draft is on, a drag or Space adds a freehand piece, and a tap or Enter adds a corner and touches no pin. Straight lines join them in order. Escape drops only the piece in hand.
+- With Snap, a new corner goes to the nearest point of a 25 mm grid, from 25 to 975. Freehand pieces don't snap.
+- Take back removes the last piece or corner, and Discard all of them. Hatch makes the draft one stroke, and empties it. If that's refused or hatches nothing, the page says why, and the draft stays.
+- Each of those is one of the 50 steps that can be undone. Undoing any but Hatch leaves the serpents where they are.
+- While the draft has anything in it, the serpents wait and Draft stays on. It's still on once the draft is empty. The opening example fades behind a draft, and Hatch replaces it.
+- Until it's hatched, a draft changes no serpent, skin, pin or saved drawing. Nothing leaves it but by Take back, Discard, Undo, Redo or a Hatch that succeeds.
+- The draft outlasts a reload, Clear, an example, a link and an earlier drawing, and is in no link or download. Each open tab has its own, and the one that was changed last is saved. Snap and "Skins only" are off after a reload, and so is Draft if it's empty.
+
+## Symmetry
+
+- The choice outlasts a reload. It applies to the draft and to new strokes, and each stroke keeps the symmetry that it hatched with. Pins aren't copied.
+- With turns, a point over 480 mm from the middle counts as moved straight in to that circle, for all of the rules below. The draft keeps the point itself.
+- Each copy is on the sheet, and within a millimeter of its true place. What's shown while you draw is the stroke that's made.
+- A line that ends 40 mm or less from its start closes on itself, and so does each copy. They all go round the same way, and are split together, as one stroke.
+- Any other line joins its copies in one outline. With Mirror, end joins end and start joins start. With turns, each end joins the start of the nearer neighboring copy, clockwise on a tie.
+- If there isn't room for all of a symmetric stroke's serpents, none hatches. For a link's limits it's one stroke, and every copy's points and line count, joins included.
+- Every other serpent on a sheet has its shading reversed. But a symmetric stroke's serpents are all shaded as its first is, reversed once for each of that stroke's loops that they hatch inside.
+- A symmetric drawing gives the very same print from a replay, a reload, a link or the earlier drawings. Older links and saved drawings keep their prints.
 
 ## The code
 
