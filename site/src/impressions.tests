@@ -1,5 +1,7 @@
+import ./design { read_design }
 import ./helpers { box }
 import ./geometry { point }
+import ./session { Session }
 import ./sheet { Sheet }
 
 test "a serpent that's drawn round another is printed under it" {
@@ -18,4 +20,24 @@ test "each skin has a later shade than the one before, and a held serpent's use 
   tones = impression.skins.map(skin => impression.tone(skin))
   expect tones.first() == 0.0 and tones.last() == 1.0
   expect every i in 1..tones.size { tones[i - 1] < tones[i] }
+}
+
+// The figures are those that the program gave before it had symmetry.
+test "an older link keeps its print" {
+  set_time_limit(120s)
+  link = "woad.beads.seldom.draw-0-c8c8ioioioc8c8io.pin-9-hkfk.draw-20-9a9am09am0m09am0.draw-31-3434683468683468"
+  design = read_design(link) else panic("the link should be readable")
+  var session = Session(design.cues, design.spacing)
+  while session.is_running() { session.advance() }
+  summaries = impressions_of(session.sheet.serpents).map(it => {
+    lengths = it.skins.sum(skin => skin.length).to_fixed(6)
+    "{it.number}: {it.skins.size} skins, {lengths} mm, from tone {it.tone(it.skins[0])}"
+  })
+
+  expect summaries == [
+    "3: 15 skins, 14964.045042 mm, from tone 0",
+    "1: 4 skins, 1295.791412 mm, from tone 0",
+    "2: 4 skins, 1271.902912 mm, from tone 1",
+    "4: 4 skins, 1065.992549 mm, from tone 1",
+  ]
 }
