@@ -5,6 +5,8 @@ pub const sheet_size = 1000.0
 
 pub type Point = Vec2<F64>
 
+pub const sheet_middle = point(sheet_size, sheet_size) / 2.0
+
 pub fn point(x: F64, y: F64) -> Point { Vec2 { x, y } }
 
 pub fn polar(radius: F64, angle: F64) -> Point { point(angle.cos(), angle.sin()) * radius }

@@ -1,6 +1,7 @@
 // Shapes to test with, and slow, plain answers to questions about them.
 import math { tau }
 import ./geometry { Point, distance, nearest_on_edge, point }
+import ./session { Spot }
 
 pub fn polygon(corners: [(Int, Int)]) -> List<Point> {
   corners.map(((x, y)) => point(F64(x), F64(y)))
@@ -8,6 +9,13 @@ pub fn polygon(corners: [(Int, Int)]) -> List<Point> {
 
 pub fn box(left: Int, top: Int, right: Int, bottom: Int) -> List<Point> {
   polygon([(left, top), (right, top), (right, bottom), (left, bottom)])
+}
+
+pub fn spots(corners: [(Int, Int)]) -> List<Spot> { polygon(corners).map(Spot.nearest) }
+
+// A box's corners, ending where they began.
+pub fn closed_box(left: Int, top: Int, right: Int, bottom: Int) -> List<(Int, Int)> {
+  [(left, top), (right, top), (right, bottom), (left, bottom), (left, top)]
 }
 
 pub fn circle(x: F64, y: F64, radius: F64) -> List<Point> {
