@@ -8,6 +8,7 @@ pub data Impression {
   width: F64,
   full_count: F64,
   is_finished: Bool,
+  is_reversed: Bool,
   skins: List<Frozen<Skin>>,
 }
 
@@ -17,6 +18,7 @@ pub fn impression_of(serpent: Serpent, index: Int) -> Impression {
     width: serpent.width,
     full_count: serpent.full_count(),
     is_finished: serpent.phase != :tightening,
+    is_reversed: serpent.is_reversed,
     skins: serpent.skins.all,
   }
 }
@@ -33,9 +35,7 @@ pub fn impressions_of(serpents: [Serpent]) -> List<Impression> {
 pub fn Impression.tone(self, skin: Skin) -> F64 {
   last = if @is_finished { @progress(@skins[@skins.size - 1]) } else { 1.0 }
   tone = if last > 0.0 { @progress(skin) / last } else { 0.0 }
-
-  // Every other serpent runs the other way, to stand out from its neighbors.
-  if @number % 2 == 0 { 1.0 - tone } else { tone }
+  if @is_reversed { 1.0 - tone } else { tone }
 }
 
 // Going by time alone would leave a maze all one color, since its corridors go so quickly.

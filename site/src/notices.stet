@@ -22,7 +22,7 @@ pub fn refusal(change: Change, session: Session) -> Text? {
 pub fn after_stroke(stroke: [Point], hatched: Int, sheet: Sheet) -> List<Text> {
   var remarks = List<Text>()
   if about_hatching(stroke, hatched, sheet) is some(remark) { remarks.push(remark) }
-  if hatched > 0 and loses_turns(stroke) {
+  if hatched > 0 and loses_turns([stroke]) {
     remarks.push("That went round so often that some turns were left out.")
   }
 
@@ -31,7 +31,7 @@ pub fn after_stroke(stroke: [Point], hatched: Int, sheet: Sheet) -> List<Text> {
 
 fn about_hatching(stroke: [Point], hatched: Int, sheet: Sheet) -> Text? {
   if hatched == 0 {
-    if not untangle(stroke, []).is_empty() {
+    if not untangle([stroke], []).is_empty() {
       return "That stroke was too close to a serpent to hatch. Leave more room."
     }
 

@@ -7,6 +7,7 @@ pub spec fn keeps_print(earlier: [Serpent], later: [Serpent]) -> Bool {
   earlier.size <= later.size and every i, was in earlier {
     later[i].length() <= was.length()
       and later[i].interval == was.interval
+      and later[i].is_reversed == was.is_reversed
       and was.skins.all.size <= later[i].skins.all.size
       and every k, skin in was.skins.all { identical(later[i].skins.all[k], skin) }
   }

@@ -37,6 +37,8 @@ pub type Serpent {
   pub readonly phase: Phase,
   // The side of a square with the area that it hatched with.
   pub readonly width: F64,
+  // Whether its skins take the ink's shades from last to first.
+  pub readonly is_reversed: Bool,
   // These two are in ticks.
   pub readonly interval: Interval,
   pub readonly age: Int = 0,
@@ -94,13 +96,14 @@ fn phase_of(outline: [Point]) -> Phase {
   if perimeter(outline) <= tiny_length { :tiny } else { :tightening }
 }
 
-pub fn Serpent.hatch(outline: [Point], spacing: Spacing) -> Serpent {
+pub fn Serpent.hatch(outline: [Point], spacing: Spacing, is_reversed: Bool) -> Serpent {
   width = area(outline).sqrt()
   Serpent {
     body: Body(outline),
     skins: Skins(outline),
     phase: phase_of(outline),
     width,
+    is_reversed,
     interval: (width * spacing.millimeters / mouthful).round().to_int_clamped(1, 1000),
     length_when_last_moved: perimeter(outline),
   }

@@ -33,15 +33,52 @@ pub type Sheet { pub readonly serpents: List<Serpent> = [], pub readonly pins: L
 
 pub fn Sheet.new() -> Sheet { Sheet {} }
 
+// The loops that a stroke's closed lines would be split into, here and now.
+pub fn Sheet.loops_of(self, stroke: [List<Point>]) -> List<List<Point>> {
+  untangle(stroke, @bodies())
+}
+
+pub fn Sheet.room(self) -> Int { most_serpents - @serpents.size }
+
+// Every other serpent's shading runs the other way, to stand out from its neighbors.
+fn Sheet.is_next_reversed(self) -> Bool { @serpents.size % 2 == 1 }
+
 // Hatches a serpent from each of the stroke's loops, for as long as there's room.
 pub fn Sheet.draw(edit self, stroke: [Point], spacing: Spacing) {
-  spec loops = untangle(stroke, old @bodies())
+  spec loops = untangle([stroke], old @bodies())
   claim @serpents.size == min(old @serpents.size + loops.size, most_serpents)
   claim every i, serpent in @serpents[old @serpents.size..] { has_hatched(serpent, loops[i]) }
+  claim every i in old @serpents.size..@serpents.size { @serpents[i].is_reversed == (i % 2 == 1) }
 
-  for outline in untangle(stroke, @bodies()) {
-    if @serpents.size < most_serpents { @serpents.push(Serpent.hatch(outline, spacing)) }
+  for outline in @loops_of([stroke]) {
+    if @room() > 0 { @serpents.push(Serpent.hatch(outline, spacing, @is_next_reversed())) }
   }
+}
+
+// Hatches all of a symmetric stroke's loops or none, since some alone would be lopsided.
+pub fn Sheet.draw_symmetric(edit self, stroke: [List<Point>], spacing: Spacing) {
+  spec loops = untangle(stroke, old @bodies())
+  spec first = old @serpents.size
+  claim @serpents.size == if first + loops.size <= 40 { first + loops.size } else { first }
+  claim every i, serpent in @serpents[first..] { has_hatched(serpent, loops[i]) }
+
+  // Each is shaded as the first would be alone, but reversed once for each loop that it's inside.
+  claim every i, serpent in @serpents[first..] {
+    serpent.is_reversed == ((first + nesting_depth(loops[i], loops)) % 2 == 1)
+  }
+
+  outlines = @loops_of(stroke)
+  if outlines.size > @room() { return }
+  is_first_reversed = @is_next_reversed()
+  for outline in outlines {
+    is_flipped = nesting_depth(outline, outlines) % 2 == 1
+    @serpents.push(Serpent.hatch(outline, spacing, is_first_reversed != is_flipped))
+  }
+}
+
+// How many of the loops an outline is inside. They never touch, so any one of its points tells.
+fn nesting_depth(outline: [Point], loops: [List<Point>]) -> Int {
+  loops.count(other => other[0] != outline[0] and is_inside(outline[0], other))
 }
 
 // Its body and its only skin are this outline, and it's about to move.

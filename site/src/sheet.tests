@@ -84,7 +84,7 @@ test "whatever its shape, a free serpent's bands are equal once its sharp bends 
   set_time_limit(120s)
   seed = each(0..24)
   var rng = random.new(seed), sheet = Sheet()
-  largest = untangle(List.filled_by(3 + seed % 12, _ => random_point(edit rng)), [])[0]
+  largest = untangle([List.filled_by(3 + seed % 12, _ => random_point(edit rng))], [])[0]
   sheet.draw(largest, Spacing.all[seed % 3])
   sheet.run_to_rest()
   skins = sheet.serpents[0].skins.all

@@ -1,5 +1,8 @@
-import ./geometry { point, signed_area }
-import ./helpers { closed_box, polygon, spots }
+import random
+import ./geometry { area, point, signed_area }
+import ./helpers { are_simple_and_apart, box, closed_box, distance_to, encloses, polygon, spots }
+import ./sheet { Sheet }
+import ./sheet_helpers { living_bodies }
 
 fn outlines_of(symmetry: Symmetry, corners: [(Int, Int)]) -> List<List<Point>> {
   Stroke { line: spots(corners), symmetry }.outlines()
@@ -118,4 +121,76 @@ test "an empty line has no joins, and a closed box has joins of no length" {
   expect Stroke { line: [], symmetry: :fold3 }.joins().is_empty()
   joins = Stroke { line: spots(closed_box(300, 300, 400, 400)), symmetry: :fold3 }.joins()
   expect joins.size == 3 and joins.all(((from, to)) => from == to)
+}
+
+fn Sheet.add(edit self, symmetry: Symmetry, corners: [(Int, Int)]) {
+  @draw_symmetric(outlines_of(symmetry, corners), :steadily)
+}
+
+// Whether the serpents have these areas, in cm², to within 2%.
+fn has_areas(sheet: Sheet, expected: [F64]) -> Bool {
+  sheet.serpents.size == expected.size and every i, size in expected {
+    (area(sheet.serpents[i].body.beads) / 100.0).is_near(size, size * 0.02)
+  }
+}
+
+fn reversals(sheet: Sheet) -> List<Bool> { sheet.serpents.map(it => it.is_reversed) }
+
+const diamond: List<(Int, Int)> = [(250, 500), (425, 325), (600, 500), (425, 675), (250, 500)]
+
+test "copies that overlap hatch their outline, and their overlap with its shading reversed" {
+  var sheet = Sheet()
+  sheet.add(:mirror, if each(true, false) { diamond } else { diamond.reversed() })
+  expect has_areas(sheet, [1025.0, 200.0]) and reversals(sheet) == [false, true]
+}
+
+test "copies are shaded as their first is, and plain strokes go on taking turns" {
+  var sheet = Sheet()
+  sheet.draw(box(50, 50, 150, 150), :steadily)
+  sheet.add(:mirror, closed_box(300, 100, 420, 200))
+  sheet.add(:mirror, diamond)
+  sheet.draw(box(50, 850, 150, 950), :steadily)
+  sheet.draw(box(850, 850, 950, 950), :steadily)
+  expect reversals(sheet) == [false, true, true, true, false, true, false]
+}
+
+test "only the stroke's own loops reverse its shading, once each" {
+  var sheet = Sheet()
+  sheet.draw(box(30, 30, 970, 970), :steadily)
+
+  // Three boxes that all cover the middle.
+  sheet.add(:fold3, closed_box(400, 200, 600, 600))
+  expect reversals(sheet) == [false, true, false, true]
+}
+
+test "a symmetric stroke hatches whole or not at all" {
+  var sheet = Sheet()
+  for top in [60, 160, 260] { sheet.add(:fold12, closed_box(470, top, 530, top + 60)) }
+  expect sheet.serpents.size == 36
+  before = copy sheet
+  sheet.add(:fold6, closed_box(480, 380, 520, 420))
+  expect sheet == before
+  sheet.add(:fold4, closed_box(480, 380, 520, 420))
+  expect sheet.serpents.size == 40
+}
+
+test "a symmetric scribble's loops keep apart, and favor no copy" {
+  set_time_limit(120s)
+  seed = each(0..24)
+  var rng = random.new(seed), sheet = Sheet()
+  symmetry = Symmetry.all[1 + seed / 2]
+  var corners = List.filled_by(3, _ => (rng.between(200, 800), rng.between(200, 800)))
+  if seed % 2 == 0 { corners.push(corners[0]) }
+  outlines = outlines_of(symmetry, corners)
+  sheet.add(symmetry, corners)
+  bodies = living_bodies(sheet)
+  expect not bodies.is_empty() and are_simple_and_apart(bodies)
+  for spot in spots(List.filled_by(60, _ => (rng.between(200, 800), rng.between(200, 800)))) {
+    if outlines.any(outline => distance_to(outline, spot.point()) < 20.0) { continue }
+    depths = List.filled_by(symmetry.copies, k => {
+      bodies.count(body => encloses(body, true_place(symmetry, k, spot)))
+    })
+
+    expect depths.min() == depths.max()
+  }
 }

@@ -5,6 +5,9 @@
 // those that it circles twice, and so on, in each direction. That comes to cutting the stroke at
 // every crossing and rejoining the ends, but it needs no special care where the stroke retraces
 // itself or passes through one point many times.
+//
+// A stroke is given as its closed lines. It has several if it's symmetric, and their numbers add
+// up.
 import ./geometry { Point, area, is_simple, next_index, perimeter }
 import ./loops { Loop }
 import ./region { Region, cell_at, cell_count, cell_size, cells_across }
@@ -18,7 +21,7 @@ const least_area = 600.0
 const most_turns = 8
 
 // The outlines come largest first. `bodies` are those of the serpents that are already there.
-pub fn untangle(stroke: [Point], bodies: [List<Point>]) -> List<List<Point>> {
+pub fn untangle(stroke: [List<Point>], bodies: [List<Point>]) -> List<List<Point>> {
   claim every outline in result { is_simple(outline) }
 
   // Nothing hatches that's under 12 cm long or 6 cm².
@@ -26,7 +29,7 @@ pub fn untangle(stroke: [Point], bodies: [List<Point>]) -> List<List<Point>> {
 
   windings = winding_numbers(stroke)
   taken = Region.along(bodies)
-  inked = Region.along([stroke])
+  inked = Region.along(stroke)
   var outlines = (contours(windings, 1, taken, inked) + contours(windings, -1, taken, inked)).map(
     smoothed
   ).filter(outline => is_big_enough(outline))
@@ -39,9 +42,9 @@ fn is_big_enough(outline: [Point]) -> Bool {
 }
 
 // Whether a loop that's big enough to hatch is left out, for being a turn or a retracing too many.
-pub fn loses_turns(stroke: [Point]) -> Bool {
+pub fn loses_turns(stroke: [List<Point>]) -> Bool {
   windings = winding_numbers(stroke)
-  inked = Region.along([stroke])
+  inked = Region.along(stroke)
   for direction in [1, -1] {
     var level = Region.of(cell => windings[cell] * direction >= 0)
     for turns in 1..=most_turns + 1 {
@@ -57,13 +60,15 @@ pub fn loses_turns(stroke: [Point]) -> Bool {
 }
 
 // How many times the stroke goes round the middle of each cell.
-fn winding_numbers(stroke: [Point]) -> List<Int> {
+fn winding_numbers(stroke: [List<Point>]) -> List<Int> {
   var windings = List.filled(cell_count, 0)
-  for i, from in stroke {
-    to = stroke[next_index(i, stroke.size)]
-    for row in first_cell_after(min(from.y, to.y))..first_cell_after(max(from.y, to.y)) {
-      crossing = from.mix(to, ((F64(row) + 0.5) * cell_size - from.y) / (to.y - from.y))
-      windings[cell_at(first_cell_after(crossing.x), row)] += if from.y < to.y { 1 } else { -1 }
+  for line in stroke {
+    for i, from in line {
+      to = line[next_index(i, line.size)]
+      for row in first_cell_after(min(from.y, to.y))..first_cell_after(max(from.y, to.y)) {
+        crossing = from.mix(to, ((F64(row) + 0.5) * cell_size - from.y) / (to.y - from.y))
+        windings[cell_at(first_cell_after(crossing.x), row)] += if from.y < to.y { 1 } else { -1 }
+      }
     }
   }
 
