@@ -63,7 +63,9 @@ pub view Thumbnail(cues: List<Cue>) {
   <svg viewBox="0 0 {sheet_size} {sheet_size}" aria-hidden="true">
     for i, cue in cues key i {
       match cue.change {
-        :draw(stroke) => <path d={closed_path(stroke.map(spot => spot.point()))}/>
+        :draw(stroke) => {
+          for k, outline in stroke.outlines() key k { <path d={closed_path(outline)}/> }
+        }
         :add_pin(spot) | :pull_pin(spot) => <circle cx={spot.x} cy={spot.y} r="30"/>
       }
     }

@@ -1,18 +1,21 @@
 // All that's needed to make a print again, written as text that can go in a link.
 //
 // The parts are joined by dots, as in "woad.beads.often.draw-0-c8c8ioc8ioio.pin-35-fkfk". Each cue
-// has its tick, and then two base-32 digits for each coordinate.
+// has its tick, and then two base-32 digits for each coordinate. A symmetric stroke has its
+// symmetry in place of "draw", as in "fold6-0-c8c8ioc8", and only the line that was drawn.
 import ./geometry { perimeter }
 import ./inks { Ink }
 import ./patterns { Pattern }
 import ./serpent { Spacing }
 import ./session { Change, Coordinate, Cue, Spot }
+import ./symmetry { Stroke, Symmetry }
 
 pub data Design { ink: Ink, pattern: Pattern, spacing: Spacing, cues: List<Cue> }
 
 const digits = "0123456789abcdefghijklmnopqrstuv"
 
 // Any more could hang the tab. A tap is a pin or a pull, and the line is all the strokes' length.
+// Every copy's points and line count.
 const most_strokes = 100
 const most_taps = 5000
 const most_points = 100_000
@@ -27,11 +30,12 @@ pub fn fits_in_link(cues: [Cue]) -> Bool {
   var points = 0, line = 0.0
   for cue in cues {
     :draw(stroke) = cue.change else continue
-    points += stroke.size
-    line += perimeter(stroke.map(spot => spot.point()))
+    points += stroke.line.size * stroke.symmetry.copies
+    if points > most_points { return false }
+    line += stroke.outlines().sum(outline => perimeter(outline))
   }
 
-  points <= most_points and line <= longest_line
+  line <= longest_line
 }
 
 fn is_stroke(cue: Cue) -> Bool { cue.change is :draw(_) }
@@ -50,7 +54,7 @@ pub fn Design.written(self) -> Text {
   var parts: List<Text> = [@ink.name, @pattern.name, @spacing.name]
   for cue in @cues {
     parts.push(match cue.change {
-      :draw(stroke) => "draw-{cue.tick}-{stroke.map(write_spot).join("")}"
+      :draw(stroke) => "{kind_of(stroke.symmetry)}-{cue.tick}-{write_spots(stroke.line)}"
       :add_pin(spot) => "pin-{cue.tick}-{write_spot(spot)}"
       :pull_pin(spot) => "pull-{cue.tick}-{write_spot(spot)}"
     })
@@ -58,6 +62,12 @@ pub fn Design.written(self) -> Text {
 
   parts.join(".")
 }
+
+fn kind_of(symmetry: Symmetry) -> Str {
+  if symmetry == :off { "draw" } else { symmetry.name }
+}
+
+fn write_spots(spots: [Spot]) -> Text { spots.map(write_spot).join("") }
 
 fn write_spot(spot: Spot) -> Text {
   [spot.x / 32, spot.x % 32, spot.y / 32, spot.y % 32]
@@ -83,10 +93,12 @@ fn read_cue(text: Str) -> Cue? {
   [kind, tick, places] = text.split('-').list() else return none
   spots = try read_spots(places)
   change: Change = match kind {
-    "draw" => :draw(spots)
     "pin" if spots.size == 1 => :add_pin(spots[0])
     "pull" if spots.size == 1 => :pull_pin(spots[0])
-    else => return none
+    else => :draw(Stroke {
+      line: spots,
+      symmetry: try Symmetry.all.first_where(it => kind_of(it) == kind),
+    })
   }
 
   Cue { tick: try u32.of(try tick.parse_digits(10)), change }

@@ -1,5 +1,5 @@
 import test_tabs { BrowserTab, css, open_tab }
-import ./page_helpers { count, draw, open_with, points_of, square, tap }
+import ./page_helpers { count, draw, drawing_of, open_with, points_of, square, surface, tap }
 
 with test_tabs
 
@@ -79,4 +79,19 @@ test "two tabs lose neither drawing, even when storage is full" {
   tab.click(entry(1))
   tab.reload()
   expect listed(tab) == [40, 10]
+}
+
+test "a symmetric drawing's thumbnail has every copy, and it comes back with the same print" {
+  set_time_limit(120s)
+  tab = open_tab("/#woad.beads.often.fold5-0-c868g068g09cc868")
+  tab.click("Pause")
+  tab.press_in(surface(), "enter")
+  tab.press("enter")
+  print = drawing_of(tab)
+  tab.reload()
+  expect drawing_of(tab) == print
+  tab.click("Clear")
+  expect count(tab, ".earlier path") == 5
+  tab.click(entry(1))
+  expect count(tab, ".serpent") == 5 and drawing_of(tab) == print
 }

@@ -4,6 +4,7 @@ import random { Rng }
 import ./geometry { Point, distance, polar, sheet_size }
 import ./labyrinth
 import ./session { Change, Cue, Spot }
+import ./symmetry { Stroke }
 
 pub table Example | label: Str {
   surf            | "Surf"
@@ -31,7 +32,7 @@ pub fn Example.cues(self, seed: Int) -> List<Cue> {
 // The drawings are worked out round the origin, and moved to the middle of the sheet here.
 fn centered(at: Point) -> Spot { Spot.nearest(at + sheet_size / 2.0) }
 
-fn stroke(outline: [Point]) -> Change { :draw(outline.map(centered)) }
+fn stroke(outline: [Point]) -> Change { :draw(Stroke { line: outline.map(centered) }) }
 
 fn round_once(count: Int, at_angle: fn(F64) -> Point) -> List<Point> {
   List.filled_by(count, i => at_angle(tau * F64(i) / F64(count)))

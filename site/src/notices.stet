@@ -1,8 +1,8 @@
 // What the page says about the sheet, and about a change that didn't do the obvious thing.
 import ./design { fits_in_link }
-import ./geometry { Point }
 import ./session { Change, Cue, Session }
 import ./sheet { Sheet, most_pins, most_serpents }
+import ./symmetry { Stroke }
 import ./untangle { loses_turns, untangle }
 
 // Why the sheet can't take this change at all.
@@ -19,26 +19,32 @@ pub fn refusal(change: Change, session: Session) -> Text? {
   }
 }
 
-pub fn after_stroke(stroke: [Point], hatched: Int, sheet: Sheet) -> List<Text> {
+pub fn after_stroke(stroke: Stroke, hatched: Int, sheet: Sheet) -> List<Text> {
   var remarks = List<Text>()
   if about_hatching(stroke, hatched, sheet) is some(remark) { remarks.push(remark) }
-  if hatched > 0 and loses_turns([stroke]) {
+  if hatched > 0 and loses_turns(stroke.outlines()) {
     remarks.push("That went round so often that some turns were left out.")
   }
 
   remarks
 }
 
-fn about_hatching(stroke: [Point], hatched: Int, sheet: Sheet) -> Text? {
+fn about_hatching(stroke: Stroke, hatched: Int, sheet: Sheet) -> Text? {
   if hatched == 0 {
-    if not untangle([stroke], []).is_empty() {
+    outlines = stroke.outlines()
+    wanted = sheet.loops_of(outlines).size
+    if wanted > sheet.room() {
+      return "That would make {wanted} serpents, and the sheet has room for only {sheet.room()}, so none hatched."
+    }
+
+    if not untangle(outlines, []).is_empty() {
       return "That stroke was too close to a serpent to hatch. Leave more room."
     }
 
     return "That loop was too small or thin to hatch. Try a rounder one."
   }
 
-  if sheet.serpents.size >= most_serpents {
+  if stroke.symmetry == :off and sheet.serpents.size >= most_serpents {
     return "The sheet is now full, so any more loops were left out."
   }
 

@@ -1,15 +1,20 @@
 import math { tau }
 import test_tabs
-import ./geometry { point, polar }
-import ./helpers { box }
+import ./geometry { Point, point, polar }
+import ./helpers { box, closed_box, spots }
 import ./page_helpers { count, draw, open_with, square }
+import ./session { Spot }
 
 const left_out = "That went round so often that some turns were left out."
 
-fn remarks_on(stroke: [Point]) -> List<Text> {
-  var sheet = Sheet()
-  sheet.draw(stroke, :steadily)
-  after_stroke(stroke, sheet.serpents.size, sheet)
+fn remarks_after(edit session: Session, stroke: Stroke) -> List<Text> {
+  hatched = session.make(:draw(stroke))
+  after_stroke(stroke, hatched, session.sheet)
+}
+
+fn remarks_on(line: [Point]) -> List<Text> {
+  var session = Session([], :steadily)
+  remarks_after(edit session, Stroke { line: line.map(Spot.nearest) })
 }
 
 test "a spiral of ten turns hatches eight, and the rest are remarked on" {
@@ -43,4 +48,28 @@ test "a stroke on a serpent is too close, and a speck is still too small" with t
   expect count(tab, ".serpent") == 1 and not tab.is_visible(too_small)
   draw(tab, square(490, 510))
   expect tab.is_visible(too_small)
+}
+
+test "a symmetric stroke is told why it hatched nothing, and never that some loops were left out" {
+  var session = Session([], :steadily)
+  for top in [60, 160, 260] {
+    stroke = Stroke { line: spots(closed_box(470, top, 530, top + 60)), symmetry: :fold12 }
+    expect remarks_after(edit session, stroke) == ["Your stroke was split into 12 serpents."]
+  }
+
+  taken = Stroke { line: spots(closed_box(470, 60, 530, 120)), symmetry: :fold12 }
+  expect remarks_after(edit session, taken)
+    == ["That stroke was too close to a serpent to hatch. Leave more room."]
+  line = spots(closed_box(480, 380, 520, 420))
+  expect remarks_after(edit session, Stroke { line, symmetry: :fold6 })
+    == ["That would make 6 serpents, and the sheet has room for only 4, so none hatched."]
+  expect session.cues.size == 3
+  expect remarks_after(edit session, Stroke { line, symmetry: :fold4 })
+    == ["Your stroke was split into 4 serpents."]
+}
+
+test "copies that lie on one another are retracings" {
+  var session = Session([], :steadily)
+  stroke = Stroke { line: spots(closed_box(200, 200, 800, 800)), symmetry: :fold4 }
+  expect remarks_after(edit session, stroke) == ["Your stroke was split into 3 serpents.", left_out]
 }

@@ -40,3 +40,17 @@ pub fn points_of(tab: BrowserTab, selector: Str) -> List<Point> {
     point(x.to_float() else panic("no x"), (y else "").to_float() else panic("no y"))
   })
 }
+
+// The outline and the color of every skin.
+pub fn drawing_of(tab: BrowserTab) -> List<Text> {
+  var skins = List<Text>()
+  for serpent in 1..=count(tab, ".impression") {
+    bands = ".impression:nth-of-type({serpent}) .band"
+    for number in 1..=count(tab, bands) {
+      skin = css("{bands}:nth-child({number}) .skin")
+      for name in ["d", "fill"] { skins.push(tab.attribute(skin, name) else panic("no {name}")) }
+    }
+  }
+
+  skins
+}

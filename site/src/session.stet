@@ -4,6 +4,7 @@ import ./geometry { Point, point }
 import ./promises { keeps_held, keeps_print, leaves_stopped, takes_no_time, takes_one_tick }
 import ./serpent { Spacing }
 import ./sheet { Sheet }
+import ./symmetry { Stroke }
 
 // A whole number of millimeters, leaving a margin for the width of a body.
 pub type Coordinate = Int where 20 <= it <= 980
@@ -16,7 +17,7 @@ pub fn Spot.nearest(at: Point) -> Spot {
 
 pub fn Spot.point(self) -> Point { point(F64(@x), F64(@y)) }
 
-pub type Change = draw(List<Spot>) | add_pin(Spot) | pull_pin(Spot)
+pub type Change = draw(Stroke) | add_pin(Spot) | pull_pin(Spot)
 
 pub data Cue { tick: u32, change: Change }
 
@@ -93,7 +94,9 @@ fn Session.play_due_cues(edit self) {
 
 fn Session.perform(edit self, change: Change) {
   match change {
-    :draw(stroke) => @sheet.draw(stroke.map(spot => spot.point()), @spacing)
+    :draw(stroke) if stroke.symmetry == :off =>
+      @sheet.draw(stroke.line.map(spot => spot.point()), @spacing)
+    :draw(stroke) => @sheet.draw_symmetric(stroke.outlines(), @spacing)
     :add_pin(spot) => @sheet.add_pin(spot.point())
     :pull_pin(spot) => @sheet.pull_pin(spot.point())
   }

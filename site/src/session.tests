@@ -2,8 +2,11 @@ import random
 import ./design { Design, read_design }
 import ./helpers { are_simple_and_apart, box }
 import ./sheet_helpers { has_no_slipped_pin, is_rightly_at_rest, living_bodies }
+import ./symmetry { Symmetry }
 
-fn square(from: Int, to: Int) -> Change { :draw(box(from, from, to, to).map(Spot.nearest)) }
+fn square(from: Int, to: Int) -> Change {
+  :draw(Stroke { line: box(from, from, to, to).map(Spot.nearest) })
+}
 
 fn Session.advance_by(edit self, ticks: Int) {
   for _ in 0..ticks { @advance() }
@@ -85,7 +88,10 @@ test "nothing crosses, slips or wedges when strokes and crowded pins come and go
   seed = each(0, 23, 328, 198, 587, 605, 701)
   var rng = random.new(seed), session = Session([], :seldom)
   for _ in 0..4 {
-    _ = session.make(:draw(List.filled_by(7, _ => random_spot(edit rng, 200, 800))))
+    _ = session.make(:draw(Stroke {
+      line: List.filled_by(7, _ => random_spot(edit rng, 200, 800)),
+    }))
+
     for _ in 0..12 { _ = session.make(:add_pin(random_spot(edit rng, 400, 600))) }
     session.pull_any_pin(edit rng)
     session.watch_for(5 * rng.below(30))
@@ -100,7 +106,10 @@ test "one pin never holds anything, wherever it's put among strokes and moving s
   seed = each(0..12)
   var rng = random.new(seed), session = Session([], :seldom)
   for _ in 0..5 {
-    _ = session.make(:draw(List.filled_by(7, _ => random_spot(edit rng, 300, 700))))
+    _ = session.make(:draw(Stroke {
+      line: List.filled_by(7, _ => random_spot(edit rng, 300, 700)),
+    }))
+
     session.watch_for(rng.below(40))
 
     // The pin moves to somewhere on or beside a body, where it's most likely to catch.
@@ -121,7 +130,10 @@ test "held serpents go on to a new rest as their pins are pulled, and the last p
   seed = each(0, 1, 2, 244, 311)
   var rng = random.new(seed), session = Session([], :seldom)
   for _ in 0..3 {
-    _ = session.make(:draw(List.filled_by(6, _ => random_spot(edit rng, 250, 750))))
+    _ = session.make(:draw(Stroke {
+      line: List.filled_by(6, _ => random_spot(edit rng, 250, 750)),
+    }))
+
     for _ in 0..6 { _ = session.make(:add_pin(random_spot(edit rng, 350, 650))) }
     session.watch_for(rng.below(200))
   }
@@ -141,7 +153,9 @@ test "any mix of strokes, pins and waits plays again exactly, from the text of i
   var rng = random.new(each(0..8)), session = Session([], :often)
   for _ in 0..20 {
     match rng.below(6) {
-      0 => _ = session.make(:draw(List.filled_by(5, _ => random_spot(edit rng, 350, 650))))
+      0 => _ = session.make(:draw(Stroke {
+        line: List.filled_by(5, _ => random_spot(edit rng, 350, 650)),
+      }))
       1 | 2 => _ = session.make(:add_pin(random_spot(edit rng, 420, 580)))
       3 => session.pull_any_pin(edit rng)
       4 => session.advance_by(rng.below(40))
@@ -167,4 +181,25 @@ test "a sliver that goes round one pin slips free of the pins that crowd its tip
   (serpents, pins) = (session.sheet.serpents, session.sheet.pins)
   expect serpents.map(it => it.phase) == [:held, :tiny, :tiny, :tiny]
   expect pins.count(pin => helpers.encloses(serpents[0].body.beads, pin)) == 3
+}
+
+test "a symmetric drawing comes to rest with no crossing, and plays again exactly from its link" {
+  set_time_limit(120s)
+  seed = each(0..6)
+  var rng = random.new(seed), session = Session([], :seldom)
+  for symmetry in [Symmetry.all[1 + seed], Symmetry.all[7 + seed]] {
+    var line = List.filled_by(3, _ => random_spot(edit rng, 330, 670))
+    if rng.below(2) == 0 { line.push(copy line[0]) }
+    _ = session.make(:draw(Stroke { line, symmetry }))
+    _ = session.make(:add_pin(random_spot(edit rng, 420, 580)))
+    session.watch_for(rng.below(40))
+  }
+
+  session.watch_for(3000)
+  expect is_rightly_at_rest(session.sheet) and not session.sheet.serpents.is_empty()
+  link = Design { ink: :woad, pattern: :beads, spacing: :seldom, cues: session.cues }.written()
+  design = read_design(link) else panic("the link should be readable")
+  var again = Session(design.cues, design.spacing)
+  again.finish()
+  expect again == session
 }

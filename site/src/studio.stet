@@ -153,8 +153,7 @@ pub fn make(change: Change) {
 
   if notices.refusal(change, next.session) is some(why) { return toasts.show(why) }
   hatched = next.session.make(change)
-  if change is :draw(spots) {
-    stroke = spots.map(spot => spot.point())
+  if change is :draw(stroke) {
     for notice in notices.after_stroke(stroke, hatched, next.session.sheet) { toasts.show(notice) }
     if hatched == 0 { return }
     inspector.choose_serpent(next.session.sheet.serpents.size - hatched)
