@@ -49,7 +49,7 @@ h1 { margin: 0 0 0.6rem; font-size: 2.1rem; font-weight: 400; line-height: 1.05;
 h1 em { color: var(--gold); white-space: nowrap; }
 .studio > header p { margin: 0; color: var(--muted-foreground); line-height: 1.45; }
 
-h2, legend {
+h2, legend, .symmetry span {
   margin: 0 0 0.5rem;
   padding: 0;
   color: var(--muted-foreground);
@@ -93,6 +93,8 @@ h2, legend {
 
 .controls { display: grid; gap: 1.25rem; align-content: start; }
 fieldset { display: block; min-width: 0; margin: 0; padding: 0; border: 0; }
+.symmetry { grid-template-columns: auto 1fr; align-items: center; gap: 0.75rem; }
+.symmetry span { margin: 0; }
 .segmented { background: var(--panel); }
 .controls .segmented { display: flex; width: 100%; }
 .controls .segmented button { flex: auto; padding-inline: 0.3rem; font-size: 0.82rem; }

@@ -8,9 +8,18 @@ import ./serpent { Spacing }
 import ./session { Cue }
 import ./settings
 import ./studio
+import ./symmetry { Symmetry }
 
 pub view Controls() {
   <div class="controls">
+    <label class="symmetry">
+      <span>"Symmetry"</span>
+      <select value={settings.symmetry} on.change={settings.set_symmetry(value)}>
+        for symmetry in Symmetry.all {
+          <option value={symmetry.name}>{symmetry.label}</option>
+        }
+      </select>
+    </label>
     <Choices title="Start from" class="examples">
       for example in Example.all {
         <button class="plain" on.click={studio.show_example(example)}>

@@ -2,7 +2,7 @@
 import ./geometry { Point, distance }
 import ./session { Change, Spot }
 import ./sheet { Sheet }
-import ./symmetry { Stroke }
+import ./symmetry { Stroke, Symmetry }
 
 // Points that are closer than this add nothing but the shaking of the hand.
 const least_step = 3.0
@@ -25,8 +25,8 @@ pub fn Gesture.is_tap(self) -> Bool {
 }
 
 // A tap pulls out the pin that it's on, or else puts one in.
-pub fn Gesture.meaning(self, sheet: Sheet) -> Change {
-  if not @is_tap() { return :draw(Stroke { line: @spots }) }
+pub fn Gesture.meaning(self, sheet: Sheet, symmetry: Symmetry = :off) -> Change {
+  if not @is_tap() { return :draw(Stroke { line: @spots, symmetry }) }
   match sheet.pin_near(@spots[0].point(), 8.0 + @slack) {
     some(pin) => :pull_pin(Spot.nearest(pin))
     none => :add_pin(@spots[0])

@@ -3,6 +3,7 @@ import browser
 import ./geometry { Point, point, sheet_size }
 import ./gesture { Gesture }
 import ./session { Spot }
+import ./settings
 import ./studio
 
 pub var gesture: Gesture? = none
@@ -74,7 +75,10 @@ pub fn put_pen_away() {
 }
 
 fn finish() {
-  if @gesture is some(gesture) { studio.make(gesture.meaning(studio.session.sheet)) }
+  if @gesture is some(gesture) {
+    studio.make(gesture.meaning(studio.session.sheet, symmetry: settings.symmetry))
+  }
+
   cancel()
 }
 

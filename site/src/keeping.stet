@@ -8,9 +8,11 @@ import ./geometry { sheet_size }
 import ./settings
 import ./shelf { Cause, Shelf, read_shelf }
 import ./studio
+import ./symmetry { Symmetry }
 
 const storage_key = "design"
 const shelf_key = "earlier"
+const symmetry_key = "symmetry"
 
 // The last example that was saved, by which an untouched one is told from a person's drawing.
 const example_key = "example"
@@ -59,6 +61,12 @@ pub fn save_part(change: fn(edit Design)) {
   change(edit design)
   _ = save(storage_key, design.written())
 }
+
+pub fn saved_symmetry() -> Symmetry {
+  Symmetry.from_name(Storage.get(:local, symmetry_key) else "") else :off
+}
+
+pub fn save_symmetry(symmetry: Symmetry) { _ = save(symmetry_key, symmetry.name) }
 
 pub fn save(name: Str, text: Str) -> Bool {
   // A save never fails without the person being told.

@@ -1,6 +1,6 @@
 // Ways to use the page in a test, and to read its drawings back.
 import test_tabs { BrowserTab, css, open_tab }
-import ./geometry { Point, point }
+import ./geometry { Point, area, point }
 
 pub fn surface() -> Text { css("#surface") }
 
@@ -53,4 +53,23 @@ pub fn drawing_of(tab: BrowserTab) -> List<Text> {
   }
 
   skins
+}
+
+// A cleared, paused sheet.
+pub fn open_cleared() -> BrowserTab {
+  tab = open_tab("/")
+  tab.set_frame_rate(20)
+  for label in ["Pause", "Clear"] { tab.click(label) }
+  tab
+}
+
+// The skin of a serpent that has only just hatched. They're counted from 1, the widest first.
+pub fn first_skin(tab: BrowserTab, serpent: Int) -> List<Point> {
+  points_of(tab, ".impression:nth-of-type({serpent}) .band:first-child .skin")
+}
+
+// Whether the first skins have these areas, in cm², to within 2%.
+pub fn has_areas(tab: BrowserTab, expected: [F64]) -> Bool {
+  count(tab, ".serpent") == expected.size
+    and every i, size in expected { (area(first_skin(tab, i + 1)) / 100.0).is_near(size, size * 0.02) }
 }

@@ -1,7 +1,7 @@
 // The patterns on a skin. Each is a row of marks that reach back toward the skin before, so they're
 // bold where the body moved fast and fine where it crept.
 import ./geometry { Point, distance, midpoint, next_index, normal }
-import ./paths { pair }
+import ./paths { circle_path, pair }
 import ./skins { Skin }
 
 // A mark is about `width` wide, and no deeper than `deepest`. `contrast` is how far its color is
@@ -60,12 +60,6 @@ fn Pattern.shape(self, mark: Mark) -> Text {
     :teeth => "M{pair(from)} {pair(middle + back * 0.95)} {pair(to)}"
     :hachures =>
       "M{pair(from.mix(to, 0.32))} {pair(middle + back * 0.9)} {pair(from.mix(to, 0.68))}"
-    :beads => dot(middle + back * 0.5, back.length() * 0.36)
+    :beads => circle_path(middle + back * 0.5, back.length() * 0.36)
   }
-}
-
-fn dot(middle: Point, radius: F64) -> Text {
-  arc = "a{radius.to_fixed(1)} {radius.to_fixed(1)} 0 1 0"
-  across = (2.0 * radius).to_fixed(1)
-  "M{pair(middle)}m-{radius.to_fixed(1)} 0{arc} {across} 0{arc} -{across} 0"
 }

@@ -2,14 +2,15 @@
 // time that a serpent moves.
 import ./figures { Figures }
 import ./geometry { sheet_size }
-import ./gesture { Gesture }
 import ./hand
 import ./impressions { impressions_of }
 import ./inspector
-import ./paths { closed_path, open_path }
+import ./paths { closed_path }
 import ./print { Print }
 import ./settings
+import ./sketch { Guides, WetStroke }
 import ./studio
+import ./symmetry { Stroke }
 
 pub view Plate() {
   live impressions = impressions_of(studio.session.sheet.serpents)
@@ -38,9 +39,13 @@ pub view Plate() {
       on.pointerup={hand.release(event)}
       on.pointercancel={hand.interrupt(event)}
     >
+      <Guides symmetry={settings.symmetry}/>
       if inspector.traced is some(skin) { <Tracing outline={closed_path(skin.outline)}/> }
       <g id="figures"><Figures sheet={studio.session.sheet} ink={settings.ink}/></g>
-      if hand.gesture is some(gesture) { <WetStroke gesture={gesture}/> }
+      if hand.gesture is some(gesture) {
+        // A tap would be a pin, and pins aren't copied.
+        <WetStroke stroke={Stroke { line: gesture.spots, symmetry: if gesture.is_tap() { :off } else { settings.symmetry } }}/>
+      }
       if hand.cursor is some(spot) { <circle class="cursor" cx={spot.x} cy={spot.y} r="12"/> }
     </svg>
   </div>
@@ -50,23 +55,5 @@ view Tracing(outline: Str) {
   <g fill="none" stroke-linejoin="round">
     <path d={outline} stroke="#1d1210" stroke-width="7"/>
     <path class="tracing" d={outline} stroke="#fff" stroke-width="3.5"/>
-  </g>
-}
-
-// The dotted line shows how the stroke will be closed.
-view WetStroke(gesture: Gesture) {
-  live points = gesture.spots.map(spot => spot.point())
-  live stroke = open_path(@points)
-
-  <g class="wet-stroke" fill="none" stroke-linecap="round" stroke-linejoin="round">
-    <path d={@stroke} stroke={settings.ink.paper} stroke-width="11"/>
-    <path class="line" d={@stroke} stroke={settings.ink.body} stroke-width="7"/>
-    <path
-      class="closing"
-      d={open_path([@points[@points.size - 1], @points[0]])}
-      stroke={settings.ink.body}
-      stroke-width="4"
-      stroke-dasharray="0 12"
-    />
   </g>
 }

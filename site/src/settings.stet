@@ -1,13 +1,15 @@
-// The person's choices of how a print looks, and how fast it's made.
+// The person's choices of how a print looks, how fast it's made, and how strokes are copied.
 import ./inks { Ink }
 import ./keeping
 import ./pace { Speed }
 import ./patterns { Pattern }
 import ./studio
+import ./symmetry { Symmetry }
 
 pub var ink = keeping.saved_design()?.ink else Ink.verdigris
 pub var pattern = keeping.saved_design()?.pattern else Pattern.scales
 pub var speed = Speed.normal
+pub var symmetry = keeping.saved_symmetry()
 
 pub fn set_ink(choice: Ink) {
   @ink = choice
@@ -20,6 +22,11 @@ pub fn set_pattern(choice: Pattern) {
 }
 
 pub fn set_speed(choice: Speed) { @speed = choice }
+
+pub fn set_symmetry(choice: Symmetry) {
+  @symmetry = choice
+  keeping.save_symmetry(choice)
+}
 
 pub fn adopt(new_ink: Ink, new_pattern: Pattern) {
   @ink = new_ink
