@@ -30,7 +30,7 @@ body { background: radial-gradient(ellipse at 50% 40%, #1d3034, var(--night) 75%
 
 @media (min-width: 68rem) {
   .studio {
-    --sheet: max(30rem, min(100dvh - 7.75rem, 100vw - 38rem));
+    --sheet: max(30rem, min(100dvh - 10.25rem, 100vw - 38rem));
     grid-template: "header stage ledger" auto "controls stage ledger" 1fr / 16rem var(--sheet) 15rem;
     justify-content: center;
     align-content: center;
@@ -60,7 +60,7 @@ h2, legend, .symmetry span {
 
 /* The sheet */
 
-.stage { display: grid; gap: 0.6rem; align-content: start; }
+.stage { display: flex; flex-direction: column; gap: 0.6rem; }
 .hint { margin: 0; color: var(--gold); font: italic 1.1rem/1.6rem var(--font-heading); text-align: center; text-wrap: balance; }
 
 @media (max-width: 34rem) {
@@ -78,8 +78,13 @@ h2, legend, .symmetry span {
 .cursor { fill: #fff8; stroke: #1d1210; stroke-width: 3; }
 #surface:focus:not(:focus-visible) { outline: none; }
 
-.toolbar { display: flex; flex-wrap: wrap; justify-content: space-between; gap: 0.5rem; }
-.toolbar .row { --gap: 0.25rem; }
+.draft-bar button { padding-inline: 0.6rem; }
+
+/* On a screen that's too short for both, the buttons stay in view while the sheet is. */
+.draft-bar.on { position: sticky; bottom: 0; border-radius: var(--radius); background: var(--night); }
+
+.toolbar, .draft-bar { display: flex; flex-wrap: wrap; justify-content: space-between; gap: 0.5rem; }
+.toolbar .row, .draft-bar .row { --gap: 0.25rem; }
 .pause { min-width: 5.75rem; }
 .pause, .keepsakes button:not(.primary) { background: var(--rule); }
 .pause:hover, .keepsakes button:not(.primary):hover { background: #ffffff30; }

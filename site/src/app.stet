@@ -3,6 +3,7 @@ import widgets/tooltips
 import ./commands
 import ./controls { Controls }
 import ./dialogs { Explanation }
+import ./draft_bar { DraftBar }
 import ./earlier { EarlierDrawings }
 import ./keeping
 import ./keepsakes { Keepsakes }
@@ -28,6 +29,7 @@ view Page() {
     <section class="stage" aria-label="Drawing">
       <p class="hint" role="status">{studio.hint}</p>
       <Plate/>
+      <DraftBar/>
       <Toolbar/>
     </section>
     <Controls/>

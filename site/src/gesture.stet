@@ -1,4 +1,5 @@
 // A stroke that's still being drawn. If it never goes anywhere, it's a tap.
+import ./draft { Piece }
 import ./geometry { Point, distance }
 import ./session { Change, Spot }
 import ./sheet { Sheet }
@@ -31,4 +32,9 @@ pub fn Gesture.meaning(self, sheet: Sheet, symmetry: Symmetry = :off) -> Change 
     some(pin) => :pull_pin(Spot.nearest(pin))
     none => :add_pin(@spots[0])
   }
+}
+
+// What it adds to a draft, where a tap is a corner.
+pub fn Gesture.piece(self) -> Piece {
+  if @is_tap() { [@spots[0]] } else { @spots }
 }

@@ -1,5 +1,6 @@
 // What the person's hand is doing on the sheet.
 import browser
+import ./drafting
 import ./geometry { Point, point, sheet_size }
 import ./gesture { Gesture }
 import ./session { Spot }
@@ -76,7 +77,11 @@ pub fn put_pen_away() {
 
 fn finish() {
   if @gesture is some(gesture) {
-    studio.make(gesture.meaning(studio.session.sheet, symmetry: settings.symmetry))
+    if drafting.is_on {
+      studio.revise_draft(:add(gesture.piece()))
+    } else {
+      _ = studio.make(gesture.meaning(studio.session.sheet, symmetry: settings.symmetry))
+    }
   }
 
   cancel()

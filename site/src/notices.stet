@@ -75,3 +75,10 @@ pub fn hint(sheet: Sheet, is_opening: Bool, is_paused: Bool) -> Str {
 }
 
 pub const keyboard_hint = "Arrows move the pen, Space starts or ends a loop, and Enter pins."
+
+pub table draft_hint(is_empty: Bool, has_pen: Bool) -> Str {
+  true  | false => "Drag to add a piece to the draft, or tap to add a corner."
+  true  | true  => "Arrows move, Space starts or ends a piece, Enter adds a corner."
+  false | false => "The serpents wait until you hatch or discard the draft."
+  false | true  => "The serpents wait. Space draws a piece, and Enter a corner."
+}

@@ -1,6 +1,7 @@
 // Ways to use the page in a test, and to read its drawings back.
 import test_tabs { BrowserTab, css, open_tab }
-import ./geometry { Point, area, point }
+import ./geometry { Point, area, distance, point }
+import ./helpers { polygon }
 
 pub fn surface() -> Text { css("#surface") }
 
@@ -72,4 +73,25 @@ pub fn first_skin(tab: BrowserTab, serpent: Int) -> List<Point> {
 pub fn has_areas(tab: BrowserTab, expected: [F64]) -> Bool {
   count(tab, ".serpent") == expected.size
     and every i, size in expected { (area(first_skin(tab, i + 1)) / 100.0).is_near(size, size * 0.02) }
+}
+
+// A cleared, paused sheet with Draft on.
+pub fn open_drafting() -> BrowserTab {
+  tab = open_cleared()
+  tab.click("Draft")
+  tab
+}
+
+pub fn tap_each(tab: BrowserTab, corners: [(Int, Int)]) {
+  for (x, y) in corners { tap(tab, x, y) }
+}
+
+// The draft's own line, without its copies.
+pub fn drafted(tab: BrowserTab) -> List<Point> {
+  if count(tab, ".draft") == 0 { [] } else { points_of(tab, ".draft .line:nth-child(2)") }
+}
+
+// The pointer goes to a whole pixel, which may be a millimeter or two out.
+pub fn passes_through(line: [Point], corners: [(Int, Int)]) -> Bool {
+  line.size == corners.size and every i, at in polygon(corners) { distance(line[i], at) < 2.5 }
 }

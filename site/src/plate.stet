@@ -1,5 +1,6 @@
 // The sheet as it's shown. The print is a layer of its own, so that it isn't painted again each
 // time that a serpent moves.
+import ./drafting
 import ./figures { Figures }
 import ./geometry { sheet_size }
 import ./hand
@@ -8,13 +9,12 @@ import ./inspector
 import ./paths { closed_path }
 import ./print { Print }
 import ./settings
-import ./sketch { Guides, WetStroke }
+import ./sketch { Guides, Sketch }
 import ./studio
-import ./symmetry { Stroke }
 
 pub view Plate() {
   live impressions = impressions_of(studio.session.sheet.serpents)
-  live is_drawing = hand.gesture is some(gesture) and not gesture.is_tap()
+  live is_drawing = not drafting.current.is_empty() or (hand.gesture is some(gesture) and not gesture.is_tap())
 
   <div
     class="plate"
@@ -42,10 +42,7 @@ pub view Plate() {
       <Guides symmetry={settings.symmetry}/>
       if inspector.traced is some(skin) { <Tracing outline={closed_path(skin.outline)}/> }
       <g id="figures"><Figures sheet={studio.session.sheet} ink={settings.ink}/></g>
-      if hand.gesture is some(gesture) {
-        // A tap would be a pin, and pins aren't copied.
-        <WetStroke stroke={Stroke { line: gesture.spots, symmetry: if gesture.is_tap() { :off } else { settings.symmetry } }}/>
-      }
+      <Sketch/>
       if hand.cursor is some(spot) { <circle class="cursor" cx={spot.x} cy={spot.y} r="12"/> }
     </svg>
   </div>

@@ -1,6 +1,8 @@
 // What's shown on the sheet to draw by. None of it is in the print.
 import math { pi, tau }
+import ./drafting
 import ./geometry { point, polar, sheet_middle, sheet_size }
+import ./hand
 import ./paths { circle_path, open_path }
 import ./session { Spot }
 import ./settings
@@ -40,16 +42,58 @@ view FaintLines(path: Str, ...g) {
   </g>
 }
 
-// The dotted lines show how the stroke will be closed.
-pub view WetStroke(stroke: Stroke) {
+// The stroke that's being made: the draft, and then what's in hand.
+pub view Sketch() {
+  live drafted = drafting.current.line()
+
+  if hand.gesture is some(gesture) and not drafting.is_on {
+    // A tap would be a pin, and pins aren't copied.
+    symmetry = if gesture.is_tap() { Symmetry.off } else { settings.symmetry }
+    <WetStroke drafted={[]} in_hand={gesture.spots} symmetry={symmetry}/>
+  } else if hand.gesture is not none or not @drafted.is_empty() {
+    <WetStroke
+      drafted={@drafted}
+      in_hand={hand.gesture?.piece() else []}
+      symmetry={settings.symmetry}
+    />
+    <Corners corners={drafting.current.corners()} symmetry={settings.symmetry}/>
+  }
+}
+
+// The two parts are drawn apart, so that a long draft isn't worked out again as the hand moves. The
+// dotted lines show how the stroke will be closed.
+view WetStroke(drafted: List<Spot>, in_hand: List<Spot>, symmetry: Symmetry) {
   <g class="wet-stroke" fill="none" stroke-linecap="round" stroke-linejoin="round">
-    <Copies line={stroke.line} symmetry={stroke.symmetry}/>
+    if not drafted.is_empty() {
+      <g class="draft"><Copies line={drafted} symmetry={symmetry}/></g>
+    }
+    if not in_hand.is_empty() {
+      <g class="in-hand">
+        <Copies line={drafted[max(drafted.size - 1, 0)..] + in_hand} symmetry={symmetry}/>
+      </g>
+    }
     <g stroke={settings.ink.body} stroke-width="4" stroke-dasharray="0 12">
-      for i, (from, to) in stroke.joins() key i {
+      for i, (from, to) in (Stroke { line: drafted + in_hand, symmetry }).joins() key i {
         <path class="closing" d={open_path([from, to])}/>
       }
     </g>
   </g>
+}
+
+// The corners that were tapped are hollow, which tells the person's own line from its copies.
+view Corners(corners: List<Spot>, symmetry: Symmetry) {
+  for number in 0..symmetry.copies {
+    <g
+      class="corners"
+      fill={if number == 0 { settings.ink.paper } else { settings.ink.body }}
+      stroke={settings.ink.body}
+      stroke-width="4"
+    >
+      for i, spot in symmetry.copy_of(corners, number) key i {
+        <circle cx={spot.x} cy={spot.y} r={if number == 0 { 8 } else { 4 }}/>
+      }
+    </g>
+  }
 }
 
 view Copies(line: List<Spot>, symmetry: Symmetry) {

@@ -1,16 +1,11 @@
-import test_tabs { BrowserTab, css, wait }
-import ./geometry { Point, distance }
+import test_tabs { css }
 import ./helpers { closed_box, distance_to, polygon }
 import ./page_helpers {
-  count, draw, drawing_of, first_skin, has_areas, open_cleared, points_of, tap, trace_through,
+  count, draw, drawing_of, first_skin, has_areas, open_cleared, passes_through, points_of,
+  trace_through,
 }
 
 with test_tabs
-
-// The pointer goes to a whole pixel, which may be a millimeter or two out.
-fn passes_through(line: [Point], corners: [(Int, Int)]) -> Bool {
-  line.size == corners.size and every i, at in polygon(corners) { distance(line[i], at) < 2.5 }
-}
 
 test "with Mirror, a drag shows both halves and hatches a diamond, and a tap is one pin" {
   set_time_limit(120s)

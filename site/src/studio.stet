@@ -2,6 +2,8 @@
 import extra/undo
 import widgets/toasts
 import ./design { Design }
+import ./draft { Draft, Revision }
+import ./drafting
 import ./examples { Example }
 import ./hand
 import ./inks { Ink }
@@ -13,6 +15,7 @@ import ./serpent { Spacing }
 import ./session { Change, Cue, Session }
 import ./settings
 import ./shelf { Cause }
+import ./symmetry { Stroke }
 
 // A page with no drawing of the person's opens on an example, which makes way for their first
 // stroke. A link sets their drawing aside, and it's still the one to keep until they draw or pin.
@@ -27,8 +30,11 @@ data Scene {
   look: (Ink, Pattern)? = none,
 }
 
-// What led to a scene. A choice is of an earlier drawing, from this place in the list.
-type Step = addition | takeover | replacement | choice(place: Size)
+// What led to a scene. A choice is of an earlier drawing, from this place in the list. A revision
+// changed only the draft.
+type Step = addition | takeover | replacement | choice(place: Size) | revision
+
+data Snapshot { scene: Scene, draft: Draft }
 
 fn own_drawing(shown: Scene) -> Design {
   if shown.set_aside is some(drawing) { return drawing }
@@ -43,7 +49,7 @@ fn own_drawing(shown: Scene) -> Design {
 var scene = first_scene()
 
 // Undo goes back to the moment before a change, with the serpents where they were then.
-var history = undo.History<Scene>.new(max_steps: 50)
+var history = undo.History<Snapshot>.new(max_steps: 50)
 
 pub var is_paused = wants_less_motion()
 
@@ -54,7 +60,9 @@ pub live is_blank = @session.cues.is_empty()
 pub live can_undo = @history.can_undo()
 pub live can_redo = @history.can_redo()
 
-pub live hint = if hand.cursor is none {
+pub live hint = if drafting.is_on {
+  notices.draft_hint(drafting.current.is_empty(), hand.cursor is not none)
+} else if hand.cursor is none {
   notices.hint(@session.sheet, @is_opening, @is_paused)
 } else {
   notices.keyboard_hint
@@ -79,9 +87,9 @@ fn fresh(example: Example, spacing: Spacing) -> Session {
   Session(example.cues(Random.below(1_000_000)), spacing)
 }
 
-// The serpents wait for a hand that's on the sheet, so that it can aim between them.
+// The serpents wait for a hand that's on the sheet, so that it can aim between them, and for a draft.
 task tighten {
-  run while @session.is_running() and not @is_paused and hand.gesture is none
+  run while @session.is_running() and not @is_paused and hand.gesture is none and drafting.current.is_empty()
 
   var last_frame = await Window.next_frame()
   var ticks_due = 0.0
@@ -107,12 +115,14 @@ pub fn toggle_pause() { @is_paused = not @is_paused }
 
 fn scene_as_shown() -> Scene { Scene { ..@scene, look: (settings.ink, settings.pattern) } }
 
+fn with_draft(take shown: Scene) -> Snapshot { Snapshot { scene: shown, draft: drafting.current } }
+
 // Every change that the person makes to the sheet is one step to undo.
 fn move_on_to(take next: Scene) {
   before = scene_as_shown()
   @scene = next
   save_changes_since(before, copy @scene.step)
-  @history.record(before)
+  @history.record(with_draft(before))
 }
 
 // Only what has changed is saved, since another tab may have saved a drawing in the meantime.
@@ -143,7 +153,8 @@ fn start_again_with(take session: Session, is_example: Bool = false) {
   })
 }
 
-pub fn make(change: Change) {
+// Returns false if the change was refused, or hatched nothing.
+pub fn make(change: Change) -> Bool {
   is_stroke = change is :draw(_)
   var next = if is_stroke and @is_opening {
     Scene { session: Session([], @session.spacing) }
@@ -151,16 +162,35 @@ pub fn make(change: Change) {
     Scene { session: @session, is_opening: @is_opening }
   }
 
-  if notices.refusal(change, next.session) is some(why) { return toasts.show(why) }
+  if notices.refusal(change, next.session) is some(why) {
+    toasts.show(why)
+    return false
+  }
+
   hatched = next.session.make(change)
   if change is :draw(stroke) {
     for notice in notices.after_stroke(stroke, hatched, next.session.sheet) { toasts.show(notice) }
-    if hatched == 0 { return }
+    if hatched == 0 { return false }
     inspector.choose_serpent(next.session.sheet.serpents.size - hatched)
   }
 
   next.step = if @is_visiting { :takeover } else { :addition }
   move_on_to(next)
+  true
+}
+
+pub fn revise_draft(take revision: Revision) {
+  var next = copy drafting.current
+  next.revise(revision)
+  @history.record(with_draft(scene_as_shown()))
+  @scene.step = :revision
+  drafting.replace_with(next)
+}
+
+// The step that `make` records has the draft in it, so one Undo brings that back too.
+pub fn hatch_draft() {
+  stroke = Stroke { line: drafting.current.line(), symmetry: settings.symmetry }
+  if make(:draw(stroke)) { drafting.replace_with(Draft()) }
 }
 
 fn play_from_start() {
@@ -191,7 +221,7 @@ pub fn open(design: Design) {
     set_aside: own_drawing(@scene),
   }
 
-  @history.record(replace(edit @scene, linked))
+  @history.record(with_draft(replace(edit @scene, linked)))
   settings.adopt(design.ink, design.pattern)
   @is_paused = wants_less_motion()
   inspector.choose_serpent(0)
@@ -204,23 +234,31 @@ pub fn bring_back(design: Design, place: Size) {
   @scene = Scene { session: Session(design.cues, design.spacing), step: :choice(place) }
   settings.adopt(design.ink, design.pattern)
   save_changes_since(before, :choice(place))
-  @history.record(before)
+  @history.record(with_draft(before))
   play_from_start()
 }
 
 pub fn step_back() {
-  before = scene_as_shown()
-  @scene.look = before.look
-  if @history.undo(edit @scene) { after_history_step(before, before.step, is_undone: true) }
+  var snapshot = with_draft(scene_as_shown())
+  if @history.undo(edit snapshot) { go_to(snapshot, copy @scene.step, is_undone: true) }
 }
 
 pub fn step_forward() {
-  before = scene_as_shown()
-  @scene.look = before.look
-  if @history.redo(edit @scene) { after_history_step(before, copy @scene.step) }
+  var snapshot = with_draft(scene_as_shown())
+  if @history.redo(edit snapshot) { go_to(snapshot, snapshot.scene.step) }
 }
 
-fn after_history_step(before: Scene, step: Step, is_undone: Bool = false) {
+// `step` is the one that's being undone or redone.
+fn go_to(snapshot: Snapshot, step: Step, is_undone: Bool = false) {
+  drafting.replace_with(snapshot.draft)
+
+  // The serpents may have moved on since, and a draft mustn't wind them back.
+  if step == :revision {
+    @scene.step = snapshot.scene.step
+    return
+  }
+
+  before = replace(edit @scene, snapshot.scene)
   if step is :choice(_) and @scene.look is some((ink, pattern)) { settings.adopt(ink, pattern) }
   inspector.choose_serpent(0)
   save_changes_since(before, step, is_undone: is_undone)

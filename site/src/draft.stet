@@ -1,0 +1,38 @@
+// A shape that's being put together, and hasn't hatched yet.
+import ./session { Spot }
+
+// A corner is a piece with just one spot.
+pub type Piece = List<Spot> where not it.is_empty()
+
+pub type Draft { pub readonly pieces: List<Piece> = [] }
+
+pub fn Draft.new() -> Draft {
+  claim result.pieces.is_empty()
+
+  Draft {}
+}
+
+pub fn Draft.is_empty(self) -> Bool { @pieces.is_empty() }
+
+// The pieces in order, so that a straight line joins each to the next.
+pub fn Draft.line(self) -> List<Spot> { @pieces.flat_map(piece => piece) }
+
+pub fn Draft.corners(self) -> List<Spot> {
+  @pieces.filter(piece => piece.size == 1).map(piece => piece[0])
+}
+
+pub type Revision = add(Piece) | take_back | discard
+
+pub fn Draft.revise(edit self, take revision: Revision) {
+  claim match old revision {
+    :add(piece) => @pieces == old @pieces + [piece] and @line() == old @line() + piece
+    :take_back => @pieces == (old @pieces)[..max(old @pieces.size - 1, 0)]
+    :discard => @pieces.is_empty()
+  }
+
+  match take revision {
+    :add(piece) => @pieces.push(piece)
+    :take_back => _ = @pieces.pop()
+    :discard => @pieces.clear()
+  }
+}

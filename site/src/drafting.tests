@@ -1,0 +1,97 @@
+import test_tabs { BrowserTab, css, open_tab, wait }
+import ./helpers { closed_box, polygon }
+import ./page_helpers {
+  count, draw, drafted, has_areas, open_drafting, open_with, passes_through, points_of, square,
+  surface, tap, tap_each, trace_through,
+}
+
+with test_tabs
+
+test "corners and pieces hatch as one stroke, and each is a step to undo" {
+  set_time_limit(120s)
+  tab = open_drafting()
+  tap_each(tab, [(200, 200), (800, 200)])
+  draw(tab, [(800, 500), (800, 800)])
+  tap(tab, 500, 950)
+  tab.click("Take back")
+  tap(tab, 200, 800)
+  line: List<(Int, Int)> = [(200, 200), (800, 200), (800, 500), (800, 800), (200, 800)]
+  expect count(tab, ".serpent, .pin") == 0 and passes_through(drafted(tab), line)
+  expect count(tab, ".corners circle") == 3
+
+  tab.click("Hatch")
+  expect has_areas(tab, [3600.0]) and drafted(tab).is_empty() and tab.is_checked("Draft")
+  tab.click("Undo")
+  expect count(tab, ".serpent") == 0 and passes_through(drafted(tab), line)
+  tab.click("Take back")
+  expect passes_through(drafted(tab), line[..4])
+  tab.click("Discard")
+  for size in [4, 5, 4, 5, 4, 2, 1, 0] {
+    tab.click("Undo")
+    expect drafted(tab).size == size
+  }
+
+  for _ in 0..2 { tab.click("Redo") }
+  expect passes_through(drafted(tab), line[..2])
+}
+
+test "the serpents wait for a draft, which touches no pin and never winds them back" {
+  set_time_limit(120s)
+  tab = open_with(square(300, 700))
+  tap(tab, 500, 500)
+  tab.click("Draft")
+  (saved, start) = (tab.stored(:local, "design"), points_of(tab, ".trunk"))
+  tap(tab, 500, 500)
+  wait(1s)
+  expect points_of(tab, ".trunk") == start and count(tab, ".pin") == 1
+  expect tab.is_visible("The serpents wait until you hatch or discard the draft.")
+  expect tab.is_checked("Draft") and tab.is_disabled("Draft")
+
+  tab.click("Discard")
+  tab.click("Draft")
+  wait(1s)
+  later = points_of(tab, ".trunk")
+  expect later != start and not tab.is_checked("Draft")
+  for label in ["Undo", "Undo", "Redo"] {
+    tab.click(label)
+    expect points_of(tab, ".trunk") == later and tab.is_checked("Draft")
+  }
+
+  expect drafted(tab).size == 1 and tab.stored(:local, "design") == saved
+}
+
+test "the piece in hand is shown joined on, and Escape drops only that" {
+  tab = open_drafting()
+  tap_each(tab, [(200, 200), (800, 200)])
+  trace_through(tab, [(800, 500), (600, 800)])
+  expect passes_through(points_of(tab, ".in-hand .line"), [(800, 200), (800, 500), (600, 800)])
+  expect passes_through(points_of(tab, ".closing"), [(600, 800), (200, 200)])
+  tab.press("escape")
+  tab.pointer_up()
+  tab.press("escape")
+  expect count(tab, ".in-hand") == 0 and passes_through(drafted(tab), [(200, 200), (800, 200)])
+}
+
+test "a draft can be made and hatched by keyboard, and only then replaces the opening example" {
+  tab = open_tab("/")
+  tab.press_in("Draft", "space")
+  tab.press_in(surface(), "left")
+  keys = "enter right right right right space down down down down space left left left left enter"
+  for key in keys.split(' ') { tab.press(key) }
+  piece = List.filled_by(5, i => (575, 500 + 25 * i))
+  expect drafted(tab) == polygon([(475, 500)] + piece + [(475, 600)])
+  expect tab.is_visible("The serpents wait. Space draws a piece, and Enter a corner.")
+  expect count(tab, ".serpent") == 1 and count(tab, ".pin") == 0 and count(tab, ".making-way") == 1
+  tab.press_in("Hatch", "enter")
+  expect has_areas(tab, [100.0]) and tab.is_focused(surface()) and count(tab, ".making-way") == 0
+}
+
+test "a draft that hatches nothing is explained, stays, and isn't a step to undo" {
+  tab = open_drafting()
+  tap_each(tab, closed_box(490, 490, 510, 510))
+  tab.click("Hatch")
+  expect tab.is_visible("That loop was too small or thin to hatch. Try a rounder one.")
+  expect drafted(tab).size == 5
+  tab.click("Undo")
+  expect drafted(tab).size == 4
+}
