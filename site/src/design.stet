@@ -67,7 +67,7 @@ fn kind_of(symmetry: Symmetry) -> Str {
   if symmetry == :off { "draw" } else { symmetry.name }
 }
 
-fn write_spots(spots: [Spot]) -> Text { spots.map(write_spot).join("") }
+pub fn write_spots(spots: [Spot]) -> Text { spots.map(write_spot).join("") }
 
 fn write_spot(spot: Spot) -> Text {
   [spot.x / 32, spot.x % 32, spot.y / 32, spot.y % 32]
@@ -104,7 +104,7 @@ fn read_cue(text: Str) -> Cue? {
   Cue { tick: try u32.of(try tick.parse_digits(10)), change }
 }
 
-fn read_spots(text: [u8]) -> List<Spot>? {
+pub fn read_spots(text: [u8]) -> List<Spot>? {
   if text.size % 4 != 0 { return none }
   var spots = List<Spot>()
   for at in 0..text.size by 4 {

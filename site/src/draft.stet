@@ -1,4 +1,5 @@
 // A shape that's being put together, and hasn't hatched yet.
+import ./design { read_spots, write_spots }
 import ./session { Spot }
 
 // A corner is a piece with just one spot.
@@ -35,4 +36,11 @@ pub fn Draft.revise(edit self, take revision: Revision) {
     :take_back => _ = @pieces.pop()
     :discard => @pieces.clear()
   }
+}
+
+pub fn Draft.written(self) -> Text { @pieces.map(piece => write_spots(piece)).join(".") }
+
+// A piece that's damaged doesn't cost the others.
+pub fn read_draft(text: Str) -> Draft {
+  Draft { pieces: text.split('.').list().filter_map(part => Piece.of(try read_spots(part))) }
 }

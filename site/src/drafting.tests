@@ -95,3 +95,82 @@ test "a draft that hatches nothing is explained, stays, and isn't a step to undo
   tab.click("Undo")
   expect drafted(tab).size == 4
 }
+
+const triangle: List<(Int, Int)> = [(200, 200), (800, 225), (500, 750)]
+const link = "/#woad.beads.often.draw-0-c8c8ioc8ioio"
+
+test "a draft outlasts whatever replaces the sheet, and undoing that" {
+  set_time_limit(120s)
+  tab = open_with(square(700, 900))
+  tab.click("Draft")
+  tap_each(tab, triangle)
+  for step in ["reload", "Nest", "Clear", "link", "Earlier drawing 1, in Verdigris", "Seldom"] {
+    match step {
+      "reload" => tab.reload()
+      "link" => tab.visit(link)
+      else => tab.click(step)
+    }
+
+    wait(500ms)
+    expect passes_through(drafted(tab), triangle) and tab.is_checked("Draft")
+    expect count(tab, ".skin") == count(tab, ".serpent")
+  }
+
+  for _ in 0..5 { tab.click("Undo") }
+  expect passes_through(drafted(tab), triangle) and tab.is_disabled("Undo")
+  for label in ["Discard", "Undo"] { tab.click(label) }
+  tab.reload()
+  expect passes_through(drafted(tab), triangle)
+  tab.click("Hatch")
+  tab.reload()
+  expect drafted(tab).is_empty() and count(tab, ".serpent") == 2
+}
+
+test "a draft on a linked print is in no link or download, and leaves the saved drawing alone" {
+  set_time_limit(120s)
+  tab = open_with(square(100, 300))
+  saved = tab.stored(:local, "design")
+  tab.visit(link)
+  for label in ["Pause", "Download as SVG", "Draft"] { tab.click(label) }
+  tab.type("Symmetry", "3-fold")
+  tap_each(tab, triangle)
+  for label in ["Copy a link", "Download as SVG"] { tab.click(label) }
+  expect (tab.copied() else "").ends_with(link) and tab.address() == link
+  expect tab.downloads()[1] == tab.downloads()[0] and tab.stored(:local, "design") == saved
+  expect count(tab, ".earlier li") == 0
+  tab.click("Hatch")
+  expect count(tab, ".earlier li") == 1 and tab.address() == "/"
+}
+
+test "with two tabs, the draft that was changed last is kept" {
+  set_time_limit(120s)
+  (first, second) = (open_drafting(), open_drafting())
+  tap_each(first, square(100, 300))
+  first.click("Nest")
+  tap_each(second, triangle)
+  for label in ["Undo", "Redo", "Ember", "Clear"] { first.click(label) }
+  expect drafted(first).size == 4 and passes_through(drafted(open_tab("/")), triangle)
+  first.click("Take back")
+  second.reload()
+  expect passes_through(drafted(second), square(100, 300)[..3])
+}
+
+test "a draft that can't be saved stays on the sheet, and the page says so" {
+  tab = open_drafting()
+  tab.set_storage_full(true)
+  tap(tab, 200, 200)
+  expect drafted(tab).size == 1
+  expect tab.is_visible(
+    "This browser couldn’t save that. Hatch your draft and copy a link to keep it."
+  )
+}
+
+test "a draft that would pass a link's limits is refused, and stays" {
+  set_time_limit(120s)
+  tab = open_tab("/")
+  tab.store(:local, "draft", "6868p068p0p0".repeat(42))
+  tab.store(:local, "symmetry", "fold12")
+  tab.reload()
+  tab.click("Hatch")
+  expect tab.has_text(css("body"), "too large to keep") and drafted(tab).size == 126
+}

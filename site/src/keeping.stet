@@ -4,6 +4,7 @@ import router
 import storage
 import widgets/toasts
 import ./design { Design, fits_in_link, read_design, read_link }
+import ./draft { Draft, read_draft }
 import ./geometry { sheet_size }
 import ./settings
 import ./shelf { Cause, Shelf, read_shelf }
@@ -12,6 +13,7 @@ import ./symmetry { Symmetry }
 
 const storage_key = "design"
 const shelf_key = "earlier"
+const draft_key = "draft"
 const symmetry_key = "symmetry"
 
 // The last example that was saved, by which an untouched one is told from a person's drawing.
@@ -62,18 +64,24 @@ pub fn save_part(change: fn(edit Design)) {
   _ = save(storage_key, design.written())
 }
 
+pub fn saved_draft() -> Draft { read_draft(Storage.get(:local, draft_key) else "") }
+
+pub fn save_draft(draft: Draft) {
+  _ = save(draft_key, draft.written(), advice: "Hatch your draft and copy a link to keep it.")
+}
+
 pub fn saved_symmetry() -> Symmetry {
   Symmetry.from_name(Storage.get(:local, symmetry_key) else "") else :off
 }
 
 pub fn save_symmetry(symmetry: Symmetry) { _ = save(symmetry_key, symmetry.name) }
 
-pub fn save(name: Str, text: Str) -> Bool {
+pub fn save(name: Str, text: Str, advice: Str = "Copy a link to keep your drawing.") -> Bool {
   // A save never fails without the person being told.
   claim after Storage.set returned false { toasts.show called }
 
   if Storage.set(:local, name, text) { return true }
-  toasts.show("This browser couldn’t save that. Copy a link to keep your drawing.")
+  toasts.show("This browser couldn’t save that. {advice}")
   false
 }
 
