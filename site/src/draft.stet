@@ -1,6 +1,6 @@
 // A shape that's being put together, and hasn't hatched yet.
 import ./design { read_spots, write_spots }
-import ./session { Spot }
+import ./session { Coordinate, Spot }
 
 // A corner is a piece with just one spot.
 pub type Piece = List<Spot> where not it.is_empty()
@@ -20,6 +20,16 @@ pub fn Draft.line(self) -> List<Spot> { @pieces.flat_map(piece => piece) }
 
 pub fn Draft.corners(self) -> List<Spot> {
   @pieces.filter(piece => piece.size == 1).map(piece => piece[0])
+}
+
+pub const grid_step = 25
+
+pub fn snapped(spot: Spot) -> Spot { Spot { x: nearest_grid_line(spot.x), y: nearest_grid_line(spot.y) } }
+
+fn nearest_grid_line(at: Coordinate) -> Coordinate {
+  claim result % 25 == 0 and (result - at).abs() <= 12
+
+  (at + grid_step / 2) / grid_step * grid_step
 }
 
 pub type Revision = add(Piece) | take_back | discard

@@ -16,6 +16,10 @@ pub view DraftBar() {
         <input type="checkbox" role="switch" checked={drafting.is_on} disabled={not @is_empty} on.change={drafting.switch(checked)}/>
         "Draft"
       </label>
+      <label>
+        <input type="checkbox" checked={drafting.snaps} disabled={not drafting.is_on} on.change={drafting.set_snaps(checked)}/>
+        "Snap"
+      </label>
     </div>
     <div class="row">
       <button class="ghost" disabled={@is_empty} on.click={studio.revise_draft(:take_back); keep_focus()}>"Take back"</button>

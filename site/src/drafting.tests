@@ -174,3 +174,19 @@ test "a draft that would pass a link's limits is refused, and stays" {
   tab.click("Hatch")
   expect tab.has_text(css("body"), "too large to keep") and drafted(tab).size == 126
 }
+
+test "Snap puts new corners on its grid, and shows one there while it's in hand" {
+  set_time_limit(120s)
+  tab = open_drafting()
+  expect count(tab, ".snap-grid") == 0
+  tab.click("Snap")
+  expect count(tab, ".snap-grid") == 1
+  tap_each(tab, [(212, 190), (790, 213)])
+  trace_through(tab, [(488, 762)])
+  expect points_of(tab, ".in-hand .line") == polygon(triangle[1..])
+  tab.pointer_up()
+  expect drafted(tab) == polygon(triangle)
+  tab.reload()
+  for label in ["Nest", "Clear", "Discard", "Undo"] { tab.click(label) }
+  expect drafted(tab) == polygon(triangle)
+}

@@ -1,5 +1,5 @@
 // A stroke that's still being drawn. If it never goes anywhere, it's a tap.
-import ./draft { Piece }
+import ./draft { Piece, snapped }
 import ./geometry { Point, distance }
 import ./session { Change, Spot }
 import ./sheet { Sheet }
@@ -35,6 +35,7 @@ pub fn Gesture.meaning(self, sheet: Sheet, symmetry: Symmetry = :off) -> Change 
 }
 
 // What it adds to a draft, where a tap is a corner.
-pub fn Gesture.piece(self) -> Piece {
-  if @is_tap() { [@spots[0]] } else { @spots }
+pub fn Gesture.piece(self, snaps: Bool) -> Piece {
+  if not @is_tap() { return @spots }
+  [if snaps { snapped(@spots[0]) } else { @spots[0] }]
 }

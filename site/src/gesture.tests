@@ -23,3 +23,13 @@ test "a stroke that leaves the sheet runs along its margin" {
   gesture.extend(point(-600.0, 2100.0))
   expect gesture.spots == [Spot { x: 100, y: 100 }, Spot { x: 20, y: 980 }]
 }
+
+test "only a corner snaps, and one at the margin stays on the sheet" {
+  var gesture = Gesture(point(212.0, 213.0), 8.0)
+  gesture.extend(point(216.0, 213.0))
+  expect gesture.piece(false) == [Spot { x: 212, y: 213 }]
+  expect gesture.piece(true) == [Spot { x: 200, y: 225 }]
+  gesture.extend(point(303.0, 213.0))
+  expect gesture.piece(true) == gesture.spots
+  expect Gesture(point(0.0, 1000.0), 8.0).piece(true) == [Spot { x: 25, y: 975 }]
+}

@@ -78,7 +78,7 @@ pub fn put_pen_away() {
 fn finish() {
   if @gesture is some(gesture) {
     if drafting.is_on {
-      studio.revise_draft(:add(gesture.piece()))
+      studio.revise_draft(:add(gesture.piece(drafting.snaps)))
     } else {
       _ = studio.make(gesture.meaning(studio.session.sheet, symmetry: settings.symmetry))
     }

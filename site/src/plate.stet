@@ -39,7 +39,7 @@ pub view Plate() {
       on.pointerup={hand.release(event)}
       on.pointercancel={hand.interrupt(event)}
     >
-      <Guides symmetry={settings.symmetry}/>
+      <Guides symmetry={settings.symmetry} has_grid={drafting.is_on and drafting.snaps}/>
       if inspector.traced is some(skin) { <Tracing outline={closed_path(skin.outline)}/> }
       <g id="figures"><Figures sheet={studio.session.sheet} ink={settings.ink}/></g>
       <Sketch/>

@@ -1,5 +1,6 @@
 // What's shown on the sheet to draw by. None of it is in the print.
 import math { pi, tau }
+import ./draft { grid_step }
 import ./drafting
 import ./geometry { point, polar, sheet_middle, sheet_size }
 import ./hand
@@ -8,7 +9,8 @@ import ./session { Spot }
 import ./settings
 import ./symmetry { Stroke, Symmetry, rim_radius }
 
-pub view Guides(symmetry: Symmetry) {
+pub view Guides(symmetry: Symmetry, has_grid: Bool) {
+  if has_grid { <FaintLines class="snap-grid" opacity="0.45" path={grid()}/> }
   if symmetry == :mirror {
     <FaintLines
       class="axis"
@@ -18,6 +20,15 @@ pub view Guides(symmetry: Symmetry) {
     <FaintLines class="spokes" path={spokes(symmetry.copies)}/>
     <FaintLines class="rim" path={rim}/>
   }
+}
+
+fn grid() -> Text {
+  var path = ""
+  for at in grid_step..sheet_size.to_int_clamped() by grid_step {
+    path.add("M{at} 0V{sheet_size}M0 {at}H{sheet_size}")
+  }
+
+  path
 }
 
 // The first points straight up.
@@ -53,7 +64,7 @@ pub view Sketch() {
   } else if hand.gesture is not none or not @drafted.is_empty() {
     <WetStroke
       drafted={@drafted}
-      in_hand={hand.gesture?.piece() else []}
+      in_hand={hand.gesture?.piece(drafting.snaps) else []}
       symmetry={settings.symmetry}
     />
     <Corners corners={drafting.current.corners()} symmetry={settings.symmetry}/>
