@@ -1,8 +1,8 @@
 import test_tabs { BrowserTab, css, open_tab, wait }
-import ./helpers { closed_box, polygon }
+import ./helpers { closed_box, distance_to, polygon }
 import ./page_helpers {
-  count, draw, drafted, has_areas, open_drafting, open_with, passes_through, points_of, square,
-  surface, tap, tap_each, trace_through,
+  count, draw, drafted, drawing_of, first_skin, has_areas, open_drafting, open_with, passes_through,
+  points_of, square, surface, tap, tap_each, trace_through,
 }
 
 with test_tabs
@@ -189,4 +189,100 @@ test "Snap puts new corners on its grid, and shows one there while it's in hand"
   tab.reload()
   for label in ["Nest", "Clear", "Discard", "Undo"] { tab.click(label) }
   expect drafted(tab) == polygon(triangle)
+}
+
+test "the copies of a draft join by the nearer neighbor" {
+  set_time_limit(120s)
+  tab = open_drafting()
+  tab.type("Symmetry", "4-fold")
+  tap_each(tab, [(500, 100), (each(600, 400), 400)])
+  tab.click("Hatch")
+  expect has_areas(tab, [1600.0])
+  skin = first_skin(tab, 1)
+  tips = polygon([(500, 100), (900, 500), (500, 900), (100, 500)])
+  expect tips.all(tip => distance_to(skin, tip) < 8.0)
+}
+
+fn shade_of(tab: BrowserTab, serpent: Int) -> Text? {
+  tab.attribute(css(".impression:nth-of-type({serpent}) .band:first-child .skin"), "fill")
+}
+
+test "a mirrored draft hatches a diamond, or two eyes that are shaded alike, even from a link" {
+  set_time_limit(120s)
+  tab = open_drafting()
+  tab.type("Symmetry", "Mirror")
+  tap_each(tab, [(500, 200), (800, 500), (500, 800)])
+  tab.click("Hatch")
+  expect has_areas(tab, [1800.0])
+  tab.click("Clear")
+  tap_each(tab, closed_box(300, 400, 420, 500))
+  for label in ["Hatch", "Copy a link"] { tab.click(label) }
+  expect has_areas(tab, [120.0, 120.0]) and shade_of(tab, 1) == shade_of(tab, 2)
+  across = points_of(tab, "#shape-2 path").map(at => at.x)
+  expect across.min()?.is_near(580.0, 2.5) == true and across.max()?.is_near(700.0, 2.5) == true
+
+  (_, fragment) = (tab.copied() else "").cut('#')
+  other = open_tab("/#{fragment else ""}", browser: "friend")
+  expect drawing_of(other) == drawing_of(tab) and other.value("Symmetry") == "off"
+}
+
+test "where mirrored copies overlap, the overlap hatches with its shading reversed" {
+  set_time_limit(120s)
+  tab = open_drafting()
+  tab.type("Symmetry", "Mirror")
+  tap_each(tab, [(250, 500), (425, 325), (600, 500), (425, 675), (250, 500)])
+  tab.click("Hatch")
+  expect has_areas(tab, [1025.0, 200.0])
+  expect shade_of(tab, 1) == "rgb(18 63 77)" and shade_of(tab, 2) == "rgb(226 130 58)"
+}
+
+test "a draft with no room for all its copies stays, and hatches with fewer" {
+  set_time_limit(120s)
+  tab = open_drafting()
+  tab.type("Symmetry", "12-fold")
+  for top in [60, 160, 260] {
+    tap_each(tab, closed_box(470, top, 530, top + 60))
+    tab.click("Hatch")
+  }
+
+  tab.type("Symmetry", "6-fold")
+  tap_each(tab, closed_box(480, 380, 520, 420))
+  tab.click("Hatch")
+  expect tab.is_visible(
+    "That would make 6 serpents, and the sheet has room for only 4, so none hatched."
+  )
+  expect count(tab, ".serpent") == 36 and drafted(tab).size == 5
+  tab.type("Symmetry", "4-fold")
+  tab.click("Hatch")
+  expect count(tab, ".serpent") == 40 and drafted(tab).is_empty()
+}
+
+test "a corner beyond the rim is shown on it, and the draft keeps the corner itself" {
+  tab = open_drafting()
+  tab.type("Symmetry", "4-fold")
+  tap(tab, 980, 980)
+  expect passes_through(drafted(tab), [(839, 839)]) and count(tab, ".corners circle") == 4
+  tab.type("Symmetry", "Off")
+  expect passes_through(drafted(tab), [(980, 980)]) and count(tab, ".corners circle") == 1
+}
+
+test "on a phone, a finger drafts, and the buttons are in view with the sheet" {
+  set_time_limit(120s)
+  (width, height) = each((320, 640), (390, 660), (800, 390))
+  tab = open_tab("/")
+  tab.resize(width, height)
+  tab.store(:local, "draft", "6868")
+  tab.reload()
+  for x in [500.0, 800.0] {
+    tab.finger_down(surface(), x, 150.0)
+    tab.finger_up()
+  }
+
+  expect drafted(tab).size == 3 and not tab.overflows_horizontally(css("html"))
+  sheet = tab.bounding_box(surface())
+  for label in ["Take back", "Discard", "Hatch"] {
+    button = tab.bounding_box(label)
+    expect 0.0 <= button.y and button.y + button.height <= F64(height)
+    expect width > height or (sheet.y >= 0.0 and not button.overlaps(sheet))
+  }
 }
