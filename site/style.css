@@ -78,13 +78,16 @@ h2, legend, .symmetry span {
 .cursor { fill: #fff8; stroke: #1d1210; stroke-width: 3; }
 #surface:focus:not(:focus-visible) { outline: none; }
 
-.draft-bar button { padding-inline: 0.6rem; }
+.draft-bar { align-items: center; }
+.draft-bar .row { --gap: 0.2rem; }
+.draft-bar label { gap: 0.4rem; padding-block: 0.35rem; padding-inline-end: 0.6rem; }
+.draft-bar button { padding-inline: 0.55rem; }
 
 /* On a screen that's too short for both, the buttons stay in view while the sheet is. */
-.draft-bar.on { position: sticky; bottom: 0; border-radius: var(--radius); background: var(--night); }
+.draft-bar.on { position: sticky; bottom: 0; background: var(--night); }
 
 .toolbar, .draft-bar { display: flex; flex-wrap: wrap; justify-content: space-between; gap: 0.5rem; }
-.toolbar .row, .draft-bar .row { --gap: 0.25rem; }
+.toolbar .row { --gap: 0.25rem; }
 .pause { min-width: 5.75rem; }
 .pause, .keepsakes button:not(.primary) { background: var(--rule); }
 .pause:hover, .keepsakes button:not(.primary):hover { background: #ffffff30; }
@@ -98,7 +101,7 @@ h2, legend, .symmetry span {
 
 .controls { display: grid; gap: 1.25rem; align-content: start; }
 fieldset { display: block; min-width: 0; margin: 0; padding: 0; border: 0; }
-.symmetry { grid-template-columns: auto 1fr; align-items: center; gap: 0.75rem; }
+.symmetry { display: grid; grid-template-columns: auto 1fr; align-items: center; gap: 0.75rem; }
 .symmetry span { margin: 0; }
 .segmented { background: var(--panel); }
 .controls .segmented { display: flex; width: 100%; }

@@ -45,6 +45,20 @@ pub view Explanation(on.close) {
       "A stroke is cut wherever it crosses itself or a living serpent, and each loop hatches. Pins "
       "snag a body from either side. It takes at least two to hold one tight."
     </p>
+    <p>
+      "To build a shape in pieces, turn on "
+      <strong>"Draft"</strong>
+      ". Each drag adds a freehand piece and each tap a corner, or use Space and Enter. Straight "
+      "lines join them, and Snap puts new corners on a grid. Take back removes the last, and "
+      "Discard all of them. The serpents wait until you press Hatch, which makes it one stroke."
+    </p>
+    <p>
+      <strong>"Symmetry"</strong>
+      " mirrors what you draw, or repeats it round the middle, keeping inside the circle. End "
+      "within 4 cm of your start, and each copy is a loop of its own. Otherwise the copies join "
+      "into one outline, along the dotted lines. They hatch together or not at all, and are "
+      "shaded alike, except that a loop inside another is reversed."
+    </p>
     <shortcuts.Sheet commands={commands.all}/>
   </Dialog>
 }
