@@ -177,6 +177,7 @@ fieldset { display: block; min-width: 0; margin: 0; padding: 0; border: 0; }
 .keepsakes { display: grid; gap: 0.4rem; }
 .keepsakes h2 { margin-bottom: 0.1rem; }
 .keepsakes button { width: 100%; }
+.keepsakes label { justify-self: center; padding-block: 0.15rem 0.4rem; }
 
 /* Dialogs */
 

@@ -59,6 +59,11 @@ pub view Explanation(on.close) {
       "into one outline, along the dotted lines. They hatch together or not at all, and are "
       "shaded alike, except that a loop inside another is reversed."
     </p>
+    <p>
+      "For a print to hang, tick "
+      <strong>"Skins only"</strong>
+      ", and the download leaves out the bodies, coils and pins."
+    </p>
     <shortcuts.Sheet commands={commands.all}/>
   </Dialog>
 }

@@ -119,8 +119,9 @@ pub action copy_link() {
 }
 
 // The file is the page's own drawing, so the two can't differ.
-pub fn download() {
-  layers = ["#print", "#figures"].filter_map(id => document.query_selector(id))
+pub fn download(is_skins_only: Bool) {
+  ids: List<Text> = if is_skins_only { ["#print"] } else { ["#print", "#figures"] }
+  layers = ids.filter_map(id => document.query_selector(id))
   drawing = layers.map(layer => XMLSerializer().serialize_to_string(layer)).join("")
   file = "<svg xmlns=\"http://www.w3.org/2000/svg\" viewBox=\"0 0 {sheet_size} {sheet_size}\">{drawing}</svg>"
   Files.download(Files.from_bytes("serpent.svg", "image/svg+xml", file))

@@ -1,5 +1,6 @@
-import test_tabs { BrowserTab, css, open_blank_tab, open_tab, wait }
-import ./page_helpers { count, draw, open_with, points_of, square, tap }
+import test_tabs { BrowserTab, becomes_true, css, open_blank_tab, open_tab, wait }
+import ./helpers { closed_box }
+import ./page_helpers { count, draw, open_cleared, open_with, points_of, square, tap }
 
 with test_tabs
 
@@ -159,6 +160,27 @@ test "the download has every skin, serpent and pin, but not the tracing" {
   expect svg.split_text("class=\"skin\"").list().size - 1 == count(tab, ".skin")
   expect svg.contains(tab.attribute(css(".trunk"), "d") else "no trunk")
   expect svg.contains("class=\"pin\"") and not svg.contains("tracing")
+}
+
+test "with Skins only, the download has the same skins, and no body, coil or pin" {
+  set_time_limit(120s)
+  tab = open_cleared()
+  tab.type("Symmetry", "Mirror")
+  draw(tab, [(500, 200), (800, 500), (500, 800)])
+  tap(tab, 400, 500)
+  for label in ["Fast", "Play"] { tab.click(label) }
+  expect becomes_true(60s, () => count(tab, ".tiny") == 1)
+  tab.click("Pause")
+  draw(tab, closed_box(100, 100, 200, 200))
+  expect not tab.is_checked("Skins only")
+  for label in ["Download as SVG", "Skins only", "Download as SVG"] { tab.click(label) }
+
+  [whole, bare] = tab.downloads().map(file => file.text()) else panic("there should be two")
+  expect whole.starts_with(bare.strip_suffix("</svg>") else panic("it should be a whole file"))
+  expect bare.split_text("class=\"skin\"").list().size - 1 == count(tab, ".skin")
+  for part in ["class=\"trunk\"", "class=\"serpent tiny\"", "class=\"pin\""] {
+    expect whole.contains(part) and not bare.contains(part)
+  }
 }
 
 test "the page says so when a drawing can't be saved" {

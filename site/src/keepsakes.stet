@@ -6,12 +6,14 @@ import ./studio
 
 pub view Keepsakes() {
   var is_looking = false
+  var is_skins_only = false
 
   <section class="keepsakes">
     <h2>"Keep it"</h2>
-    <button class="primary" disabled={studio.is_blank} on.click={keeping.download()}>
+    <button class="primary" disabled={studio.is_blank} on.click={keeping.download(@is_skins_only)}>
       <Icon name={icons.download}/>"Download as SVG"
     </button>
+    <label><input type="checkbox" checked={edit @is_skins_only}/>"Skins only"</label>
     <button disabled={studio.is_blank} on.click={keeping.copy_link()}>
       <Icon name={icons.link}/>"Copy a link"
     </button>
