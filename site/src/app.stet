@@ -4,6 +4,7 @@ import ./commands
 import ./controls { Controls }
 import ./dialogs { Explanation }
 import ./draft_bar { DraftBar }
+import ./drafting
 import ./earlier { EarlierDrawings }
 import ./keeping
 import ./keepsakes { Keepsakes }
@@ -14,6 +15,14 @@ import ./toolbar { Toolbar }
 
 // Every save goes through the function that reports a failure.
 claim never uses Storage.set except [keeping.save]
+
+// A draft changes only by a revision, Hatch, Undo or Redo.
+claim never uses drafting.replace_with except [
+  studio.revise_draft,
+  studio.hatch_draft,
+  studio.step_back,
+  studio.step_forward,
+]
 
 view Page() {
   var is_explaining = false

@@ -24,6 +24,7 @@ const longest_link = 1_000_000
 
 pub fn fits_in_link(cues: [Cue]) -> Bool {
   claim if result { cues.count(is_stroke) <= 100 and cues.size <= 5100 }
+  claim if result { cues.sum(points_in) <= 100_000 }
 
   strokes = cues.count(is_stroke)
   if strokes > most_strokes or cues.size - strokes > most_taps { return false }
@@ -36,6 +37,10 @@ pub fn fits_in_link(cues: [Cue]) -> Bool {
   }
 
   line <= longest_line
+}
+
+spec fn points_in(cue: Cue) -> Int {
+  if cue.change is :draw(stroke) { stroke.line.size * stroke.symmetry.copies } else { 0 }
 }
 
 fn is_stroke(cue: Cue) -> Bool { cue.change is :draw(_) }

@@ -24,7 +24,9 @@ pub fn Draft.corners(self) -> List<Spot> {
 
 pub const grid_step = 25
 
-pub fn snapped(spot: Spot) -> Spot { Spot { x: nearest_grid_line(spot.x), y: nearest_grid_line(spot.y) } }
+pub fn snapped(spot: Spot) -> Spot {
+  Spot { x: nearest_grid_line(spot.x), y: nearest_grid_line(spot.y) }
+}
 
 fn nearest_grid_line(at: Coordinate) -> Coordinate {
   claim result % 25 == 0 and (result - at).abs() <= 12

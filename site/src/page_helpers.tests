@@ -49,7 +49,9 @@ pub fn drawing_of(tab: BrowserTab) -> List<Text> {
     bands = ".impression:nth-of-type({serpent}) .band"
     for number in 1..=count(tab, bands) {
       skin = css("{bands}:nth-child({number}) .skin")
-      for name in ["d", "fill"] { skins.push(tab.attribute(skin, name) else panic("no {name}")) }
+      for name in ["d", "fill"] {
+        skins.push(tab.attribute(skin, name) else panic("no {name}"))
+      }
     }
   }
 
@@ -71,8 +73,9 @@ pub fn first_skin(tab: BrowserTab, serpent: Int) -> List<Point> {
 
 // Whether the first skins have these areas, in cm², to within 2%.
 pub fn has_areas(tab: BrowserTab, expected: [F64]) -> Bool {
-  count(tab, ".serpent") == expected.size
-    and every i, size in expected { (area(first_skin(tab, i + 1)) / 100.0).is_near(size, size * 0.02) }
+  count(tab, ".serpent") == expected.size and every i, size in expected {
+    (area(first_skin(tab, i + 1)) / 100.0).is_near(size, size * 0.02)
+  }
 }
 
 // A cleared, paused sheet with Draft on.

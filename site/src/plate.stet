@@ -14,7 +14,8 @@ import ./studio
 
 pub view Plate() {
   live impressions = impressions_of(studio.session.sheet.serpents)
-  live is_drawing = not drafting.current.is_empty() or (hand.gesture is some(gesture) and not gesture.is_tap())
+  live is_drawing =
+    not drafting.current.is_empty() or (hand.gesture is some(gesture) and not gesture.is_tap())
 
   <div
     class="plate"

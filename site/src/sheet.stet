@@ -51,7 +51,9 @@ pub fn Sheet.draw(edit self, stroke: [Point], spacing: Spacing) {
   claim every i in old @serpents.size..@serpents.size { @serpents[i].is_reversed == (i % 2 == 1) }
 
   for outline in @loops_of([stroke]) {
-    if @room() > 0 { @serpents.push(Serpent.hatch(outline, spacing, @is_next_reversed())) }
+    if @room() > 0 {
+      @serpents.push(Serpent.hatch(outline, spacing, @is_next_reversed()))
+    }
   }
 }
 

@@ -10,7 +10,9 @@ import ./settings
 import ./symmetry { Stroke, Symmetry, rim_radius }
 
 pub view Guides(symmetry: Symmetry, has_grid: Bool) {
-  if has_grid { <FaintLines class="snap-grid" opacity="0.45" path={grid()}/> }
+  if has_grid {
+    <FaintLines class="snap-grid" opacity="0.45" path={grid()}/>
+  }
   if symmetry == :mirror {
     <FaintLines
       class="axis"

@@ -87,9 +87,13 @@ fn fresh(example: Example, spacing: Spacing) -> Session {
   Session(example.cues(Random.below(1_000_000)), spacing)
 }
 
-// The serpents wait for a hand that's on the sheet, so that it can aim between them, and for a draft.
+// The serpents wait for a hand that's on the sheet, so that it can aim between them, and for a
+// draft.
 task tighten {
-  run while @session.is_running() and not @is_paused and hand.gesture is none and drafting.current.is_empty()
+  run while @session.is_running()
+    and not @is_paused
+    and hand.gesture is none
+    and drafting.current.is_empty()
 
   var last_frame = await Window.next_frame()
   var ticks_due = 0.0
@@ -155,6 +159,12 @@ fn start_again_with(take session: Session, is_example: Bool = false) {
 
 // Returns false if the change was refused, or hatched nothing.
 pub fn make(change: Change) -> Bool {
+  // It returns true only if it went ahead, which it doesn't with a stroke that hatched nothing.
+  claim if result { move_on_to called }
+  claim before move_on_to(_) {
+    change is not :draw(_) or any Session.make returned hatched { hatched != 0 }
+  }
+
   is_stroke = change is :draw(_)
   var next = if is_stroke and @is_opening {
     Scene { session: Session([], @session.spacing) }
@@ -180,6 +190,10 @@ pub fn make(change: Change) -> Bool {
 }
 
 pub fn revise_draft(take revision: Revision) {
+  // It changes nothing on the sheet, and saves nothing but the draft.
+  tested claim identical(@scene.session, old @scene.session)
+  claim never uses keeping.save except [keeping.save_draft]
+
   var next = copy drafting.current
   next.revise(revision)
   @history.record(with_draft(scene_as_shown()))
@@ -189,6 +203,8 @@ pub fn revise_draft(take revision: Revision) {
 
 // The step that `make` records has the draft in it, so one Undo brings that back too.
 pub fn hatch_draft() {
+  claim before drafting.replace_with(_) { make returned true }
+
   stroke = Stroke { line: drafting.current.line(), symmetry: settings.symmetry }
   if make(:draw(stroke)) { drafting.replace_with(Draft()) }
 }
@@ -250,6 +266,8 @@ pub fn step_forward() {
 
 // `step` is the one that's being undone or redone.
 fn go_to(snapshot: Snapshot, step: Step, is_undone: Bool = false) {
+  tested claim if step == :revision { identical(@scene.session, old @scene.session) }
+
   drafting.replace_with(snapshot.draft)
 
   // The serpents may have moved on since, and a draft mustn't wind them back.

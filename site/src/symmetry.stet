@@ -38,6 +38,11 @@ fn Symmetry.offset(self, spot: Spot) -> Point {
 // Copies are numbered clockwise from 0, which is the line itself. Each is worked out from the line,
 // and not from the copy before, so it's rounded only once.
 pub fn Symmetry.copy_of(self, line: [Spot], number: Int) -> List<Spot> {
+  claim result.size == line.size
+  claim if self == :mirror and number == 1 {
+    every i, spot in line { result[i].x - 500 == 500 - spot.x and result[i].y == spot.y }
+  }
+
   if @has_turns() {
     turn = polar(1.0, tau * F64(number) / F64(@copies))
     return line.map(spot => Spot.nearest(sheet_middle + @offset(spot).rotate(turn)))
