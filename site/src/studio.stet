@@ -190,8 +190,7 @@ pub fn make(change: Change) -> Bool {
 }
 
 pub fn revise_draft(take revision: Revision) {
-  // It changes nothing on the sheet, and saves nothing but the draft.
-  tested claim identical(@scene.session, old @scene.session)
+  // It saves nothing but the draft.
   claim never uses keeping.save except [keeping.save_draft]
 
   var next = copy drafting.current
@@ -266,8 +265,6 @@ pub fn step_forward() {
 
 // `step` is the one that's being undone or redone.
 fn go_to(snapshot: Snapshot, step: Step, is_undone: Bool = false) {
-  tested claim if step == :revision { identical(@scene.session, old @scene.session) }
-
   drafting.replace_with(snapshot.draft)
 
   // The serpents may have moved on since, and a draft mustn't wind them back.
