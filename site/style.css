@@ -70,7 +70,7 @@ h2, legend, .symmetry span {
 
 .plate { position: relative; box-shadow: 0 1rem 3rem #0009; user-select: none; }
 .plate svg { display: block; width: 100%; }
-.print-layer { will-change: transform; }
+.print-layer, .draft { will-change: transform; }
 #surface { position: absolute; inset: 0; cursor: crosshair; touch-action: none; }
 .print-layer, #figures { transition: opacity 0.25s; }
 .making-way :is(.print-layer, #figures) { opacity: 0.08; }
@@ -101,7 +101,6 @@ h2, legend, .symmetry span {
 
 .controls { display: grid; gap: 1.25rem; align-content: start; }
 fieldset { display: block; min-width: 0; margin: 0; padding: 0; border: 0; }
-.symmetry { display: grid; grid-template-columns: auto 1fr; align-items: center; gap: 0.75rem; }
 .symmetry span { margin: 0; }
 .segmented { background: var(--panel); }
 .controls .segmented { display: flex; width: 100%; }
