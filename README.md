@@ -53,6 +53,18 @@ Ticks aren't even in the flow's own time. A tick is 3 steps of the flow, but a s
 - Proved: no tick, stroke, pin or advance moves a stopped serpent or makes it shed. A held one stays held until a pin is pulled, and that wakes every one.
 - Only tested: finding what it touches and which pins it goes round, that a held body is taut, and that every sheet comes to rest. One that goes round fewer than two pins ends up tiny.
 
+**A symmetric stroke hatches whole, and its copies are shaded alike.**
+
+- Proved: a sheet hatches all of the loops that a symmetric stroke is split into if there's room for them all, and otherwise none. Each is shaded as a serpent in the first one's place would be, reversed once for each of those loops that it's found to be inside. A plain stroke's serpents take turns, and no serpent's direction of shading ever changes.
+- Proved: a mirror image is exact, and a link that opens has at most 100,000 points, counting every copy.
+- Only tested: finding which loops are inside which, that a turned copy is within a millimeter of its place, how copies close or join, that what's shown is what hatches, and the limit on a link's line.
+
+**A draft loses nothing by itself.**
+
+- Proved: adding a piece puts it at the end and keeps the rest, Take back removes just the last, and Discard all. A snapped corner is on the nearest point of the grid.
+- Proved: only those three, Hatch, Undo and Redo change the page's draft, and Hatch empties it only after its stroke has hatched a serpent. Adding, taking back and discarding save nothing but the draft.
+- Only tested: that a draft leaves the serpents and pins alone, what Undo and Redo bring back, and that the draft outlasts a reload and is in no link or download.
+
 **A drawing is recorded and saved.**
 
 - Proved: a session records each pin, pull and stroke that hatches, with its tick, and never drops one. No stroke or tick moves a pin, and a pull takes out only its own.
@@ -71,7 +83,7 @@ These are only tested:
 
 ## What the brief left open
 
-- A stroke is closed by a straight line. It's also cut where it crosses a living serpent or comes within about 1.5 cm of one, so that bodies never cross.
+- A plain stroke is closed by a straight line. It's also cut where it crosses a living serpent or comes within about 1.5 cm of one, so that bodies never cross.
 - Loops under 12 cm long or 6 cm² are dropped as slips of the hand. A stroke that circles one place more than eight times gives only eight loops there, or three if it retraces the very same line, and the page says that turns were left out. If a stroke hatches nothing, but would have on an empty sheet, the page says that it was too close to a serpent.
 - Pins snag from either side, and one that's put right on a body's line may end up on either. One pin can't hold a serpent, which ends up tiny round it. A thin tip slips out from between pins that it isn't hooked round. If it's wedged for 10 ticks all the same, and goes round fewer than two pins, it brushes right past them. A serpent that's wrapped round a held one is held too, and pulling any pin lets them all try again.
 - A snagged serpent pulls harder, so that it's taut in seconds and not minutes. It doesn't swell to make room for a pin that's put close to it.
@@ -103,6 +115,7 @@ These are only tested:
 - Any other line joins its copies in one outline. With Mirror, end joins end and start joins start. With turns, each end joins the start of the nearer neighboring copy, clockwise on a tie.
 - If there isn't room for all of a symmetric stroke's serpents, none hatches. For a link's limits it's one stroke, and every copy's points and line count, joins included.
 - Every other serpent on a sheet has its shading reversed. But a symmetric stroke's serpents are all shaded as its first is, reversed once for each of that stroke's loops that they hatch inside.
+- Copies that lie on one another count as retracings, so a shape that's already symmetric gives up to three nested loops.
 - A symmetric drawing gives the very same print from a replay, a reload, a link or the earlier drawings. Older links and saved drawings keep their prints.
 
 ## The code
@@ -111,11 +124,12 @@ It's all in site/src.
 
 | Part | Files |
 |-|-|
+| Making a stroke | draft, symmetry |
 | Splitting a stroke | untangle, region, loops, smoothing |
 | The flow | body, pens, edge_index, geometry |
 | Serpents and their record | skins, serpent, sheet, session, promises, design, shelf |
 | Working out what to show | impressions, patterns, inks, anatomy, paths, pace, gesture, notices, examples, labyrinth |
-| The page's state | studio, hand, settings, inspector, keeping, commands |
-| Views | app, plate, print, figures, toolbar, controls, ledger, keepsakes, earlier, dialogs |
+| The page's state | studio, hand, drafting, settings, inspector, keeping, commands |
+| Views | app, plate, print, figures, sketch, draft_bar, toolbar, controls, ledger, keepsakes, earlier, dialogs |
 
 It uses Stet's look, icons, dialog, toasts, tooltips, shortcuts, extra/undo and extra/zoomable. Zoomable is only in "Look closer", since on the sheet a drag has to draw. extra/data_table is left out, since the serpents are a short list to pick from, with nothing to sort or filter.
