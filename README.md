@@ -18,7 +18,7 @@ It's a web page of HTML and SVG, written in Stet. Stet's pages are experimental,
 
 ## The rules, and how they're checked
 
-The proofs are about a sheet and the session that records it. Undo, Replay, Clear, an example, a link and a new spacing swap the whole session for another, and are only tested. "Length" is what `perimeter` gives, and that's only tested too.
+Most of the proofs are about a sheet and the session that records it. Undo, Replay, Clear, an example, a link and a new spacing swap the whole session for another, and are only tested. "Length" is what `perimeter` gives, and that's only tested too.
 
 **A stroke that crosses itself is split into simple loops before it moves.** The loops are traced on a 2.5 mm grid, and then smoothed.
 
@@ -62,7 +62,7 @@ Ticks aren't even in the flow's own time. A tick is 3 steps of the flow, but a s
 **A draft loses nothing by itself.**
 
 - Proved: adding a piece puts it at the end and keeps the rest, Take back removes just the last, and Discard all. A snapped corner is on the nearest point of the grid.
-- Proved: only those three, Hatch, Undo and Redo change the page's draft, and Hatch empties it only after its stroke has hatched a serpent. Adding, taking back and discarding save nothing but the draft.
+- Proved: nothing but those three, Hatch, Undo and Redo calls the one function that changes the page's draft. Hatch calls it only after its stroke has hatched a serpent. Adding, taking back and discarding save nothing but the draft.
 - Only tested: that a draft leaves the serpents and pins alone, what Undo and Redo bring back, and that the draft outlasts a reload and is in no link or download.
 
 **A drawing is recorded and saved.**

@@ -25,14 +25,13 @@ pub fn Draft.corners(self) -> List<Spot> {
 pub const grid_step = 25
 
 pub fn snapped(spot: Spot) -> Spot {
+  claim result.x % 25 == 0 and (result.x - spot.x).abs() <= 12
+  claim result.y % 25 == 0 and (result.y - spot.y).abs() <= 12
+
   Spot { x: nearest_grid_line(spot.x), y: nearest_grid_line(spot.y) }
 }
 
-fn nearest_grid_line(at: Coordinate) -> Coordinate {
-  claim result % 25 == 0 and (result - at).abs() <= 12
-
-  (at + grid_step / 2) / grid_step * grid_step
-}
+fn nearest_grid_line(at: Coordinate) -> Coordinate { (at + grid_step / 2) / grid_step * grid_step }
 
 pub type Revision = add(Piece) | take_back | discard
 
