@@ -86,6 +86,9 @@ pub fn Session.advance(edit self) {
 }
 
 fn Session.play_due_cues(edit self) {
+  claim keeps_held(old @sheet.serpents, @sheet.serpents)
+    or any i in old @played..@played { @cues[i].change is :pull_pin(_) }
+
   while @played < @cues.size and @cues[@played].tick <= @tick {
     @perform(copy @cues[@played].change)
     @played += 1
@@ -93,6 +96,8 @@ fn Session.play_due_cues(edit self) {
 }
 
 fn Session.perform(edit self, change: Change) {
+  claim change is :pull_pin(_) or keeps_held(old @sheet.serpents, @sheet.serpents)
+
   match change {
     :draw(stroke) if stroke.symmetry == :off =>
       @sheet.draw(stroke.line.map(spot => spot.point()), @spacing)
