@@ -1,11 +1,14 @@
 // Every copy of a symmetric stroke fares alike.
+import math { tau }
+import random
 import test_tabs { css, open_tab }
 import ./design { read_design }
-import ./geometry { area }
-import ./helpers { spots }
+import ./geometry { Point, area, point, polar, sheet_middle }
+import ./helpers { are_simple_and_apart, box, closed_box, distance_to, spots }
 import ./page_helpers { drawing_of, has_areas, open_drafting, tap_each }
-import ./session { Session }
+import ./session { Session, Spot }
 import ./sheet { Sheet }
+import ./sheet_helpers { living_bodies }
 import ./symmetry { Stroke, Symmetry }
 
 fn hatched(stroke: Stroke) -> Sheet {
@@ -86,4 +89,106 @@ test "twelve petals that overlap hatch their outline, and twelve overlaps that a
   sheet = tapped(:fold12, petal(100))
   expect are_about(areas_of(sheet), [3953.0] + List.filled(12, 96.0))
   expect sheet.serpents.map(it => it.is_reversed) == [false] + List.filled(12, true)
+}
+
+fn next_copy(symmetry: Symmetry, at: Point) -> Point {
+  if symmetry == :mirror { return point(1000.0 - at.x, at.y) }
+  sheet_middle + (at - sheet_middle).rotate(polar(1.0, tau / F64(symmetry.copies)))
+}
+
+// Whether the first lies along the second, going by 50 of its points. Tips may differ a little.
+fn lies_along(a: [Point], b: [Point]) -> Bool {
+  every k in 0..50 { distance_to(b, a[k * a.size / 50]) < 10.0 }
+}
+
+fn are_alike(a: [Point], b: [Point]) -> Bool {
+  area(a).is_near(area(b), max(0.05 * area(b), 100.0)) and lies_along(a, b) and lies_along(b, a)
+}
+
+// Turning or mirroring what the stroke hatches has to give the same serpents, one for one.
+fn expect_even(stroke: Stroke) {
+  bodies = living_bodies(hatched(stroke))
+  expect are_simple_and_apart(bodies)
+  var unmatched = copy bodies
+  for body in bodies {
+    moved = body.map(at => next_copy(stroke.symmetry, at))
+    twin = unmatched.find_where(other => are_alike(moved, other))
+    expect twin is not none
+    if twin is some(index) { _ = unmatched.remove(index) }
+  }
+}
+
+// The seeds go through the twelve symmetries in turn.
+fn symmetry_for(seed: Int) -> Symmetry { Symmetry.all[1 + seed % 12] }
+
+test "a snapped draft of a few corners hatches evenly" {
+  set_time_limit(120s)
+  seed = each(0..144)
+  var rng = random.new(seed)
+  var corners =
+    List.filled_by(3 + rng.below(3), _ => (25 + 25 * rng.below(39), 25 + 25 * rng.below(39)))
+  if rng.below(3) == 0 { corners[0] = (500, 500) }
+  if rng.below(2) == 0 { corners.push(corners[0]) }
+  expect_even(Stroke { line: spots(corners), symmetry: symmetry_for(seed) })
+}
+
+test "so does a freehand stroke" {
+  set_time_limit(120s)
+  seed = each(0..48)
+  var rng = random.new(seed), line = List<Spot>()
+  var at = sheet_middle + polar(350.0 * rng.float(), tau * rng.float())
+  var heading = tau * rng.float(), bend = 0.0
+  for _ in 0..150 {
+    line.push(Spot.nearest(at))
+    bend = 0.9 * bend + 0.2 * (rng.float() - 0.5)
+    heading += bend
+    at += polar(5.0, heading)
+  }
+
+  expect_even(Stroke { line, symmetry: symmetry_for(seed) })
+}
+
+test "so does any stroke at all" (line: List<Spot>, symmetry: Symmetry) {
+  set_time_limit(120s)
+  if symmetry != :off { expect_even(Stroke { line, symmetry }) }
+}
+
+test "a loop that's near the least area or length hatches in every copy or in none" {
+  set_time_limit(120s)
+  symmetry = symmetry_for(each(0..12))
+  height = each(12, 25)
+  counts = List.filled_by(6, i => {
+    width = if height == 12 { 46 + 2 * i } else { 32 + 2 * i }
+    tapped(symmetry, closed_box(531, 113, 531 + width, 113 + height)).serpents.size
+  })
+
+  expect counts.all(count => count == 0 or count == symmetry.copies)
+  expect counts[0] == 0 and counts[5] == symmetry.copies
+}
+
+test "petals that meet only at the middle hatch apart, with 20° between them" {
+  set_time_limit(120s)
+  seed = each(0..72)
+  var rng = random.new(seed)
+  symmetry = symmetry_for(seed)
+  width = tau / F64(symmetry.copies) - 20.5.to_radians()
+  start = if symmetry == :mirror { (-79.75).to_radians() } else { tau * rng.float() }
+  edge = List.filled_by(
+    3,
+    i => sheet_middle + polar(250.0 + 200.0 * rng.float(), start + width * F64(i) / 2.0),
+  )
+  line = ([sheet_middle] + edge + [sheet_middle]).map(Spot.nearest)
+  size = area(line.map(spot => spot.point())) / 100.0
+  expect are_about(areas_of(hatched(Stroke { line, symmetry })), List.filled(symmetry.copies, size))
+}
+
+test "a living serpent cuts only the copy that comes near it" {
+  symmetry = each(Symmetry.fold3, Symmetry.fold6, Symmetry.fold7)
+  stroke = Stroke { line: spots(petal(75)), symmetry }
+  var session = Session([], :steadily)
+  _ = session.make(:draw(Stroke { line: box(380, 200, 620, 240).map(Spot.nearest) }))
+  expect session.make(:draw(stroke)) == symmetry.copies + 2
+  bodies = living_bodies(session.sheet)
+  expect are_simple_and_apart(bodies)
+  expect living_bodies(hatched(stroke)).count(whole => bodies.has(whole)) == symmetry.copies - 1
 }
