@@ -83,11 +83,21 @@ pub spec fn is_clear_of(a: Point, b: Point, c: Point, d: Point) -> Bool {
     or (a.y < c.y and a.y < d.y and b.y < c.y and b.y < d.y)
 }
 
+// Whether the second edge is wholly to one side of the line through the first, by far more than any
+// rounding error.
+pub spec fn is_beside(a: Point, b: Point, c: Point, d: Point) -> Bool {
+  ((b - a).cross(c - a) > 1e-6 and (b - a).cross(d - a) > 1e-6)
+    or ((b - a).cross(c - a) < -1e-6 and (b - a).cross(d - a) < -1e-6)
+}
+
+// Whether a straight line can be drawn between two edges.
 pub spec fn edges_are_apart(outline: [Point], i: Int, j: Int) -> Bool {
   spec after_j = if j + 1 == outline.size { 0 } else { j + 1 }
   after_j == i
     or is_clear_of(outline[i], outline[i + 1], outline[j], outline[after_j])
     or is_clear_of(outline[j], outline[after_j], outline[i], outline[i + 1])
+    or is_beside(outline[i], outline[i + 1], outline[j], outline[after_j])
+    or is_beside(outline[j], outline[after_j], outline[i], outline[i + 1])
 }
 
 // No edge crosses or touches another, apart from the two that it's joined to.
