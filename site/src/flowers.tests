@@ -3,8 +3,8 @@ import math { tau }
 import random
 import test_tabs { css, open_tab }
 import ./design { read_design }
-import ./geometry { Point, area, point, polar, sheet_middle }
-import ./helpers { are_simple_and_apart, box, closed_box, distance_to, spots }
+import ./geometry { Point, area, polar, sheet_middle }
+import ./helpers { are_simple_and_apart, box, closed_box, distance_to, next_copy, spots }
 import ./page_helpers { drawing_of, has_areas, open_drafting, tap_each }
 import ./session { Session, Spot }
 import ./sheet { Sheet }
@@ -89,11 +89,6 @@ test "twelve petals that overlap hatch their outline, and twelve overlaps that a
   sheet = tapped(:fold12, petal(100))
   expect are_about(areas_of(sheet), [3953.0] + List.filled(12, 96.0))
   expect sheet.serpents.map(it => it.is_reversed) == [false] + List.filled(12, true)
-}
-
-fn next_copy(symmetry: Symmetry, at: Point) -> Point {
-  if symmetry == :mirror { return point(1000.0 - at.x, at.y) }
-  sheet_middle + (at - sheet_middle).rotate(polar(1.0, tau / F64(symmetry.copies)))
 }
 
 // Whether the first lies along the second, going by 50 of its points. Tips may differ a little.

@@ -1,7 +1,8 @@
 // Shapes to test with, and slow, plain answers to questions about them.
 import math { tau }
-import ./geometry { Point, distance, nearest_on_edge, point }
+import ./geometry { Point, distance, nearest_on_edge, point, polar, sheet_middle }
 import ./session { Spot }
+import ./symmetry { Symmetry }
 
 pub fn polygon(corners: [(Int, Int)]) -> List<Point> {
   corners.map(((x, y)) => point(F64(x), F64(y)))
@@ -45,6 +46,22 @@ pub fn distance_to(outline: [Point], at: Point) -> F64 {
   }
 
   least
+}
+
+// How many times a line goes clockwise round a point, found by adding up the angles that it sweeps.
+pub fn turns_round(line: [Point], at: Point) -> Int {
+  var swept = 0.0
+  for i, from in line {
+    (a, b) = (from - at, line[(i + 1) % line.size] - at)
+    swept += a.cross(b).atan2(a.dot(b))
+  }
+
+  (swept / tau).round().to_int_clamped()
+}
+
+pub fn next_copy(symmetry: Symmetry, at: Point) -> Point {
+  if symmetry == :mirror { return point(1000.0 - at.x, at.y) }
+  sheet_middle + (at - sheet_middle).rotate(polar(1.0, tau / F64(symmetry.copies)))
 }
 
 data Edge { outline: Int, index: Int, from: Point, to: Point }

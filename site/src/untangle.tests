@@ -1,7 +1,6 @@
-import math { tau }
 import random
 import ./geometry { point }
-import ./helpers { are_simple_and_apart, box, circle, distance_to, encloses, polygon }
+import ./helpers { are_simple_and_apart, box, circle, distance_to, encloses, polygon, turns_round }
 import ./session { Spot }
 
 // Whether the outlines have these areas, to within 3%.
@@ -145,17 +144,6 @@ test "so does a furious scribble" {
   expect outlines.size >= 5 and are_simple_and_apart(outlines)
 }
 
-// How many times the stroke goes round a point, found by adding up the angles that it sweeps.
-fn turns_round(stroke: [Point], at: Point) -> Int {
-  var swept = 0.0
-  for i, from in stroke {
-    (a, b) = (from - at, stroke[(i + 1) % stroke.size] - at)
-    swept += a.cross(b).atan2(a.dot(b))
-  }
-
-  (swept / tau).abs().round().to_int_clamped()
-}
-
 test "a scribble's loops keep to its line, and go round each open place as often as it does" {
   seed = each(0..20)
   var rng = random.new(seed)
@@ -168,7 +156,7 @@ test "a scribble's loops keep to its line, and go round each open place as often
     if distance_to(stroke, at) < 30.0 { continue }
 
     // A place in a hole has that hole's loop round it, and also the loop that the hole is in.
-    spare = outlines.count(outline => encloses(outline, at)) - turns_round(stroke, at)
+    spare = outlines.count(outline => encloses(outline, at)) - turns_round(stroke, at).abs()
     expect spare >= 0 and spare % 2 == 0
   }
 }

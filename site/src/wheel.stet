@@ -1,0 +1,147 @@
+// A grid that has a stroke's own symmetry, so that every copy meets it in the same way.
+//
+// Its cells are points on rings round the middle of the sheet. A ring has as many as the one inside
+// it, or twice as many, so they also lie along spokes. The first spoke points straight up.
+import math { pi, tau }
+import ./geometry { Point, distance, nearest_on_edge, next_index, polar, sheet_middle }
+import ./region { cell_size }
+import ./symmetry { Symmetry }
+
+// With this many spokes, one runs all the way in through any gap of over 15°. There's no cell at
+// the very middle, so petals that have such gaps between them are never joined.
+const fewest_spokes = 24
+const first_radius = 1.5 * cell_size
+
+// No two neighboring cells are farther apart than this.
+pub const widest_step = 3.0
+
+// A point that's this near a spoke counts as being on its anticlockwise side.
+const rounding_slack = 1e-9
+
+// Cells are numbered clockwise round each ring, and then outward.
+data Ring { radius: F64, first: Int, count: Int }
+
+fn Ring.cell(self, step: Int) -> Int { @first + step.floor_mod(@count) }
+
+// `spokes` has the direction of each cell in the last ring.
+pub type Wheel { symmetry: Symmetry, rings: List<Ring>, spokes: List<Point> }
+
+// Its last ring is clear of the stroke.
+pub fn Wheel.new(symmetry: Symmetry, stroke: [List<Point>]) -> Wheel {
+  var reach = 0.0
+  for line in stroke {
+    for at in line { reach = max(reach, distance(at, sheet_middle)) }
+  }
+
+  count = fewest_spokes.ceil_div(symmetry.copies) * symmetry.copies
+  var ring = Ring { radius: first_radius, first: 0, count }, rings: List<Ring> = [ring]
+  while ring.radius < reach + cell_size {
+    ring.radius += cell_size
+    ring.first += ring.count
+    if tau * ring.radius > widest_step * F64(ring.count) { ring.count *= 2 }
+    rings.push(ring)
+  }
+
+  spokes = List.filled_by(ring.count, k => polar(1.0, tau * F64(k) / F64(ring.count) - pi / 2.0))
+  Wheel { symmetry, rings, spokes }
+}
+
+pub fn Wheel.cell_count(self) -> Int { @rings[@rings.size - 1].first + @spokes.size }
+
+pub fn Wheel.position(self, cell: Int) -> Point {
+  ring = @rings[@rings.partition_point(it => it.first <= cell) - 1]
+  @position_on(ring, cell - ring.first)
+}
+
+fn Wheel.position_on(self, ring: Ring, step: Int) -> Point {
+  sheet_middle + @spokes[step.floor_mod(ring.count) * (@spokes.size / ring.count)] * ring.radius
+}
+
+fn Wheel.rings_within(self, radius: F64) -> Int {
+  ((radius - first_radius) / cell_size).ceil().to_int_clamped(0, @rings.size)
+}
+
+// Of the steps round a ring that are copies of this one, the first.
+fn Wheel.original(self, step: Int, count: Int) -> Int {
+  if @symmetry == :mirror { min(step, count - step) } else { step % (count / @symmetry.copies) }
+}
+
+// Gives each cell the value of its original. The stroke's own copies are rounded, and a cell may be
+// right on its line, so measuring each cell for itself wouldn't give the same.
+pub fn Wheel.repeat_first_wedge<T: Copy>(self, edit values: [T]) {
+  for ring in @rings {
+    for step in 0..ring.count {
+      values[ring.first + step] = values[ring.first + @original(step, ring.count)]
+    }
+  }
+}
+
+// How many times the stroke goes round each cell.
+pub fn Wheel.winding_numbers(self, stroke: [List<Point>]) -> List<Int> {
+  var windings = List.filled(@cell_count(), 0)
+  for number, spoke in @spokes {
+    if @original(number, @spokes.size) != number { break }
+    crossed = @crossings_along(spoke, stroke)
+    var winding = 0
+    for i, ring in reverse @rings {
+      stride = @spokes.size / ring.count
+      if number % stride != 0 { break }
+      winding += crossed[i + 1]
+      windings[ring.cell(number / stride)] = winding
+    }
+  }
+
+  @repeat_first_wedge(edit windings)
+  windings
+}
+
+// How often the stroke crosses a spoke just inside each ring, and then beyond them all. Crossing it
+// clockwise counts as minus one, as on the square grid.
+fn Wheel.crossings_along(self, spoke: Point, stroke: [List<Point>]) -> List<Int> {
+  var crossed = List.filled(@rings.size + 1, 0)
+  for line in stroke {
+    for i, from in line {
+      to = line[next_index(i, line.size)]
+      before = spoke.cross(from - sheet_middle) - rounding_slack
+      after = spoke.cross(to - sheet_middle) - rounding_slack
+      if (before > 0.0) == (after > 0.0) { continue }
+      radius = spoke.dot(from.mix(to, before / (before - after)) - sheet_middle)
+      crossed[@rings_within(radius)] += if before > 0.0 { 1 } else { -1 }
+    }
+  }
+
+  crossed
+}
+
+// How far each cell is from the nearest of the outlines, or else `reach` if that's less.
+pub fn Wheel.distances(self, outlines: [List<Point>], reach: F64) -> List<F64> {
+  var gaps = List.filled(@cell_count(), reach)
+  for outline in outlines {
+    for i, from in outline {
+      to = outline[next_index(i, outline.size)]
+      pieces = (distance(from, to) / (2.0 * reach)).to_int_clamped(0, 1000) + 1
+      radius = reach + distance(from, to) / F64(2 * pieces)
+      for piece in 0..pieces {
+        @visit_near(from.mix(to, (F64(piece) + 0.5) / F64(pieces)), radius, (cell, at) => {
+          gaps[cell] = min(gaps[cell], distance(at, nearest_on_edge(from, to, at)))
+        })
+      }
+    }
+  }
+
+  gaps
+}
+
+// Visits every cell that's within a circle, and a few more.
+fn Wheel.visit_near(self, center: Point, radius: F64, visit: fn(Int, Point)) {
+  offset = center - sheet_middle
+  turn = offset.x.atan2(-offset.y) / tau
+  spread = if radius < offset.length() { (radius / offset.length()).asin() / tau } else { 0.5 }
+  for ring in @rings[
+    @rings_within(offset.length() - radius)..@rings_within(offset.length() + radius)
+  ] {
+    first = ((turn - spread) * F64(ring.count)).ceil().to_int_clamped()
+    last = ((turn + spread) * F64(ring.count)).floor().to_int_clamped()
+    for step in first..=last { visit(ring.cell(step), @position_on(ring, step)) }
+  }
+}
