@@ -11,7 +11,8 @@ pub fn cell_at(x: Int, y: Int) -> Int { y * cells_across + x }
 
 pub fn position(corner: Corner) -> Point { point(F64(corner.x), F64(corner.y)) * cell_size }
 
-pub type Region { cells: List<Bool> }
+// A wheel's regions have its own cells, and only `has` applies to them.
+pub data Region { cells: List<Bool> }
 
 pub fn Region.of(has_cell: fn(Int) -> Bool) -> Region {
   Region { cells: List.filled_by(cell_count, has_cell) }

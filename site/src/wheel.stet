@@ -3,8 +3,8 @@
 // Its cells are points on rings round the middle of the sheet. A ring has as many as the one inside
 // it, or twice as many, so they also lie along spokes. The first spoke points straight up.
 import math { pi, tau }
-import ./geometry { Point, distance, nearest_on_edge, next_index, polar, sheet_middle }
-import ./region { cell_size }
+import ./geometry { Point, distance, nearest_on_edge, next_index, polar, previous_index, sheet_middle }
+import ./region { Region, cell_size }
 import ./symmetry { Symmetry }
 
 // With this many spokes, one runs all the way in through any gap of over 15°. There's no cell at
@@ -144,4 +144,70 @@ fn Wheel.visit_near(self, center: Point, radius: F64, visit: fn(Int, Point)) {
     last = ((turn + spread) * F64(ring.count)).floor().to_int_clamped()
     for step in first..=last { visit(ring.cell(step), @position_on(ring, step)) }
   }
+}
+
+// The cells are the corners of convex panes, which are visited with their corners clockwise. The
+// first ring is one pane, and those where the cells double have five corners.
+fn Wheel.visit_panes(self, visit: fn([Int])) {
+  visit(List.filled_by(@rings[0].count, cell => cell))
+  for i in 1..@rings.size {
+    (inner, outer) = (@rings[i - 1], @rings[i])
+    for step in 0..inner.count {
+      next = next_index(step, inner.count)
+      (left, right) = (inner.first + step, inner.first + next)
+      if outer.count == inner.count {
+        visit([outer.first + step, outer.first + next, right, left])
+      } else {
+        visit([outer.first + 2 * step, outer.first + 2 * step + 1, outer.first + 2 * next, right, left])
+      }
+    }
+  }
+}
+
+// The wanted cells whose panes are wholly in a region, so that no pane has both their borders.
+pub fn Wheel.inner_part(self, region: Region, is_wanted: fn(Int) -> Bool) -> Region {
+  var cells = List.filled_by(@cell_count(), is_wanted)
+  @visit_panes(corners => {
+    if corners.all(cell => region.has(cell)) { return }
+    for cell in corners { cells[cell] = false }
+  })
+
+  Region { cells }
+}
+
+// Two neighboring cells that a region's border passes between.
+pub data Gate { inside: Int, outside: Int }
+
+// The loops round a region that keeps off the last ring, and round each of its holes. In each pane,
+// a border cuts off each run of corners that are in the region. So cells are joined just when they're
+// neighbors, and no two cuts meet.
+pub fn Wheel.borders(self, region: Region) -> List<List<Gate>> {
+  var onward = Map<Gate, Gate>()
+  @visit_panes(corners => {
+    for last, cell in corners {
+      after = corners[next_index(last, corners.size)]
+      if not region.has(cell) or region.has(after) { continue }
+      var first = last
+      while region.has(corners[previous_index(first, corners.size)]) {
+        first = previous_index(first, corners.size)
+      }
+
+      before = corners[previous_index(first, corners.size)]
+      onward[Gate { inside: cell, outside: after }] = Gate { inside: corners[first], outside: before }
+    }
+  })
+
+  var loops = List<List<Gate>>()
+  for start in onward.keys() {
+    var gates = List<Gate>(), at = start
+    while onward.swap_remove(at) is some(next) {
+      gates.push(at)
+      at = next
+    }
+
+    // Three gates only go round a single cell, which is far too small to hatch.
+    if gates.size >= 4 { loops.push(gates) }
+  }
+
+  loops
 }
