@@ -3,7 +3,7 @@ import ./design { fits_in_link }
 import ./session { Change, Cue, Session }
 import ./sheet { Sheet, most_pins, most_serpents }
 import ./symmetry { Stroke }
-import ./untangle { loses_turns, untangle }
+import ./untangle { loses_turns }
 
 // Why the sheet can't take this change at all.
 pub fn refusal(change: Change, session: Session) -> Text? {
@@ -22,7 +22,7 @@ pub fn refusal(change: Change, session: Session) -> Text? {
 pub fn after_stroke(stroke: Stroke, hatched: Int, sheet: Sheet) -> List<Text> {
   var remarks = List<Text>()
   if about_hatching(stroke, hatched, sheet) is some(remark) { remarks.push(remark) }
-  if hatched > 0 and loses_turns(stroke.outlines()) {
+  if hatched > 0 and loses_turns(stroke.outlines(), stroke.symmetry) {
     remarks.push("That went round so often that some turns were left out.")
   }
 
@@ -31,13 +31,12 @@ pub fn after_stroke(stroke: Stroke, hatched: Int, sheet: Sheet) -> List<Text> {
 
 fn about_hatching(stroke: Stroke, hatched: Int, sheet: Sheet) -> Text? {
   if hatched == 0 {
-    outlines = stroke.outlines()
-    wanted = sheet.loops_of(outlines).size
+    wanted = sheet.loops_of(stroke).size
     if wanted > sheet.room() {
       return "That would make {wanted} serpents, and the sheet has room for only {sheet.room()}, so none hatched."
     }
 
-    if not untangle(outlines, []).is_empty() {
+    if not Sheet().loops_of(stroke).is_empty() {
       return "That stroke was too close to a serpent to hatch. Leave more room."
     }
 

@@ -11,6 +11,28 @@ pub fn cell_at(x: Int, y: Int) -> Int { y * cells_across + x }
 
 pub fn position(corner: Corner) -> Point { point(F64(corner.x), F64(corner.y)) * cell_size }
 
+// How many times the stroke goes round the middle of each cell.
+pub fn winding_numbers(stroke: [List<Point>]) -> List<Int> {
+  var windings = List.filled(cell_count, 0)
+  for line in stroke {
+    for i, from in line {
+      to = line[next_index(i, line.size)]
+      for row in first_cell_after(min(from.y, to.y))..first_cell_after(max(from.y, to.y)) {
+        crossing = from.mix(to, ((F64(row) + 0.5) * cell_size - from.y) / (to.y - from.y))
+        windings[cell_at(first_cell_after(crossing.x), row)] += if from.y < to.y { 1 } else { -1 }
+      }
+    }
+  }
+
+  // Each row's crossings cancel out, so the sum can run on from one row to the next.
+  for cell in 1..cell_count { windings[cell] += windings[cell - 1] }
+  windings
+}
+
+fn first_cell_after(coordinate: F64) -> Int {
+  (coordinate / cell_size - 0.5).ceil().to_int_clamped(0, cells_across - 1)
+}
+
 // A wheel's regions have its own cells, and only `has` applies to them.
 pub data Region { cells: List<Bool> }
 

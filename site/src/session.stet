@@ -101,7 +101,7 @@ fn Session.perform(edit self, change: Change) {
   match change {
     :draw(stroke) if stroke.symmetry == :off =>
       @sheet.draw(stroke.line.map(spot => spot.point()), @spacing)
-    :draw(stroke) => @sheet.draw_symmetric(stroke.outlines(), @spacing)
+    :draw(stroke) => @sheet.draw_symmetric(stroke, @spacing)
     :add_pin(spot) => @sheet.add_pin(spot.point())
     :pull_pin(spot) => @sheet.pull_pin(spot.point())
   }

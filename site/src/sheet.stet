@@ -3,6 +3,7 @@ import ./geometry { Point, distance, is_inside, is_simple }
 import ./pens { Surroundings, survey }
 import ./promises { keeps_held, keeps_print, leaves_stopped, takes_no_time, takes_one_tick }
 import ./serpent { Serpent, Spacing }
+import ./symmetry { Stroke }
 import ./untangle { untangle }
 
 pub const most_serpents = 40
@@ -33,9 +34,9 @@ pub type Sheet { pub readonly serpents: List<Serpent> = [], pub readonly pins: L
 
 pub fn Sheet.new() -> Sheet { Sheet {} }
 
-// The loops that a stroke's closed lines would be split into, here and now.
-pub fn Sheet.loops_of(self, stroke: [List<Point>]) -> List<List<Point>> {
-  untangle(stroke, @bodies())
+// The loops that a stroke would be split into, here and now.
+pub fn Sheet.loops_of(self, stroke: Stroke) -> List<List<Point>> {
+  untangle(stroke.outlines(), @bodies(), symmetry: stroke.symmetry)
 }
 
 pub fn Sheet.room(self) -> Int { most_serpents - @serpents.size }
@@ -50,7 +51,7 @@ pub fn Sheet.draw(edit self, stroke: [Point], spacing: Spacing) {
   claim every i, serpent in @serpents[old @serpents.size..] { has_hatched(serpent, loops[i]) }
   claim every i in old @serpents.size..@serpents.size { @serpents[i].is_reversed == (i % 2 == 1) }
 
-  for outline in @loops_of([stroke]) {
+  for outline in untangle([stroke], @bodies()) {
     if @room() > 0 {
       @serpents.push(Serpent.hatch(outline, spacing, @is_next_reversed()))
     }
@@ -58,8 +59,8 @@ pub fn Sheet.draw(edit self, stroke: [Point], spacing: Spacing) {
 }
 
 // Hatches all of a symmetric stroke's loops or none, since some alone would be lopsided.
-pub fn Sheet.draw_symmetric(edit self, stroke: [List<Point>], spacing: Spacing) {
-  spec loops = untangle(stroke, old @bodies())
+pub fn Sheet.draw_symmetric(edit self, stroke: Stroke, spacing: Spacing) {
+  spec loops = untangle(stroke.outlines(), old @bodies(), symmetry: stroke.symmetry)
   spec first = old @serpents.size
   claim @serpents.size == if first + loops.size <= 40 { first + loops.size } else { first }
   claim every i, serpent in @serpents[first..] { has_hatched(serpent, loops[i]) }

@@ -124,7 +124,7 @@ test "an empty line has no joins, and a closed box has joins of no length" {
 }
 
 fn Sheet.add(edit self, symmetry: Symmetry, corners: [(Int, Int)]) {
-  @draw_symmetric(outlines_of(symmetry, corners), :steadily)
+  @draw_symmetric(Stroke { line: spots(corners), symmetry }, :steadily)
 }
 
 // Whether the serpents have these areas, in cm², to within 2%.

@@ -166,9 +166,21 @@ fn Wheel.visit_panes(self, visit: fn([Int])) {
 
 // The wanted cells whose panes are wholly in a region, so that no pane has both their borders.
 pub fn Wheel.inner_part(self, region: Region, is_wanted: fn(Int) -> Bool) -> Region {
+  @amid_panes(is_wanted, corners => corners.all(cell => region.has(cell)))
+}
+
+// The cells that are within two of a pane whose corners have different numbers.
+pub fn Wheel.near_changes_of(self, numbers: [Int]) -> Region {
+  var far = @amid_panes(_ => true, corners => corners.all(cell => numbers[cell] == numbers[corners[0]]))
+  for _ in 0..2 { far = @inner_part(far, _ => true) }
+  Region { cells: far.cells.map(is_far => not is_far) }
+}
+
+// The wanted cells whose panes are all fit.
+fn Wheel.amid_panes(self, is_wanted: fn(Int) -> Bool, is_fit: fn([Int]) -> Bool) -> Region {
   var cells = List.filled_by(@cell_count(), is_wanted)
   @visit_panes(corners => {
-    if corners.all(cell => region.has(cell)) { return }
+    if is_fit(corners) { return }
     for cell in corners { cells[cell] = false }
   })
 
