@@ -177,6 +177,21 @@ test "petals that meet only at the middle hatch apart, with 20° between them" {
   expect are_about(areas_of(hatched(Stroke { line, symmetry })), List.filled(symmetry.copies, size))
 }
 
+test "so do freehand petals, whose every point is rounded" {
+  set_time_limit(120s)
+  seed = each(0..44)
+  var rng = random.new(seed)
+  symmetry = Symmetry.all[2 + seed % 11]
+  (start, width) = (tau * rng.float(), tau / F64(symmetry.copies) - 20.0.to_radians())
+  sides = [start, start + width].map(
+    angle => List.filled_by(50, i => sheet_middle + polar(4.0 * F64(i), angle))
+  )
+  line = (sides[0] + [sheet_middle + polar(250.0, start + width / 2.0)] + sides[1].reversed()).map(
+    Spot.nearest
+  )
+  expect hatched(Stroke { line, symmetry }).serpents.size == symmetry.copies
+}
+
 test "a living serpent cuts only the copy that comes near it" {
   symmetry = each(Symmetry.fold3, Symmetry.fold6, Symmetry.fold7)
   stroke = Stroke { line: spots(petal(75)), symmetry }
@@ -186,4 +201,45 @@ test "a living serpent cuts only the copy that comes near it" {
   bodies = living_bodies(session.sheet)
   expect are_simple_and_apart(bodies)
   expect living_bodies(hatched(stroke)).count(whole => bodies.has(whole)) == symmetry.copies - 1
+}
+
+test "a neck or a gap of 6 mm is kept, whichever way it runs" {
+  symmetry = symmetry_for(each(0..12))
+  dumbbell: List<(Int, Int)> = [
+    (510, 100), (560, 100), (560, 140), (538, 140), (538, 200), (560, 200), (560, 240), (510, 240),
+    (510, 200), (532, 200), (532, 140), (510, 140), (510, 100),
+  ]
+  expect tapped(symmetry, dumbbell).serpents.size == symmetry.copies
+  pair = closed_box(510, 100, 560, 140) + closed_box(510, 146, 560, 186) + [(510, 100)]
+  expect tapped(symmetry, pair).serpents.size == 2 * symmetry.copies
+}
+
+test "a bar through the middle stays whole if it's 14 mm wide" {
+  expect are_about(
+    areas_of(tapped(each(Symmetry.mirror, Symmetry.fold2), closed_box(300, 493, 500, 507))),
+    [56.0],
+  )
+}
+
+test "a symmetric stroke close round a serpent hatches no second loop between them" {
+  var session = Session([], :steadily)
+  _ = session.make(:draw(Stroke { line: spots(closed_box(300, 300, 700, 700)) }))
+  _ = session.make(:draw(Stroke { line: spots([(283, 283), (717, 283)]), symmetry: :fold4 }))
+  expect are_about(areas_of(session.sheet), [1600.0, 1884.0])
+}
+
+test "a symmetric drawing never crosses itself as it moves, and replays exactly" {
+  set_time_limit(120s)
+  (symmetry, width) = each((Symmetry.fold6, 75), (Symmetry.fold12, 50), (Symmetry.fold12, 100))
+  var session = Session([], :seldom), ticks = 0
+  _ = session.make(:draw(Stroke { line: spots(petal(width)), symmetry }))
+  var replay = Session(session.cues, :seldom)
+  while session.is_running() {
+    if ticks < 10 or ticks % 50 == 0 { expect are_simple_and_apart(living_bodies(session.sheet)) }
+    session.advance()
+    replay.advance()
+    ticks += 1
+  }
+
+  expect replay.sheet == session.sheet and session.sheet.serpents.all(it => it.phase == :tiny)
 }

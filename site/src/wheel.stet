@@ -3,14 +3,16 @@
 // Its cells are points on rings round the middle of the sheet. A ring has as many as the one inside
 // it, or twice as many, so they also lie along spokes. The first spoke points straight up.
 import math { pi, tau }
-import ./geometry { Point, distance, nearest_on_edge, next_index, polar, previous_index, sheet_middle }
+import ./geometry {
+  Point, distance, nearest_on_edge, next_index, polar, previous_index, sheet_middle,
+}
 import ./region { Region, cell_size }
 import ./symmetry { Symmetry }
 
-// With this many spokes, one runs all the way in through any gap of over 15°. There's no cell at
-// the very middle, so petals that have such gaps between them are never joined.
-const fewest_spokes = 24
-const first_radius = 1.5 * cell_size
+// There's no cell inside the first ring, and a spoke runs in to that through any gap of over 10°.
+// So petals that are 20° apart aren't joined, even though their points are rounded to millimeters.
+const fewest_spokes = 36
+const first_radius = 2.5 * cell_size
 
 // No two neighboring cells are farther apart than this.
 pub const widest_step = 3.0
@@ -146,19 +148,26 @@ fn Wheel.visit_near(self, center: Point, radius: F64, visit: fn(Int, Point)) {
   }
 }
 
-// The cells are the corners of convex panes, which are visited with their corners clockwise. The
-// first ring is one pane, and those where the cells double have five corners.
-fn Wheel.visit_panes(self, visit: fn([Int])) {
-  visit(List.filled_by(@rings[0].count, cell => cell))
+// The cells are the corners of convex panes. The first ring is one pane, and those where the cells
+// double have five corners. This visits the panes whose corners' values differ, going clockwise.
+fn Wheel.visit_mixed_panes<T: Equal>(self, values: [T], visit: fn([Int])) {
+  hub = List.filled_by(@rings[0].count, cell => cell)
+  if hub.any(cell => values[cell] != values[0]) { visit(hub) }
   for i in 1..@rings.size {
     (inner, outer) = (@rings[i - 1], @rings[i])
+    ratio = outer.count / inner.count
     for step in 0..inner.count {
       next = next_index(step, inner.count)
-      (left, right) = (inner.first + step, inner.first + next)
-      if outer.count == inner.count {
-        visit([outer.first + step, outer.first + next, right, left])
-      } else {
-        visit([outer.first + 2 * step, outer.first + 2 * step + 1, outer.first + 2 * next, right, left])
+      left = inner.first + step
+      right = inner.first + next
+      top_left = outer.first + ratio * step
+      top_right = outer.first + ratio * next
+      is_even = values[left] == values[right]
+        and values[left] == values[top_left]
+        and values[left] == values[top_left + ratio - 1]
+        and values[left] == values[top_right]
+      if not is_even {
+        visit(List.filled_by(ratio, k => top_left + k) + [top_right, right, left])
       }
     }
   }
@@ -166,36 +175,41 @@ fn Wheel.visit_panes(self, visit: fn([Int])) {
 
 // The wanted cells whose panes are wholly in a region, so that no pane has both their borders.
 pub fn Wheel.inner_part(self, region: Region, is_wanted: fn(Int) -> Bool) -> Region {
-  @amid_panes(is_wanted, corners => corners.all(cell => region.has(cell)))
-}
+  var cells = copy region.cells
+  for cell in 0..cells.size {
+    if cells[cell] and not is_wanted(cell) { cells[cell] = false }
+  }
 
-// The cells that are within two of a pane whose corners have different numbers.
-pub fn Wheel.near_changes_of(self, numbers: [Int]) -> Region {
-  var far = @amid_panes(_ => true, corners => corners.all(cell => numbers[cell] == numbers[corners[0]]))
-  for _ in 0..2 { far = @inner_part(far, _ => true) }
-  Region { cells: far.cells.map(is_far => not is_far) }
-}
-
-// The wanted cells whose panes are all fit.
-fn Wheel.amid_panes(self, is_wanted: fn(Int) -> Bool, is_fit: fn([Int]) -> Bool) -> Region {
-  var cells = List.filled_by(@cell_count(), is_wanted)
-  @visit_panes(corners => {
-    if is_fit(corners) { return }
+  @visit_mixed_panes(region.cells, corners => {
     for cell in corners { cells[cell] = false }
   })
 
   Region { cells }
 }
 
+// The cells that are within two of a pane whose corners have different numbers.
+pub fn Wheel.near_changes_of(self, numbers: [Int]) -> Region {
+  var cells = List.filled(@cell_count(), false)
+  @add_mixed_panes(edit cells, numbers)
+  for _ in 0..2 { @add_mixed_panes(edit cells, copy cells) }
+  Region { cells }
+}
+
+fn Wheel.add_mixed_panes<T: Equal>(self, edit cells: [Bool], values: [T]) {
+  @visit_mixed_panes(values, corners => {
+    for cell in corners { cells[cell] = true }
+  })
+}
+
 // Two neighboring cells that a region's border passes between.
 pub data Gate { inside: Int, outside: Int }
 
 // The loops round a region that keeps off the last ring, and round each of its holes. In each pane,
-// a border cuts off each run of corners that are in the region. So cells are joined just when they're
-// neighbors, and no two cuts meet.
+// a border cuts off each run of corners that are in the region. So cells are joined just when
+// they're neighbors, and no two cuts meet.
 pub fn Wheel.borders(self, region: Region) -> List<List<Gate>> {
   var onward = Map<Gate, Gate>()
-  @visit_panes(corners => {
+  @visit_mixed_panes(region.cells, corners => {
     for last, cell in corners {
       after = corners[next_index(last, corners.size)]
       if not region.has(cell) or region.has(after) { continue }
@@ -205,7 +219,10 @@ pub fn Wheel.borders(self, region: Region) -> List<List<Gate>> {
       }
 
       before = corners[previous_index(first, corners.size)]
-      onward[Gate { inside: cell, outside: after }] = Gate { inside: corners[first], outside: before }
+      onward[Gate { inside: cell, outside: after }] = Gate {
+        inside: corners[first],
+        outside: before,
+      }
     }
   })
 
