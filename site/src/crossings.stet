@@ -29,23 +29,17 @@ fn are_apart(outline: [Point], edges: [Int], low: Point, high: Point) -> Bool {
   is_wide = size.x > size.y
   half = if is_wide { point(size.x / 2.0, 0.0) } else { point(0.0, size.y / 2.0) }
   cut = low + half
-  first = edges.filter(i => not is_all_of(outline, i, at => if is_wide {
-    at.x > cut.x
-  } else {
-    at.y > cut.y
-  }))
-
-  second = edges.filter(i => not is_all_of(outline, i, at => if is_wide {
-    at.x < cut.x
-  } else {
-    at.y < cut.y
-  }))
-
+  first = edges.filter(i => not ends_of(outline, i).all(end => precedes(cut, end, is_wide)))
+  second = edges.filter(i => not ends_of(outline, i).all(end => precedes(end, cut, is_wide)))
   are_apart(outline, first, low, high - half) and are_apart(outline, second, cut, high)
 }
 
-fn is_all_of(outline: [Point], edge: Int, holds: fn(Point) -> Bool) -> Bool {
-  holds(outline[edge]) and holds(outline[next_index(edge, outline.size)])
+fn ends_of(outline: [Point], edge: Int) -> [Point; 2] {
+  [outline[edge], outline[next_index(edge, outline.size)]]
+}
+
+fn precedes(a: Point, b: Point, is_across: Bool) -> Bool {
+  if is_across { a.x < b.x } else { a.y < b.y }
 }
 
 fn is_pair_apart(outline: [Point], i: Int, j: Int) -> Bool {

@@ -1,5 +1,5 @@
-// A stroke laid on the grid that it's traced on. That's a square one, unless the stroke is symmetric:
-// its copies would each meet that at their own angle, and fare differently.
+// A stroke laid on the grid that it's traced on. A plain stroke's is square. A symmetric one has a
+// wheel, since its copies would each meet a square grid at their own angle, and fare differently.
 import ./geometry { Point, is_simple }
 import ./loops { Loop }
 import ./region { Region, cell_at, cell_size, winding_numbers }
@@ -38,7 +38,9 @@ pub fn Grid.region_of(self, has_cell: fn(Int) -> Bool) -> Region {
 pub fn Grid.taken_by(self, bodies: [List<Point>]) -> Region {
   match @layout {
     :square => Region.along(bodies)
-    :round(wheel, _) => Region { cells: wheel.distances(bodies, body_reach).map(gap => gap < body_reach) }
+    :round(wheel, _) => Region {
+      cells: wheel.distances(bodies, body_reach).map(gap => gap < body_reach),
+    }
   }
 }
 
@@ -52,12 +54,20 @@ pub fn Grid.inner_part(self, region: Region, is_wanted: fn(Int) -> Bool) -> Regi
 
 // The smooth borders of a level that are wanted, given whether each follows the stroke. `uncut` is
 // what the level would be with no serpents.
-pub fn Grid.outlines(self, level: Region, uncut: Region, is_wanted: fn(Bool) -> Bool) -> List<List<Point>> {
+pub fn Grid.outlines(
+  self,
+  level: Region,
+  uncut: Region,
+  is_wanted: fn(Bool) -> Bool,
+) -> List<List<Point>> {
   claim every outline in result { is_simple(outline) }
 
   match @layout {
-    :square => level.borders().filter(ring => is_wanted(@ring_follows_stroke(ring, uncut))).map(smoothed)
-    :round(wheel, gaps) => wheel.borders(level).filter(gates => is_wanted(@gates_follow_stroke(gates, uncut))).map(gates => threaded(wheel, gates, @windings, gaps))
+    :square =>
+      level.borders().filter(ring => is_wanted(@ring_follows_stroke(ring, uncut))).map(smoothed)
+    :round(wheel, gaps) => wheel.borders(level)
+      .filter(gates => is_wanted(@gates_follow_stroke(gates, uncut)))
+      .map(gates => threaded(wheel, gates, @windings, gaps))
   }
 }
 

@@ -33,7 +33,8 @@ fn first_cell_after(coordinate: F64) -> Int {
   (coordinate / cell_size - 0.5).ceil().to_int_clamped(0, cells_across - 1)
 }
 
-// A wheel's regions have its own cells, and only `has` applies to them.
+// A region may be of a wheel's cells too, and then `has` is the only method here that applies to
+// it.
 pub data Region { cells: List<Bool> }
 
 pub fn Region.of(has_cell: fn(Int) -> Bool) -> Region {

@@ -134,14 +134,13 @@ pub fn Wheel.distances(self, outlines: [List<Point>], reach: F64) -> List<F64> {
   gaps
 }
 
-// Visits every cell that's within a circle, and a few more.
+// Visits every cell that's within a circle, and a few more, with its position.
 fn Wheel.visit_near(self, center: Point, radius: F64, visit: fn(Int, Point)) {
   offset = center - sheet_middle
   turn = offset.x.atan2(-offset.y) / tau
   spread = if radius < offset.length() { (radius / offset.length()).asin() / tau } else { 0.5 }
-  for ring in @rings[
-    @rings_within(offset.length() - radius)..@rings_within(offset.length() + radius)
-  ] {
+  (inner, outer) = (offset.length() - radius, offset.length() + radius)
+  for ring in @rings[@rings_within(inner)..@rings_within(outer)] {
     first = ((turn - spread) * F64(ring.count)).ceil().to_int_clamped()
     last = ((turn + spread) * F64(ring.count)).floor().to_int_clamped()
     for step in first..=last { visit(ring.cell(step), @position_on(ring, step)) }
