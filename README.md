@@ -20,11 +20,11 @@ It's a web page of HTML and SVG, written in Stet. Stet's pages are experimental,
 
 Most of the proofs are about a sheet and the session that records it. Undo, Replay, Clear, an example, a link and a new spacing swap the whole session for another, and are only tested. "Length" is what `perimeter` gives, and that's only tested too.
 
-**A stroke that crosses itself is split into simple loops before it moves.** The loops are traced on a 2.5 mm grid, and then smoothed.
+**A stroke that crosses itself is split into simple loops before it moves.** The loops are traced on a 2.5 mm grid, and then smoothed. A plain stroke's grid is square, and a symmetric one's is a wheel of rings and spokes.
 
 - Proved: the smoothed outline that hatches never crosses or touches itself, and is at least 12 cm long and 6 cm² in area. Each such outline becomes the body and first skin of a serpent, while there's room.
-- Checked at run time: that the tracing closes up, and stays on the grid. Otherwise the stroke ends in a panic.
-- Only tested: that the loops are the stroke's own and none is missing, and that they keep apart from each other and from living serpents. The proof that two loops share no corner covers just one level of nesting, before smoothing.
+- Checked at run time: that a plain stroke's tracing closes up, and stays on the grid. For a symmetric stroke, the rule that an outline never crosses or touches itself is checked on every call, by a check that's proved. If any of those failed, the stroke would end in a panic. That none fails is only tested.
+- Only tested: that the loops are the stroke's own and none is missing, and that they keep apart from each other and from living serpents. The proof that two loops share no corner covers just one level of a plain stroke's nesting, before smoothing.
 
 **Each skin is shorter than the one before, and skins are numbered without gaps.**
 
@@ -53,10 +53,11 @@ Ticks aren't even in the flow's own time. A tick is 3 steps of the flow, but a s
 - Proved: no tick, stroke, pin or advance moves a stopped serpent or makes it shed. A held one stays held until a pin is pulled, and that wakes every one.
 - Only tested: finding what it touches and which pins it goes round, that a held body is taut, and that every sheet comes to rest. One that goes round fewer than two pins ends up tiny.
 
-**A symmetric stroke hatches whole, and its copies are shaded alike.**
+**A symmetric stroke hatches whole, and its copies fare alike and are shaded alike.**
 
 - Proved: a sheet hatches all of the loops that a symmetric stroke is split into if there's room for them all, and otherwise none. Each is shaded as a serpent in the first one's place would be, reversed once for each of those loops that it's found to be inside. A plain stroke's serpents take turns, and no serpent's direction of shading ever changes.
 - Proved: a mirror image is exact, and a link that opens has at most 100,000 points, counting every copy.
+- Only tested: on an empty sheet, turning or mirroring what it hatches gives the same serpents. So are the rules for thin necks and for petals, and that a living serpent cuts only the copies that come near it.
 - Only tested: finding which loops are inside which, that a turned copy is within a millimeter of its place, how copies close or join, that what's shown is what hatches, and the limit on a link's line.
 
 **A draft loses nothing by itself.**
@@ -113,10 +114,13 @@ These are only tested:
 - Each copy is on the sheet, and within a millimeter of its true place. What's shown while you draw is the stroke that's made.
 - A line that ends 40 mm or less from its start closes on itself, and so does each copy. They all go round the same way, and are split together, as one stroke.
 - Any other line joins its copies in one outline. With Mirror, end joins end and start joins start. With turns, each end joins the start of the nearer neighboring copy, clockwise on a tie.
+- **One wedge decides for every copy.** The stroke is sampled in one wedge of the sheet, or one half with Mirror, at points up to 3 mm apart, and that's repeated all round. Two parts are joined just where a chain of neighboring points inside the stroke links them. So a neck or a gap under about 5 mm may be joined or parted, but it's the same in every copy, and a loop near the least size hatches in every copy or in none.
+- No point is within 6 mm of the middle. So petals that meet only there hatch apart if there's 20° between them, and their tips stop that far short. A neck through the middle needs to be 14 mm wide to be sure of holding.
+- A living serpent cuts only the copies that come near it. Copies may move a little differently.
 - If there isn't room for all of a symmetric stroke's serpents, none hatches. For a link's limits it's one stroke, and every copy's points and line count, joins included.
 - Every other serpent on a sheet has its shading reversed. But a symmetric stroke's serpents are all shaded as its first is, reversed once for each of that stroke's loops that they hatch inside.
-- Copies that lie on one another count as retracings, so a shape that's already symmetric gives up to three nested loops.
-- A symmetric drawing gives the very same print from a replay, a reload, a link or the earlier drawings. Older links and saved drawings keep their prints.
+- Copies that lie on one another count as retracings, so a shape that's already symmetric gives up to three nested loops, or four where its copies don't quite coincide.
+- A symmetric drawing gives the very same print from a replay, a reload, a link or the earlier drawings. Older links and saved drawings all open, and keep their prints if they have no symmetric stroke.
 
 ## The code
 
@@ -125,7 +129,7 @@ It's all in site/src.
 | Part | Files |
 |-|-|
 | Making a stroke | draft, symmetry |
-| Splitting a stroke | untangle, region, loops, smoothing |
+| Splitting a stroke | untangle, grid. On the square grid: region, loops, smoothing. On the wheel: wheel, threading, crossings |
 | The flow | body, pens, edge_index, geometry |
 | Serpents and their record | skins, serpent, sheet, session, promises, design, shelf |
 | Working out what to show | impressions, patterns, inks, anatomy, paths, pace, gesture, notices, examples, labyrinth |
