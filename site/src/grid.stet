@@ -68,7 +68,14 @@ pub fn Grid.outlines(
     :round(wheel, gaps) => wheel.borders(level)
       .filter(gates => is_wanted(@gates_follow_stroke(gates, uncut)))
       .map(gates => threaded(wheel, gates, @windings, gaps))
+      .sorted_by(outline => top_left_of(outline))
   }
+}
+
+// The square grid finds its loops in reading order, and that's how equal copies are numbered too.
+fn top_left_of(outline: [Point]) -> (Int, Int) {
+  places = outline.map(at => (at.y.round().to_int_clamped(), at.x.round().to_int_clamped()))
+  places.min() else panic("an outline has points")
 }
 
 // The parts of a border that are inside `uncut` were made by a serpent, and the rest were drawn.
