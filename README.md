@@ -3,8 +3,8 @@
 Draw a loop, as tangled as you like, and it becomes a serpent swallowing its tail. It moves fastest where it bends most (curve shortening), and sheds patterned skins that build into a print of the shape that you drew.
 
 - **Drag** on the sheet to draw. Draw inside or round a serpent to nest them.
-- **Tap** to put in a pin, or to pull one out.
-- With the keyboard, the arrows move a pen, Space starts or ends a loop, and Enter pins.
+- **Tap** to put in a pin, or to pull one out. Drag a pin to move it.
+- With the keyboard, the arrows move a pen, Space starts or ends a loop, and Enter pins. On a pin, Space picks it up.
 - Turn on **Draft** to build a shape from freehand pieces and corners, and hatch it when it's ready.
 - Choose a **symmetry** to have each stroke mirrored, or repeated round the middle 2 to 12 times.
 - Choose an ink and a pattern, trace any skin with the slider, and download the print or copy a link to it. "Skins only" leaves the bodies, coils and pins out of the file.
@@ -86,16 +86,27 @@ These are only tested:
 
 - A plain stroke is closed by a straight line. It's also cut where it crosses a living serpent or comes within about 1.5 cm of one, so that bodies never cross.
 - Loops under 12 cm long or 6 cm² are dropped as slips of the hand. A stroke that circles one place more than eight times gives only eight loops there, or three if it retraces the very same line, and the page says that turns were left out. If a stroke hatches nothing, but would have on an empty sheet, the page says that it was too close to a serpent.
-- Pins snag from either side, and one that's put right on a body's line may end up on either. One pin can't hold a serpent, which ends up tiny round it. A thin tip slips out from between pins that it isn't hooked round. If it's wedged for 10 ticks all the same, and goes round fewer than two pins, it brushes right past them. A serpent that's wrapped round a held one is held too, and pulling any pin lets them all try again.
+- Pins snag from either side, and one that's put right on a body's line may end up on either. One pin can't hold a serpent, which ends up tiny round it. A thin tip slips out from between pins that it isn't hooked round. If it's wedged for 10 ticks all the same, and goes round fewer than two pins, it brushes right past them. A serpent that's wrapped round a held one is held too, and pulling or moving any pin lets them all try again.
 - A snagged serpent pulls harder, so that it's taut in seconds and not minutes. It doesn't swell to make room for a pin that's put close to it.
 - Skin 1 is the shape that was drawn. Where a body swells outside that shape, its skins are only faint lines.
 - A tiny serpent is in nobody's way.
 - The serpents wait while you draw. Your first stroke replaces the opening example. A stroke is dropped by Escape or by tabbing off the sheet, and a drag also by leaving the window.
 - A sheet holds 40 serpents and 60 pins.
-- A link holds 100 strokes, with 100,000 points and 1 km of line in all, and 5,000 pins and pulls, in at most a million characters. A larger one is refused, and so is a stroke or tap that would take a drawing past those limits. A drawing that was saved larger still opens, but gets no link.
+- A link holds 100 strokes, with 100,000 points and 1 km of line in all, and 5,000 pins, pulls and moves, in at most a million characters. A larger one is refused, and so is a stroke, tap or move that would take a drawing past those limits. A drawing that was saved larger still opens, but gets no link.
 - Your drawing is saved in the browser, and plays again from the start after a reload. Undo doesn't outlast a reload. Clear or an example replaces it, and so does a stroke or a pin on a linked print, or on another tab's drawing. Choosing an ink, a pattern or a spacing never does. Pins in the opening example aren't saved.
 - A drawing that's replaced joins "Earlier drawings", which keeps the newest eight. Blank sheets and untouched examples don't, and nor does adding to a drawing or undoing that. The same strokes and pins are listed once, in their latest ink. Choosing one swaps it with the saved drawing, and Undo swaps them back, inks and all. If the list can't be saved, the saved drawing is left alone.
 - For someone who has asked for less motion, the page and each link open paused.
+
+## Moving a pin
+
+- With Draft off, a drag that starts on a pin moves it, and draws nothing. "On a pin" means near enough that a tap there would pull it, and the nearest wins. The mouse shows a hand there. With the keyboard, Space picks it up, the arrows carry it, and Space or Enter sets it down.
+- The serpents wait, and the pin is shown under the pointer. It lands where it's let go, to the nearest millimeter, from 20 to 980. It's lifted over any body on the way, and isn't copied by a symmetry.
+- A move never adds or loses a pin, and moves no other. It works with all 60 in.
+- A press that never goes anywhere is a tap, and pulls the pin. One that goes away and comes back is a move, and so is a drag outward from the margin. If that leaves the pin just where it was, nothing happens.
+- A pin that's let go within a tap's reach of any other goes back, and the page says why. Whatever drops a stroke puts it back too. If Undo or Replay takes it off the sheet while it's in hand, nothing moves, and the page says so. None of those is a step to undo.
+- As with a stroke, what counts is whether Draft is on when you let go.
+- A move is one step to undo, and is saved and replayed as a pin or a pull is. The record knows a pin by its place. So if you move one partway through a replay, a later pull or move from its old place does nothing, and nor does a later pin or move to its new one.
+- A drawing with moves gives the very same print from a replay, a reload or a link, and older drawings keep their prints. Its picture in "Earlier drawings" shows a moved pin where it ended up.
 
 ## Drafts
 
