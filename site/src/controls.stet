@@ -5,7 +5,7 @@ import ./inks { Ink }
 import ./paths { closed_path }
 import ./patterns { Pattern }
 import ./serpent { Spacing }
-import ./session { Cue }
+import ./session { Cue, Spot }
 import ./settings
 import ./studio
 import ./symmetry { Symmetry }
@@ -71,14 +71,26 @@ view Choices(title: Str, children: view(), ...div) {
 pub view Thumbnail(cues: List<Cue>) {
   <svg viewBox="0 0 {sheet_size} {sheet_size}" aria-hidden="true">
     for i, cue in cues key i {
-      match cue.change {
-        :draw(stroke) => {
-          for k, outline in stroke.outlines() key k { <path d={closed_path(outline)}/> }
-        }
-        :add_pin(spot) | :pull_pin(spot) => <circle cx={spot.x} cy={spot.y} r="30"/>
+      if cue.change is :draw(stroke) {
+        for k, outline in stroke.outlines() key k { <path d={closed_path(outline)}/> }
       }
     }
+    for i, spot in pin_marks(cues) key i { <circle cx={spot.x} cy={spot.y} r="30"/> }
   </svg>
+}
+
+// A pin that was pulled keeps its mark, and one that was moved takes its mark along.
+fn pin_marks(cues: [Cue]) -> List<Spot> {
+  var marks = List<Spot>()
+  for cue in cues {
+    match cue.change {
+      :draw(_) => continue
+      :add_pin(spot) | :pull_pin(spot) => marks.push(spot)
+      :move_pin(from, to) => if marks.find_last_where(it => it == from) is some(i) { marks[i] = to }
+    }
+  }
+
+  marks
 }
 
 view Swatch(ink: Ink) {

@@ -2,7 +2,8 @@
 //
 // The parts are joined by dots, as in "woad.beads.often.draw-0-c8c8ioc8ioio.pin-35-fkfk". Each cue
 // has its tick, and then two base-32 digits for each coordinate. A symmetric stroke has its
-// symmetry in place of "draw", as in "fold6-0-c8c8ioc8", and only the line that was drawn.
+// symmetry in place of "draw", as in "fold6-0-c8c8ioc8", and only the line that was drawn. A move
+// has the pin's old place and then its new one, as in "move-40-fkfkiofk".
 import ./geometry { perimeter }
 import ./inks { Ink }
 import ./patterns { Pattern }
@@ -14,8 +15,8 @@ pub data Design { ink: Ink, pattern: Pattern, spacing: Spacing, cues: List<Cue> 
 
 const digits = "0123456789abcdefghijklmnopqrstuv"
 
-// Any more could hang the tab. A tap is a pin or a pull, and the line is all the strokes' length.
-// Every copy's points and line count.
+// Any more could hang the tab. A tap is a pin, a pull or a move, and the line is all the strokes'
+// length. Every copy's points and line count.
 const most_strokes = 100
 const most_taps = 5000
 const most_points = 100_000
@@ -62,6 +63,7 @@ pub fn Design.written(self) -> Text {
       :draw(stroke) => "{kind_of(stroke.symmetry)}-{cue.tick}-{write_spots(stroke.line)}"
       :add_pin(spot) => "pin-{cue.tick}-{write_spot(spot)}"
       :pull_pin(spot) => "pull-{cue.tick}-{write_spot(spot)}"
+      :move_pin(from, to) => "move-{cue.tick}-{write_spots([from, to])}"
     })
   }
 
@@ -100,6 +102,7 @@ fn read_cue(text: Str) -> Cue? {
   change: Change = match kind {
     "pin" if spots.size == 1 => :add_pin(spots[0])
     "pull" if spots.size == 1 => :pull_pin(spots[0])
+    "move" if spots.size == 2 => :move_pin(spots[0], spots[1])
     else => :draw(Stroke {
       line: spots,
       symmetry: try Symmetry.all.first_where(it => kind_of(it) == kind),

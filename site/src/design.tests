@@ -20,6 +20,9 @@ test "a damaged design is refused" {
     "pin-0-c8c8c8c8",
     "pin-0-00c8",
     "pin-x-c8c8",
+    "move-0-c8c8",
+    "move-0-c8c8c8c8c8c8",
+    "move-0-c8c800c8",
     "pin-0-éé",
     "",
     "off-0-c8c8",
@@ -38,10 +41,20 @@ test "a symmetric stroke is written as its line and its symmetry" {
   ]
 }
 
+test "a move is written as the pin's old place and then its new one" {
+  expect read_design("woad.beads.often.move-40-fkfkiofk")?.cues
+    == [Cue { tick: 40, change: :move_pin(Spot { x: 500, y: 500 }, Spot { x: 600, y: 500 }) }]
+}
+
 fn opens(cues: Str) -> Bool {
   link = read_link("woad.beads.often{cues}")
   expect link != :damaged
   link is :sound(_)
+}
+
+test "a move counts as one of a link's 5,000 pins and pulls" {
+  taps = ".pin-0-c8c8.pull-0-c8c8".repeat(2499) + ".pin-0-c8c8"
+  expect opens(taps + ".move-0-c8c8fkfk") and not opens(taps + ".move-0-c8c8fkfk".repeat(2))
 }
 
 test "a symmetric stroke is one stroke in a link, but every copy's points and line count" {

@@ -95,3 +95,12 @@ test "a symmetric drawing's thumbnail has every copy, and it comes back with the
   tab.click(entry(1))
   expect count(tab, ".serpent") == 5 and drawing_of(tab) == print
 }
+
+test "an earlier drawing's picture shows a moved pin once, where it ended up" {
+  tab = open_tab("/")
+  tab.store(:local, "earlier", "woad.beads.often.pin-0-c8c8.move-0-c8c8fkfk.move-9-fkfkiofk")
+  tab.reload()
+  mark = css(".earlier circle")
+  expect tab.count(mark) == 1
+  expect tab.attribute(mark, "cx") == "600" and tab.attribute(mark, "cy") == "500"
+}

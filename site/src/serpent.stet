@@ -186,7 +186,7 @@ pub fn Serpent.stop_if_held(edit self, are_all_still: Bool) {
   if @phase == :tightening and @ticks_still >= patience and is_stuck { @phase = :held }
 }
 
-// Lets a held serpent try again, after a pin has gone.
+// Lets a held serpent try again, after a pin has gone or moved.
 pub fn Serpent.wake(edit self) {
   claim @phase != :held and not @is_still()
   claim identical(@body, old @body) and identical(@skins, old @skins)

@@ -17,7 +17,9 @@ pub fn Spot.nearest(at: Point) -> Spot {
 
 pub fn Spot.point(self) -> Point { point(F64(@x), F64(@y)) }
 
-pub type Change = draw(Stroke) | add_pin(Spot) | pull_pin(Spot)
+pub type Change = draw(Stroke) | add_pin(Spot) | pull_pin(Spot) | move_pin(from: Spot, to: Spot)
+
+spec fn lifts_pin(change: Change) -> Bool { change is :pull_pin(_) | :move_pin(_, _) }
 
 pub data Cue { tick: u32, change: Change }
 
@@ -45,11 +47,19 @@ pub fn Session.is_running(self) -> Bool { @sheet.is_moving() or @played < @cues.
 
 // Makes a change now. Returns how many serpents it hatched.
 pub fn Session.make(edit self, take change: Change) -> Int {
-  claim old change is :pull_pin(_) or keeps_held(old @sheet.serpents, @sheet.serpents)
+  claim lifts_pin(old change) or keeps_held(old @sheet.serpents, @sheet.serpents)
 
   // A pin that's pulled is gone from the sheet, and then nothing is held.
   claim if old change is :pull_pin(spot) and (old @sheet.pins).has(spot.point()) {
     not @sheet.pins.has(spot.point()) and @sheet.serpents.all(it => it.phase != :held)
+  }
+
+  // A move adds and loses no pin, and moves no other. Its own arrives, unless the place is taken.
+  claim if old change is :move_pin(from, to) {
+    @sheet.pins.size == old @sheet.pins.size and every i, pin in old @sheet.pins {
+      spec is_moved = pin == from.point() and not (old @sheet.pins).has(to.point())
+      identical(@sheet.pins[i], if is_moved { to.point() } else { pin })
+    }
   }
 
   // Whatever changed the sheet is recorded, at this moment, and no earlier cue is lost.
@@ -73,7 +83,7 @@ pub fn Session.make(edit self, take change: Change) -> Int {
 pub fn Session.advance(edit self) {
   claim takes_one_tick(old @sheet.serpents, @sheet.serpents)
   claim keeps_held(old @sheet.serpents, @sheet.serpents)
-    or any i in old @played..@played { @cues[i].change is :pull_pin(_) }
+    or any i in old @played..@played { lifts_pin(@cues[i].change) }
 
   if @sheet.is_moving() {
     @sheet.tick()
@@ -87,7 +97,7 @@ pub fn Session.advance(edit self) {
 
 fn Session.play_due_cues(edit self) {
   claim keeps_held(old @sheet.serpents, @sheet.serpents)
-    or any i in old @played..@played { @cues[i].change is :pull_pin(_) }
+    or any i in old @played..@played { lifts_pin(@cues[i].change) }
 
   while @played < @cues.size and @cues[@played].tick <= @tick {
     @perform(copy @cues[@played].change)
@@ -96,7 +106,7 @@ fn Session.play_due_cues(edit self) {
 }
 
 fn Session.perform(edit self, change: Change) {
-  claim change is :pull_pin(_) or keeps_held(old @sheet.serpents, @sheet.serpents)
+  claim lifts_pin(change) or keeps_held(old @sheet.serpents, @sheet.serpents)
 
   match change {
     :draw(stroke) if stroke.symmetry == :off =>
@@ -104,5 +114,6 @@ fn Session.perform(edit self, change: Change) {
     :draw(stroke) => @sheet.draw_symmetric(stroke, @spacing)
     :add_pin(spot) => @sheet.add_pin(spot.point())
     :pull_pin(spot) => @sheet.pull_pin(spot.point())
+    :move_pin(from, to) => @sheet.move_pin(from.point(), to.point())
   }
 }

@@ -47,6 +47,35 @@ test "a change during a replay goes before the cues that are still to come" {
   expect session.sheet.pins == [right_pin.point(), left_pin.point()]
 }
 
+test "a move is played again at the moment when it was made" {
+  var session = Session([], :often)
+  for change in [square(300, 700), :add_pin(left_pin)] { _ = session.make(change) }
+  session.advance_by(30)
+  _ = session.make(:move_pin(left_pin, right_pin))
+
+  var again = Session(session.cues, :often)
+  again.advance_by(29)
+  expect again.sheet.pins == [left_pin.point()]
+  again.advance()
+  expect again.sheet.pins == [right_pin.point()] and again == session
+}
+
+test "a recorded move does nothing if a move during the replay has taken its pin or its place" {
+  (top, bottom) = (Spot { x: 500, y: 400 }, Spot { x: 500, y: 600 })
+  var session = Session([], :often)
+  for change in [square(300, 700), :add_pin(left_pin), :add_pin(top)] { _ = session.make(change) }
+  session.advance_by(30)
+  _ = session.make(:move_pin(left_pin, right_pin))
+
+  (from, to, pins) =
+    each((left_pin, bottom, [bottom, top]), (top, right_pin, [left_pin, right_pin]))
+  var again = Session(session.cues, :often)
+  again.advance_by(10)
+  _ = again.make(:move_pin(from, to))
+  again.advance_by(30)
+  expect again.sheet.pins == pins.map(spot => spot.point())
+}
+
 test "an empty wait is skipped, however long it is" {
   var session = Session([Cue { tick: u32.max_value(), change: square(450, 550) }], :often)
   expect session.is_running() and session.sheet.serpents.is_empty()
@@ -165,6 +194,32 @@ test "any mix of strokes, pins and waits plays again exactly, from the text of i
 
   session.finish()
   link = Design { ink: :woad, pattern: :beads, spacing: :often, cues: session.cues }.written()
+  design = read_design(link) else panic("the link should be readable")
+  var again = Session(design.cues, design.spacing)
+  again.finish()
+  expect again == session and not session.sheet.serpents.is_empty()
+}
+
+test "as pins move among serpents, nothing crosses or slips, and the link plays it all exactly" {
+  set_time_limit(120s)
+  var rng = random.new(each(0..8)), session = Session([], :seldom)
+  for _ in 0..2 {
+    _ = session.make(:draw(Stroke {
+      line: List.filled_by(6, _ => random_spot(edit rng, 300, 700)),
+    }))
+  }
+
+  for _ in 0..8 { _ = session.make(:add_pin(random_spot(edit rng, 400, 600))) }
+  for _ in 0..8 {
+    // Some moves come while the serpents are moving, and some once they're held.
+    session.watch_for(if rng.below(3) == 0 { 3000 } else { rng.below(40) })
+    from = Spot.nearest(session.sheet.pins[rng.below(8)])
+    _ = session.make(:move_pin(from, random_spot(edit rng, 400, 600)))
+  }
+
+  session.watch_for(3000)
+  expect is_rightly_at_rest(session.sheet) and session.sheet.pins.size == 8
+  link = Design { ink: :woad, pattern: :beads, spacing: :seldom, cues: session.cues }.written()
   design = read_design(link) else panic("the link should be readable")
   var again = Session(design.cues, design.spacing)
   again.finish()

@@ -28,8 +28,8 @@ pub type Sheet { pub readonly serpents: List<Serpent> = [], pub readonly pins: L
   }
   claim every method { keeps_print(old @serpents, @serpents) }
   claim every method { leaves_stopped(old @serpents, @serpents) }
-  claim every method except [pull_pin] { keeps_held(old @serpents, @serpents) }
-  claim every method except [add_pin, pull_pin] { identical(@pins, old @pins) }
+  claim every method except [pull_pin, move_pin] { keeps_held(old @serpents, @serpents) }
+  claim every method except [add_pin, pull_pin, move_pin] { identical(@pins, old @pins) }
   claim every method except [tick] { takes_no_time(old @serpents, @serpents) }
 
 pub fn Sheet.new() -> Sheet { Sheet {} }
@@ -116,6 +116,27 @@ pub fn Sheet.pull_pin(edit self, at: Point) {
 
   index = @pins.find(at) else return
   _ = @pins.remove(index)
+  for edit serpent in @serpents { serpent.wake() }
+}
+
+// The pin is lifted over whatever lies between.
+pub fn Sheet.move_pin(edit self, from: Point, to: Point) {
+  // No pin is added or lost, and no other moves.
+  claim @pins.size == old @pins.size
+  claim every i, pin in old @pins { pin == from or identical(@pins[i], pin) }
+
+  // It leaves its old place as a pulled pin does, so every serpent tries again.
+  claim if (old @pins).has(from) and not (old @pins).has(to) {
+    not @pins.has(from)
+      and @pins.any(it => identical(it, to))
+      and every serpent in @serpents { serpent.phase != :held and not serpent.is_still() }
+  } else {
+    identical(self, old self)
+  }
+
+  index = @pins.find(from) else return
+  if @pins.has(to) { return }
+  @pins[index] = to
   for edit serpent in @serpents { serpent.wake() }
 }
 

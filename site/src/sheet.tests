@@ -123,6 +123,29 @@ test "pins hold a serpent as tight as a rubber band, until they're pulled" {
   expect sheet.phases() == [:tiny] and encloses(sheet.serpents[0].body.beads, triangle[0])
 }
 
+test "a held serpent follows a pin that's moved in, and loses one that's lifted over its body" {
+  var sheet = sheet_of([box(200, 200, 800, 900)], triangle)
+  sheet.run_to_rest()
+  sheet.move_pin(triangle[2], point(350.0, 625.0))
+  expect sheet.phases() == [:tightening]
+  sheet.run_to_rest()
+  expect sheet.phases() == [:held] and is_taut(sheet.serpents[0], 300.0 + 225.0 + 375.0)
+
+  sheet.move_pin(point(350.0, 625.0), triangle[2])
+  sheet.run_to_rest()
+  expect sheet.phases() == [:held] and is_taut(sheet.serpents[0], 600.0)
+  expect sheet.pins == triangle
+}
+
+test "a move from an empty place, or to one that's taken, changes nothing" {
+  var sheet = sheet_of([box(450, 450, 550, 550)], box(470, 470, 530, 530))
+  sheet.run_to_rest()
+  before = copy sheet
+  sheet.move_pin(point(100.0, 100.0), point(200.0, 200.0))
+  for to in before.pins { sheet.move_pin(before.pins[0], to) }
+  expect sheet == before and sheet.phases() == [:held]
+}
+
 test "a snagged serpent pulls harder, but sheds after the same number of ticks" {
   var sheet = sheet_of([box(200, 200, 800, 900)], triangle)
   var shed_at = List<Int>()
