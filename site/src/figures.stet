@@ -3,20 +3,20 @@ import ./anatomy { anatomy_of, trunk_width }
 import ./geometry { Point, middle }
 import ./inks { Ink }
 import ./paths { closed_path, open_path, pair }
-import ./sheet { Sheet }
+import ./serpent { Serpent }
 
 const ivory: Literal = "#fff4d6"
 const dark: Literal = "#1d1210"
 
 // The living pass over the tiny ones.
-pub view Figures(sheet: Sheet, ink: Ink) {
-  for i, serpent in sheet.serpents key i {
+pub view Figures(serpents: List<Serpent>, pins: List<Point>, ink: Ink) {
+  for i, serpent in serpents key i {
     if serpent.phase == :tiny { <TinyFigure beads={serpent.body.beads} ink={ink}/> }
   }
-  for i, serpent in sheet.serpents key i {
+  for i, serpent in serpents key i {
     if serpent.phase != :tiny { <SerpentFigure beads={serpent.body.beads} ink={ink}/> }
   }
-  for i, pin in sheet.pins key i { <PinFigure at={pin}/> }
+  for i, pin in pins key i { <PinFigure at={pin}/> }
 }
 
 view SerpentFigure(beads: List<Point>, ink: Ink) {

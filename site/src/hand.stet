@@ -2,7 +2,7 @@
 import browser
 import ./drafting
 import ./geometry { Point, point, sheet_size }
-import ./gesture { Gesture }
+import ./gesture { Gesture, pin_under }
 import ./session { Spot }
 import ./settings
 import ./studio
@@ -15,12 +15,25 @@ var pointer_id: Int? = none
 // The keyboard's pen, which appears once a key is pressed on the sheet.
 pub var cursor: Spot? = none
 
+// With Draft on, a gesture is a piece of the draft wherever it began.
+pub live has_pin = @gesture?.pin is not none and not drafting.is_on
+
+pub live shown_pins = if @has_pin and @gesture is some(gesture) {
+  gesture.shown(studio.session.sheet.pins)
+} else {
+  studio.session.sheet.pins
+}
+
 fn position(event: PointerEvent) -> Point { point(event.x, event.y) * (sheet_size / event.width) }
+
+fn begin(at: Point, slack: F64) {
+  @gesture = Gesture(at, slack, pin: pin_under(at, slack, studio.session.sheet))
+}
 
 pub fn press(event: PointerEvent) {
   if event.button != 0 or @pointer_id is not none { return }
   slack_in_pixels = if event.touch { 10.0 } else { 6.0 }
-  @gesture = Gesture(position(event), slack_in_pixels * sheet_size / event.width)
+  begin(position(event), slack_in_pixels * sheet_size / event.width)
   @pointer_id = event.id
   @cursor = none
 }
@@ -57,14 +70,15 @@ pub fn press_key(event: KeyEvent) {
 
 fn move_cursor(step: Point) {
   from = @cursor?.point() else point(sheet_size, sheet_size) / 2.0
-  @cursor = Spot.nearest(from + step)
-  if edit @gesture is some(gesture) { gesture.extend(from + step) }
+  to = Spot.nearest(from + step)
+  @cursor = to
+  if edit @gesture is some(gesture) { gesture.extend(to.point()) }
 }
 
 fn lower_or_lift_pen(is_tap: Bool = false) {
   at = @cursor else return move_cursor(point(0.0, 0.0))
   if @gesture is not none { return finish() }
-  @gesture = Gesture(at.point(), 4.0)
+  begin(at.point(), 4.0)
   if is_tap { finish() }
 }
 

@@ -7,12 +7,21 @@ import ./untangle { loses_turns }
 
 // Why the sheet can't take this change at all.
 pub fn refusal(change: Change, session: Session) -> Text? {
+  // A move that goes ahead has a pin to move, and a free place to put it.
+  claim if result is none and change is :move_pin(from, to) {
+    session.sheet.pins.has(from.point()) and not session.sheet.pins.has(to.point())
+  }
+
   sheet = session.sheet
   match change {
     :draw(_) if sheet.serpents.size >= most_serpents =>
       "A sheet holds {most_serpents} serpents. Clear it to draw more."
     :add_pin(_) if sheet.pins.size >= most_pins =>
       "All {most_pins} pins are in. Tap one to pull it out."
+    :move_pin(from, _) if not sheet.pins.has(from.point()) =>
+      "That pin is no longer on the sheet, so nothing moved."
+    :move_pin(_, to) if sheet.pins.has(to.point()) =>
+      "There’s already a pin there, so this one went back."
     _ if not fits_in_link(session.cues + [Cue { tick: 0, change }]) =>
       "That would make this drawing too large to keep. Clear the sheet to draw more."
     else => none
@@ -74,6 +83,8 @@ pub fn hint(sheet: Sheet, is_opening: Bool, is_paused: Bool) -> Str {
 }
 
 pub const keyboard_hint = "Arrows move the pen, Space starts or ends a loop, and Enter pins."
+
+pub const carrying_hint = "Arrows carry the pin, and Space or Enter sets it down."
 
 pub table draft_hint(is_empty: Bool, has_pen: Bool) -> Str {
   true  | false => "Drag to add a piece to the draft, or tap to add a corner."

@@ -59,6 +59,7 @@ view FaintLines(path: Str, ...g) {
 pub view Sketch() {
   live drafted = drafting.current.line()
 
+  if hand.has_pin { return }
   if hand.gesture is some(gesture) and not drafting.is_on {
     // A tap would be a pin, and pins aren't copied.
     symmetry = if gesture.is_tap() { Symmetry.off } else { settings.symmetry }

@@ -64,6 +64,8 @@ pub live hint = if drafting.is_on {
   notices.draft_hint(drafting.current.is_empty(), hand.cursor is not none)
 } else if hand.cursor is none {
   notices.hint(@session.sheet, @is_opening, @is_paused)
+} else if hand.has_pin {
+  notices.carrying_hint
 } else {
   notices.keyboard_hint
 }
@@ -157,7 +159,7 @@ fn start_again_with(take session: Session, is_example: Bool = false) {
   })
 }
 
-// Returns false if the change was refused, or hatched nothing.
+// Returns false if the change was refused, or hatched or moved nothing.
 pub fn make(change: Change) -> Bool {
   // It returns true only if it went ahead, which it doesn't with a stroke that hatched nothing.
   claim if result { move_on_to called }
@@ -165,6 +167,7 @@ pub fn make(change: Change) -> Bool {
     change is not :draw(_) or any Session.make returned hatched { hatched != 0 }
   }
 
+  if change is :move_pin(from, to) and from == to { return false }
   is_stroke = change is :draw(_)
   var next = if is_stroke and @is_opening {
     Scene { session: Session([], @session.spacing) }

@@ -1,0 +1,213 @@
+// Moving a pin, on the page.
+import test_tabs { BrowserTab, becomes_true, css, open_tab, wait }
+import ./helpers { closed_box, polygon }
+import ./page_helpers {
+  count, drafted, draw, drawing_of, open_cleared, points_of, square, surface, tap, tap_each,
+  trace_through,
+}
+
+with test_tabs
+
+const place_taken = "There’s already a pin there, so this one went back."
+
+// A cleared, paused sheet with these pins. It's 1,000 pixels across, so every place is exact.
+fn open_pinned(pins: [(Int, Int)]) -> BrowserTab {
+  tab = open_cleared()
+  tab.resize(1700, 1164)
+  tap_each(tab, pins)
+  tab
+}
+
+fn has_pins(tab: BrowserTab, pins: [(Int, Int)]) -> Bool {
+  count(tab, ".pin") == pins.size
+    and every (x, y) in pins { count(tab, ".pin[transform='translate({x}.0,{y}.0)']") == 1 }
+}
+
+fn press_each(tab: BrowserTab, keys: [Str]) {
+  for key in keys { tab.press(key) }
+}
+
+test "a dragged pin moves in one step, outlasts a reload, and can still be pulled" {
+  set_time_limit(120s)
+  tab = open_pinned([(300, 300)])
+  draw(tab, [(300, 300), (600, 450)])
+  expect has_pins(tab, [(600, 450)])
+  tab.click("Undo")
+  expect has_pins(tab, [(300, 300)])
+  tab.click("Redo")
+  expect has_pins(tab, [(600, 450)])
+  tab.reload()
+  expect has_pins(tab, [(600, 450)])
+  tap(tab, 600, 450)
+  expect has_pins(tab, [])
+}
+
+test "a drag from a pin draws nothing, copies nothing, and stops at the margin" {
+  set_time_limit(120s)
+  tab = open_pinned([])
+  tab.type("Symmetry", "6-fold")
+  tap(tab, 300, 300)
+  trace_through(tab, [(305, 300), (700, 300), (700, 700)])
+  expect has_pins(tab, [(700, 700)]) and count(tab, ".wet-stroke") == 0
+  tab.point_at(surface(), 305.0, 700.0)
+  tab.pointer_up()
+  expect has_pins(tab, [(305, 700)]) and count(tab, ".serpent") == 0
+  draw(tab, [(305, 700), (995, 500)])
+  expect has_pins(tab, [(980, 500)])
+}
+
+test "a pin goes back from another pin, or on Escape, and neither is a step to undo" {
+  set_time_limit(120s)
+  pins = [(300, 300), (600, 300)]
+  tab = open_pinned(pins)
+  draw(tab, [(300, 300), (604, 300)])
+  expect has_pins(tab, pins) and tab.is_visible(place_taken)
+  trace_through(tab, [(300, 300), (300, 600)])
+  expect has_pins(tab, [(300, 600), (600, 300)])
+  tab.press("escape")
+  tab.pointer_up()
+  expect has_pins(tab, pins)
+  tab.click("Undo")
+  expect has_pins(tab, [(300, 300)])
+}
+
+test "the keyboard carries a pin, and pulls one that it hasn't carried anywhere" {
+  tab = open_cleared()
+  tab.press_in(surface(), "space")
+  press_each(tab, ["enter", "space", "right", "right", "right", "right"])
+  expect has_pins(tab, [(600, 500)]) and count(tab, ".wet-stroke") == 0
+  expect tab.is_visible("Arrows carry the pin, and Space or Enter sets it down.")
+  tab.press(each("space", "enter"))
+  expect has_pins(tab, [(600, 500)])
+  expect tab.stored(:local, "design")?.ends_with(".pin-0-fkfk.move-0-fkfkiofk") == true
+  press_each(tab, ["space", "space"])
+  expect has_pins(tab, [])
+}
+
+test "a serpent is held by a pin where it was moved to, and a replay, a reload and a link agree" {
+  set_time_limit(120s)
+  tab = open_pinned([])
+  tab.set_frame_rate(4)
+  draw(tab, square(100, 900))
+  tap_each(tab, [(300, 500), (600, 500)])
+  draw(tab, [(600, 500), (700, 500)])
+  tab.click("Play")
+  print = finished_print(tab)
+  centimeters = tab.texts(css(".length"))[0].replace(" cm", "").to_float() else panic("no length")
+  expect centimeters.is_near(87.0, 1.0) and has_pins(tab, [(300, 500), (700, 500)])
+
+  tab.click("Copy a link")
+  (_, fragment) = (tab.copied() else "").cut('#')
+  tab.click("Replay")
+  expect finished_print(tab) == print
+  tab.reload()
+  expect finished_print(tab) == print
+  expect finished_print(open_tab("/#{fragment else ""}", browser: "friend")) == print
+}
+
+// The skins and the body of a lone serpent that's moving now, once it's held.
+fn finished_print(tab: BrowserTab) -> List<Text> {
+  expect tab.texts(css(".phase")) == ["Tightening"]
+  tab.click("Fast")
+  expect becomes_true(5m, () => tab.texts(css(".phase")) == ["Held tight"])
+  drawing_of(tab) + [tab.attribute(css(".trunk"), "d") else panic("no body")]
+}
+
+test "a pin moves on a sheet that has all 60, and the rest stay" {
+  set_time_limit(120s)
+  pins = List.filled_by(60, i => (100 + 50 * (i % 10), 100 + 50 * (i / 10)))
+  tab = open_pinned(pins)
+  draw(tab, [(550, 350), (800, 800)])
+  expect has_pins(tab, pins[..59] + [(800, 800)])
+}
+
+test "a stroke that passes over a pin leaves it alone" {
+  tab = open_pinned([(500, 200)])
+  draw(tab, [(200, 200), (500, 200), (800, 200), (800, 800), (200, 800)])
+  expect count(tab, ".serpent") == 1 and has_pins(tab, [(500, 200)])
+}
+
+test "with Draft on, a drag from a pin adds a piece" {
+  tab = open_pinned([(300, 300)])
+  tab.click("Draft")
+  trace_through(tab, [(300, 300), (600, 450)])
+  expect has_pins(tab, [(300, 300)]) and count(tab, ".in-hand") == 1
+  tab.pointer_up()
+  expect has_pins(tab, [(300, 300)]) and drafted(tab) == polygon([(300, 300), (600, 450)])
+  tab.click("Take back")
+  expect drafted(tab).is_empty()
+}
+
+test "the serpents wait for a carried pin, and the opening example neither fades nor goes" {
+  set_time_limit(120s)
+  tab = open_tab("/")
+  tab.set_frame_rate(20)
+  tap(tab, 500, 500)
+  trace_through(tab, [(500, 500), (550, 550)])
+  body = points_of(tab, ".trunk")
+  wait(1s)
+  expect points_of(tab, ".trunk") == body and count(tab, ".making-way") == 0
+  tab.pointer_up()
+  wait(1s)
+  expect points_of(tab, ".trunk") != body and count(tab, ".pin") == 1
+  expect tab.stored(:local, "design") is none
+  trace_through(tab, square(100, 300))
+  expect count(tab, ".making-way") == 1
+}
+
+test "a pin that's brought home, or dropped in any way, is back in its place with no step to undo" {
+  set_time_limit(120s)
+  tab = open_pinned([(500, 500)])
+  way = each("home", "tab", "window", "touch")
+  if way == "touch" {
+    tab.finger_down(surface(), 500.0, 500.0)
+    tab.finger_move(surface(), 525.0, 500.0)
+  } else if way == "window" {
+    trace_through(tab, [(500, 500), (525, 500)])
+  } else {
+    press_each(tab, ["space", "space", "right"])
+  }
+
+  expect has_pins(tab, [(525, 500)])
+  match way {
+    "home" => press_each(tab, ["left", "space"])
+    "tab" => tab.press("tab")
+    "touch" => tab.cancel_touch()
+    else => {
+      tab.hide()
+      tab.show()
+      tab.pointer_up()
+    }
+  }
+
+  expect has_pins(tab, [(500, 500)]) and not tab.is_visible(place_taken)
+  tab.click("Undo")
+  expect has_pins(tab, [])
+}
+
+test "a pin that Undo takes out of the hand isn't put in again, and no other moves instead" {
+  set_time_limit(120s)
+  tab = open_pinned([(280, 300), (300, 300)])
+  trace_through(tab, [(292, 300), (600, 450)])
+  tab.press("ctrl+z")
+  expect has_pins(tab, [(280, 300)])
+  tab.pointer_up()
+  expect has_pins(tab, [(280, 300)])
+  expect tab.is_visible("That pin is no longer on the sheet, so nothing moved.")
+  tab.click("Redo")
+  expect has_pins(tab, [(280, 300), (300, 300)])
+}
+
+test "the move that would be a link's 5,001st is refused, and the pin goes back" {
+  set_time_limit(120s)
+  tab = open_pinned([])
+  tab.store(
+    :local,
+    "design",
+    "woad.beads.often" + ".pin-0-c8c8.pull-0-c8c8".repeat(2499) + ".pin-0-fkfk",
+  )
+  tab.reload()
+  draw(tab, [(500, 500), (600, 500)])
+  draw(tab, [(600, 500), (700, 500)])
+  expect has_pins(tab, [(600, 500)]) and tab.has_text(css("body"), "too large to keep")
+}
