@@ -74,7 +74,8 @@ h2, legend, .symmetry span {
 #surface { position: absolute; inset: 0; cursor: crosshair; touch-action: none; }
 .print-layer, #figures { transition: opacity 0.25s; }
 .making-way :is(.print-layer, #figures) { opacity: 0.08; }
-.pin { cursor: pointer; }
+#surface.could-grip { cursor: grab; }
+#surface.gripping { cursor: grabbing; }
 .cursor { fill: #fff8; stroke: #1d1210; stroke-width: 3; }
 #surface:focus:not(:focus-visible) { outline: none; }
 

@@ -48,6 +48,7 @@ test "each dialog opens, and closes by its button or Escape" {
   tab.click("How it works")
   expect tab.has_text(css("dialog"), "curve shortening") and tab.has_text(css("dialog"), "Replay")
   expect tab.has_text(css("dialog"), "Take back") and tab.has_text(css("dialog"), "Symmetry")
+  expect tab.has_text(css("dialog"), "Drag a pin to move it")
   tab.click("Close")
   tab.click("Look closer")
   expect tab.count(css("dialog")) == 1 and tab.count(css("dialog use")) == 2

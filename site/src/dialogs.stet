@@ -46,6 +46,10 @@ pub view Explanation(on.close) {
       "snag a body from either side. It takes at least two to hold one tight."
     </p>
     <p>
+      "Drag a pin to move it, or tap it to pull it out. With the keyboard, Space picks it up, the "
+      "arrows carry it, and Space or Enter sets it down. Escape puts it back."
+    </p>
+    <p>
       "To build a shape in pieces, turn on "
       <strong>"Draft"</strong>
       ". Each drag adds a freehand piece and each tap a corner, or use Space and Enter. Straight "

@@ -15,6 +15,9 @@ var pointer_id: Int? = none
 // The keyboard's pen, which appears once a key is pressed on the sheet.
 pub var cursor: Spot? = none
 
+// Where a pointer last was on the sheet, and the slack that a press there would have.
+var hover: (Point, F64)? = none
+
 // With Draft on, a gesture is a piece of the draft wherever it began.
 pub live has_pin = @gesture?.pin is not none and not drafting.is_on
 
@@ -24,7 +27,19 @@ pub live shown_pins = if @has_pin and @gesture is some(gesture) {
   studio.session.sheet.pins
 }
 
+pub live is_gripping = @has_pin and @pointer_id is not none
+
+pub live could_grip = @pointer_id is none
+  and not drafting.is_on
+  and @hover is some((at, slack))
+  and pin_under(at, slack, studio.session.sheet) is not none
+
 fn position(event: PointerEvent) -> Point { point(event.x, event.y) * (sheet_size / event.width) }
+
+fn slack_of(event: PointerEvent) -> F64 {
+  slack_in_pixels = if event.touch { 10.0 } else { 6.0 }
+  slack_in_pixels * sheet_size / event.width
+}
 
 fn begin(at: Point, slack: F64) {
   @gesture = Gesture(at, slack, pin: pin_under(at, slack, studio.session.sheet))
@@ -32,13 +47,13 @@ fn begin(at: Point, slack: F64) {
 
 pub fn press(event: PointerEvent) {
   if event.button != 0 or @pointer_id is not none { return }
-  slack_in_pixels = if event.touch { 10.0 } else { 6.0 }
-  begin(position(event), slack_in_pixels * sheet_size / event.width)
+  begin(position(event), slack_of(event))
   @pointer_id = event.id
   @cursor = none
 }
 
 pub fn drag(event: PointerEvent) {
+  @hover = (position(event), slack_of(event))
   if @pointer_id != event.id { return }
   if edit @gesture is some(gesture) { gesture.extend(position(event)) }
 }

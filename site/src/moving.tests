@@ -211,3 +211,31 @@ test "the move that would be a link's 5,001st is refused, and the pin goes back"
   draw(tab, [(600, 500), (700, 500)])
   expect has_pins(tab, [(600, 500)]) and tab.has_text(css("body"), "too large to keep")
 }
+
+fn shows_hand_at(tab: BrowserTab, x: Int, y: Int) -> Bool {
+  tab.point_at(surface(), F64(x), F64(y))
+  count(tab, "#surface.could-grip") == 1
+}
+
+test "the mouse shows a hand just where a drag would move a pin" {
+  set_time_limit(120s)
+  tab = open_pinned([(300, 300)])
+  expect shows_hand_at(tab, 313, 300) and not shows_hand_at(tab, 315, 300)
+
+  // A stroke that began just out of reach passes over it.
+  tab.pointer_down()
+  expect not shows_hand_at(tab, 300, 300) and count(tab, ".gripping") == 0
+  tab.press("escape")
+  tab.pointer_up()
+
+  trace_through(tab, [(313, 300), (600, 450)])
+  expect count(tab, "#surface.gripping") == 1
+  tab.pointer_up()
+  expect count(tab, ".gripping") == 0 and count(tab, ".could-grip") == 1
+
+  // The pin goes from under a mouse that's still.
+  tab.press("ctrl+z")
+  expect count(tab, ".could-grip") == 0 and shows_hand_at(tab, 300, 300)
+  tab.click("Draft")
+  expect not shows_hand_at(tab, 300, 300)
+}

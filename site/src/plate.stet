@@ -29,6 +29,8 @@ pub view Plate() {
     </svg>
     <svg
       id="surface"
+      class.could-grip={hand.could_grip}
+      class.gripping={hand.is_gripping}
       viewBox="0 0 {sheet_size} {sheet_size}"
       role="application"
       tabindex="0"
