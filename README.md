@@ -28,7 +28,7 @@ Most of the proofs are about a sheet and the session that records it. Undo, Repl
 
 **Each skin is shorter than the one before, and skins are numbered without gaps.**
 
-- Proved: both of those, for the length of each skin's own outline. No tick, stroke, pin or advance of a session removes a serpent, or removes or changes a skin.
+- Proved: both of those, for the length of each skin's own outline. No tick, stroke, pin, move or advance of a session removes a serpent, or removes or changes a skin.
 - Checked at run time: the length, at every shedding. A skin that wouldn't be a millimeter shorter isn't shed, which happens when a serpent is nearly taut.
 
 **A serpent never gets longer.**
@@ -50,7 +50,7 @@ Ticks aren't even in the flow's own time. A tick is 3 steps of the flow, but a s
 - Proved: it's called held only when it has shortened by under 0.01 mm in its last 20 ticks, and was last found touching a pin or another serpent. If it touches another, it waits until they're all still.
 - Proved: once it has been counted as still for 20 ticks, one that goes round two pins is held if it touches pins alone. If it touches another serpent, it's held when all are still and one that goes round two pins touches a pin.
 - Proved, because it's checked at every tick: no serpent is held unless it goes round at least two pins, and some held serpent was found touching a pin.
-- Proved: no tick, stroke, pin or advance moves a stopped serpent or makes it shed. A held one stays held until a pin is pulled, and that wakes every one.
+- Proved: no tick, stroke, pin, move or advance shifts a stopped serpent or makes it shed. A held one stays held until a pin is pulled or moved, and that wakes every one.
 - Only tested: finding what it touches and which pins it goes round, that a held body is taut, and that every sheet comes to rest. One that goes round fewer than two pins ends up tiny.
 
 **A symmetric stroke hatches whole, and its copies fare alike and are shaded alike.**
@@ -66,9 +66,15 @@ Ticks aren't even in the flow's own time. A tick is 3 steps of the flow, but a s
 - Proved: nothing but those three, Hatch, Undo and Redo calls the one function that changes the page's draft. Hatch calls it only after its stroke has hatched a serpent. Adding, taking back and discarding save nothing but the draft.
 - Only tested: that a draft leaves the serpents and pins alone, what Undo and Redo bring back, and that the draft outlasts a reload and is in no link or download.
 
+**A move never adds or loses a pin, and moves no other.**
+
+- Proved: that, of every move on a sheet, whether it's new or replayed. Its own pin arrives if it's on the sheet and no pin is at that very place. Otherwise the sheet is unchanged.
+- Proved: with Draft off, a gesture that was found to begin on a pin never means a stroke. Once it has been found to go anywhere, it means a move of that pin.
+- Only tested: finding the pin and telling a drag from a tap, where the pin is shown and lands, that it goes back from another pin's reach, and which moves are steps to undo. The tests read the class that gives the mouse its hand, and can't see the hand itself.
+
 **A drawing is recorded and saved.**
 
-- Proved: a session records each pin, pull and stroke that hatches, with its tick, and never drops one. No stroke or tick moves a pin, and a pull takes out only its own.
+- Proved: a session records each pin, pull, move and stroke that hatches, with its tick, and never drops one. No stroke or tick moves a pin, and a pull takes out only its own.
 - Proved: if the browser refuses a save, the page says so.
 - Proved: the list of earlier drawings never has more than eight. Adding one puts it in, and taking one out loses no other.
 - Only tested: which changes list a drawing, the list's order, that it has none twice, and that whatever is saved or linked opens again.
@@ -78,8 +84,8 @@ These are only tested:
 
 - The motion is curve shortening: a circle, an ellipse and a horseshoe move as the theory says.
 - A free serpent's bands are equal in area, to within 3%, between skins that have no bend under 1 cm in radius. At sharper bends it falls behind the theory, since no part of it goes more than 4 mm in a tick. So a five-pointed star's first band has 59% of the area of the later ones, and a long sliver's may never even out.
-- No body crosses itself or another, and none passes through a pin, on random scribbles and while strokes and pins come and go.
-- A replay or a link gives exactly the same print.
+- No body crosses itself or another, and none passes through a pin, on random scribbles and while strokes and pins come and go, or pins are moved.
+- A replay or a link gives exactly the same print, with moves or without.
 - The page's gestures, figures, chart and download show what the rules worked out.
 
 ## What the brief left open
@@ -93,7 +99,7 @@ These are only tested:
 - The serpents wait while you draw. Your first stroke replaces the opening example. A stroke is dropped by Escape or by tabbing off the sheet, and a drag also by leaving the window.
 - A sheet holds 40 serpents and 60 pins.
 - A link holds 100 strokes, with 100,000 points and 1 km of line in all, and 5,000 pins, pulls and moves, in at most a million characters. A larger one is refused, and so is a stroke, tap or move that would take a drawing past those limits. A drawing that was saved larger still opens, but gets no link.
-- Your drawing is saved in the browser, and plays again from the start after a reload. Undo doesn't outlast a reload. Clear or an example replaces it, and so does a stroke or a pin on a linked print, or on another tab's drawing. Choosing an ink, a pattern or a spacing never does. Pins in the opening example aren't saved.
+- Your drawing is saved in the browser, and plays again from the start after a reload. Undo doesn't outlast a reload. Clear or an example replaces it, and so does a stroke, a pin or a move on a linked print, or on another tab's drawing. Choosing an ink, a pattern or a spacing never does. Pins in the opening example aren't saved.
 - A drawing that's replaced joins "Earlier drawings", which keeps the newest eight. Blank sheets and untouched examples don't, and nor does adding to a drawing or undoing that. The same strokes and pins are listed once, in their latest ink. Choosing one swaps it with the saved drawing, and Undo swaps them back, inks and all. If the list can't be saved, the saved drawing is left alone.
 - For someone who has asked for less motion, the page and each link open paused.
 
