@@ -18,7 +18,7 @@ It's a web page of HTML and SVG, written in Stet. Stet's pages are experimental,
 
 ## The rules, and how they're checked
 
-Most of the proofs are about a sheet and the session that records it. Undo, Replay, Clear, an example, a link and a new spacing swap the whole session for another, and are only tested. "Length" is what `perimeter` gives, and that's only tested too.
+Time passes in small steps, called ticks. Most of the proofs are about what one tick, stroke, pin, pull or move does to the sheet. Undo, Replay, Clear, an example, a link and a new spacing swap the whole sheet for another, and are only tested. So are measuring a length or an area, and that the page passes on what you did.
 
 **A stroke that crosses itself is split into simple loops before it moves.** The loops are traced on a 2.5 mm grid, and then smoothed. A plain stroke's grid is square, and a symmetric one's is a wheel of rings and spokes.
 
@@ -28,18 +28,18 @@ Most of the proofs are about a sheet and the session that records it. Undo, Repl
 
 **Each skin is shorter than the one before, and skins are numbered without gaps.**
 
-- Proved: both of those, for the length of each skin's own outline. No tick, stroke, pin, move or advance of a session removes a serpent, or removes or changes a skin.
+- Proved: both of those, for the length of each skin's own outline. No tick, stroke, pin, pull or move removes a serpent, or removes or changes a skin.
 - Checked at run time: the length, at every shedding. A skin that wouldn't be a millimeter shorter isn't shed, which happens when a serpent is nearly taut.
 
 **A serpent never gets longer.**
 
 - Proved: that, and so it's never longer than its last skin.
-- Checked at run time: the length, at every tick. A move that would lengthen a body is tried again with more care, or else not made.
+- Checked at run time: the length, at every tick. A step that would lengthen a body is tried again with more care, or else not taken.
 - Only tested: that it does shorten, until it's tiny or taut.
 
 **It sheds at regular intervals.** An interval is a number of ticks.
 
-- Proved: each tick of a sheet or a session makes every moving serpent one tick older. It sheds only at its interval, which never changes, and always does then if it's a millimeter shorter than its last skin.
+- Proved: each tick makes every moving serpent one tick older. It sheds only at its interval, which never changes, and always does then if it's a millimeter shorter than its last skin.
 - Only tested: how long the interval is, for each spacing.
 
 Ticks aren't even in the flow's own time. A tick is 3 steps of the flow, but a serpent that's held back takes up to 48, unless it's just waiting for a closely nested one to draw away. Nor are they even on the screen, where the pace follows the widest serpent that's moving.
@@ -50,34 +50,37 @@ Ticks aren't even in the flow's own time. A tick is 3 steps of the flow, but a s
 - Proved: it's called held only when it has shortened by under 0.01 mm in its last 20 ticks, and was last found touching a pin or another serpent. If it touches another, it waits until they're all still.
 - Proved: once it has been counted as still for 20 ticks, one that goes round two pins is held if it touches pins alone. If it touches another serpent, it's held when all are still and one that goes round two pins touches a pin.
 - Proved, because it's checked at every tick: no serpent is held unless it goes round at least two pins, and some held serpent was found touching a pin.
-- Proved: no tick, stroke, pin, move or advance shifts a stopped serpent or makes it shed. A held one stays held until a pin is pulled or moved, and that wakes every one.
+- Proved: a stopped serpent neither shifts nor sheds. A held one stays held until a pin is pulled or moved, and that wakes every one.
 - Only tested: finding what it touches and which pins it goes round, that a held body is taut, and that every sheet comes to rest. One that goes round fewer than two pins ends up tiny.
 
 **A symmetric stroke hatches whole, and its copies fare alike and are shaded alike.**
 
-- Proved: a sheet hatches all of the loops that a symmetric stroke is split into if there's room for them all, and otherwise none. Each is shaded as a serpent in the first one's place would be, reversed once for each of those loops that it's found to be inside. A plain stroke's serpents take turns, and no serpent's direction of shading ever changes.
-- Proved: a mirror image is exact, and a link that opens has at most 100,000 points, counting every copy.
+- Proved: a sheet hatches all of the loops that a symmetric stroke is split into if there's room for them all, and otherwise none. They're all shaded in one direction, which is reversed once for each of those loops that a serpent is found to be inside. A plain stroke's serpents alternate in direction, and no serpent's direction ever changes.
+- Proved: the mirrored copy of the line that you draw is exact, and a link that opens has at most 100,000 points, counting every copy.
 - Only tested: on an empty sheet, turning or mirroring what it hatches gives the same serpents. So are the rules for thin necks and for petals, and that a living serpent cuts only the copies that come near it.
 - Only tested: finding which loops are inside which, that a turned copy is within a millimeter of its place, how copies close or join, that what's shown is what hatches, and the limit on a link's line.
 
 **A draft loses nothing by itself.**
 
 - Proved: adding a piece puts it at the end and keeps the rest, Take back removes just the last, and Discard all. A snapped corner is on the nearest point of the grid.
-- Proved: nothing but those three, Hatch, Undo and Redo calls the one function that changes the page's draft. Hatch calls it only after its stroke has hatched a serpent. Adding, taking back and discarding save nothing but the draft.
+- Proved: only those three, Hatch, Undo and Redo can hand the page a new draft. Hatch does so only if its stroke is reported to have hatched a serpent. Adding, taking back and discarding save nothing but the draft.
+- Only tested: that the report is right, so that a draft which hatches nothing stays.
 - Only tested: that a draft leaves the serpents and pins alone, what Undo and Redo bring back, and that the draft outlasts a reload and is in no link or download.
 
 **A move never adds or loses a pin, and moves no other.**
 
-- Proved: that, of every move on a sheet, whether it's new or replayed. Its own pin arrives if it's on the sheet and no pin is at that very place. Otherwise the sheet is unchanged.
-- Proved: with Draft off, a gesture that was found to begin on a pin never means a stroke. Once it has been found to go anywhere, it means a move of that pin.
-- Only tested: finding the pin and telling a drag from a tap, where the pin is shown and lands, that it goes back from another pin's reach, and which moves are steps to undo. The tests read the class that gives the mouse its hand, and can't see the hand itself.
+- Proved: that, at the moment of each move, whether it's new or replayed. The pin arrives, unless it's no longer on the sheet or another is at that very place, and then nothing changes.
+- A move partway through a replay, as after a reload, can still change how many pins the drawing ends with. It may cancel a later pin or pull, as "Moving a pin" explains.
+- Proved: a gesture that's found to begin on a pin is never read as a stroke. Once it's found to have gone anywhere, it's read as a move of that pin.
+- Only tested: that with Draft on it's a piece instead, finding the pin and telling a drag from a tap, where the pin is shown and lands, that it goes back from another pin's reach, and which moves are steps to undo. The tests read the class that gives the mouse its hand, and can't see the hand itself.
 
 **A drawing is recorded and saved.**
 
-- Proved: a session records each pin, pull, move and stroke that hatches, with its tick, and never drops one. No stroke or tick moves a pin, and a pull takes out only its own.
+- Proved: each pin, pull, move and stroke that hatches is recorded with its tick, and stays in the record. But after a change partway through a replay, a later one may turn out differently, or do nothing.
+- Proved: no stroke or tick moves a pin, and a pull takes out only its own.
 - Proved: if the browser refuses a save, the page says so.
-- Proved: the list of earlier drawings never has more than eight. Adding one puts it in, and taking one out loses no other.
-- Only tested: which changes list a drawing, the list's order, that it has none twice, and that whatever is saved or linked opens again.
+- Proved: the list of earlier drawings never has more than eight. A drawing that's added is then in the list, and taking one out loses no other.
+- Only tested: that adding a drawing loses none but the oldest, which changes list a drawing, the list's order, that it has none twice, and that whatever is saved or linked opens again.
 - Only tested: that the record is what's saved, and that no ink, pattern, spacing or link replaces it.
 
 These are only tested:
