@@ -37,3 +37,36 @@ I saw each of these. An owner could fairly accept them, but each could hurt some
 - 4,000 more strokes, in every symmetry, through the middle and across living serpents. None panicked, and their loops kept apart.
 - The proved rules on skins, length, stopping and moves, on 20 random drawings run as the page's JavaScript. Each also played again exactly from its link.
 - In Chromium: letting go outside the sheet, Escape during a finger's drag, Ctrl+Z after Clear, eight window sizes, links with empty strokes or cues out of order, and 150 random steps. A link of 100 12-fold strokes opened in under 3 s.
+
+## 2027-01-09, a second review, of 90718d5
+
+One bug, in the print. I looked where the review above didn't, and didn't try its findings again. Places are in millimeters.
+
+### Bug
+
+**A loop that's drawn round a serpent can hide the skins that it sheds.**
+
+- Input: draw the square from 100 to 900, and play until the serpent is 130 cm long. Draw the square from 200 to 800, which goes right round it, and play on. Or open `#woad.scales.steadily.draw-0-3434s434s4s434s4.draw-2700-6868p068p0p068p0`.
+- Right answer: the inner serpent's skins show. SPEC.md says that shed skins build into the print and that serpents can be nested, and README.md says "Draw inside or round a serpent to nest them". A test in impressions.tests states the rule: "a serpent that's drawn round another is printed under it".
+- What it did, in Chromium: the outer serpent is printed on top. The middle of the inner one's print vanishes as the stroke hatches, and it then shrinks over flat color, leaving nothing, while its count goes from 40 skins to 50. Hiding those last ten skins changes no pixel in the middle of the finished print.
+
+### For the owner to decide
+
+I saw each of these in Chromium, on the built site.
+
+- **After a reload, a draft hatches at the very start of the drawing, and may be cut up.** Draw the square from 100 to 600, and let it finish. Draft the square from 400 to 900, which would now hatch whole, and reload. The print is back at its first skin, and can't play while there's a draft. Hatch gives an L and a small square, cut by a serpent that had long gone. The only way round is Discard, wait, and Undo.
+- **Two tabs on one drawing can push every other out of "Earlier drawings".** With three drawings listed, open your drawing in a second tab, and put in nine pins, changing tabs after each. The list is then eight versions of that drawing, and the three are gone for good.
+- **A tab that was left open restyles another's drawing.** Leave one tab on the opening example, and draw in Woad in a second. Choose Ember and Seldom in the first, and reload the second. The drawing is now saved in Ember, with fewer skins, and there's no notice.
+- **With the browser's storage full, Hatch gives up the saved draft without saving the stroke.** The page does say that it couldn't save, but after a reload both are gone.
+- **A phone on its side is hard to scroll.** At 667 by 375, the sheet fills the screen but for 12 pixels at each side. A swipe draws a stroke, and the buttons are out of view.
+- **The last skin can't be traced,** even once the serpent has stopped. A test asks for that, but README.md says "trace any skin with the slider".
+- **The browser's Back button doesn't leave a link** that was opened in the same tab. The address loses the link, but the sheet keeps its print until a reload or Undo.
+- **A pin that's put in and pulled again makes a blank sheet count as a drawing,** which takes one of the eight places. README.md says that blank sheets aren't listed.
+
+### What else I tried, and found nothing
+
+- The flow, built as a native program, on 6,200 sheets. They had the six examples, spirals, combs, slivers, and snapped and symmetric drafts, with up to 60 pins in rows, in pairs and on corners, and with loops drawn round held serpents. All came to rest, with no crossing at the end, and no free span bowed by over 3 mm. No pin changed sides at any tick, unless it was right on the line.
+- 4,000 snapped strokes, in every symmetry, against winding numbers that I worked out separately. No large loop was missing or added. Petals 20° apart hatched apart in every fold, and a 15 mm neck through the middle held at 26 angles.
+- Mazes of 20 to 67 m in Chromium, shedding often. The slowest finished in 101 s. "Look closer" slows a moving maze, from 30 s to 97 s for the shortest.
+- The download is well-formed XML. Shortcuts work on a fresh page, and Ctrl+Z in a dialog and typing in the symmetry list leave the sheet alone.
+- Undo after a link keeps the link's ink, which an earlier ticket settled.
