@@ -14,8 +14,8 @@ import ./studio
 
 pub view Plate() {
   live impressions = impressions_of(studio.session.sheet.serpents)
-  live is_drawing =
-    not drafting.current.is_empty() or (hand.gesture is some(gesture) and not gesture.is_tap() and not hand.has_pin)
+  live is_drawing = not drafting.current.is_empty()
+    or (hand.gesture is some(gesture) and not gesture.is_tap() and not hand.has_pin)
 
   <div
     class="plate"
@@ -45,7 +45,11 @@ pub view Plate() {
       <Guides symmetry={settings.symmetry} has_grid={drafting.is_on and drafting.snaps}/>
       if inspector.traced is some(skin) { <Tracing outline={closed_path(skin.outline)}/> }
       <g id="figures">
-        <Figures serpents={studio.session.sheet.serpents} pins={hand.shown_pins} ink={settings.ink}/>
+        <Figures
+          serpents={studio.session.sheet.serpents}
+          pins={hand.shown_pins}
+          ink={settings.ink}
+        />
       </g>
       <Sketch/>
       if hand.cursor is some(spot) { <circle class="cursor" cx={spot.x} cy={spot.y} r="12"/> }

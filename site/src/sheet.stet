@@ -141,7 +141,9 @@ pub fn Sheet.move_pin(edit self, from: Point, to: Point) {
 }
 
 pub fn Sheet.pin_near(self, at: Point, reach: F64, other_than: Point? = none) -> Point? {
-  @pins.filter(pin => pin != other_than and distance(pin, at) <= reach).min_by(pin => distance(pin, at).ordered_bits())
+  @pins
+    .filter(pin => pin != other_than and distance(pin, at) <= reach)
+    .min_by(pin => distance(pin, at).ordered_bits())
 }
 
 pub fn Sheet.is_moving(self) -> Bool { @serpents.any(serpent => serpent.phase == :tightening) }
