@@ -41,3 +41,40 @@ test "an older link keeps its print" {
     "4: 4 skins, 1065.992549 mm, from tone 1",
   ]
 }
+
+// Each skin's serpent and number, from the bottom of the print to the top.
+fn printed(sheet: Sheet) -> List<(Int, Int)> {
+  impressions_of(sheet.serpents).flat_map(it => it.skins.map(skin => (it.number, skin.number)))
+}
+
+fn skins_of(serpent: Int, first: Int, last: Int) -> List<(Int, Int)> {
+  List.filled_by(last - first + 1, i => (serpent, first + i))
+}
+
+fn session_of(link: Str) -> Session {
+  design = read_design(link) else panic("the link should be readable")
+  Session(design.cues, design.spacing)
+}
+
+test "a loop that's drawn round a shrunken serpent covers its older skins, and none of its later" {
+  set_time_limit(120s)
+  var session =
+    session_of("woad.scales.steadily.draw-0-3434s434s4s434s4.draw-2700-6868p068p0p068p0")
+  while session.is_running() {
+    session.advance()
+    [inner, outer] = session.sheet.serpents.map(it => it.skins.all.size) else continue
+    expect printed(session.sheet)
+      == skins_of(1, 1, 40) + skins_of(2, 1, outer) + skins_of(1, 41, inner)
+  }
+
+  expect session.sheet.serpents.map(it => it.skins.all.size) == [50, 38]
+}
+
+test "a large loop inside a thin serpent that has swelled out to its pins is printed above it" {
+  set_time_limit(120s)
+  var session = session_of(
+    "verdigris.scales.steadily.draw-0-e234h634h6e2s4e2s4h6h6h6h6s4e2s4e2h634h634e2e2e2.pin-0-fk42.pin-0-r6fk.pin-0-fkr6.pin-0-42fk.draw-1154-fk5kpkfkfkpk5kfk"
+  )
+  while session.is_running() { session.advance() }
+  expect printed(session.sheet) == skins_of(1, 1, 32) + skins_of(2, 1, 29)
+}
