@@ -1,8 +1,11 @@
+import math { tau }
+import random
 import ./design { read_design }
-import ./helpers { box }
-import ./geometry { point }
+import ./helpers { box, encloses }
+import ./geometry { point, polar, sheet_middle }
 import ./session { Session }
 import ./sheet { Sheet }
+import ./sheet_helpers { living_bodies }
 
 test "a serpent that's drawn round another is printed under it" {
   var sheet = Sheet()
@@ -77,4 +80,69 @@ test "a large loop inside a thin serpent that has swelled out to its pins is pri
   )
   while session.is_running() { session.advance() }
   expect printed(session.sheet) == skins_of(1, 1, 32) + skins_of(2, 1, 29)
+}
+
+// For each skin, the serpents whose bodies were seen to go round it when it was shed.
+type Sightings = Map<(Int, Int), List<Int>>
+
+fn note_new_skins(edit seen: Sightings, sheet: Sheet) {
+  for i, serpent in sheet.serpents {
+    skin = serpent.skins.latest()
+    if seen.has((i + 1, skin.number)) { continue }
+    var outers = List<Int>()
+    for j, body in living_bodies(sheet) {
+      if j != i and skin.outline.all(at => encloses(body, at)) { outers.push(j + 1) }
+    }
+
+    seen[(i + 1, skin.number)] = outers
+  }
+}
+
+fn expect_rightly_stacked(sheet: Sheet, seen: Sightings) {
+  order = printed(sheet)
+  for i, serpent in sheet.serpents {
+    expect order.filter(it => it.0 == i + 1) == skins_of(i + 1, 1, serpent.skins.all.size)
+  }
+
+  for height, skin in order {
+    outers = seen.get(skin) else panic("that skin was never shed")
+    expect not order[height..].any(above => outers.has(above.0))
+
+    // It's above a narrower serpent's skin only if the print of one of those reaches as high.
+    width = sheet.serpents[skin.0 - 1].width
+    if order[..height].find_last_where(it => sheet.serpents[it.0 - 1].width < width) is some(at) {
+      expect order[at..height].any(it => outers.has(it.0))
+    }
+  }
+}
+
+// A round loop near the middle, or a thin star that's pinned in each arm, and so swells.
+fn draw_at_random(edit sheet: Sheet, edit rng: random.Rng) {
+  center = sheet_middle + polar(F64(rng.below(25)), tau * rng.float())
+  radius = F64(rng.between(30, 200))
+  is_star = sheet.serpents.is_empty() and rng.below(2) == 0
+  corners = List.filled_by(8, i => {
+    reach = if not is_star { radius } else if i % 2 == 0 { 300.0 } else { 45.0 }
+    center + polar(reach, tau * F64(i) / 8.0)
+  })
+
+  sheet.draw(corners, :often)
+  if is_star {
+    for i in 0..4 { sheet.add_pin(center + polar(200.0, tau * F64(i) / 4.0)) }
+  }
+}
+
+test "each skin is above the serpents that went round it, and otherwise the widest is underneath" {
+  set_time_limit(120s)
+  var rng = random.new(each(0..24)), sheet = Sheet(), seen: Sightings = Map()
+  for _ in 0..6 {
+    draw_at_random(edit sheet, edit rng)
+    note_new_skins(edit seen, sheet)
+    for _ in 0..rng.below(250) {
+      sheet.tick()
+      note_new_skins(edit seen, sheet)
+    }
+
+    expect_rightly_stacked(sheet, seen)
+  }
 }
