@@ -31,6 +31,12 @@ Time passes in small steps, called ticks. Most of the proofs are about what one 
 - Proved: both of those, for the length of each skin's own outline. No tick, stroke, pin, pull or move removes a serpent, or removes or changes a skin.
 - Checked at run time: the length, at every shedding. A skin that wouldn't be a millimeter shorter isn't shed, which happens when a serpent is nearly taut.
 
+**No skin is covered by the print of a serpent that went round its own when it was shed.** Otherwise the widest is underneath, going by the area that each hatched with. A serpent's later skins are always above its earlier ones.
+
+- Proved: no skin is printed under a serpent that was found to go round it, and as many skins are printed as were shed.
+- Checked at run time: that there's such an order. If serpents were found to go round one another in a ring, the sheet would end in a panic. Bodies that never cross can't do that.
+- Only tested: finding which go round which, that each skin is printed once, that the widest is otherwise underneath, and that the sheet and the downloads follow that order.
+
 **A serpent never gets longer.**
 
 - Proved: that, and so it's never longer than its last skin.
@@ -99,6 +105,7 @@ These are only tested:
 - A snagged serpent pulls harder, so that it's taut in seconds and not minutes. It doesn't swell to make room for a pin that's put close to it.
 - Skin 1 is the shape that was drawn. Where a body swells outside that shape, its skins are only faint lines.
 - A tiny serpent is in nobody's way.
+- A skin that has to be above another serpent is raised no higher than it must be. But the serpents inside it rise with it, old skins and all. So a loop that's drawn round two nested serpents can be covered by the inner one's whole print.
 - The serpents wait while you draw. Your first stroke replaces the opening example. A stroke is dropped by Escape or by tabbing off the sheet, and a drag also by leaving the window.
 - A sheet holds 40 serpents and 60 pins.
 - A link holds 100 strokes, with 100,000 points and 1 km of line in all, and 5,000 pins, pulls and moves, in at most a million characters. A larger one is refused, and so is a stroke, tap or move that would take a drawing past those limits. A drawing that was saved larger still opens, but gets no link.
@@ -151,7 +158,7 @@ It's all in site/src.
 | Making a stroke | draft, symmetry |
 | Splitting a stroke | untangle, grid. On the square grid: region, loops, smoothing. On the wheel: wheel, threading, crossings |
 | The flow | body, pens, edge_index, geometry |
-| Serpents and their record | skins, serpent, sheet, session, promises, design, shelf |
+| Serpents and their record | skins, serpent, nesting, sheet, session, promises, design, shelf |
 | Working out what to show | impressions, patterns, inks, anatomy, paths, pace, gesture, notices, examples, labyrinth |
 | The page's state | studio, hand, drafting, settings, inspector, keeping, commands |
 | Views | app, plate, print, figures, sketch, draft_bar, toolbar, controls, ledger, keepsakes, earlier, dialogs |

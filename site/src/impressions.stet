@@ -1,4 +1,5 @@
 // What each serpent has left on the sheet, and how it's shaded.
+import ./nesting { Nesting }
 import ./serpent { Serpent }
 import ./skins { Skin }
 
@@ -23,11 +24,78 @@ pub fn impression_of(serpent: Serpent, index: Int) -> Impression {
   }
 }
 
-// The widest come first, so that they don't cover those nested inside them.
+// The widest come first.
 pub fn impressions_of(serpents: [Serpent]) -> List<Impression> {
   var all = List.filled_by(serpents.size, i => impression_of(serpents[i], i))
   all.sort_with((a, b) => a.width > b.width)
   all
+}
+
+// A run of one serpent's skins that are printed together, which is `impression.skins[from..to]`.
+pub data Layer { impression: Impression, from: Int, to: Int }
+
+// The print, from the bottom up. The impressions keep their order, except that a skin waits for the
+// whole print of each serpent that went round it.
+pub fn layers_of(impressions: [Impression], nestings: [Nesting]) -> List<Layer> {
+  // No skin is covered by a serpent that went round its own when it was shed.
+  claim every k, above in result {
+    every below in result[..k] { not must_wait(below, above.impression.number, nestings) }
+  }
+
+  // As many skins are printed as were shed.
+  claim result.sum(skins_in) == impressions.sum(it => it.skins.size)
+
+  var layers = List<Layer>()
+  var rests = impressions.map(it => Layer { impression: it, from: 0, to: it.skins.size })
+  while not rests.is_empty() {
+    invariant every k, above in layers {
+      every below in layers[..k] { not must_wait(below, above.impression.number, nestings) }
+    }
+
+    invariant every below in layers {
+      every rest in rests { not must_wait(below, rest.impression.number, nestings) }
+    }
+
+    invariant layers.sum(skins_in) + rests.sum(skins_in) == impressions.sum(it => it.skins.size)
+
+    place = rests.find_where(rest => printable(rest, rests, nestings) > rest.from)
+      else panic("serpents can't go round one another in a ring")
+    to = printable(rests[place], rests, nestings)
+    layers.push(Layer { ..rests[place], to })
+    if to == rests[place].to { _ = rests.remove(place) } else { rests[place].from = to }
+  }
+
+  layers
+}
+
+spec fn skins_in(layer: Layer) -> Int { layer.to - layer.from }
+
+// Whether any of a layer's skins was shed inside this serpent.
+spec fn must_wait(layer: Layer, serpent: Int, nestings: [Nesting]) -> Bool {
+  nestings.any(it => {
+    it.outer == serpent and it.inner == layer.impression.number and it.earlier_skins < layer.to
+  })
+}
+
+// How many of a serpent's skins can be printed while these parts of the print are still to come.
+fn printable(rest: Layer, rests: [Layer], nestings: [Nesting]) -> Int {
+  claim every it in nestings {
+    every other in rests {
+      if it.inner == rest.impression.number and it.outer == other.impression.number {
+        result <= it.earlier_skins
+      }
+    }
+  }
+
+  var count = rest.to
+  for nesting in nestings {
+    if nesting.inner == rest.impression.number
+        and rests.any(it => it.impression.number == nesting.outer) {
+      count = min(count, nesting.earlier_skins)
+    }
+  }
+
+  count
 }
 
 // Where a skin's shade is, from 0 to 1. A serpent that's held early would use only the first few

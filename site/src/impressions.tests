@@ -3,15 +3,16 @@ import random
 import ./design { read_design }
 import ./helpers { box, encloses }
 import ./geometry { point, polar, sheet_middle }
-import ./session { Session }
+import ./session { Session, Spot }
 import ./sheet { Sheet }
 import ./sheet_helpers { living_bodies }
+import ./symmetry { Stroke }
 
 test "a serpent that's drawn round another is printed under it" {
   var sheet = Sheet()
   sheet.draw(box(400, 400, 600, 600), :steadily)
   sheet.draw(box(200, 200, 800, 800), :steadily)
-  expect impressions_of(sheet.serpents).map(it => it.number) == [2, 1]
+  expect printed(sheet) == [(2, 1), (1, 1)]
 }
 
 test "each skin has a later shade than the one before, and a held serpent's use them all" {
@@ -47,7 +48,9 @@ test "an older link keeps its print" {
 
 // Each skin's serpent and number, from the bottom of the print to the top.
 fn printed(sheet: Sheet) -> List<(Int, Int)> {
-  impressions_of(sheet.serpents).flat_map(it => it.skins.map(skin => (it.number, skin.number)))
+  layers_of(impressions_of(sheet.serpents), sheet.nestings).flat_map(it => {
+    it.impression.skins[it.from..it.to].map(skin => (it.impression.number, skin.number))
+  })
 }
 
 fn skins_of(serpent: Int, first: Int, last: Int) -> List<(Int, Int)> {
@@ -126,7 +129,12 @@ fn draw_at_random(edit sheet: Sheet, edit rng: random.Rng) {
     center + polar(reach, tau * F64(i) / 8.0)
   })
 
-  sheet.draw(corners, :often)
+  if rng.below(3) == 0 {
+    sheet.draw_symmetric(Stroke { line: corners[..2].map(Spot.nearest), symmetry: :fold4 }, :often)
+  } else {
+    sheet.draw(corners, :often)
+  }
+
   if is_star {
     for i in 0..4 { sheet.add_pin(center + polar(200.0, tau * F64(i) / 4.0)) }
   }

@@ -4,7 +4,7 @@ import ./drafting
 import ./figures { Figures }
 import ./geometry { sheet_size }
 import ./hand
-import ./impressions { impressions_of }
+import ./impressions { impressions_of, layers_of }
 import ./inspector
 import ./paths { closed_path }
 import ./print { Print }
@@ -14,6 +14,8 @@ import ./studio
 
 pub view Plate() {
   live impressions = impressions_of(studio.session.sheet.serpents)
+  live nestings = studio.session.sheet.nestings
+  live layers = layers_of(@impressions, @nestings)
   live is_drawing = not drafting.current.is_empty()
     or (hand.gesture is some(gesture) and not gesture.is_tap() and not hand.has_pin)
 
@@ -24,7 +26,7 @@ pub view Plate() {
   >
     <svg class="print-layer" viewBox="0 0 {sheet_size} {sheet_size}" aria-hidden="true">
       <g id="print">
-        <Print impressions={@impressions} ink={settings.ink} pattern={settings.pattern}/>
+        <Print layers={@layers} ink={settings.ink} pattern={settings.pattern}/>
       </g>
     </svg>
     <svg

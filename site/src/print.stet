@@ -1,35 +1,41 @@
 // The print: the skins that have been shed. Its colors are all in attributes, so that it looks the
 // same in a file of its own.
 import ./geometry { sheet_size }
-import ./impressions { Impression }
+import ./impressions { Layer }
 import ./inks { Color, Ink }
 import ./paths { closed_path }
 import ./patterns { Pattern }
 import ./skins { Skin }
 
-pub view Print(impressions: List<Impression>, ink: Ink, pattern: Pattern) {
+pub view Print(layers: List<Layer>, ink: Ink, pattern: Pattern) {
   <rect class="paper" width={sheet_size} height={sheet_size} fill={ink.paper}/>
-  for impression in impressions {
-    <Layers impression={impression} ink={ink} pattern={pattern}/>
+  for layer in layers key (layer.impression.number, layer.from) {
+    <Skins layer={layer} ink={ink} pattern={pattern}/>
   }
 }
 
 // A body swells into its bays, and its skins would bury the shape that was drawn. So they're in
-// full color only inside that shape, and are faint outlines outside it.
-view Layers(impression: Impression, ink: Ink, pattern: Pattern) {
-  live shape = closed_path(impression.skins[0].outline)
+// full color only inside that shape, and are faint outlines outside it. The shape itself goes with
+// the serpent's first layer.
+view Skins(layer: Layer, ink: Ink, pattern: Pattern) {
+  live impression = layer.impression
+  live shape = closed_path(@impression.skins[0].outline)
 
   <g class="impression" stroke-linejoin="round">
-    <clipPath id="shape-{impression.number}"><path d={@shape}/></clipPath>
+    if layer.from == 0 {
+      <clipPath id="shape-{@impression.number}"><path d={@shape}/></clipPath>
+    }
     <g fill="none" stroke={ink.line} stroke-opacity="0.3" stroke-width="0.7">
-      for skin in impression.skins key skin.number { <Ghost skin={skin}/> }
+      for skin in @impression.skins[layer.from..layer.to] key skin.number { <Ghost skin={skin}/> }
     </g>
-    <g clip-path="url(#shape-{impression.number})" stroke-width="0.7">
-      for skin in impression.skins key skin.number {
-        <Band skin={skin} color={ink.shade(impression.tone(skin))} pattern={pattern}/>
+    <g clip-path="url(#shape-{@impression.number})" stroke-width="0.7">
+      for skin in @impression.skins[layer.from..layer.to] key skin.number {
+        <Band skin={skin} color={ink.shade(@impression.tone(skin))} pattern={pattern}/>
       }
     </g>
-    <path d={@shape} fill="none" stroke={ink.line} stroke-width="2"/>
+    if layer.from == 0 {
+      <path d={@shape} fill="none" stroke={ink.line} stroke-width="2"/>
+    }
   </g>
 }
 

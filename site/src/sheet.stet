@@ -1,5 +1,6 @@
 // The sheet of paper, with its serpents and pins.
 import ./geometry { Point, distance, is_inside, is_simple }
+import ./nesting { Nesting, new_nestings }
 import ./pens { Surroundings, survey }
 import ./promises { keeps_held, keeps_print, leaves_stopped, takes_no_time, takes_one_tick }
 import ./serpent { Serpent, Spacing }
@@ -10,7 +11,11 @@ pub const most_serpents = 40
 pub const most_pins = 60
 
 // Serpents are in the order that they hatched, and are never removed.
-pub type Sheet { pub readonly serpents: List<Serpent> = [], pub readonly pins: List<Point> = [] }
+pub type Sheet {
+  pub readonly serpents: List<Serpent> = [],
+  pub readonly pins: List<Point> = [],
+  pub readonly nestings: List<Nesting> = [],
+}
   claim @serpents.size <= most_serpents and @pins.size <= most_pins
   // No two pins are in the same place, so pulling one leaves none there.
   claim every j, pin in @pins {
@@ -51,11 +56,14 @@ pub fn Sheet.draw(edit self, stroke: [Point], spacing: Spacing) {
   claim every i, serpent in @serpents[old @serpents.size..] { has_hatched(serpent, loops[i]) }
   claim every i in old @serpents.size..@serpents.size { @serpents[i].is_reversed == (i % 2 == 1) }
 
+  older = @serpents.size
   for outline in untangle([stroke], @bodies()) {
     if @room() > 0 {
       @serpents.push(Serpent.hatch(outline, spacing, @is_next_reversed()))
     }
   }
+
+  @nestings += new_nestings(@serpents, older)
 }
 
 // Hatches all of a symmetric stroke's loops or none, since some alone would be lopsided.
@@ -72,11 +80,13 @@ pub fn Sheet.draw_symmetric(edit self, stroke: Stroke, spacing: Spacing) {
 
   outlines = @loops_of(stroke)
   if outlines.size > @room() { return }
-  is_first_reversed = @is_next_reversed()
+  (older, is_first_reversed) = (@serpents.size, @is_next_reversed())
   for outline in outlines {
     is_flipped = nesting_depth(outline, outlines) % 2 == 1
     @serpents.push(Serpent.hatch(outline, spacing, is_first_reversed != is_flipped))
   }
+
+  @nestings += new_nestings(@serpents, older)
 }
 
 // How many of the loops an outline is inside. They never touch, so any one of its points tells.
