@@ -1,6 +1,7 @@
 // Reloading the page while it has a draft.
-import test_tabs { BrowserTab, becomes_true, css, wait }
-import ./page_helpers { count, draw, open_cleared, points_of, square, tap_each }
+import random
+import test_tabs { BrowserTab, becomes_true, css, open_tab, wait }
+import ./page_helpers { count, draw, open_cleared, points_of, square, tap, tap_each }
 
 with test_tabs
 
@@ -49,4 +50,103 @@ test "a serpent comes back to where it was waiting, but with no draft it plays f
   expect count(tab, ".skin") == 1
   wait(1s)
   expect count(tab, ".skin") == 2
+}
+
+const link = "/#woad.beads.often.draw-0-c8c8ioc8ioio.pin-20-hkfk"
+
+// Takes each step that the page allows, and leaves it paused. A step is a control's label, or else
+// one of the words here.
+fn take_steps(tab: BrowserTab, steps: [Text]) {
+  for step in steps {
+    match step {
+      "time" => {
+        tab.click("Play")
+        wait(500ms)
+      }
+      "link" => tab.visit(link)
+      "earlier" => if count(tab, ".earlier li") > 0 {
+        tab.click(css(".earlier li:first-child button"))
+      }
+      "corners" => {
+        if not tab.is_checked("Draft") { tab.click("Draft") }
+        tap_each(tab, square(450, 800))
+      }
+      "stroke" | "pin" => {
+        if tab.is_checked("Draft") and tab.is_enabled("Draft") { tab.click("Draft") }
+        if step == "pin" { tap(tab, 400, 400) } else { draw(tab, square(300, 600)) }
+      }
+      else => if tab.is_enabled(step) { tab.click(step) }
+    }
+
+    if tab.is_visible("Pause") { tab.click("Pause") }
+  }
+}
+
+fn open_after(steps: [Text], browser: Str = "tab") -> BrowserTab {
+  tab = open_tab("/", browser: browser)
+  tab.set_frame_rate(10)
+  tab.click("Pause")
+  take_steps(tab, steps)
+  tab
+}
+
+// All that's on the sheet, as a download has it.
+fn sheet_of(tab: BrowserTab) -> Text {
+  if tab.is_disabled("Download as SVG") { return "blank" }
+  tab.click("Download as SVG")
+  tab.downloads().last()?.text() else panic("no download")
+}
+
+// Two people take the same steps, and then just one reloads.
+fn expect_reload_changes_nothing(steps: [Text]) {
+  var outcomes = List<List<Text?>>()
+  for browser in ["stays", "reloads"] {
+    tab = open_after(steps, browser: browser)
+    if tab.is_disabled("Discard") { take_steps(tab, ["corners"]) }
+    if browser == "reloads" {
+      sheet = sheet_of(tab)
+      tab.reload()
+      wait(1s)
+      expect sheet_of(tab) == sheet
+      tab.click("Pause")
+    }
+
+    tab.click("Hatch")
+    outcomes.push([tab.stored(:local, "design"), tab.stored(:local, "earlier"), tab.address()])
+    tab.close()
+  }
+
+  expect outcomes[0] == outcomes[1]
+}
+
+test "however the sheet came to be waiting, a reload changes neither it nor what Hatch makes" {
+  set_time_limit(120s)
+  steps = each(
+    "stroke time pin time Replay time",
+    "stroke time corners Replay",
+    "stroke time corners Seldom Undo",
+    "stroke time corners Clear",
+    "stroke time corners Discard time Undo",
+    "stroke time corners Hatch time Undo",
+    "stroke time Clear earlier time",
+    "stroke link time",
+    "stroke link Seldom Ember time",
+    "stroke link Clear",
+    "stroke link time Undo Redo",
+    "stroke time corners link",
+    "time pin time",
+  )
+  expect_reload_changes_nothing(steps.split(' ').list().map(step => Text(step)))
+}
+
+const all_steps: List<Text> = [
+  "time", "time", "time", "link", "earlier", "corners", "stroke", "pin", "Hatch", "Discard", "Undo",
+  "Redo", "Replay", "Clear", "Seldom", "Ember",
+]
+
+test "nor does it after steps that are taken at random" {
+  set_time_limit(120s)
+  var rng = random.new(each(0..8)), steps: List<Text> = ["stroke", "time"]
+  for _ in 0..10 { steps.push(copy all_steps[rng.below(all_steps.size)]) }
+  expect_reload_changes_nothing(steps)
 }
