@@ -69,9 +69,14 @@ Ticks aren't even in the flow's own time. A tick is 3 steps of the flow, but a s
 **A draft loses nothing by itself.**
 
 - Proved: adding a piece puts it at the end and keeps the rest, Take back removes just the last, and Discard all. A snapped corner is on the nearest point of the grid.
-- Proved: only those three, Hatch, Undo and Redo can hand the page a new draft. Hatch does so only if its stroke is reported to have hatched a serpent. Adding, taking back and discarding save nothing but the draft.
+- Proved: only those three, Hatch, Undo and Redo can hand the page a new draft. Hatch does so only if its stroke is reported to have hatched a serpent. Adding, taking back and discarding save nothing themselves but the draft. Its bookmark, which says where the sheet is waiting, is saved afterward.
 - Only tested: that the report is right, so that a draft which hatches nothing stays.
 - Only tested: that a draft leaves the serpents and pins alone, what Undo and Redo bring back, and that the draft outlasts a reload and is in no link or download.
+
+**A reload doesn't change what Hatch makes of a draft,** unless another tab has changed the draft or its drawing.
+
+- Proved: Hatch makes no stroke while the sheet is on its way back to where it was waiting.
+- Only tested: that the bookmark is kept up to date, which draft and drawing it's good for, and that the sheet comes back to just that moment.
 
 **A move never adds or loses a pin, and moves no other.**
 
@@ -109,7 +114,7 @@ These are only tested:
 - The serpents wait while you draw. Your first stroke replaces the opening example. A stroke is dropped by Escape or by tabbing off the sheet, and a drag also by leaving the window.
 - A sheet holds 40 serpents and 60 pins.
 - A link holds 100 strokes, with 100,000 points and 1 km of line in all, and 5,000 pins, pulls and moves, in at most a million characters. A larger one is refused, and so is a stroke, tap or move that would take a drawing past those limits. A drawing that was saved larger still opens, but gets no link.
-- Your drawing is saved in the browser, and plays again from the start after a reload. Undo doesn't outlast a reload. Clear or an example replaces it, and so does a stroke, a pin or a move on a linked print, or on another tab's drawing. Choosing an ink, a pattern or a spacing never does. Pins in the opening example aren't saved.
+- Your drawing is saved in the browser, and plays again from the start after a reload, unless there's a draft. Undo doesn't outlast a reload. Clear or an example replaces it, and so does a stroke, a pin or a move on a linked print, or on another tab's drawing. Choosing an ink, a pattern or a spacing never does. Pins in the opening example aren't saved, except with a draft.
 - A drawing that's replaced joins "Earlier drawings", which keeps the newest eight. Blank sheets and untouched examples don't, and nor does adding to a drawing or undoing that. The same strokes and pins are listed once, in their latest ink. Choosing one swaps it with the saved drawing, and Undo swaps them back, inks and all. If the list can't be saved, the saved drawing is left alone.
 - For someone who has asked for less motion, the page and each link open paused.
 
@@ -132,6 +137,9 @@ These are only tested:
 - Each of those is one of the 50 steps that can be undone. Undoing any but Hatch leaves the serpents where they are.
 - While the draft has anything in it, the serpents wait and Draft stays on. It's still on once the draft is empty. The opening example fades behind a draft, and Hatch replaces it.
 - Until it's hatched, a draft changes no serpent, skin, pin or saved drawing. Nothing leaves it but by Take back, Discard, Undo, Redo or a Hatch that succeeds.
+- After a reload with a draft, the sheet comes back to the moment at which it was waiting, in the same ink, pattern, spacing and symmetry, and waits there. That goes for a linked print, a blank sheet and the opening example too. Each tab keeps its own moment, and a new tab at the same address takes the one that was saved last.
+- Until it's there, the sheet shows the start of the drawing, the line above it says how far it has got, and Hatch is disabled. Discard doesn't stop it, but Replay or any change to the sheet does.
+- A draft waits at the start of the saved drawing if another tab has changed that drawing's strokes, pins or spacing, or if an older version of the page saved the draft.
 - The draft outlasts a reload, Clear, an example, a link and an earlier drawing, and is in no link or download. Each open tab has its own, and the one that was changed last is saved. Snap and "Skins only" are off after a reload, and so is Draft if it's empty.
 
 ## Symmetry
@@ -158,7 +166,7 @@ It's all in site/src.
 | Making a stroke | draft, symmetry |
 | Splitting a stroke | untangle, grid. On the square grid: region, loops, smoothing. On the wheel: wheel, threading, crossings |
 | The flow | body, pens, edge_index, geometry |
-| Serpents and their record | skins, serpent, nesting, sheet, session, promises, design, shelf |
+| Serpents and their record | skins, serpent, nesting, sheet, session, promises, design, shelf, bookmark |
 | Working out what to show | impressions, patterns, inks, anatomy, paths, pace, gesture, notices, examples, labyrinth |
 | The page's state | studio, hand, drafting, settings, inspector, keeping, commands |
 | Views | app, plate, print, figures, sketch, draft_bar, toolbar, controls, ledger, keepsakes, earlier, dialogs |

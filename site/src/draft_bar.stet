@@ -55,7 +55,7 @@ pub view DraftBar() {
       </button>
       <button
         class="primary"
-        disabled={@is_empty}
+        disabled={@is_empty or studio.is_returning}
         on.click={
           studio.hatch_draft()
           keep_focus()

@@ -1,10 +1,13 @@
 // Keeps a print: in the browser for next time, in a link, or in a file.
 import browser
+import page { StorageArea }
 import router
 import storage
 import widgets/toasts
+import ./bookmark { Bookmark, read_bookmark }
 import ./design { Design, fits_in_link, read_design, read_link }
 import ./draft { Draft, read_draft }
+import ./drafting
 import ./geometry { sheet_size }
 import ./settings
 import ./shelf { Cause, Shelf, read_shelf }
@@ -14,6 +17,7 @@ import ./symmetry { Symmetry }
 const storage_key = "design"
 const shelf_key = "earlier"
 const draft_key = "draft"
+const bookmark_key = "bookmark"
 const symmetry_key = "symmetry"
 
 // The last example that was saved, by which an untouched one is told from a person's drawing.
@@ -31,7 +35,7 @@ pub fn is_saved_example(design: Design) -> Bool {
   example.cues == design.cues
 }
 
-fn current_design() -> Design {
+pub fn current_design() -> Design {
   Design {
     ink: settings.ink,
     pattern: settings.pattern,
@@ -66,8 +70,28 @@ pub fn save_part(change: fn(edit Design)) {
 
 pub fn saved_draft() -> Draft { read_draft(Storage.get(:local, draft_key) else "") }
 
-pub fn save_draft(draft: Draft) {
-  _ = save(draft_key, draft.written(), advice: "Hatch your draft and copy a link to keep it.")
+const draft_advice = "Hatch your draft and copy a link to keep it."
+
+pub fn save_draft(draft: Draft) { _ = save(draft_key, draft.written(), advice: draft_advice) }
+
+fn saved_bookmark(area: StorageArea) -> Bookmark? {
+  read_bookmark(try Storage.get(area, bookmark_key), saved_draft(), router.fragment())
+}
+
+// The bookmark that the page opened with, until it has been used. A tab has its own, which no other
+// can move, and the shared one serves a new tab.
+var first_bookmark = [StorageArea.session, :local].filter_map(area => saved_bookmark(area)).first()
+
+// It follows the sheet, so whatever changes that while there's a draft is covered.
+task keep_bookmark {
+  restart on studio.bookmark, drafting.current, router.fragment()
+
+  text = studio.bookmark?.written(drafting.current, router.fragment())
+  for area in [StorageArea.session, :local] {
+    if area == :local and saved_draft() != drafting.current { continue }
+    if Storage.get(area, bookmark_key) == text { continue }
+    if not save(bookmark_key, text, area: area, advice: draft_advice) { return }
+  }
 }
 
 pub fn saved_symmetry() -> Symmetry {
@@ -76,11 +100,16 @@ pub fn saved_symmetry() -> Symmetry {
 
 pub fn save_symmetry(symmetry: Symmetry) { _ = save(symmetry_key, symmetry.name) }
 
-pub fn save(name: Str, text: Str, advice: Str = "Copy a link to keep your drawing.") -> Bool {
+pub fn save(
+  name: Str,
+  text: Str?,
+  area: StorageArea = :local,
+  advice: Str = "Copy a link to keep your drawing.",
+) -> Bool {
   // A save never fails without the person being told.
   claim after Storage.set returned false { toasts.show called }
 
-  if Storage.set(:local, name, text) { return true }
+  if Storage.set(area, name, text) { return true }
   toasts.show("This browser couldn’t save that. {advice}")
   false
 }
@@ -90,11 +119,15 @@ pub fn leave_link() {
   if router.fragment() != "" { router.replace("/") }
 }
 
-task open_link {
+task follow_address {
   restart on router.fragment()
 
-  if router.fragment() == "" { return }
-  match read_link(router.fragment()) {
+  if router.fragment() != "" { open_link(router.fragment()) }
+  if @first_bookmark.take() is some(mark) { studio.return_to(mark) }
+}
+
+fn open_link(link: Str) {
+  match read_link(link) {
     :sound(design) => studio.open(design)
     :too_large => toasts.show("That link is too large to open.", kind: :error)
     :damaged =>

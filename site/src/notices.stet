@@ -82,6 +82,11 @@ pub fn hint(sheet: Sheet, is_opening: Bool, is_paused: Bool) -> Str {
   "The print is finished. Draw over it, or clear the sheet."
 }
 
+// It counts in tens, since a screen reader speaks every change.
+pub fn returning_hint(moment: Int, goal: Int) -> Text {
+  "Going back to where your draft was waiting… {10 * moment / goal * 10}%"
+}
+
 pub const keyboard_hint = "Arrows move the pen, Space starts or ends a loop, and Enter pins."
 
 pub const carrying_hint = "Arrows carry the pin, and Space or Enter sets it down."

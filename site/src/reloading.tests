@@ -1,7 +1,7 @@
 // Reloading the page while it has a draft.
 import random
 import test_tabs { BrowserTab, becomes_true, css, open_tab, wait }
-import ./page_helpers { count, draw, open_cleared, points_of, square, tap, tap_each }
+import ./page_helpers { count, drafted, draw, open_cleared, points_of, square, tap, tap_each }
 
 with test_tabs
 
@@ -149,4 +149,97 @@ test "nor does it after steps that are taken at random" {
   var rng = random.new(each(0..8)), steps: List<Text> = ["stroke", "time"]
   for _ in 0..10 { steps.push(copy all_steps[rng.below(all_steps.size)]) }
   expect_reload_changes_nothing(steps)
+}
+
+const going_back = "Going back to where your draft was waiting…"
+
+// A tab that has just reloaded, and has a long way to go. Playing that far first would be slow, so
+// its bookmark is moved on, to when the first of two serpents is tiny.
+fn open_returning() -> BrowserTab {
+  tab = open_after([])
+  tab.store(:local, "draft", "6868.p068.p0p0.68p0")
+  tab.store(:local, "design", "woad.beads.often.draw-0-0k0kuk0kukuk0kuk.draw-4900-3434s434s4s434s4")
+  tab.reload()
+  bookmark = tab.stored(:session, "bookmark") else panic("there should be a bookmark")
+  tab.store(:session, "bookmark", bookmark.replace(" own 0 ", " own 6000 "))
+  tab.reload()
+  expect tab.has_text(css(".hint"), going_back) and tab.is_disabled("Hatch")
+  tab
+}
+
+test "on its way back, the page says so and still answers, and Hatch waits" {
+  set_time_limit(120s)
+  tab = open_returning()
+  for label in ["Discard", "Undo", "Clear", "Undo"] { tab.click(label) }
+  tap(tab, 400, 600)
+  expect drafted(tab).size == 5 and tab.is_disabled("Hatch")
+
+  // Another reload goes all the way, however far this one has got.
+  expect tab.has_text(css(".hint"), going_back) and count(tab, ".skin") == 1
+  tab.reload()
+  expect becomes_true(20s, () => tab.is_enabled("Hatch"))
+  expect tab.texts(css(".phase")) == ["Tiny", "Tightening"]
+    and not tab.has_text(css(".hint"), going_back)
+}
+
+test "starting the print again, or replacing it, ends the way back" {
+  set_time_limit(120s)
+  tab = open_returning()
+  tab.click(each("Replay", "Seldom", "Snare"))
+  wait(10s)
+  expect tab.is_enabled("Hatch") and count(tab, ".skin") == 1
+}
+
+test "a draft waits at the start if it's an older page's, or another tab has changed its drawing" {
+  set_time_limit(120s)
+  tab = open_after(["stroke", "time", "corners"])
+  saved = tab.stored(:local, "design") else panic("nothing was saved")
+  (key, text) = each(
+    ("draft", Text("6868.p068.p0p0")),
+    ("design", saved + ".pin-3-c8c8"),
+    ("design", saved.replace("steadily", "often")),
+  )
+  tab.store(:local, key, text)
+  tab.reload()
+  wait(1s)
+  expect points_of(tab, ".trunk")[0] == points_of(tab, ".skin")[0] and tab.is_enabled("Hatch")
+}
+
+test "a new tab waits at the same moment, and nothing that it shows moves the first tab's" {
+  set_time_limit(120s)
+  first = open_after(["stroke", "time", "corners"])
+  sheet = sheet_of(first)
+  second = open_tab("/")
+  wait(1s)
+  expect sheet_of(second) == sheet
+  second.type("Symmetry", "Mirror")
+  take_steps(second, ["Replay", "Ember", "link"])
+  first.reload()
+  wait(1s)
+  expect sheet_of(first) == sheet and first.value("Symmetry") == "off"
+}
+
+test "a draft that replaces another tab's brings its own moment" {
+  set_time_limit(120s)
+  first = open_after(["stroke", "time"])
+  second = open_after(["time", "time"])
+  take_steps(first, ["corners"])
+  take_steps(second, ["corners", "Take back"])
+  take_steps(first, ["Replay"])
+  first.reload()
+  wait(1s)
+  expect drafted(first).size == 3 and sheet_of(first) == sheet_of(second)
+}
+
+test "a linked print comes back whatever is saved meanwhile, and an empty draft leaves no bookmark" {
+  set_time_limit(120s)
+  tab = open_after(["link", "time", "corners"])
+  sheet = sheet_of(tab)
+  tab.store(:local, "design", "ember.teeth.steadily.pin-0-c8c8")
+  tab.reload()
+  wait(1s)
+  expect sheet_of(tab) == sheet and tab.stored(:session, "bookmark") is not none
+  tab.click("Hatch")
+  expect count(tab, ".earlier circle") == 1
+  expect tab.stored(:session, "bookmark") is none and tab.stored(:local, "bookmark") is none
 }

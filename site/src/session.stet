@@ -28,6 +28,8 @@ pub type Session {
   pub readonly spacing: Spacing,
   pub readonly cues: List<Cue>,
   pub readonly sheet: Sheet = Sheet(),
+  // How many times it has moved on. Playing the record that far gives this very sheet.
+  pub readonly moment: Int = 0,
   played: Int = 0,
   tick: u32 = 0,
 }
@@ -85,6 +87,7 @@ pub fn Session.advance(edit self) {
   claim keeps_held(old @sheet.serpents, @sheet.serpents)
     or any i in old @played..@played { lifts_pin(@cues[i].change) }
 
+  if @is_running() { @moment += 1 }
   if @sheet.is_moving() {
     @sheet.tick()
     @tick = u32.of(Int(@tick) + 1) else @tick

@@ -76,6 +76,17 @@ test "a recorded move does nothing if a move during the replay has taken its pin
   expect again.sheet.pins == pins.map(spot => spot.point())
 }
 
+test "playing the record up to any moment gives the sheet as it was then, even once time runs out" {
+  start = each(u32(0), 40, u32.max_value())
+  var session = Session([Cue { tick: start, change: square(450, 550) }], :often)
+  for _ in 0..10 {
+    session.advance_by(7)
+    var again = Session(session.cues, :often)
+    again.advance_by(session.moment)
+    expect again == session
+  }
+}
+
 test "an empty wait is skipped, however long it is" {
   var session = Session([Cue { tick: u32.max_value(), change: square(450, 550) }], :often)
   expect session.is_running() and session.sheet.serpents.is_empty()

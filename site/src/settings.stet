@@ -28,6 +28,8 @@ pub fn set_symmetry(choice: Symmetry) {
   keeping.save_symmetry(choice)
 }
 
+pub fn adopt_symmetry(new_symmetry: Symmetry) { @symmetry = new_symmetry }
+
 pub fn adopt(new_ink: Ink, new_pattern: Pattern) {
   @ink = new_ink
   @pattern = new_pattern

@@ -1,6 +1,7 @@
 // The page's state: the session on the sheet, its history, and the clock that moves it.
 import extra/undo
 import widgets/toasts
+import ./bookmark { Bookmark }
 import ./design { Design }
 import ./draft { Draft, Revision }
 import ./drafting
@@ -28,7 +29,12 @@ data Scene {
   step: Step = :replacement,
   // The ink and pattern that it had when it was last on the sheet.
   look: (Ink, Pattern)? = none,
+  rerun: Rerun? = none,
 }
+
+// After a reload, a copy of the session is played out of sight, up to the moment at which it was
+// waiting for a draft. It then takes the session's place.
+data Rerun { session: Session, goal: Int }
 
 // What led to a scene. A choice is of an earlier drawing, from this place in the list. A revision
 // changed only the draft.
@@ -56,11 +62,25 @@ pub var is_paused = wants_less_motion()
 pub live session = @scene.session
 pub live is_opening = @scene.is_opening
 pub live is_visiting = @scene.set_aside is not none
+pub live is_returning = @scene.rerun is not none
 pub live is_blank = @session.cues.is_empty()
 pub live can_undo = @history.can_undo()
 pub live can_redo = @history.can_redo()
 
-pub live hint = if drafting.is_on {
+pub live bookmark: Bookmark? = if drafting.current.is_empty() {
+  none
+} else {
+  Bookmark {
+    showing: if @is_visiting { :visit } else if @is_opening { :opening } else { :own },
+    design: keeping.current_design(),
+    moment: @scene.rerun?.goal else @session.moment,
+    symmetry: settings.symmetry,
+  }
+}
+
+pub live hint: Text = if @scene.rerun is some(rerun) {
+  notices.returning_hint(rerun.session.moment, rerun.goal)
+} else if drafting.is_on {
   notices.draft_hint(drafting.current.is_empty(), hand.cursor is not none)
 } else if hand.cursor is none {
   notices.hint(@session.sheet, @is_opening, @is_paused)
@@ -96,6 +116,7 @@ task tighten {
     and not @is_paused
     and hand.gesture is none
     and drafting.current.is_empty()
+    and not @is_returning
 
   var last_frame = await Window.next_frame()
   var ticks_due = 0.0
@@ -103,16 +124,31 @@ task tighten {
     now = await Window.next_frame()
     ticks_due += settings.speed.ticks_in(now - last_frame, @session.sheet)
     last_frame = now
-    advance_by(ticks_due.to_int_clamped(0, 1000))
+    advance_by(edit @scene.session, ticks_due.to_int_clamped(0, 1000))
     ticks_due -= ticks_due.floor()
   }
 }
 
+task catch_up {
+  run while @is_returning and hand.gesture is none
+
+  loop {
+    _ = await Window.next_frame()
+    var rerun = @scene.rerun.take() else return
+    advance_by(edit rerun.session, min(rerun.goal - rerun.session.moment, 200))
+    if rerun.session.moment < rerun.goal and rerun.session.is_running() {
+      @scene.rerun = rerun
+    } else {
+      @scene.session = rerun.session
+    }
+  }
+}
+
 // A crowded sheet runs slower, and doesn't make the page stop answering.
-fn advance_by(ticks: Int) {
+fn advance_by(edit session: Session, ticks: Int) {
   deadline = Clock.monotonic() + 20ms
   for _ in 0..ticks {
-    @scene.session.advance()
+    session.advance()
     if Clock.monotonic() >= deadline { return }
   }
 }
@@ -193,7 +229,7 @@ pub fn make(change: Change) -> Bool {
 }
 
 pub fn revise_draft(take revision: Revision) {
-  // It saves nothing but the draft.
+  // It saves nothing but the draft. The bookmark then follows by itself.
   claim never uses keeping.save except [keeping.save_draft]
 
   var next = copy drafting.current
@@ -207,6 +243,10 @@ pub fn revise_draft(take revision: Revision) {
 pub fn hatch_draft() {
   claim before drafting.replace_with(_) { make returned true }
 
+  // It never acts on a sheet that's still on its way back to where the draft was waiting.
+  claim if old @scene.rerun is not none { make never called }
+
+  if @scene.rerun is not none { return }
   stroke = Stroke { line: drafting.current.line(), symmetry: settings.symmetry }
   if make(:draw(stroke)) { drafting.replace_with(Draft()) }
 }
@@ -216,14 +256,18 @@ fn play_from_start() {
   inspector.choose_serpent(0)
 }
 
+fn restarted(spacing: Spacing) -> Scene {
+  Scene { ..@scene, session: Session(@session.cues, spacing), rerun: none }
+}
+
 pub fn replay() {
-  @scene.session = Session(@session.cues, @session.spacing)
+  @scene = restarted(@session.spacing)
   play_from_start()
 }
 
 pub fn set_spacing(spacing: Spacing) {
   if spacing == @session.spacing { return }
-  move_on_to(Scene { ..@scene, session: Session(@session.cues, spacing), step: :addition })
+  move_on_to(Scene { ..restarted(spacing), step: :addition })
   play_from_start()
 }
 
@@ -243,6 +287,25 @@ pub fn open(design: Design) {
   settings.adopt(design.ink, design.pattern)
   @is_paused = wants_less_motion()
   inspector.choose_serpent(0)
+}
+
+// The page has only just opened, so a session that has the right drawing is at its start.
+pub fn return_to(mark: Bookmark) {
+  saved = own_drawing(@scene)
+  if mark.is_outdated_by(saved) { return }
+  Design { ink, pattern, spacing, cues } = mark.design
+  is_shown = @session.cues == cues and @session.spacing == spacing
+  start = if is_shown { @session } else { Session(cues, spacing) }
+  @scene = Scene {
+    session: start,
+    is_opening: mark.showing == :opening,
+    is_example: @scene.is_example,
+    set_aside: if mark.showing == :visit { some(saved) } else { none },
+    rerun: if mark.moment > 0 { some(Rerun { session: start, goal: mark.moment }) } else { none },
+  }
+
+  settings.adopt(ink, pattern)
+  settings.adopt_symmetry(mark.symmetry)
 }
 
 pub fn clear() { start_again_with(Session([], @session.spacing)) }
