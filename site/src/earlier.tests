@@ -1,5 +1,7 @@
 import test_tabs { BrowserTab, css, open_tab }
-import ./page_helpers { count, draw, drawing_of, open_with, points_of, square, surface, tap }
+import ./page_helpers {
+  count, draw, drawing_of, open_cleared, open_with, points_of, square, surface, tap,
+}
 
 with test_tabs
 
@@ -103,4 +105,23 @@ test "an earlier drawing's picture shows a moved pin once, where it ended up" {
   mark = css(".earlier circle")
   expect tab.count(mark) == 1
   expect tab.attribute(mark, "cx") == "600" and tab.attribute(mark, "cy") == "500"
+}
+
+test "two tabs on one drawing take one place in the list between them" {
+  set_time_limit(120s)
+  first = open_cleared()
+  for from in [200, 300, 400] {
+    draw(first, square(from, from + 200))
+    first.click("Clear")
+  }
+
+  draw(first, square(100, 900))
+  second = open_tab("/")
+  second.click("Pause")
+  for i in 0..9 {
+    tap(if i % 2 == 0 { second } else { first }, 200 + 50 * i, 500)
+  }
+
+  expect listed(first) == [10, 40, 30, 20] and listed(second) == [10, 40, 30, 20]
+  expect count(first, ".earlier li:first-child circle") == 4 and count(open_tab("/"), ".pin") == 5
 }
