@@ -42,6 +42,16 @@ pub type Cause =
 
 // `outgoing` is the person's drawing that was saved until now, which may be another tab's.
 pub fn Shelf.exchange(edit self, outgoing: Design?, incoming: [Cue], cause: Cause) {
+  // Editing a drawing that's in the list never costs another its place.
+  claim if cause is :edited(was) and (old @designs).any(it => it.cues == was) {
+    every design in old @designs {
+      design.cues == was or design.cues == outgoing?.cues or @designs.has(design)
+    }
+  }
+
+  // Editing the drawing that's saved, as a lone tab does, leaves the list as it is.
+  claim if cause is :edited(was) and outgoing?.cues == was { identical(self, old self) }
+
   if cause is not :edited(_) { @remove(incoming) }
   design = outgoing else return
   if design.cues.is_empty() or design.cues == incoming { return }
