@@ -90,8 +90,8 @@ Ticks aren't even in the flow's own time. A tick is 3 steps of the flow, but a s
 - Proved: each pin, pull, move and stroke that hatches is recorded with its tick, and stays in the record. But after a change partway through a replay, a later one may turn out differently, or do nothing.
 - Proved: no stroke or tick moves a pin, and a pull takes out only its own.
 - Proved: if the browser refuses a save, the page says so.
-- Proved: the list of earlier drawings never has more than eight. A drawing that's added is then in the list, and taking one out loses no other.
-- Only tested: that adding a drawing loses none but the oldest, which changes list a drawing, the list's order, that it has none twice, and that whatever is saved or linked opens again.
+- Proved: the list of earlier drawings never has more than eight. A drawing that's added is then in the list, and taking one out loses no other. Adding to a drawing that's listed, or undoing that, costs no other its place.
+- Only tested: that adding a drawing loses none but the oldest, which changes list a drawing, the list's order, that it has none twice, that two tabs take one place in it, and that whatever is saved or linked opens again.
 - Only tested: that the record is what's saved, and that no ink, pattern, spacing or link replaces it.
 
 These are only tested:
@@ -115,7 +115,7 @@ These are only tested:
 - A sheet holds 40 serpents and 60 pins.
 - A link holds 100 strokes, with 100,000 points and 1 km of line in all, and 5,000 pins, pulls and moves, in at most a million characters. A larger one is refused, and so is a stroke, tap or move that would take a drawing past those limits. A drawing that was saved larger still opens, but gets no link.
 - Your drawing is saved in the browser, and plays again from the start after a reload, unless there's a draft. Undo doesn't outlast a reload. Clear or an example replaces it, and so does a stroke, a pin or a move on a linked print, or on another tab's drawing. Choosing an ink, a pattern or a spacing never does. Pins in the opening example aren't saved, except with a draft.
-- A drawing that's replaced joins "Earlier drawings", which keeps the newest eight. Blank sheets and untouched examples don't, and nor does adding to a drawing or undoing that. The same strokes and pins are listed once, in their latest ink. Choosing one swaps it with the saved drawing, and Undo swaps them back, inks and all. If the list can't be saved, the saved drawing is left alone.
+- A drawing that's replaced joins "Earlier drawings", which keeps the newest eight. Blank sheets and untouched examples don't, and nor does adding to a drawing or undoing that. The same strokes and pins are listed once, in their latest ink. Choosing one swaps it with the saved drawing, and Undo swaps them back, inks and all. If another tab has pushed a tab's drawing into the list, adding to it or undoing that takes it out again, and the other tab's goes in. If the list can't be saved, the saved drawing is left alone.
 - For someone who has asked for less motion, the page and each link open paused.
 
 ## Moving a pin

@@ -76,11 +76,11 @@ test "two tabs lose neither drawing, even when storage is full" {
   draw(idle, square(400, 600))
   expect listed(idle) == [10]
   tap(tab, 900, 900)
-  expect listed(tab) == [40, 10]
+  expect listed(tab) == [40]
   tab.set_storage_full(true)
   tab.click(entry(1))
   tab.reload()
-  expect listed(tab) == [40, 10]
+  expect listed(tab) == [40] and count(tab, ".pin") == 1
 }
 
 test "a symmetric drawing's thumbnail has every copy, and it comes back with the same print" {
@@ -124,4 +124,13 @@ test "two tabs on one drawing take one place in the list between them" {
 
   expect listed(first) == [10, 40, 30, 20] and listed(second) == [10, 40, 30, 20]
   expect count(first, ".earlier li:first-child circle") == 4 and count(open_tab("/"), ".pin") == 5
+}
+
+test "a drawing that another tab has cleared or replaced comes out of the list when it's added to" {
+  set_time_limit(120s)
+  tab = open_with(square(100, 300))
+  open_tab("/").click(each("Clear", "Nest"))
+  expect listed(tab) == [10]
+  tap(tab, 900, 900)
+  expect listed(tab).is_empty()
 }

@@ -49,10 +49,21 @@ pub fn Shelf.exchange(edit self, outgoing: Design?, incoming: [Cue], cause: Caus
     }
   }
 
+  // Another tab's drawing goes in, unless it's blank or is just what's being saved.
+  claim if cause is :edited(was) and outgoing is some(other) and other.cues != was {
+    other.cues.is_empty() or other.cues == incoming or @designs.has(other)
+  }
+
   // Editing the drawing that's saved, as a lone tab does, leaves the list as it is.
   claim if cause is :edited(was) and outgoing?.cues == was { identical(self, old self) }
 
-  if cause is not :edited(_) { @remove(incoming) }
+  // A drawing that another tab has pushed into the list comes out again, as if it had been chosen.
+  if cause is :edited(was) {
+    if outgoing?.cues != was { @remove(was) }
+  } else {
+    @remove(incoming)
+  }
+
   design = outgoing else return
   if design.cues.is_empty() or design.cues == incoming { return }
   match cause {
