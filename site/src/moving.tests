@@ -9,6 +9,7 @@ import ./page_helpers {
 with test_tabs
 
 const place_taken = "There’s already a pin there, so this one went back."
+const pin_gone = "That pin is no longer on the sheet, so nothing moved."
 
 // A cleared, paused sheet with these pins. It's 1,000 pixels across, so every place is exact.
 fn open_pinned(pins: [(Int, Int)]) -> BrowserTab {
@@ -193,9 +194,43 @@ test "a pin that Undo takes out of the hand isn't put in again, and no other mov
   expect has_pins(tab, [(280, 300)])
   tab.pointer_up()
   expect has_pins(tab, [(280, 300)])
-  expect tab.is_visible("That pin is no longer on the sheet, so nothing moved.")
+  expect tab.is_visible(pin_gone)
   tab.click("Redo")
   expect has_pins(tab, [(280, 300), (300, 300)])
+}
+
+test "a pin that's undone before it has been carried anywhere isn't put in again" {
+  tab = open_cleared()
+  tab.press_in(surface(), "space")
+  press_each(tab, ["enter", "space", "right", "right", "right", "right", "space"])
+  press_each(tab, ["space", "ctrl+z", "space"])
+  expect has_pins(tab, [(500, 500)]) and tab.is_visible(pin_gone)
+  tab.click("Redo")
+  expect has_pins(tab, [(600, 500)])
+}
+
+test "nor is its neighbor pulled instead" {
+  set_time_limit(120s)
+  tab = open_pinned([(280, 300), (300, 300)])
+  trace_through(tab, [(292, 300)])
+  tab.press("ctrl+z")
+  tab.pointer_up()
+  expect has_pins(tab, [(280, 300)]) and tab.is_visible(pin_gone)
+}
+
+test "a pin that Replay takes out of the hand isn't recorded again" {
+  set_time_limit(120s)
+  tab = open_pinned([])
+  draw(tab, square(100, 900))
+  tab.click("Play")
+  wait(1s)
+  tab.click("Pause")
+  tab.press_in(surface(), "space")
+  tab.press("enter")
+  saved = tab.stored(:local, "design") else panic("nothing was saved")
+  expect saved.ends_with("-fkfk") and not saved.contains("pin-0-")
+  press_each(tab, ["space", "r", "space"])
+  expect tab.stored(:local, "design") == saved and tab.is_visible(pin_gone)
 }
 
 test "the move that would be a link's 5,001st is refused, and the pin goes back" {
