@@ -45,9 +45,13 @@ pub fn Gesture.is_tap(self) -> Bool {
 
 // A tap pulls out the pin that it's on, or else puts one in.
 pub fn Gesture.meaning(self, sheet: Sheet, symmetry: Symmetry = :off) -> Change {
-  // One that began on a pin never draws, and once it has gone anywhere, it can only move that pin.
-  claim @pin is none or result is not :draw(_)
-  claim if result is :move_pin(from, _) { @pin == from } else { @pin is none or not @has_strayed }
+  // One that began on a pin moves that pin if it has gone anywhere, and otherwise pulls it, whatever
+  // is on the sheet by now.
+  claim match result {
+    :move_pin(from, _) => @pin == from and @has_strayed
+    :pull_pin(pulled) => @pin is none or (@pin == pulled and not @has_strayed)
+    :add_pin(_) | :draw(_) => @pin is none
+  }
 
   if @pin is some(pin) and @has_strayed { return :move_pin(pin, @landing(pin, sheet)) }
   if @pin is none and not @is_tap() { return :draw(Stroke { line: @spots, symmetry }) }

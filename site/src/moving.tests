@@ -1,5 +1,5 @@
 // Moving a pin, on the page.
-import test_tabs { BrowserTab, becomes_true, css, open_tab, wait }
+import test_tabs { BrowserTab, becomes_true, css, open_blank_tab, open_tab, wait }
 import ./helpers { closed_box, polygon }
 import ./page_helpers {
   count, drafted, draw, drawing_of, open_cleared, points_of, square, surface, tap, tap_each,
@@ -231,6 +231,41 @@ test "a pin that Replay takes out of the hand isn't recorded again" {
   expect saved.ends_with("-fkfk") and not saved.contains("pin-0-")
   press_each(tab, ["space", "r", "space"])
   expect tab.stored(:local, "design") == saved and tab.is_visible(pin_gone)
+}
+
+fn all_saved(tab: BrowserTab) -> List<Text?> {
+  ["design", "earlier", "draft"].map(key => tab.stored(:local, key))
+}
+
+test "however a pin leaves the hand, and wherever it has been, letting go changes nothing" {
+  set_time_limit(120s)
+  tab = open_blank_tab()
+  tab.store(:local, "draft", "3434.6834.6868")
+  tab.visit("/")
+  for label in ["Pause", "Hatch", "Draft", "Play"] { tab.click(label) }
+  wait(200ms)
+  tab.click("Pause")
+  tab.press_in(surface(), "space")
+  tab.press("enter")
+
+  // The second Undo brings the draft back, and so turns Draft on.
+  way = each("Undo", "Undo twice", "Redo", "Replay", "a link")
+  if way == "Redo" { press_each(tab, ["enter", "ctrl+z"]) }
+  tab.press("space")
+  for key in each("", "right", "right left").words() { tab.press(key) }
+  match way {
+    "Undo" => tab.press("ctrl+z")
+    "Undo twice" => press_each(tab, ["ctrl+z", "ctrl+z"])
+    "Redo" => tab.press("ctrl+shift+z")
+    "Replay" => press_each(tab, ["r", "p"])
+    else => tab.visit("/#woad.beads.often.pin-0-c8c8")
+  }
+
+  (saved, pins, could_redo) = (all_saved(tab), count(tab, ".pin"), tab.is_enabled("Redo"))
+  expect drafted(tab).is_empty() == (way != "Undo twice")
+  tab.press_in(surface(), "space")
+  expect all_saved(tab) == saved and count(tab, ".pin") == pins and tab.is_visible(pin_gone)
+  expect tab.is_enabled("Redo") == could_redo
 }
 
 test "the move that would be a link's 5,001st is refused, and the pin goes back" {

@@ -12,6 +12,9 @@ pub fn refusal(change: Change, session: Session) -> Text? {
     session.sheet.pins.has(from.point()) and not session.sheet.pins.has(to.point())
   }
 
+  // So has a pull a pin to pull.
+  claim if result is none and change is :pull_pin(at) { session.sheet.pins.has(at.point()) }
+
   sheet = session.sheet
   match change {
     :draw(_) if sheet.serpents.size >= most_serpents =>
