@@ -82,7 +82,7 @@ Ticks aren't even in the flow's own time. A tick is 3 steps of the flow, but a s
 
 - Proved: that, at the moment of each move, whether it's new or replayed. The pin arrives, unless it's no longer on the sheet or another is at that very place, and then nothing changes.
 - A move partway through a replay, as after a reload, can still change how many pins the drawing ends with. It may cancel a later pin or pull, as "Moving a pin" explains.
-- Proved: a gesture that's found to begin on a pin is never read as a stroke. Once it's found to have gone anywhere, it's read as a move of that pin.
+- Proved: a gesture that's found to begin on a pin is read as a move of that pin if it's found to have gone anywhere, and otherwise as a pull of it. Either is refused if the pin has left the sheet.
 - Only tested: that with Draft on it's a piece instead, finding the pin and telling a drag from a tap, where the pin is shown and lands, that it goes back from another pin's reach, and which moves are steps to undo. The tests read the class that gives the mouse its hand, and can't see the hand itself.
 
 **A drawing is recorded and saved.**
@@ -124,8 +124,8 @@ These are only tested:
 - The serpents wait, and the pin is shown under the pointer. It lands where it's let go, to the nearest millimeter, from 20 to 980. It's lifted over any body on the way, and isn't copied by a symmetry.
 - A move never adds or loses a pin, and moves no other. It works with all 60 in.
 - A press that never goes anywhere is a tap, and pulls the pin. One that goes away and comes back is a move, and so is a drag outward from the margin. If that leaves the pin just where it was, nothing happens.
-- A pin that's let go within a tap's reach of any other goes back, and the page says why. Whatever drops a stroke puts it back too. If Undo or Replay takes it off the sheet while it's in hand, nothing moves, and the page says so. None of those is a step to undo.
-- As with a stroke, what counts is whether Draft is on when you let go.
+- A pin that's let go within a tap's reach of any other goes back, and the page says why. Whatever drops a stroke puts it back too. If it leaves the sheet while it's in hand, as by Undo or Replay, nothing changes, and the page says so, whether or not it had been carried anywhere. None of those is a step to undo.
+- For a stroke, what counts is whether Draft is on when you let go. But a pin that's picked up with Draft off stays in hand, even if Undo brings a draft back.
 - A move is one step to undo, and is saved and replayed as a pin or a pull is. The record knows a pin by its place. So if you move one partway through a replay, a later pull or move from its old place does nothing, and nor does a later pin or move to its new one.
 - A drawing with moves gives the very same print from a replay, a reload or a link, and older drawings keep their prints. Its picture in "Earlier drawings" shows a moved pin where it ended up.
 

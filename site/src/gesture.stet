@@ -45,16 +45,19 @@ pub fn Gesture.is_tap(self) -> Bool {
 
 // A tap pulls out the pin that it's on, or else puts one in.
 pub fn Gesture.meaning(self, sheet: Sheet, symmetry: Symmetry = :off) -> Change {
-  // One that began on a pin moves that pin if it has gone anywhere, and otherwise pulls it, whatever
-  // is on the sheet by now.
+  // One that began on a pin moves that pin if it has gone anywhere, and otherwise pulls it,
+  // whatever is on the sheet by now.
   claim match result {
     :move_pin(from, _) => @pin == from and @has_strayed
     :pull_pin(pulled) => @pin is none or (@pin == pulled and not @has_strayed)
     :add_pin(_) | :draw(_) => @pin is none
   }
 
-  if @pin is some(pin) and @has_strayed { return :move_pin(pin, @landing(pin, sheet)) }
-  if @pin is none and not @is_tap() { return :draw(Stroke { line: @spots, symmetry }) }
+  if @pin is some(pin) {
+    return if @has_strayed { :move_pin(pin, @landing(pin, sheet)) } else { :pull_pin(pin) }
+  }
+
+  if not @is_tap() { return :draw(Stroke { line: @spots, symmetry }) }
   match pin_under(@start, @slack, sheet) {
     some(pin) => :pull_pin(pin)
     none => :add_pin(@spots[0])

@@ -18,8 +18,11 @@ pub var cursor: Spot? = none
 // Where a pointer last was on the sheet, and the slack that a press there would have.
 var hover: (Point, F64)? = none
 
-// With Draft on, a gesture is a piece of the draft wherever it began.
-pub live has_pin = @gesture?.pin is not none and not drafting.is_on
+var began_with_draft_on = false
+
+// With Draft on, a gesture is a piece of the draft wherever it began. But a pin that's in hand
+// stays there if Undo brings a draft back.
+pub live has_pin = @gesture?.pin is not none and not (@began_with_draft_on and drafting.is_on)
 
 pub live shown_pins = if @has_pin and @gesture is some(gesture) {
   gesture.shown(studio.session.sheet.pins)
@@ -43,6 +46,7 @@ fn slack_of(event: PointerEvent) -> F64 {
 
 fn begin(at: Point, slack: F64) {
   @gesture = Gesture(at, slack, pin: pin_under(at, slack, studio.session.sheet))
+  @began_with_draft_on = drafting.is_on
 }
 
 pub fn press(event: PointerEvent) {
@@ -106,7 +110,7 @@ pub fn put_pen_away() {
 
 fn finish() {
   if @gesture is some(gesture) {
-    if drafting.is_on {
+    if drafting.is_on and not @has_pin {
       studio.revise_draft(:add(gesture.piece(drafting.snaps)))
     } else {
       _ = studio.make(gesture.meaning(studio.session.sheet, symmetry: settings.symmetry))

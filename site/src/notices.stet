@@ -12,7 +12,7 @@ pub fn refusal(change: Change, session: Session) -> Text? {
     session.sheet.pins.has(from.point()) and not session.sheet.pins.has(to.point())
   }
 
-  // So has a pull a pin to pull.
+  // A pull that goes ahead has a pin to pull.
   claim if result is none and change is :pull_pin(at) { session.sheet.pins.has(at.point()) }
 
   sheet = session.sheet
@@ -21,7 +21,7 @@ pub fn refusal(change: Change, session: Session) -> Text? {
       "A sheet holds {most_serpents} serpents. Clear it to draw more."
     :add_pin(_) if sheet.pins.size >= most_pins =>
       "All {most_pins} pins are in. Tap one to pull it out."
-    :move_pin(from, _) if not sheet.pins.has(from.point()) =>
+    :move_pin(pin, _) | :pull_pin(pin) if not sheet.pins.has(pin.point()) =>
       "That pin is no longer on the sheet, so nothing moved."
     :move_pin(_, to) if sheet.pins.has(to.point()) =>
       "There’s already a pin there, so this one went back."

@@ -80,7 +80,7 @@ pub live bookmark: Bookmark? = if drafting.current.is_empty() {
 
 pub live hint: Text = if @scene.rerun is some(rerun) {
   notices.returning_hint(rerun.session.moment, rerun.goal)
-} else if drafting.is_on {
+} else if drafting.is_on and not hand.has_pin {
   notices.draft_hint(drafting.current.is_empty(), hand.cursor is not none)
 } else if hand.cursor is none {
   notices.hint(@session.sheet, @is_opening, @is_paused)
@@ -203,7 +203,11 @@ pub fn make(change: Change) -> Bool {
     change is not :draw(_) or any Session.make returned hatched { hatched != 0 }
   }
 
-  if change is :move_pin(from, to) and from == to { return false }
+  // A pin that's brought home is nothing to remark on, unless it has left the sheet.
+  if change is :move_pin(from, to) and from == to and @session.sheet.pins.has(from.point()) {
+    return false
+  }
+
   is_stroke = change is :draw(_)
   var next = if is_stroke and @is_opening {
     Scene { session: Session([], @session.spacing) }
