@@ -1,5 +1,6 @@
-import test_tabs { css, open_blank_tab, open_tab, wait }
-import ./page_helpers { open_with, points_of }
+import test_tabs { BrowserTab, css, open_blank_tab, open_tab, wait }
+import ./helpers { distance_to, polygon }
+import ./page_helpers { count, draw, open_cleared, open_with, points_of, square, surface }
 
 with test_tabs
 
@@ -64,6 +65,34 @@ test "it fits a phone, a tablet and a laptop" {
     sheet = tab.bounding_box(css("#surface"))
     expect not tab.overflows_horizontally(css("html"))
     expect sheet.width.is_near(sheet.height, 1.0) and sheet.y + sheet.height <= F64(height)
+  }
+}
+
+fn expect_whole_sheet(tab: BrowserTab, width: Int, height: Int) {
+  tab.resize(width, height)
+  sheet = tab.bounding_box(surface())
+  expect sheet.width.is_near(sheet.height, 1.0) and sheet.height <= F64(height)
+  expect not tab.overflows_horizontally(css("html"))
+  if width >= height + 100 {
+    expect sheet.x >= 44.0 and sheet.x + sheet.width <= F64(width - 44)
+  }
+}
+
+test "on a phone on its side, the whole sheet fits, with room to scroll by, and can be drawn on" {
+  set_time_limit(120s)
+  (width, height) = each((667, 375), (844, 390), (1280, 450))
+  tab = open_cleared()
+  expect_whole_sheet(tab, width, height)
+  draw(tab, square(200, 800))
+  expect count(tab, ".serpent") == 1
+  expect polygon(square(200, 800)).all(at => distance_to(points_of(tab, ".skin"), at) < 6.0)
+}
+
+test "on an upright phone and a desktop, the sheet keeps its size" {
+  tab = open_cleared()
+  for (width, height, size) in [(320, 568, 296.0), (390, 800, 366.0), (1360, 900, 736.0)] {
+    tab.resize(width, height)
+    expect tab.bounding_box(surface()).width == size
   }
 }
 
