@@ -88,6 +88,19 @@ test "on a phone on its side, the whole sheet fits, with room to scroll by, and 
   expect polygon(square(200, 800)).all(at => distance_to(points_of(tab, ".skin"), at) < 6.0)
 }
 
+// The widths include those on each side of where the layout changes.
+test "in any window, the whole sheet fits, and so do the draft's buttons below it" {
+  set_time_limit(120s)
+  height = each(320, 375, 450, 500, 600, 740)
+  tab = open_cleared()
+  tab.click("Draft")
+  for width in [320, 375, 544, 545, 736, 1087, 1088, 2560, height, height + 100] {
+    expect_whole_sheet(tab, width, height)
+    expect tab.bounding_box(surface()).height + tab.bounding_box(css(".draft-bar")).height
+      <= F64(height)
+  }
+}
+
 test "on an upright phone and a desktop, the sheet keeps its size" {
   tab = open_cleared()
   for (width, height, size) in [(320, 568, 296.0), (390, 800, 366.0), (1360, 900, 736.0)] {
