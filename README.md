@@ -101,6 +101,7 @@ These are only tested:
 - No body crosses itself or another, and none passes through a pin, on random scribbles and while strokes and pins come and go, or pins are moved.
 - A replay or a link gives exactly the same print, with moves or without.
 - The page's gestures, figures, chart and download show what the rules worked out.
+- The sheet fits the window.
 
 ## What the brief left open
 
@@ -116,6 +117,7 @@ These are only tested:
 - A link holds 100 strokes, with 100,000 points and 1 km of line in all, and 5,000 pins, pulls and moves, in at most a million characters. A larger one is refused, and so is a stroke, tap or move that would take a drawing past those limits. A drawing that was saved larger still opens, but gets no link.
 - Your drawing is saved in the browser, and plays again from the start after a reload, unless there's a draft. Undo doesn't outlast a reload. Clear or an example replaces it, and so does a stroke, a pin or a move on a linked print, or on another tab's drawing. Choosing an ink, a pattern or a spacing never does. Pins in the opening example aren't saved, except with a draft.
 - A drawing that's replaced joins "Earlier drawings", which keeps the newest eight. Blank sheets and untouched examples don't, and nor does adding to a drawing or undoing that. The same strokes and pins are listed once, in their latest ink. Choosing one swaps it with the saved drawing, and Undo swaps them back, inks and all. If another tab has pushed a tab's drawing into the list, adding to it or undoing that takes it out again, and the other tab's goes in. If the list can't be saved, the saved drawing is left alone.
+- In any window that's at least 320 pixels each way, the whole sheet can be in view at once, with the draft's buttons below it. If the window is at least 100 pixels wider than it's tall, there are 44 or more on each side of the sheet to scroll by.
 - For someone who has asked for less motion, the page and each link open paused.
 
 ## Moving a pin

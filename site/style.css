@@ -68,7 +68,20 @@ h2, legend, .symmetry span {
   .hint { display: grid; align-items: end; min-height: 2.6rem; font-size: 1rem; line-height: 1.3rem; }
 }
 
-.plate { position: relative; box-shadow: 0 1rem 3rem #0009; user-select: none; }
+/* The whole sheet fits in the window, above the draft's buttons, which may take two rows on a phone. */
+.plate {
+  --buttons: 3.25rem;
+  position: relative;
+  align-self: center;
+  width: min(100%, 100svh - var(--buttons));
+  box-shadow: 0 1rem 3rem #0009;
+  user-select: none;
+}
+
+@media (max-width: 30rem) {
+  .plate { --buttons: 5.75rem; }
+}
+
 .plate svg { display: block; width: 100%; }
 .print-layer, .draft { will-change: transform; }
 #surface { position: absolute; inset: 0; cursor: crosshair; touch-action: none; }
@@ -84,7 +97,7 @@ h2, legend, .symmetry span {
 .draft-bar label { gap: 0.4rem; padding-block: 0.35rem; padding-inline-end: 0.6rem; }
 .draft-bar button { padding-inline: 0.55rem; }
 
-/* On a screen that's too short for both, the buttons stay in view while the sheet is. */
+/* The buttons stay in view while the sheet is. */
 .draft-bar.on { position: sticky; bottom: 0; background: var(--night); }
 
 .toolbar, .draft-bar { display: flex; flex-wrap: wrap; justify-content: space-between; gap: 0.5rem; }
