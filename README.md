@@ -7,7 +7,7 @@ Draw a loop, as tangled as you like, and it becomes a serpent swallowing its tai
 - With the keyboard, the arrows move a pen, Space starts or ends a loop, and Enter pins. On a pin, Space picks it up.
 - Turn on **Draft** to build a shape from freehand pieces and corners, and hatch it when it's ready.
 - Choose a **symmetry** to have each stroke mirrored, or repeated round the middle 2 to 12 times.
-- Choose an ink and a pattern, trace any skin with the slider, and download the print or copy a link to it. "Skins only" leaves the bodies, coils and pins out of the file.
+- Choose an ink and a pattern, trace any skin but the latest with the slider, and download the print or copy a link to it. "Skins only" leaves the bodies, coils and pins out of the file.
 
 It's a web page of HTML and SVG, written in Stet. Stet's pages are experimental, and this one has only been tried in Chromium.
 
@@ -108,15 +108,15 @@ These are only tested:
 - A plain stroke is closed by a straight line. It's also cut where it crosses a living serpent or comes within about 1.5 cm of one, so that bodies never cross.
 - Loops under 12 cm long or 6 cm² are dropped as slips of the hand. A stroke that circles one place more than eight times gives only eight loops there, or three if it retraces the very same line, and the page says that turns were left out. If a stroke hatches nothing, but would have on an empty sheet, the page says that it was too close to a serpent.
 - Pins snag from either side, and one that's put right on a body's line may end up on either. One pin can't hold a serpent, which ends up tiny round it. A thin tip slips out from between pins that it isn't hooked round. If it's wedged for 10 ticks all the same, and goes round fewer than two pins, it brushes right past them. A serpent that's wrapped round a held one is held too, and pulling or moving any pin lets them all try again.
-- A snagged serpent pulls harder, so that it's taut in seconds and not minutes. It doesn't swell to make room for a pin that's put close to it.
+- A snagged serpent pulls harder, so that a lone one is taut in seconds and not minutes. It doesn't swell to make room for a pin that's put close to it.
 - Skin 1 is the shape that was drawn. Where a body swells outside that shape, its skins are only faint lines.
 - A tiny serpent is in nobody's way.
 - A skin that has to be above another serpent is raised no higher than it must be. But the serpents inside it rise with it, old skins and all. So a loop that's drawn round two nested serpents can be covered by the inner one's whole print.
-- The serpents wait while you draw. Your first stroke replaces the opening example. A stroke is dropped by Escape or by tabbing off the sheet, and a drag also by leaving the window.
+- The serpents wait while you draw. Your first stroke replaces the opening example. A stroke is dropped by Escape. The keyboard's is also dropped by tabbing off the sheet, and a drag by leaving the window.
 - A sheet holds 40 serpents and 60 pins.
 - A link holds 100 strokes, with 100,000 points and 1 km of line in all, and 5,000 pins, pulls and moves, in at most a million characters. A larger one is refused, and so is a stroke, tap or move that would take a drawing past those limits. A drawing that was saved larger still opens, but gets no link.
-- Your drawing is saved in the browser, and plays again from the start after a reload, unless there's a draft. Undo doesn't outlast a reload. Clear or an example replaces it, and so does a stroke, a pin or a move on a linked print, or on another tab's drawing. Choosing an ink, a pattern or a spacing never does. Pins in the opening example aren't saved, except with a draft.
-- A drawing that's replaced joins "Earlier drawings", which keeps the newest eight. Blank sheets and untouched examples don't, and nor does adding to a drawing or undoing that. The same strokes and pins are listed once, in their latest ink. Choosing one swaps it with the saved drawing, and Undo swaps them back, inks and all. If another tab has pushed a tab's drawing into the list, adding to it or undoing that takes it out again, and the other tab's goes in. If the list can't be saved, the saved drawing is left alone.
+- Your drawing is saved in the browser, and plays again from the start after a reload, unless there's a draft. Undo doesn't outlast a reload. Clear or an example replaces it, and so does a stroke, a pin or a move on a linked print, or on another tab's drawing. Choosing an ink, a pattern or a spacing never replaces its strokes and pins. Pins in the opening example aren't saved, except with a draft.
+- A drawing that's replaced joins "Earlier drawings", which keeps the newest eight. Sheets that have never had a stroke or a pin don't, nor do untouched examples, and nor does adding to a drawing or undoing that. The same strokes and pins are listed once, in their latest ink. Choosing one swaps it with the saved drawing, and Undo swaps them back, inks and all. If another tab has pushed a tab's drawing into the list, adding to it or undoing that takes it out again, and the other tab's goes in. If the list can't be saved, the saved drawing is left alone.
 - In any window that's at least 320 pixels each way, the whole sheet can be in view at once, with the draft's buttons below it. If the window is at least 100 pixels wider than it's tall, there are 44 or more on each side of the sheet to scroll by.
 - For someone who has asked for less motion, the page and each link open paused.
 
@@ -138,7 +138,7 @@ These are only tested:
 - Take back removes the last piece or corner, and Discard all of them. Hatch makes the draft one stroke, and empties it. If that's refused or hatches nothing, the page says why, and the draft stays.
 - Each of those is one of the 50 steps that can be undone. Undoing any but Hatch leaves the serpents where they are.
 - While the draft has anything in it, the serpents wait and Draft stays on. It's still on once the draft is empty. The opening example fades behind a draft, and Hatch replaces it.
-- Until it's hatched, a draft changes no serpent, skin, pin or saved drawing. Nothing leaves it but by Take back, Discard, Undo, Redo or a Hatch that succeeds.
+- Until it's hatched, a draft changes no serpent, skin, pin or saved drawing. While its tab is open, nothing leaves it but by Take back, Discard, Undo, Redo or a Hatch that succeeds.
 - After a reload with a draft, the sheet comes back to the moment at which it was waiting, in the same ink, pattern, spacing and symmetry, and waits there. That goes for a linked print, a blank sheet and the opening example too. Each tab keeps its own moment, and a new tab at the same address takes the one that was saved last.
 - Until it's there, the sheet shows the start of the drawing, the line above it says how far it has got, and Hatch is disabled. Discard doesn't stop it, but Replay or any change to the sheet does.
 - A draft waits at the start of the saved drawing if another tab has changed that drawing's strokes, pins or spacing, or if an older version of the page saved the draft.
@@ -158,6 +158,22 @@ These are only tested:
 - Every other serpent on a sheet has its shading reversed. But a symmetric stroke's serpents are all shaded as its first is, reversed once for each of that stroke's loops that they hatch inside.
 - Copies that lie on one another count as retracings, so a shape that's already symmetric gives up to three nested loops, or four where its copies don't quite coincide.
 - A symmetric drawing gives the very same print from a replay, a reload, a link or the earlier drawings. Older links and saved drawings all open, and keep their prints if they have no symmetric stroke.
+
+## Limits
+
+- Tabbing off the sheet doesn't drop a drag, whether of a stroke or a pin.
+- A change partway through a replay can cancel a later one, with no notice, and a reload with no draft is a replay. On a drawing with 60 pins, one that's put in early costs the last.
+- A small nudge counts as a tap, and pulls the pin. On an upright phone that's up to about 25 mm, and a pin that's let go 30 mm from another goes back.
+- Many nested serpents on pins take minutes to be held. Twenty took over three.
+- "Look closer" slows a moving maze, to about a third of its speed.
+- Only one draft is saved, so one tab's replaces another's, which is gone after a reload.
+- With eight earlier drawings, Clear and then Undo loses the oldest.
+- A link that's cut short may open as another drawing, with no warning.
+- Choosing an ink, a pattern or a spacing in a tab that was left open restyles the saved drawing, even if it's another tab's.
+- With the browser's storage full, Hatch gives up the saved draft without saving the stroke. The page says that it couldn't save, and after a reload both are gone.
+- The latest skin can't be traced, even once its serpent has stopped.
+- The browser's Back button doesn't leave a link that was opened in the same tab. Its print stays until Undo, or a reload with no draft.
+- A blank sheet whose pin was put in and pulled again counts as a drawing, and takes a place in "Earlier drawings".
 
 ## The code
 
