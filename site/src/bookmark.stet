@@ -30,8 +30,7 @@ pub fn read_bookmark(text: Str, draft: Draft, link: Str) -> Bookmark? {
   }
 }
 
-// Whether another tab has changed the drawing that it was made on. An ink or a pattern is no
-// change.
+// Whether another tab has changed the drawing that it was made on, other than in ink or pattern.
 pub fn Bookmark.is_outdated_by(self, saved: Design) -> Bool {
   match @showing {
     :own => saved.cues != @design.cues or saved.spacing != @design.spacing

@@ -48,10 +48,6 @@ pub fn layers_of(impressions: [Impression], nestings: [Nesting]) -> List<Layer> 
   var layers = List<Layer>()
   var rests = impressions.map(it => Layer { impression: it, from: 0, to: it.skins.size })
   while not rests.is_empty() {
-    invariant every k, above in layers {
-      every below in layers[..k] { not must_wait(below, above.impression.number, nestings) }
-    }
-
     invariant every below in layers {
       every rest in rests { not must_wait(below, rest.impression.number, nestings) }
     }

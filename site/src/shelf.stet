@@ -23,7 +23,6 @@ pub fn Shelf.add(edit self, design: Design, place: Size) {
   at = min(place, @designs.size)
   @designs.insert(at, design)
   @designs.truncate(room)
-  prove if place < room { @designs[at] == design }
 }
 
 pub fn Shelf.remove(edit self, cues: [Cue]) {

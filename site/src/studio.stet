@@ -129,6 +129,7 @@ task tighten {
   }
 }
 
+// The sheet never changes under a hand, so this waits for one too.
 task catch_up {
   run while @is_returning and hand.gesture is none
 
