@@ -111,7 +111,7 @@ These are only tested:
 - A snagged serpent pulls harder, so that a lone one is taut in seconds and not minutes. It doesn't swell to make room for a pin that's put close to it.
 - Skin 1 is the shape that was drawn. Where a body swells outside that shape, its skins are only faint lines.
 - A tiny serpent is in nobody's way.
-- A skin that has to be above another serpent is raised no higher than it must be. But the serpents inside it rise with it, old skins and all. So a loop that's drawn round two nested serpents can be covered by the inner one's whole print.
+- A skin that has to be above another serpent is raised no higher than it must be. But the serpents inside it rise with it, old skins and all.
 - The serpents wait while you draw. Your first stroke replaces the opening example. A stroke is dropped by Escape. The keyboard's is also dropped by tabbing off the sheet, and a drag by leaving the window.
 - A sheet holds 40 serpents and 60 pins.
 - A link holds 100 strokes, with 100,000 points and 1 km of line in all, and 5,000 pins, pulls and moves, in at most a million characters. A larger one is refused, and so is a stroke, tap or move that would take a drawing past those limits. A drawing that was saved larger still opens, but gets no link.
@@ -161,6 +161,7 @@ These are only tested:
 
 ## Limits
 
+- A loop that's drawn round two nested serpents can be wholly hidden, under the inner one's print.
 - Tabbing off the sheet doesn't drop a drag, whether of a stroke or a pin.
 - A change partway through a replay can cancel a later one, with no notice, and a reload with no draft is a replay. On a drawing with 60 pins, one that's put in early costs the last.
 - A small nudge counts as a tap, and pulls the pin. On an upright phone that's up to about 25 mm, and a pin that's let go 30 mm from another goes back.
