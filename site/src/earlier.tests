@@ -1,6 +1,6 @@
 import test_tabs { BrowserTab, css, open_tab }
 import ./page_helpers {
-  count, draw, drawing_of, open_cleared, open_with, points_of, square, surface, tap,
+  count, draw, drawing_of, open_cleared, open_with, points_of, saved_drawing, square, surface, tap,
 }
 
 with test_tabs
@@ -133,4 +133,46 @@ test "a drawing that another tab has cleared or replaced comes out of the list w
   expect listed(tab) == [10]
   tap(tab, 900, 900)
   expect listed(tab).is_empty()
+}
+
+test "a pin in a linked print lists the drawing, and Undo and Redo take it out and put it back" {
+  set_time_limit(120s)
+  tab = open_cleared()
+  tab.click("Ember")
+  draw(tab, square(100, 300))
+  own = saved_drawing(tab)
+  tab.visit("/#woad.beads.often.draw-0-c8c8ioc8ioio")
+  tap(tab, 100, 100)
+  taken_over = saved_drawing(tab)
+  expect taken_over.starts_with("woad.beads.often.draw-0-c8c8ioc8ioio.pin-") and listed(tab) == [10]
+
+  tab.click("Undo")
+  expect saved_drawing(tab) == own and own.starts_with("ember.") and listed(tab).is_empty()
+  tab.click("Redo")
+  expect saved_drawing(tab) == taken_over and listed(tab) == [10]
+}
+
+test "redoing the choice of an earlier drawing brings back its ink, and lists the other in its own" {
+  set_time_limit(120s)
+  tab = open_cleared()
+  tab.click("Ember")
+  draw(tab, square(100, 300))
+  first = saved_drawing(tab)
+  for label in ["Clear", "Woad"] { tab.click(label) }
+  draw(tab, square(400, 600))
+  for target in [entry(1), "Undo", "Redo"] { tab.click(target) }
+  expect tab.attribute("Ember", "aria-pressed") == "true"
+  expect saved_drawing(tab) == first and first.starts_with("ember.")
+  expect listed(tab) == [40] and tab.is_visible("Earlier drawing 1, in Woad")
+}
+
+test "an example is listed only if it has been added to" {
+  set_time_limit(120s)
+  tab = open_cleared()
+  for label in ["Spiral", "Clear"] { tab.click(label) }
+  expect listed(tab).is_empty()
+  tab.click("Spiral")
+  tap(tab, 50, 50)
+  tab.click("Clear")
+  expect listed(tab).size == 1 and count(tab, ".earlier circle") == 1
 }

@@ -1,6 +1,9 @@
-import test_tabs { BrowserTab, css, open_tab, wait }
+import test_tabs { BrowserTab, becomes_true, css, open_tab, wait }
 import ./geometry { area, distance }
-import ./page_helpers { count, draw, open_with, points_of, square, surface, tap, trace_through }
+import ./helpers { closed_box }
+import ./page_helpers {
+  count, draw, open_cleared, open_with, points_of, square, surface, tap, trace_through,
+}
 
 with test_tabs
 
@@ -147,6 +150,24 @@ test "a drag is dropped on leaving the window, since its end may never be report
   tab.hide()
   tab.show()
   expect count(tab, ".line") == 0
+}
+
+test "with room for one more serpent, a plain figure of eight hatches only its larger lobe" {
+  set_time_limit(120s)
+  tab = open_cleared()
+  tab.type("Symmetry", "12-fold")
+  for top in [60, 160, 260] { draw(tab, closed_box(470, top, 530, top + 60)) }
+  tab.type("Symmetry", "3-fold")
+  draw(tab, closed_box(480, 380, 520, 420))
+  expect count(tab, ".serpent") == 39
+  expect becomes_true(1m, () => not tab.has_text(css("body"), "Your stroke was split"))
+
+  tab.type("Symmetry", "Off")
+  draw(tab, [(20, 60), (170, 160), (170, 40), (20, 120)])
+  expect count(tab, ".serpent") == 40
+  length = tab.texts(css(".length"))[39].replace(" cm", "").to_float() else panic("no length")
+  expect length.is_near(34.0, 1.0)
+  expect tab.is_visible("The sheet is now full, so any more loops were left out.")
 }
 
 test "the page says when the sheet is full, and lists all that it kept" {

@@ -76,6 +76,17 @@ test "a loop that's drawn round a shrunken serpent covers its older skins, and n
   expect session.sheet.serpents.map(it => it.skins.all.size) == [50, 38]
 }
 
+test "a loop that's drawn round two nested serpents is under the inner one's whole print" {
+  set_time_limit(120s)
+  var session = session_of(
+    "woad.scales.steadily.draw-0-3434s434s4s434s4.draw-0-4m4mqi4mqiqi4mqi.draw-2300-6868p068p0p068p0"
+  )
+  while session.is_running() { session.advance() }
+  expect session.sheet.serpents.map(it => it.skins.all.size) == [50, 45, 38]
+  expect printed(session.sheet)
+    == skins_of(1, 1, 34) + skins_of(3, 1, 38) + skins_of(1, 35, 50) + skins_of(2, 1, 45)
+}
+
 test "a large loop inside a thin serpent that has swelled out to its pins is printed above it" {
   set_time_limit(120s)
   var session = session_of(

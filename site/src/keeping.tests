@@ -28,6 +28,17 @@ test "each choice outlasts a reload, with a drawing or without one" {
   }
 }
 
+test "a reload turns off Draft, Snap and Skins only, and puts the speed back to Normal" {
+  tab = open_cleared()
+  switches = ["Draft", "Snap", "Skins only"]
+  for label in switches { tab.click(label) }
+  tab.click("Fast")
+  expect switches.all(label => tab.is_checked(label))
+  tab.reload()
+  expect not switches.any(label => tab.is_checked(label))
+  expect tab.attribute("Normal", "aria-pressed") == "true"
+}
+
 test "a copied link makes the very same print in another browser" {
   set_time_limit(120s)
   tab = open_with([(350, 350), (650, 400), (500, 500), (600, 650), (350, 600)])

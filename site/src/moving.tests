@@ -2,8 +2,8 @@
 import test_tabs { BrowserTab, becomes_true, css, open_blank_tab, open_tab, wait }
 import ./helpers { closed_box, polygon }
 import ./page_helpers {
-  count, drafted, draw, drawing_of, open_cleared, points_of, square, surface, tap, tap_each,
-  trace_through,
+  count, drafted, draw, drawing_of, open_cleared, points_of, saved_drawing, square, surface, tap,
+  tap_each, trace_through,
 }
 
 with test_tabs
@@ -227,7 +227,7 @@ test "a pin that Replay takes out of the hand isn't recorded again" {
   tab.click("Pause")
   tab.press_in(surface(), "space")
   tab.press("enter")
-  saved = tab.stored(:local, "design") else panic("nothing was saved")
+  saved = saved_drawing(tab)
   expect saved.ends_with("-fkfk") and not saved.contains("pin-0-")
   press_each(tab, ["space", "r", "space"])
   expect tab.stored(:local, "design") == saved and tab.is_visible(pin_gone)

@@ -98,3 +98,8 @@ pub fn drafted(tab: BrowserTab) -> List<Point> {
 pub fn passes_through(line: [Point], corners: [(Int, Int)]) -> Bool {
   line.size == corners.size and every i, at in polygon(corners) { distance(line[i], at) < 2.5 }
 }
+
+// The person's drawing, as it's saved in the browser.
+pub fn saved_drawing(tab: BrowserTab) -> Text {
+  tab.stored(:local, "design") else panic("nothing was saved")
+}

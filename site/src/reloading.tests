@@ -1,7 +1,10 @@
 // Reloading the page while it has a draft.
 import random
 import test_tabs { BrowserTab, becomes_true, css, open_tab, wait }
-import ./page_helpers { count, drafted, draw, open_cleared, points_of, square, tap, tap_each }
+import ./page_helpers {
+  count, drafted, draw, open_cleared, passes_through, points_of, saved_drawing, square, tap,
+  tap_each,
+}
 
 with test_tabs
 
@@ -193,7 +196,7 @@ test "starting the print again, or replacing it, ends the way back" {
 test "a draft waits at the start if it's an older page's, or another tab has changed its drawing" {
   set_time_limit(120s)
   tab = open_after(["stroke", "time", "corners"])
-  saved = tab.stored(:local, "design") else panic("nothing was saved")
+  saved = saved_drawing(tab)
   (key, text) = each(
     ("draft", Text("6868.p068.p0p0")),
     ("design", saved + ".pin-3-c8c8"),
@@ -203,6 +206,20 @@ test "a draft waits at the start if it's an older page's, or another tab has cha
   tab.reload()
   wait(1s)
   expect points_of(tab, ".trunk")[0] == points_of(tab, ".skin")[0] and tab.is_enabled("Hatch")
+}
+
+test "a draft on the opening example waits on the drawing that another tab has made since" {
+  set_time_limit(120s)
+  (first, second) = (open_tab("/"), open_tab("/"))
+  first.click("Draft")
+  corners = [(200, 200), (800, 200), (500, 800)]
+  tap_each(first, corners)
+  draw(second, square(400, 600))
+  shape = points_of(second, ".skin")
+  first.reload()
+  wait(1s)
+  expect count(first, ".skin") == 1 and points_of(first, ".skin") == shape
+  expect passes_through(drafted(first), corners) and first.is_enabled("Hatch")
 }
 
 test "a new tab waits at the same moment, and nothing that it shows moves the first tab's" {
