@@ -9,8 +9,10 @@ import ./design { Design, fits_in_link, read_design, read_link }
 import ./draft { Draft, read_draft }
 import ./drafting
 import ./geometry { sheet_size }
+import ./session { Cue }
 import ./settings
-import ./shelf { Cause, Shelf, read_shelf }
+import ./shelf { Shelf, read_shelf }
+import ./step { Step }
 import ./studio
 import ./symmetry { Symmetry }
 
@@ -47,11 +49,11 @@ pub fn current_design() -> Design {
 pub fn saved_design() -> Design? { read_design(try Storage.get(:local, storage_key)) }
 
 // The shelf is saved first, so that a drawing is never replaced unless it's safe there.
-pub fn save_drawing(design: Design, is_example: Bool, cause: Cause) {
+pub fn save_drawing(design: Design, is_example: Bool, was: [Cue], step: Step, is_undone: Bool) {
   before = saved_shelf()
   var after = copy before, outgoing = saved_design()
   if outgoing is some(saved) and is_saved_example(saved) { outgoing = none }
-  after.exchange(outgoing, design.cues, cause)
+  after.exchange(outgoing, was, design.cues, step, is_undone)
   if after != before and not save(shelf_key, after.written()) { return }
   if save(storage_key, design.written()) {
     if is_example { _ = save(example_key, design.written()) }

@@ -1,6 +1,7 @@
 // The drawings that have been replaced, newest first. A drawing is known by its strokes and pins.
 import ./design { Design, read_design }
 import ./session { Cue }
+import ./step { Step }
 
 const room = 8
 
@@ -31,33 +32,33 @@ pub fn Shelf.remove(edit self, cues: [Cue]) {
   @designs.retain(design => design.cues != cues)
 }
 
-// Why a drawing is being saved. An edit is a stroke or a tap on one's own drawing, or undoing that.
-// A takeover is the first on a linked print. Both have the cues that the sheet had just before.
-pub type Cause =
-  | edited(List<Cue>)
-  | takeover_undone(List<Cue>)
-  | replaced
-  | choice_undone(place: Size)
-
-// `outgoing` is the person's drawing that was saved until now, which may be another tab's.
-pub fn Shelf.exchange(edit self, outgoing: Design?, incoming: [Cue], cause: Cause) {
+// A step, or undoing one, has changed a tab's drawing from `was` to `incoming`. `outgoing` is the
+// person's drawing that was saved until now, which may be another tab's.
+pub fn Shelf.exchange(
+  edit self,
+  outgoing: Design?,
+  was: [Cue],
+  incoming: [Cue],
+  step: Step,
+  is_undone: Bool,
+) {
   // Editing a drawing that's in the list never costs another its place.
-  claim if cause is :edited(was) and (old @designs).any(it => it.cues == was) {
+  claim if step == :change and (old @designs).any(it => it.cues == was) {
     every design in old @designs {
       design.cues == was or design.cues == outgoing?.cues or @designs.has(design)
     }
   }
 
   // Another tab's drawing goes in, unless it's blank or is just what's being saved.
-  claim if cause is :edited(was) and outgoing is some(other) and other.cues != was {
+  claim if step == :change and outgoing is some(other) and other.cues != was {
     other.cues.is_empty() or other.cues == incoming or @designs.has(other)
   }
 
   // Editing the drawing that's saved, as a lone tab does, leaves the list as it is.
-  claim if cause is :edited(was) and outgoing?.cues == was { identical(self, old self) }
+  claim if step == :change and outgoing?.cues == was { identical(self, old self) }
 
   // A drawing that another tab has pushed into the list comes out again, as if it had been chosen.
-  if cause is :edited(was) {
+  if step == :change {
     if outgoing?.cues != was { @remove(was) }
   } else {
     @remove(incoming)
@@ -65,9 +66,10 @@ pub fn Shelf.exchange(edit self, outgoing: Design?, incoming: [Cue], cause: Caus
 
   design = outgoing else return
   if design.cues.is_empty() or design.cues == incoming { return }
-  match cause {
-    :edited(was) | :takeover_undone(was) => if design.cues != was { @add(design, 0) }
-    :replaced => @add(design, 0)
-    :choice_undone(place) => @add(design, place)
+  match step {
+    :change => if design.cues != was { @add(design, 0) }
+    :takeover if is_undone => if design.cues != was { @add(design, 0) }
+    :choice(place) if is_undone => @add(design, place)
+    else => @add(design, 0)
   }
 }

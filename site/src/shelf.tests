@@ -18,7 +18,7 @@ test "two tabs take one place, however they add and undo" (others: Count, turns:
   for i, (tab, is_undo) in turns {
     was = copy tabs[tab]
     if is_undo and was.size > 1 { _ = tabs[tab].pop() } else { tabs[tab].push(pin_at(11 + i)) }
-    shelf.exchange(saved, tabs[tab], :edited(was))
+    shelf.exchange(saved, was, tabs[tab], :change, is_undo)
     saved = drawing(tabs[tab])
     expect shelf.designs == kept or shelf.designs == [drawing(tabs[1 - tab])] + kept
 

@@ -15,7 +15,7 @@ import ./patterns { Pattern }
 import ./serpent { Spacing }
 import ./session { Change, Cue, Session }
 import ./settings
-import ./shelf { Cause }
+import ./step { Step }
 import ./symmetry { Stroke }
 
 // A page with no drawing of the person's opens on an example, which makes way for their first
@@ -26,6 +26,7 @@ data Scene {
   // Whether the drawing to keep is an untouched example.
   is_example: Bool = false,
   set_aside: Design? = none,
+  // What led to it.
   step: Step = :replacement,
   // The ink and pattern that it had when it was last on the sheet.
   look: (Ink, Pattern)? = none,
@@ -35,10 +36,6 @@ data Scene {
 // After a reload, a copy of the session is played out of sight, up to the moment at which it was
 // waiting for a draft. It then takes the session's place.
 data Rerun { session: Session, goal: Int }
-
-// What led to a scene. A choice is of an earlier drawing, from this place in the list. A revision
-// changed only the draft.
-type Step = addition | takeover | replacement | choice(place: Size) | revision
 
 data Snapshot { scene: Scene, draft: Draft }
 
@@ -173,14 +170,7 @@ fn save_changes_since(before: Scene, step: Step, is_undone: Bool = false) {
   (was, now) = (own_drawing(before), own_drawing(@scene))
   is_choice = step is :choice(_)
   if now.cues != was.cues or is_choice {
-    cause: Cause = match step {
-      :addition => :edited(was.cues)
-      :takeover if is_undone => :takeover_undone(was.cues)
-      :choice(place) if is_undone => :choice_undone(place)
-      else => :replaced
-    }
-
-    keeping.save_drawing(now, @scene.is_example, cause)
+    keeping.save_drawing(now, @scene.is_example, was.cues, step, is_undone)
   } else if now.spacing != was.spacing {
     keeping.save_part(design => design.spacing = now.spacing)
   }
@@ -228,7 +218,7 @@ pub fn make(change: Change) -> Bool {
     inspector.choose_serpent(next.session.sheet.serpents.size - hatched)
   }
 
-  next.step = if @is_visiting { :takeover } else { :addition }
+  next.step = if @is_visiting { :takeover } else { :change }
   move_on_to(next)
   true
 }
@@ -272,7 +262,7 @@ pub fn replay() {
 
 pub fn set_spacing(spacing: Spacing) {
   if spacing == @session.spacing { return }
-  move_on_to(Scene { ..restarted(spacing), step: :addition })
+  move_on_to(Scene { ..restarted(spacing), step: :new_spacing })
   play_from_start()
 }
 
