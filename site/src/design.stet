@@ -13,6 +13,11 @@ import ./symmetry { Stroke, Symmetry }
 
 pub data Design { ink: Ink, pattern: Pattern, spacing: Spacing, cues: List<Cue> }
 
+// The part of a design that makes no difference to how the serpents move.
+pub data Look { ink: Ink, pattern: Pattern }
+
+pub fn Design.look(self) -> Look { Look { ink: @ink, pattern: @pattern } }
+
 const digits = "0123456789abcdefghijklmnopqrstuv"
 
 // Any more could hang the tab. A tap is a pin, a pull or a move, and the line is all the strokes'

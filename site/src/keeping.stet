@@ -37,15 +37,6 @@ pub fn is_saved_example(design: Design) -> Bool {
   example.cues == design.cues
 }
 
-pub fn current_design() -> Design {
-  Design {
-    ink: settings.ink,
-    pattern: settings.pattern,
-    spacing: studio.session.spacing,
-    cues: studio.session.cues,
-  }
-}
-
 pub fn saved_design() -> Design? { read_design(try Storage.get(:local, storage_key)) }
 
 // The shelf is saved first, so that a drawing is never replaced unless it's safe there.
@@ -65,7 +56,7 @@ pub fn save_drawing(design: Design, is_example: Bool, was: [Cue], step: Step, is
 
 // Saves one choice, and leaves the rest of what's saved as it is.
 pub fn save_part(change: fn(edit Design)) {
-  var design = saved_design() else Design { ..current_design(), cues: [] }
+  var design = saved_design() else Design { ..studio.design, cues: [] }
   change(edit design)
   _ = save(storage_key, design.written())
 }
@@ -77,7 +68,12 @@ const draft_advice = "Hatch your draft and copy a link to keep it."
 pub fn save_draft(draft: Draft) { _ = save(draft_key, draft.written(), advice: draft_advice) }
 
 fn saved_bookmark(area: StorageArea) -> Bookmark? {
-  read_bookmark(try Storage.get(area, bookmark_key), saved_draft(), router.fragment())
+  read_bookmark(
+    try Storage.get(area, bookmark_key),
+    saved_draft(),
+    router.fragment(),
+    studio.own_drawing,
+  )
 }
 
 // The bookmark that the page opened with, until it has been used. A tab has its own, which no other
@@ -146,7 +142,7 @@ pub action copy_link() {
   }
 
   (page, _) = window.location.href.cut('#')
-  if await Clipboard.write("{page}#{current_design().written()}") {
+  if await Clipboard.write("{page}#{studio.design.written()}") {
     toasts.show("Link copied. It plays this print from the start.", kind: :success)
   } else {
     toasts.show("This browser wouldn’t copy the link.", kind: :error)

@@ -1,4 +1,5 @@
 // The person's choices of how a print looks, how fast it's made, and how strokes are copied.
+import ./design { Look }
 import ./inks { Ink }
 import ./keeping
 import ./pace { Speed }
@@ -10,6 +11,8 @@ pub var ink = keeping.saved_design()?.ink else Ink.verdigris
 pub var pattern = keeping.saved_design()?.pattern else Pattern.scales
 pub var speed = Speed.normal
 pub var symmetry = keeping.saved_symmetry()
+
+pub live look = Look { ink: @ink, pattern: @pattern }
 
 pub fn set_ink(choice: Ink) {
   @ink = choice
@@ -30,7 +33,7 @@ pub fn set_symmetry(choice: Symmetry) {
 
 pub fn adopt_symmetry(new_symmetry: Symmetry) { @symmetry = new_symmetry }
 
-pub fn adopt(new_ink: Ink, new_pattern: Pattern) {
-  @ink = new_ink
-  @pattern = new_pattern
+pub fn adopt(new_look: Look) {
+  @ink = new_look.ink
+  @pattern = new_look.pattern
 }

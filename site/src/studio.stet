@@ -2,54 +2,26 @@
 import extra/undo
 import widgets/toasts
 import ./bookmark { Bookmark }
-import ./design { Design }
+import ./design { Design, Look }
 import ./draft { Draft, Revision }
 import ./drafting
 import ./examples { Example }
 import ./hand
-import ./inks { Ink }
 import ./inspector
 import ./keeping
 import ./notices
-import ./patterns { Pattern }
+import ./scene { Scene }
 import ./serpent { Spacing }
 import ./session { Change, Cue, Session }
 import ./settings
 import ./step { Step }
 import ./symmetry { Stroke }
 
-// A page with no drawing of the person's opens on an example, which makes way for their first
-// stroke. A link sets their drawing aside, and it's still the one to keep until they draw or pin.
-data Scene {
-  session: Session,
-  is_opening: Bool = false,
-  // Whether the drawing to keep is an untouched example.
-  is_example: Bool = false,
-  set_aside: Design? = none,
-  // What led to it.
-  step: Step = :replacement,
-  // The ink and pattern that it had when it was last on the sheet.
-  look: (Ink, Pattern)? = none,
-  rerun: Rerun? = none,
-}
-
-// After a reload, a copy of the session is played out of sight, up to the moment at which it was
-// waiting for a draft. It then takes the session's place.
-data Rerun { session: Session, goal: Int }
-
-data Snapshot { scene: Scene, draft: Draft }
-
-fn own_drawing(shown: Scene) -> Design {
-  if shown.set_aside is some(drawing) { return drawing }
-  Design {
-    ink: settings.ink,
-    pattern: settings.pattern,
-    spacing: shown.session.spacing,
-    cues: if shown.is_opening { [] } else { shown.session.cues },
-  }
-}
+// All that Undo may bring back. `step` is the one that led there.
+data Snapshot { scene: Scene, draft: Draft, look: Look, step: Step }
 
 var scene = first_scene()
+var last_step = Step.replacement
 
 // Undo goes back to the moment before a change, with the serpents where they were then.
 var history = undo.History<Snapshot>.new(max_steps: 50)
@@ -57,8 +29,10 @@ var history = undo.History<Snapshot>.new(max_steps: 50)
 pub var is_paused = wants_less_motion()
 
 pub live session = @scene.session
-pub live is_opening = @scene.is_opening
-pub live is_visiting = @scene.set_aside is not none
+pub live design = @scene.design(settings.look)
+pub live own_drawing = @scene.own_drawing(settings.look)
+pub live is_opening = @scene.showing == :opening
+pub live is_visiting = @scene.showing is :visit(_)
 pub live is_returning = @scene.rerun is not none
 pub live is_blank = @session.cues.is_empty()
 pub live can_undo = @history.can_undo()
@@ -67,12 +41,7 @@ pub live can_redo = @history.can_redo()
 pub live bookmark: Bookmark? = if drafting.current.is_empty() {
   none
 } else {
-  Bookmark {
-    showing: if @is_visiting { :visit } else if @is_opening { :opening } else { :own },
-    design: keeping.current_design(),
-    moment: @scene.rerun?.goal else @session.moment,
-    symmetry: settings.symmetry,
-  }
+  Bookmark.of(@scene, settings.look, settings.symmetry)
 }
 
 pub live hint: Text = if @scene.rerun is some(rerun) {
@@ -99,7 +68,7 @@ fn first_scene() -> Scene {
     }
   }
 
-  Scene { session: fresh(:surf, spacing), is_opening: true }
+  Scene { session: fresh(:surf, spacing), showing: :opening }
 }
 
 fn fresh(example: Example, spacing: Spacing) -> Session {
@@ -153,21 +122,26 @@ fn advance_by(edit session: Session, ticks: Int) {
 
 pub fn toggle_pause() { @is_paused = not @is_paused }
 
-fn scene_as_shown() -> Scene { Scene { ..@scene, look: (settings.ink, settings.pattern) } }
+fn snapshot() -> Snapshot {
+  Snapshot { scene: @scene, draft: drafting.current, look: settings.look, step: @last_step }
+}
 
-fn with_draft(take shown: Scene) -> Snapshot { Snapshot { scene: shown, draft: drafting.current } }
+// It's called just before the step is taken.
+fn record(step: Step) {
+  @history.record(snapshot())
+  @last_step = step
+}
 
 // Every change that the person makes to the sheet is one step to undo.
-fn move_on_to(take next: Scene) {
-  before = scene_as_shown()
-  @scene = next
-  save_changes_since(before, copy @scene.step)
-  @history.record(with_draft(before))
+fn move_on_to(take next: Scene, step: Step, look: Look? = none) {
+  record(step)
+  if look is some(new_look) { settings.adopt(new_look) }
+  save_changes_since(replace(edit @scene, next), step)
 }
 
 // Only what has changed is saved, since another tab may have saved a drawing in the meantime.
 fn save_changes_since(before: Scene, step: Step, is_undone: Bool = false) {
-  (was, now) = (own_drawing(before), own_drawing(@scene))
+  (was, now) = (before.own_drawing(settings.look), @own_drawing)
   is_choice = step is :choice(_)
   if now.cues != was.cues or is_choice {
     keeping.save_drawing(now, @scene.is_example, was.cues, step, is_undone)
@@ -178,19 +152,11 @@ fn save_changes_since(before: Scene, step: Step, is_undone: Bool = false) {
   if @session.cues != before.session.cues or is_choice { keeping.leave_link() }
 }
 
-fn start_again_with(take session: Session, is_example: Bool = false) {
-  move_on_to(Scene {
-    session,
-    is_example: if @is_visiting { @scene.is_example } else { is_example },
-    set_aside: @scene.set_aside,
-  })
-}
-
 // Returns false if the change was refused, or hatched or moved nothing.
 pub fn make(change: Change) -> Bool {
   // It returns true only if it went ahead, which it doesn't with a stroke that hatched nothing.
   claim if result { move_on_to called }
-  claim before move_on_to(_) {
+  claim before move_on_to(_, _, _) {
     change is not :draw(_) or any Session.make returned hatched { hatched != 0 }
   }
 
@@ -203,7 +169,7 @@ pub fn make(change: Change) -> Bool {
   var next = if is_stroke and @is_opening {
     Scene { session: Session([], @session.spacing) }
   } else {
-    Scene { session: @session, is_opening: @is_opening }
+    Scene { session: @session, showing: if @is_opening { :opening } else { :own } }
   }
 
   if notices.refusal(change, next.session) is some(why) {
@@ -218,8 +184,7 @@ pub fn make(change: Change) -> Bool {
     inspector.choose_serpent(next.session.sheet.serpents.size - hatched)
   }
 
-  next.step = if @is_visiting { :takeover } else { :change }
-  move_on_to(next)
+  move_on_to(next, if @is_visiting { :takeover } else { :change })
   true
 }
 
@@ -229,8 +194,7 @@ pub fn revise_draft(take revision: Revision) {
 
   var next = copy drafting.current
   next.revise(revision)
-  @history.record(with_draft(scene_as_shown()))
-  @scene.step = :revision
+  record(:revision)
   drafting.replace_with(next)
 }
 
@@ -251,91 +215,66 @@ fn play_from_start() {
   inspector.choose_serpent(0)
 }
 
-fn restarted(spacing: Spacing) -> Scene {
-  Scene { ..@scene, session: Session(@session.cues, spacing), rerun: none }
-}
-
 pub fn replay() {
-  @scene = restarted(@session.spacing)
+  @scene = @scene.restarted(@session.spacing)
   play_from_start()
 }
 
 pub fn set_spacing(spacing: Spacing) {
   if spacing == @session.spacing { return }
-  move_on_to(Scene { ..restarted(spacing), step: :new_spacing })
+  move_on_to(@scene.restarted(spacing), :new_spacing)
   play_from_start()
 }
 
 pub fn show_example(example: Example) {
-  start_again_with(fresh(example, @session.spacing), is_example: true)
+  move_on_to(@scene.replaced_by(fresh(example, @session.spacing), is_example: true), :replacement)
   play_from_start()
 }
 
-pub fn open(design: Design) {
-  linked = Scene {
-    session: Session(design.cues, design.spacing),
-    is_example: @scene.is_example,
-    set_aside: own_drawing(@scene),
-  }
-
-  @history.record(with_draft(replace(edit @scene, linked)))
-  settings.adopt(design.ink, design.pattern)
+// The person's drawing stays as it's saved, and the link stays in the address.
+pub fn open(linked: Design) {
+  record(:replacement)
+  @scene = @scene.visiting(linked, settings.look)
+  settings.adopt(linked.look())
   @is_paused = wants_less_motion()
   inspector.choose_serpent(0)
 }
 
-// The page has only just opened, so a session that has the right drawing is at its start.
 pub fn return_to(mark: Bookmark) {
-  saved = own_drawing(@scene)
-  if mark.is_outdated_by(saved) { return }
-  Design { ink, pattern, spacing, cues } = mark.design
-  is_shown = @session.cues == cues and @session.spacing == spacing
-  start = if is_shown { @session } else { Session(cues, spacing) }
-  @scene = Scene {
-    session: start,
-    is_opening: mark.showing == :opening,
-    is_example: @scene.is_example,
-    set_aside: if mark.showing == :visit { some(saved) } else { none },
-    rerun: if mark.moment > 0 { some(Rerun { session: start, goal: mark.moment }) } else { none },
-  }
-
-  settings.adopt(ink, pattern)
+  if mark.is_outdated_by(@own_drawing) { return }
+  @scene = mark.way_back_from(@scene)
+  settings.adopt(mark.design.look())
   settings.adopt_symmetry(mark.symmetry)
 }
 
-pub fn clear() { start_again_with(Session([], @session.spacing)) }
+pub fn clear() {
+  move_on_to(@scene.replaced_by(Session([], @session.spacing)), :replacement)
+}
 
-pub fn bring_back(design: Design, place: Size) {
-  before = scene_as_shown()
-  @scene = Scene { session: Session(design.cues, design.spacing), step: :choice(place) }
-  settings.adopt(design.ink, design.pattern)
-  save_changes_since(before, :choice(place))
-  @history.record(with_draft(before))
+pub fn bring_back(earlier: Design, place: Size) {
+  next = Scene { session: Session(earlier.cues, earlier.spacing) }
+  move_on_to(next, :choice(place), look: earlier.look())
   play_from_start()
 }
 
 pub fn step_back() {
-  var snapshot = with_draft(scene_as_shown())
-  if @history.undo(edit snapshot) { go_to(snapshot, copy @scene.step, is_undone: true) }
+  var reached = snapshot()
+  if @history.undo(edit reached) { go_to(reached, copy @last_step, is_undone: true) }
 }
 
 pub fn step_forward() {
-  var snapshot = with_draft(scene_as_shown())
-  if @history.redo(edit snapshot) { go_to(snapshot, snapshot.scene.step) }
+  var reached = snapshot()
+  if @history.redo(edit reached) { go_to(reached, reached.step) }
 }
 
 // `step` is the one that's being undone or redone.
-fn go_to(snapshot: Snapshot, step: Step, is_undone: Bool = false) {
-  drafting.replace_with(snapshot.draft)
+fn go_to(reached: Snapshot, step: Step, is_undone: Bool = false) {
+  @last_step = reached.step
+  drafting.replace_with(reached.draft)
 
   // The serpents may have moved on since, and a draft mustn't wind them back.
-  if step == :revision {
-    @scene.step = snapshot.scene.step
-    return
-  }
-
-  before = replace(edit @scene, snapshot.scene)
-  if step is :choice(_) and @scene.look is some((ink, pattern)) { settings.adopt(ink, pattern) }
+  if step == :revision { return }
+  if step is :choice(_) { settings.adopt(reached.look) }
   inspector.choose_serpent(0)
-  save_changes_since(before, step, is_undone: is_undone)
+  save_changes_since(replace(edit @scene, reached.scene), step, is_undone: is_undone)
 }
