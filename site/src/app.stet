@@ -6,6 +6,7 @@ import ./dialogs { Explanation }
 import ./draft_bar { DraftBar }
 import ./drafting
 import ./earlier { EarlierDrawings }
+import ./history
 import ./keeping
 import ./keepsakes { Keepsakes }
 import ./ledger { Ledger }
@@ -20,8 +21,8 @@ claim never uses Storage.set except [keeping.save]
 claim never uses drafting.replace_with except [
   studio.revise_draft,
   studio.hatch_draft,
-  studio.step_back,
-  studio.step_forward,
+  history.step_back,
+  history.step_forward,
 ]
 
 view Page() {

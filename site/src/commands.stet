@@ -1,6 +1,7 @@
 // The keyboard's shortcuts.
 import widgets/shortcuts { Command }
 import ./hand
+import ./history
 import ./studio
 
 pub type Order = undo | redo | pause | replay | drop_stroke
@@ -18,8 +19,8 @@ var listener = shortcuts.Listener()
 pub fn hear(key: KeyEvent) {
   order = @listener.press(key, all) else return
   match order {
-    :undo => studio.step_back()
-    :redo => studio.step_forward()
+    :undo => history.step_back()
+    :redo => history.step_forward()
     :pause => studio.toggle_pause()
     :replay => studio.replay()
     :drop_stroke => hand.cancel()

@@ -7,6 +7,7 @@ import ./patterns { Pattern }
 import ./serpent { Spacing }
 import ./session { Cue, Spot }
 import ./settings
+import ./stage
 import ./studio
 import ./symmetry { Symmetry }
 
@@ -51,7 +52,7 @@ pub view Controls() {
     <Choices title="Shed (starts the print again)" class="segmented">
       for spacing in Spacing.all {
         <button
-          aria-pressed={studio.session.spacing == spacing}
+          aria-pressed={stage.session.spacing == spacing}
           on.click={studio.set_spacing(spacing)}
         >
           {spacing.label}

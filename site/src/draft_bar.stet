@@ -1,5 +1,6 @@
 // The draft's switch and buttons, right under the sheet.
 import ./drafting
+import ./stage
 import ./studio
 
 pub view DraftBar() {
@@ -55,7 +56,7 @@ pub view DraftBar() {
       </button>
       <button
         class="primary"
-        disabled={@is_empty or studio.is_returning}
+        disabled={@is_empty or stage.is_returning}
         on.click={
           studio.hatch_draft()
           keep_focus()

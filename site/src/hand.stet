@@ -5,6 +5,7 @@ import ./geometry { Point, point, sheet_size }
 import ./gesture { Gesture, pin_under }
 import ./session { Spot }
 import ./settings
+import ./stage
 import ./studio
 
 pub var gesture: Gesture? = none
@@ -25,9 +26,9 @@ var began_with_draft_on = false
 pub live has_pin = @gesture?.pin is not none and not (@began_with_draft_on and drafting.is_on)
 
 pub live shown_pins = if @has_pin and @gesture is some(gesture) {
-  gesture.shown(studio.session.sheet.pins)
+  gesture.shown(stage.session.sheet.pins)
 } else {
-  studio.session.sheet.pins
+  stage.session.sheet.pins
 }
 
 pub live is_gripping = @has_pin and @pointer_id is not none
@@ -35,7 +36,7 @@ pub live is_gripping = @has_pin and @pointer_id is not none
 pub live could_grip = @pointer_id is none
   and not drafting.is_on
   and @hover is some((at, slack))
-  and pin_under(at, slack, studio.session.sheet) is not none
+  and pin_under(at, slack, stage.session.sheet) is not none
 
 fn position(event: PointerEvent) -> Point { point(event.x, event.y) * (sheet_size / event.width) }
 
@@ -45,7 +46,7 @@ fn slack_of(event: PointerEvent) -> F64 {
 }
 
 fn begin(at: Point, slack: F64) {
-  @gesture = Gesture(at, slack, pin: pin_under(at, slack, studio.session.sheet))
+  @gesture = Gesture(at, slack, pin: pin_under(at, slack, stage.session.sheet))
   @began_with_draft_on = drafting.is_on
 }
 
@@ -113,7 +114,7 @@ fn finish() {
     if drafting.is_on and not @has_pin {
       studio.revise_draft(:add(gesture.piece(drafting.snaps)))
     } else {
-      _ = studio.make(gesture.meaning(studio.session.sheet, symmetry: settings.symmetry))
+      _ = studio.make(gesture.meaning(stage.session.sheet, symmetry: settings.symmetry))
     }
   }
 

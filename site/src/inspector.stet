@@ -1,5 +1,6 @@
 // Which serpent and skin the person is looking into.
 import ./skins { Skin }
+import ./stage
 import ./studio
 
 pub var serpent_index = 0
@@ -11,7 +12,7 @@ var skin_number: Int? = none
 pub live traced: Frozen<Skin>? = traced_skin()
 
 fn traced_skin() -> Frozen<Skin>? {
-  serpent = try studio.session.sheet.serpents.get(@serpent_index)
+  serpent = try stage.session.sheet.serpents.get(@serpent_index)
   serpent.skins.all.get(try @skin_number - 1)
 }
 

@@ -12,6 +12,7 @@ import ./geometry { sheet_size }
 import ./session { Cue }
 import ./settings
 import ./shelf { Shelf, read_shelf }
+import ./stage
 import ./step { Step }
 import ./studio
 import ./symmetry { Symmetry }
@@ -39,6 +40,8 @@ pub fn is_saved_example(design: Design) -> Bool {
 
 pub fn saved_design() -> Design? { read_design(try Storage.get(:local, storage_key)) }
 
+pub fn save_design(design: Design) { _ = save(storage_key, design.written()) }
+
 // The shelf is saved first, so that a drawing is never replaced unless it's safe there.
 pub fn save_drawing(design: Design, is_example: Bool, was: [Cue], step: Step, is_undone: Bool) {
   before = saved_shelf()
@@ -54,13 +57,6 @@ pub fn save_drawing(design: Design, is_example: Bool, was: [Cue], step: Step, is
   }
 }
 
-// Saves one choice, and leaves the rest of what's saved as it is.
-pub fn save_part(change: fn(edit Design)) {
-  var design = saved_design() else Design { ..studio.design, cues: [] }
-  change(edit design)
-  _ = save(storage_key, design.written())
-}
-
 pub fn saved_draft() -> Draft { read_draft(Storage.get(:local, draft_key) else "") }
 
 const draft_advice = "Hatch your draft and copy a link to keep it."
@@ -72,7 +68,7 @@ fn saved_bookmark(area: StorageArea) -> Bookmark? {
     try Storage.get(area, bookmark_key),
     saved_draft(),
     router.fragment(),
-    studio.own_drawing,
+    stage.scene.own_drawing(settings.look),
   )
 }
 
@@ -112,11 +108,6 @@ pub fn save(
   false
 }
 
-// Once a link no longer describes the sheet, a reload mustn't go back to it.
-pub fn leave_link() {
-  if router.fragment() != "" { router.replace("/") }
-}
-
 task follow_address {
   restart on router.fragment()
 
@@ -137,12 +128,12 @@ pub action copy_link() {
   skip if running
 
   // Only a drawing that was saved before there were limits can be over them.
-  if not fits_in_link(studio.session.cues) {
+  if not fits_in_link(stage.session.cues) {
     return toasts.show("This drawing is too large for a link.", kind: :error)
   }
 
   (page, _) = window.location.href.cut('#')
-  if await Clipboard.write("{page}#{studio.design.written()}") {
+  if await Clipboard.write("{page}#{stage.design.written()}") {
     toasts.show("Link copied. It plays this print from the start.", kind: :success)
   } else {
     toasts.show("This browser wouldn’t copy the link.", kind: :error)

@@ -2,6 +2,7 @@
 import icons { Icon }
 import ./dialogs { CloseLook }
 import ./keeping
+import ./stage
 import ./studio
 
 pub view Keepsakes() {
@@ -10,14 +11,14 @@ pub view Keepsakes() {
 
   <section class="keepsakes">
     <h2>"Keep it"</h2>
-    <button class="primary" disabled={studio.is_blank} on.click={keeping.download(@is_skins_only)}>
+    <button class="primary" disabled={stage.is_blank} on.click={keeping.download(@is_skins_only)}>
       <Icon name={icons.download}/>"Download as SVG"
     </button>
     <label><input type="checkbox" checked={edit @is_skins_only}/>"Skins only"</label>
-    <button disabled={studio.is_blank} on.click={keeping.copy_link()}>
+    <button disabled={stage.is_blank} on.click={keeping.copy_link()}>
       <Icon name={icons.link}/>"Copy a link"
     </button>
-    <button disabled={studio.is_blank} on.click={@is_looking = true}>
+    <button disabled={stage.is_blank} on.click={@is_looking = true}>
       <Icon name={icons.zoom_in}/>"Look closer"
     </button>
   </section>

@@ -4,6 +4,7 @@ import ./inspector
 import ./serpent { Phase }
 import ./settings
 import ./sheet { most_serpents }
+import ./stage
 import ./studio
 
 const names: List<Text> = [
@@ -26,7 +27,7 @@ table label_of(phase: Phase) -> Str {
 fn centimeters(length: F64) -> Text { "{(length / 10.0).to_fixed(1)} cm" }
 
 pub view Ledger() {
-  live serpents = studio.session.sheet.serpents
+  live serpents = stage.session.sheet.serpents
 
   <section class="serpents">
     <h2>"Serpents"</h2>

@@ -10,18 +10,19 @@ import ./paths { closed_path }
 import ./print { Print }
 import ./settings
 import ./sketch { Guides, Sketch }
+import ./stage
 import ./studio
 
 pub view Plate() {
-  live impressions = impressions_of(studio.session.sheet.serpents)
-  live nestings = studio.session.sheet.nestings
+  live impressions = impressions_of(stage.session.sheet.serpents)
+  live nestings = stage.session.sheet.nestings
   live layers = layers_of(@impressions, @nestings)
   live is_drawing = not drafting.current.is_empty()
     or (hand.gesture is some(gesture) and not gesture.is_tap() and not hand.has_pin)
 
   <div
     class="plate"
-    class.making-way={@is_drawing and studio.is_opening}
+    class.making-way={@is_drawing and stage.is_opening}
     style.background-color={settings.ink.paper}
   >
     <svg class="print-layer" viewBox="0 0 {sheet_size} {sheet_size}" aria-hidden="true">
@@ -47,11 +48,7 @@ pub view Plate() {
       <Guides symmetry={settings.symmetry} has_grid={drafting.is_on and drafting.snaps}/>
       if inspector.traced is some(skin) { <Tracing outline={closed_path(skin.outline)}/> }
       <g id="figures">
-        <Figures
-          serpents={studio.session.sheet.serpents}
-          pins={hand.shown_pins}
-          ink={settings.ink}
-        />
+        <Figures serpents={stage.session.sheet.serpents} pins={hand.shown_pins} ink={settings.ink}/>
       </g>
       <Sketch/>
       if hand.cursor is some(spot) { <circle class="cursor" cx={spot.x} cy={spot.y} r="12"/> }

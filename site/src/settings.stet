@@ -4,6 +4,8 @@ import ./inks { Ink }
 import ./keeping
 import ./pace { Speed }
 import ./patterns { Pattern }
+import ./saving
+import ./stage
 import ./studio
 import ./symmetry { Symmetry }
 
@@ -16,12 +18,12 @@ pub live look = Look { ink: @ink, pattern: @pattern }
 
 pub fn set_ink(choice: Ink) {
   @ink = choice
-  if not studio.is_visiting { keeping.save_part(design => design.ink = choice) }
+  if not stage.is_visiting { saving.save_part(design => design.ink = choice) }
 }
 
 pub fn set_pattern(choice: Pattern) {
   @pattern = choice
-  if not studio.is_visiting { keeping.save_part(design => design.pattern = choice) }
+  if not stage.is_visiting { saving.save_part(design => design.pattern = choice) }
 }
 
 pub fn set_speed(choice: Speed) { @speed = choice }

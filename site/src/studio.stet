@@ -1,5 +1,4 @@
 // The page's state: the session on the sheet, its history, and the clock that moves it.
-import extra/undo
 import widgets/toasts
 import ./bookmark { Bookmark }
 import ./design { Design, Look }
@@ -7,49 +6,33 @@ import ./draft { Draft, Revision }
 import ./drafting
 import ./examples { Example }
 import ./hand
+import ./history
 import ./inspector
 import ./keeping
 import ./notices
+import ./saving
 import ./scene { Scene }
 import ./serpent { Spacing }
 import ./session { Change, Cue, Session }
 import ./settings
+import ./stage
 import ./step { Step }
 import ./symmetry { Stroke }
 
-// All that Undo may bring back. `step` is the one that led there.
-data Snapshot { scene: Scene, draft: Draft, look: Look, step: Step }
-
-var scene = first_scene()
-var last_step = Step.replacement
-
-// Undo goes back to the moment before a change, with the serpents where they were then.
-var history = undo.History<Snapshot>.new(max_steps: 50)
-
 pub var is_paused = wants_less_motion()
-
-pub live session = @scene.session
-pub live design = @scene.design(settings.look)
-pub live own_drawing = @scene.own_drawing(settings.look)
-pub live is_opening = @scene.showing == :opening
-pub live is_visiting = @scene.showing is :visit(_)
-pub live is_returning = @scene.rerun is not none
-pub live is_blank = @session.cues.is_empty()
-pub live can_undo = @history.can_undo()
-pub live can_redo = @history.can_redo()
 
 pub live bookmark: Bookmark? = if drafting.current.is_empty() {
   none
 } else {
-  Bookmark.of(@scene, settings.look, settings.symmetry)
+  Bookmark.of(stage.scene, settings.look, settings.symmetry)
 }
 
-pub live hint: Text = if @scene.rerun is some(rerun) {
+pub live hint: Text = if stage.scene.rerun is some(rerun) {
   notices.returning_hint(rerun.session.moment, rerun.goal)
 } else if drafting.is_on and not hand.has_pin {
   notices.draft_hint(drafting.current.is_empty(), hand.cursor is not none)
 } else if hand.cursor is none {
-  notices.hint(@session.sheet, @is_opening, @is_paused)
+  notices.hint(stage.session.sheet, stage.is_opening, @is_paused)
 } else if hand.has_pin {
   notices.carrying_hint
 } else {
@@ -58,56 +41,43 @@ pub live hint: Text = if @scene.rerun is some(rerun) {
 
 fn wants_less_motion() -> Bool { Window.matches_media("(prefers-reduced-motion: reduce)") }
 
-fn first_scene() -> Scene {
-  saved = keeping.saved_design()
-  spacing = saved?.spacing else Spacing.steadily
-  if saved is some(design) and not design.cues.is_empty() {
-    return Scene {
-      session: Session(design.cues, spacing),
-      is_example: keeping.is_saved_example(design),
-    }
-  }
-
-  Scene { session: fresh(:surf, spacing), showing: :opening }
-}
-
-fn fresh(example: Example, spacing: Spacing) -> Session {
-  Session(example.cues(Random.below(1_000_000)), spacing)
-}
-
 // The serpents wait for a hand that's on the sheet, so that it can aim between them, and for a
 // draft.
 task tighten {
-  run while @session.is_running()
+  run while stage.session.is_running()
     and not @is_paused
     and hand.gesture is none
     and drafting.current.is_empty()
-    and not @is_returning
+    and not stage.is_returning
 
   var last_frame = await Window.next_frame()
   var ticks_due = 0.0
   loop {
     now = await Window.next_frame()
-    ticks_due += settings.speed.ticks_in(now - last_frame, @session.sheet)
+    ticks_due += settings.speed.ticks_in(now - last_frame, stage.session.sheet)
     last_frame = now
-    advance_by(edit @scene.session, ticks_due.to_int_clamped(0, 1000))
+    stage.update(scene => advance_by(edit scene.session, ticks_due.to_int_clamped(0, 1000)))
     ticks_due -= ticks_due.floor()
   }
 }
 
 // The sheet never changes under a hand, so this waits for one too.
 task catch_up {
-  run while @is_returning and hand.gesture is none
+  run while stage.is_returning and hand.gesture is none
 
   loop {
     _ = await Window.next_frame()
-    var rerun = @scene.rerun.take() else return
-    advance_by(edit rerun.session, min(rerun.goal - rerun.session.moment, 200))
-    if rerun.session.moment < rerun.goal and rerun.session.is_running() {
-      @scene.rerun = rerun
-    } else {
-      @scene.session = rerun.session
-    }
+    stage.update(scene => advance_rerun(edit scene))
+  }
+}
+
+fn advance_rerun(edit scene: Scene) {
+  var rerun = scene.rerun.take() else return
+  advance_by(edit rerun.session, min(rerun.goal - rerun.session.moment, 200))
+  if rerun.session.moment < rerun.goal and rerun.session.is_running() {
+    scene.rerun = rerun
+  } else {
+    scene.session = rerun.session
   }
 }
 
@@ -122,34 +92,11 @@ fn advance_by(edit session: Session, ticks: Int) {
 
 pub fn toggle_pause() { @is_paused = not @is_paused }
 
-fn snapshot() -> Snapshot {
-  Snapshot { scene: @scene, draft: drafting.current, look: settings.look, step: @last_step }
-}
-
-// It's called just before the step is taken.
-fn record(step: Step) {
-  @history.record(snapshot())
-  @last_step = step
-}
-
 // Every change that the person makes to the sheet is one step to undo.
 fn move_on_to(take next: Scene, step: Step, look: Look? = none) {
-  record(step)
+  history.record(step)
   if look is some(new_look) { settings.adopt(new_look) }
-  save_changes_since(replace(edit @scene, next), step)
-}
-
-// Only what has changed is saved, since another tab may have saved a drawing in the meantime.
-fn save_changes_since(before: Scene, step: Step, is_undone: Bool = false) {
-  (was, now) = (before.own_drawing(settings.look), @own_drawing)
-  is_choice = step is :choice(_)
-  if now.cues != was.cues or is_choice {
-    keeping.save_drawing(now, @scene.is_example, was.cues, step, is_undone)
-  } else if now.spacing != was.spacing {
-    keeping.save_part(design => design.spacing = now.spacing)
-  }
-
-  if @session.cues != before.session.cues or is_choice { keeping.leave_link() }
+  saving.save_changes_since(stage.swap_in(next), step)
 }
 
 // Returns false if the change was refused, or hatched or moved nothing.
@@ -161,15 +108,15 @@ pub fn make(change: Change) -> Bool {
   }
 
   // A pin that's brought home is nothing to remark on, unless it has left the sheet.
-  if change is :move_pin(from, to) and from == to and @session.sheet.pins.has(from.point()) {
+  if change is :move_pin(from, to) and from == to and stage.session.sheet.pins.has(from.point()) {
     return false
   }
 
   is_stroke = change is :draw(_)
-  var next = if is_stroke and @is_opening {
-    Scene { session: Session([], @session.spacing) }
+  var next = if is_stroke and stage.is_opening {
+    Scene { session: Session([], stage.session.spacing) }
   } else {
-    Scene { session: @session, showing: if @is_opening { :opening } else { :own } }
+    Scene { session: stage.session, showing: if stage.is_opening { :opening } else { :own } }
   }
 
   if notices.refusal(change, next.session) is some(why) {
@@ -184,7 +131,7 @@ pub fn make(change: Change) -> Bool {
     inspector.choose_serpent(next.session.sheet.serpents.size - hatched)
   }
 
-  move_on_to(next, if @is_visiting { :takeover } else { :change })
+  move_on_to(next, if stage.is_visiting { :takeover } else { :change })
   true
 }
 
@@ -194,7 +141,7 @@ pub fn revise_draft(take revision: Revision) {
 
   var next = copy drafting.current
   next.revise(revision)
-  record(:revision)
+  history.record(:revision)
   drafting.replace_with(next)
 }
 
@@ -203,9 +150,9 @@ pub fn hatch_draft() {
   claim before drafting.replace_with(_) { make returned true }
 
   // It never acts on a sheet that's still on its way back to where the draft was waiting.
-  claim if old @scene.rerun is not none { make never called }
+  claim if old stage.scene.rerun is not none { make never called }
 
-  if @scene.rerun is not none { return }
+  if stage.scene.rerun is not none { return }
   stroke = Stroke { line: drafting.current.line(), symmetry: settings.symmetry }
   if make(:draw(stroke)) { drafting.replace_with(Draft()) }
 }
@@ -216,65 +163,44 @@ fn play_from_start() {
 }
 
 pub fn replay() {
-  @scene = @scene.restarted(@session.spacing)
+  _ = stage.swap_in(stage.scene.restarted(stage.session.spacing))
   play_from_start()
 }
 
 pub fn set_spacing(spacing: Spacing) {
-  if spacing == @session.spacing { return }
-  move_on_to(@scene.restarted(spacing), :new_spacing)
+  if spacing == stage.session.spacing { return }
+  move_on_to(stage.scene.restarted(spacing), :new_spacing)
   play_from_start()
 }
 
 pub fn show_example(example: Example) {
-  move_on_to(@scene.replaced_by(fresh(example, @session.spacing), is_example: true), :replacement)
+  session = stage.fresh(example, stage.session.spacing)
+  move_on_to(stage.scene.replaced_by(session, is_example: true), :replacement)
   play_from_start()
 }
 
 // The person's drawing stays as it's saved, and the link stays in the address.
 pub fn open(linked: Design) {
-  record(:replacement)
-  @scene = @scene.visiting(linked, settings.look)
+  history.record(:replacement)
+  _ = stage.swap_in(stage.scene.visiting(linked, settings.look))
   settings.adopt(linked.look())
   @is_paused = wants_less_motion()
   inspector.choose_serpent(0)
 }
 
 pub fn return_to(mark: Bookmark) {
-  if mark.is_outdated_by(@own_drawing) { return }
-  @scene = mark.way_back_from(@scene)
+  if mark.is_outdated_by(stage.scene.own_drawing(settings.look)) { return }
+  _ = stage.swap_in(mark.way_back_from(stage.scene))
   settings.adopt(mark.design.look())
   settings.adopt_symmetry(mark.symmetry)
 }
 
 pub fn clear() {
-  move_on_to(@scene.replaced_by(Session([], @session.spacing)), :replacement)
+  move_on_to(stage.scene.replaced_by(Session([], stage.session.spacing)), :replacement)
 }
 
 pub fn bring_back(earlier: Design, place: Size) {
   next = Scene { session: Session(earlier.cues, earlier.spacing) }
   move_on_to(next, :choice(place), look: earlier.look())
   play_from_start()
-}
-
-pub fn step_back() {
-  var reached = snapshot()
-  if @history.undo(edit reached) { go_to(reached, copy @last_step, is_undone: true) }
-}
-
-pub fn step_forward() {
-  var reached = snapshot()
-  if @history.redo(edit reached) { go_to(reached, reached.step) }
-}
-
-// `step` is the one that's being undone or redone.
-fn go_to(reached: Snapshot, step: Step, is_undone: Bool = false) {
-  @last_step = reached.step
-  drafting.replace_with(reached.draft)
-
-  // The serpents may have moved on since, and a draft mustn't wind them back.
-  if step == :revision { return }
-  if step is :choice(_) { settings.adopt(reached.look) }
-  inspector.choose_serpent(0)
-  save_changes_since(replace(edit @scene, reached.scene), step, is_undone: is_undone)
 }

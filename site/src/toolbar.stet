@@ -1,7 +1,9 @@
 // The buttons under the sheet.
 import icons { Icon }
+import ./history
 import ./pace { Speed }
 import ./settings
+import ./stage
 import ./studio
 
 pub view Toolbar() {
@@ -14,7 +16,7 @@ pub view Toolbar() {
           <Icon name={icons.pause}/>"Pause"
         }
       </button>
-      <button class="ghost" disabled={studio.is_blank} on.click={studio.replay()}>
+      <button class="ghost" disabled={stage.is_blank} on.click={studio.replay()}>
         <Icon name={icons.rotate_ccw}/>"Replay"
       </button>
     </div>
@@ -30,8 +32,8 @@ pub view Toolbar() {
         class="ghost icon"
         aria-label="Undo"
         data-tip="Undo"
-        disabled={not studio.can_undo}
-        on.click={studio.step_back()}
+        disabled={not history.can_undo}
+        on.click={history.step_back()}
       >
         <Icon name={icons.undo_2}/>
       </button>
@@ -39,12 +41,12 @@ pub view Toolbar() {
         class="ghost icon"
         aria-label="Redo"
         data-tip="Redo"
-        disabled={not studio.can_redo}
-        on.click={studio.step_forward()}
+        disabled={not history.can_redo}
+        on.click={history.step_forward()}
       >
         <Icon name={icons.redo_2}/>
       </button>
-      <button class="ghost" disabled={studio.is_blank} on.click={studio.clear()}>
+      <button class="ghost" disabled={stage.is_blank} on.click={studio.clear()}>
         <Icon name={icons.eraser}/>"Clear"
       </button>
     </div>
