@@ -1,11 +1,13 @@
 import widgets/toasts
 import widgets/tooltips
+import ./clock
 import ./commands
 import ./controls { Controls }
 import ./dialogs { Explanation }
 import ./draft_bar { DraftBar }
 import ./drafting
 import ./earlier { EarlierDrawings }
+import ./hint { Hint }
 import ./history
 import ./keeping
 import ./keepsakes { Keepsakes }
@@ -37,7 +39,7 @@ view Page() {
       </p>
     </header>
     <section class="stage" aria-label="Drawing">
-      <p class="hint" role="status">{studio.hint}</p>
+      <Hint/>
       <Plate/>
       <DraftBar/>
       <Toolbar/>

@@ -2,6 +2,7 @@
 import widgets/shortcuts { Command }
 import ./hand
 import ./history
+import ./settings
 import ./studio
 
 pub type Order = undo | redo | pause | replay | drop_stroke
@@ -21,7 +22,7 @@ pub fn hear(key: KeyEvent) {
   match order {
     :undo => history.step_back()
     :redo => history.step_forward()
-    :pause => studio.toggle_pause()
+    :pause => settings.toggle_pause()
     :replay => studio.replay()
     :drop_stroke => hand.cancel()
   }

@@ -9,6 +9,7 @@ import ./design { Design, fits_in_link, read_design, read_link }
 import ./draft { Draft, read_draft }
 import ./drafting
 import ./geometry { sheet_size }
+import ./returning
 import ./session { Cue }
 import ./settings
 import ./shelf { Shelf, read_shelf }
@@ -63,29 +64,10 @@ const draft_advice = "Hatch your draft and copy a link to keep it."
 
 pub fn save_draft(draft: Draft) { _ = save(draft_key, draft.written(), advice: draft_advice) }
 
-fn saved_bookmark(area: StorageArea) -> Bookmark? {
-  read_bookmark(
-    try Storage.get(area, bookmark_key),
-    saved_draft(),
-    router.fragment(),
-    stage.scene.own_drawing(settings.look),
-  )
-}
+pub fn saved_bookmark(area: StorageArea) -> Text? { Storage.get(area, bookmark_key) }
 
-// The bookmark that the page opened with, until it has been used. A tab has its own, which no other
-// can move, and the shared one serves a new tab.
-var first_bookmark = [StorageArea.session, :local].filter_map(area => saved_bookmark(area)).first()
-
-// It follows the sheet, so whatever changes that while there's a draft is covered.
-task keep_bookmark {
-  restart on studio.bookmark, drafting.current, router.fragment()
-
-  text = studio.bookmark?.written(drafting.current, router.fragment())
-  for area in [StorageArea.session, :local] {
-    if area == :local and saved_draft() != drafting.current { continue }
-    if Storage.get(area, bookmark_key) == text { continue }
-    if not save(bookmark_key, text, area: area, advice: draft_advice) { return }
-  }
+pub fn save_bookmark(text: Text?, area: StorageArea) -> Bool {
+  save(bookmark_key, text, area: area, advice: draft_advice)
 }
 
 pub fn saved_symmetry() -> Symmetry {
@@ -112,7 +94,7 @@ task follow_address {
   restart on router.fragment()
 
   if router.fragment() != "" { open_link(router.fragment()) }
-  if @first_bookmark.take() is some(mark) { studio.return_to(mark) }
+  returning.set_out()
 }
 
 fn open_link(link: Str) {

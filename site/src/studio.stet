@@ -1,4 +1,4 @@
-// The page's state: the session on the sheet, its history, and the clock that moves it.
+// What the person can do to the sheet and the draft, and which of those are steps to undo.
 import widgets/toasts
 import ./bookmark { Bookmark }
 import ./design { Design, Look }
@@ -18,79 +18,6 @@ import ./settings
 import ./stage
 import ./step { Step }
 import ./symmetry { Stroke }
-
-pub var is_paused = wants_less_motion()
-
-pub live bookmark: Bookmark? = if drafting.current.is_empty() {
-  none
-} else {
-  Bookmark.of(stage.scene, settings.look, settings.symmetry)
-}
-
-pub live hint: Text = if stage.scene.rerun is some(rerun) {
-  notices.returning_hint(rerun.session.moment, rerun.goal)
-} else if drafting.is_on and not hand.has_pin {
-  notices.draft_hint(drafting.current.is_empty(), hand.cursor is not none)
-} else if hand.cursor is none {
-  notices.hint(stage.session.sheet, stage.is_opening, @is_paused)
-} else if hand.has_pin {
-  notices.carrying_hint
-} else {
-  notices.keyboard_hint
-}
-
-fn wants_less_motion() -> Bool { Window.matches_media("(prefers-reduced-motion: reduce)") }
-
-// The serpents wait for a hand that's on the sheet, so that it can aim between them, and for a
-// draft.
-task tighten {
-  run while stage.session.is_running()
-    and not @is_paused
-    and hand.gesture is none
-    and drafting.current.is_empty()
-    and not stage.is_returning
-
-  var last_frame = await Window.next_frame()
-  var ticks_due = 0.0
-  loop {
-    now = await Window.next_frame()
-    ticks_due += settings.speed.ticks_in(now - last_frame, stage.session.sheet)
-    last_frame = now
-    stage.update(scene => advance_by(edit scene.session, ticks_due.to_int_clamped(0, 1000)))
-    ticks_due -= ticks_due.floor()
-  }
-}
-
-// The sheet never changes under a hand, so this waits for one too.
-task catch_up {
-  run while stage.is_returning and hand.gesture is none
-
-  loop {
-    _ = await Window.next_frame()
-    stage.update(scene => advance_rerun(edit scene))
-  }
-}
-
-fn advance_rerun(edit scene: Scene) {
-  var rerun = scene.rerun.take() else return
-  advance_by(edit rerun.session, min(rerun.goal - rerun.session.moment, 200))
-  if rerun.session.moment < rerun.goal and rerun.session.is_running() {
-    scene.rerun = rerun
-  } else {
-    scene.session = rerun.session
-  }
-}
-
-// A crowded sheet runs slower, and doesn't make the page stop answering.
-fn advance_by(edit session: Session, ticks: Int) {
-  deadline = Clock.monotonic() + 20ms
-  for _ in 0..ticks {
-    session.advance()
-    if Clock.monotonic() >= deadline { return }
-  }
-}
-
-pub fn toggle_pause() { @is_paused = not @is_paused }
 
 // Every change that the person makes to the sheet is one step to undo.
 fn move_on_to(take next: Scene, step: Step, look: Look? = none) {
@@ -158,7 +85,7 @@ pub fn hatch_draft() {
 }
 
 fn play_from_start() {
-  @is_paused = false
+  settings.play()
   inspector.choose_serpent(0)
 }
 
@@ -184,15 +111,8 @@ pub fn open(linked: Design) {
   history.record(:replacement)
   _ = stage.swap_in(stage.scene.visiting(linked, settings.look))
   settings.adopt(linked.look())
-  @is_paused = wants_less_motion()
+  settings.play_unless_less_motion()
   inspector.choose_serpent(0)
-}
-
-pub fn return_to(mark: Bookmark) {
-  if mark.is_outdated_by(stage.scene.own_drawing(settings.look)) { return }
-  _ = stage.swap_in(mark.way_back_from(stage.scene))
-  settings.adopt(mark.design.look())
-  settings.adopt_symmetry(mark.symmetry)
 }
 
 pub fn clear() {

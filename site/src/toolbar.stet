@@ -9,8 +9,8 @@ import ./studio
 pub view Toolbar() {
   <div class="toolbar">
     <div class="row">
-      <button class="pause" on.click={studio.toggle_pause()}>
-        if studio.is_paused {
+      <button class="pause" on.click={settings.toggle_pause()}>
+        if settings.is_paused {
           <Icon name={icons.play}/>"Play"
         } else {
           <Icon name={icons.pause}/>"Pause"
