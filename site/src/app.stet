@@ -1,6 +1,7 @@
 import widgets/toasts
 import widgets/tooltips
-import ./clock
+import ./address  // For its task, which opens links.
+import ./clock    // For its tasks, which move the serpents.
 import ./commands
 import ./controls { Controls }
 import ./dialogs { Explanation }

@@ -36,7 +36,7 @@ pub view Controls() {
           aria-label={ink.label}
           data-tip={ink.label}
           aria-pressed={settings.ink == ink}
-          on.click={settings.set_ink(ink)}
+          on.click={studio.set_ink(ink)}
         >
           <Swatch ink={ink}/>
         </button>
@@ -44,7 +44,7 @@ pub view Controls() {
     </Choices>
     <Choices title="Skin pattern" class="segmented">
       for pattern in Pattern.all {
-        <button aria-pressed={settings.pattern == pattern} on.click={settings.set_pattern(pattern)}>
+        <button aria-pressed={settings.pattern == pattern} on.click={studio.set_pattern(pattern)}>
           {pattern.label}
         </button>
       }

@@ -1,7 +1,6 @@
 // Which serpent and skin the person is looking into.
 import ./skins { Skin }
 import ./stage
-import ./studio
 
 pub var serpent_index = 0
 

@@ -1,83 +1,79 @@
-// Keeps a print: in the browser for next time, in a link, or in a file.
-import browser
+// Reads and writes what's kept in the browser. It imports none of the page's other state, which
+// takes its first values from here.
 import page { StorageArea }
-import router
 import storage
 import widgets/toasts
-import ./bookmark { Bookmark, read_bookmark }
-import ./design { Design, fits_in_link, read_design, read_link }
+import ./design { Design, read_design }
 import ./draft { Draft, read_draft }
-import ./drafting
-import ./geometry { sheet_size }
-import ./returning
 import ./session { Cue }
-import ./settings
 import ./shelf { Shelf, read_shelf }
-import ./stage
 import ./step { Step }
-import ./studio
 import ./symmetry { Symmetry }
 
-const storage_key = "design"
-const shelf_key = "earlier"
-const draft_key = "draft"
-const bookmark_key = "bookmark"
-const symmetry_key = "symmetry"
-
-// The last example that was saved, by which an untouched one is told from a person's drawing.
-const example_key = "example"
+// Each thing is stored under its name here, so renaming one would lose what people have saved.
+pub type Key =
+  // The person's drawing.
+  | design
+  // The shelf of earlier drawings.
+  | earlier
+  // The last example that was saved, by which an untouched one is told from a person's drawing.
+  | example
+  | draft
+  | bookmark
+  | symmetry
 
 pub var earlier = saved_shelf()
-live other_tabs = storage.watch(shelf_key, on.outside_change: read_shelf_again())
 
-fn saved_shelf() -> Shelf { read_shelf(Storage.get(:local, shelf_key) else "") }
+// Declaring the watch is what starts it, so nothing needs to read it. Without it, the list would go
+// stale when another tab changed the shelf.
+live shelf_watch = storage.watch(Key.earlier.name, on.outside_change: @earlier = saved_shelf())
 
-fn read_shelf_again() { @earlier = saved_shelf() }
+fn saved(key: Key, area: StorageArea = :local) -> Text? { Storage.get(area, key.name) }
+
+fn saved_shelf() -> Shelf { read_shelf(saved(:earlier) else "") }
 
 pub fn is_saved_example(design: Design) -> Bool {
-  example = read_design(Storage.get(:local, example_key) else "") else return false
+  example = read_design(saved(:example) else "") else return false
   example.cues == design.cues
 }
 
-pub fn saved_design() -> Design? { read_design(try Storage.get(:local, storage_key)) }
+pub fn saved_design() -> Design? { read_design(try saved(:design)) }
 
-pub fn save_design(design: Design) { _ = save(storage_key, design.written()) }
+pub fn save_design(design: Design) { _ = save(:design, design.written()) }
 
 // The shelf is saved first, so that a drawing is never replaced unless it's safe there.
 pub fn save_drawing(design: Design, is_example: Bool, was: [Cue], step: Step, is_undone: Bool) {
   before = saved_shelf()
   var after = copy before, outgoing = saved_design()
-  if outgoing is some(saved) and is_saved_example(saved) { outgoing = none }
+  if outgoing is some(it) and is_saved_example(it) { outgoing = none }
   after.exchange(outgoing, was, design.cues, step, is_undone)
-  if after != before and not save(shelf_key, after.written()) { return }
-  if save(storage_key, design.written()) {
-    if is_example { _ = save(example_key, design.written()) }
+  if after != before and not save(:earlier, after.written()) { return }
+  if save(:design, design.written()) {
+    if is_example { _ = save(:example, design.written()) }
     @earlier = after
   } else if after != before {
-    _ = save(shelf_key, before.written())
+    _ = save(:earlier, before.written())
   }
 }
 
-pub fn saved_draft() -> Draft { read_draft(Storage.get(:local, draft_key) else "") }
+pub fn saved_draft() -> Draft { read_draft(saved(:draft) else "") }
 
 const draft_advice = "Hatch your draft and copy a link to keep it."
 
-pub fn save_draft(draft: Draft) { _ = save(draft_key, draft.written(), advice: draft_advice) }
+pub fn save_draft(draft: Draft) { _ = save(:draft, draft.written(), advice: draft_advice) }
 
-pub fn saved_bookmark(area: StorageArea) -> Text? { Storage.get(area, bookmark_key) }
+pub fn saved_bookmark(area: StorageArea) -> Text? { saved(:bookmark, area: area) }
 
 pub fn save_bookmark(text: Text?, area: StorageArea) -> Bool {
-  save(bookmark_key, text, area: area, advice: draft_advice)
+  save(:bookmark, text, area: area, advice: draft_advice)
 }
 
-pub fn saved_symmetry() -> Symmetry {
-  Symmetry.from_name(Storage.get(:local, symmetry_key) else "") else :off
-}
+pub fn saved_symmetry() -> Symmetry { Symmetry.from_name(saved(:symmetry) else "") else :off }
 
-pub fn save_symmetry(symmetry: Symmetry) { _ = save(symmetry_key, symmetry.name) }
+pub fn save_symmetry(symmetry: Symmetry) { _ = save(:symmetry, symmetry.name) }
 
 pub fn save(
-  name: Str,
+  key: Key,
   text: Str?,
   area: StorageArea = :local,
   advice: Str = "Copy a link to keep your drawing.",
@@ -85,48 +81,7 @@ pub fn save(
   // A save never fails without the person being told.
   claim after Storage.set returned false { toasts.show called }
 
-  if Storage.set(area, name, text) { return true }
+  if Storage.set(area, key.name, text) { return true }
   toasts.show("This browser couldn’t save that. {advice}")
   false
-}
-
-task follow_address {
-  restart on router.fragment()
-
-  if router.fragment() != "" { open_link(router.fragment()) }
-  returning.set_out()
-}
-
-fn open_link(link: Str) {
-  match read_link(link) {
-    :sound(design) => studio.open(design)
-    :too_large => toasts.show("That link is too large to open.", kind: :error)
-    :damaged =>
-      toasts.show("That link is damaged, so its drawing couldn’t be opened.", kind: :error)
-  }
-}
-
-pub action copy_link() {
-  skip if running
-
-  // Only a drawing that was saved before there were limits can be over them.
-  if not fits_in_link(stage.session.cues) {
-    return toasts.show("This drawing is too large for a link.", kind: :error)
-  }
-
-  (page, _) = window.location.href.cut('#')
-  if await Clipboard.write("{page}#{stage.design.written()}") {
-    toasts.show("Link copied. It plays this print from the start.", kind: :success)
-  } else {
-    toasts.show("This browser wouldn’t copy the link.", kind: :error)
-  }
-}
-
-// The file is the page's own drawing, so the two can't differ.
-pub fn download(is_skins_only: Bool) {
-  ids: List<Text> = if is_skins_only { ["#print"] } else { ["#print", "#figures"] }
-  layers = ids.filter_map(id => document.query_selector(id))
-  drawing = layers.map(layer => XMLSerializer().serialize_to_string(layer)).join("")
-  file = "<svg xmlns=\"http://www.w3.org/2000/svg\" viewBox=\"0 0 {sheet_size} {sheet_size}\">{drawing}</svg>"
-  Files.download(Files.from_bytes("serpent.svg", "image/svg+xml", file))
 }

@@ -1,9 +1,8 @@
 // The buttons for admiring a print, and taking it away.
 import icons { Icon }
 import ./dialogs { CloseLook }
-import ./keeping
+import ./sharing
 import ./stage
-import ./studio
 
 pub view Keepsakes() {
   var is_looking = false
@@ -11,11 +10,11 @@ pub view Keepsakes() {
 
   <section class="keepsakes">
     <h2>"Keep it"</h2>
-    <button class="primary" disabled={stage.is_blank} on.click={keeping.download(@is_skins_only)}>
+    <button class="primary" disabled={stage.is_blank} on.click={sharing.download(@is_skins_only)}>
       <Icon name={icons.download}/>"Download as SVG"
     </button>
     <label><input type="checkbox" checked={edit @is_skins_only}/>"Skins only"</label>
-    <button disabled={stage.is_blank} on.click={keeping.copy_link()}>
+    <button disabled={stage.is_blank} on.click={sharing.copy_link()}>
       <Icon name={icons.link}/>"Copy a link"
     </button>
     <button disabled={stage.is_blank} on.click={@is_looking = true}>

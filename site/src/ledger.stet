@@ -5,7 +5,6 @@ import ./serpent { Phase }
 import ./settings
 import ./sheet { most_serpents }
 import ./stage
-import ./studio
 
 const names: List<Text> = [
   "Ouroboros", "Jörmungandr", "Mehen", "Shesha", "Ladon", "Níðhöggr", "Python", "Vasuki", "Apep",

@@ -11,7 +11,6 @@ import ./print { Print }
 import ./settings
 import ./sketch { Guides, Sketch }
 import ./stage
-import ./studio
 
 pub view Plate() {
   live impressions = impressions_of(stage.session.sheet.serpents)

@@ -4,9 +4,6 @@ import ./inks { Ink }
 import ./keeping
 import ./pace { Speed }
 import ./patterns { Pattern }
-import ./saving
-import ./stage
-import ./studio
 import ./symmetry { Symmetry }
 
 pub var ink = keeping.saved_design()?.ink else Ink.verdigris
@@ -16,16 +13,6 @@ pub var is_paused = wants_less_motion()
 pub var symmetry = keeping.saved_symmetry()
 
 pub live look = Look { ink: @ink, pattern: @pattern }
-
-pub fn set_ink(choice: Ink) {
-  @ink = choice
-  if not stage.is_visiting { saving.save_part(design => design.ink = choice) }
-}
-
-pub fn set_pattern(choice: Pattern) {
-  @pattern = choice
-  if not stage.is_visiting { saving.save_part(design => design.pattern = choice) }
-}
 
 pub fn set_speed(choice: Speed) { @speed = choice }
 

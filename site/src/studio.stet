@@ -1,19 +1,19 @@
 // What the person can do to the sheet and the draft, and which of those are steps to undo.
 import widgets/toasts
-import ./bookmark { Bookmark }
 import ./design { Design, Look }
 import ./draft { Draft, Revision }
 import ./drafting
 import ./examples { Example }
-import ./hand
 import ./history
+import ./inks { Ink }
 import ./inspector
 import ./keeping
 import ./notices
+import ./patterns { Pattern }
 import ./saving
 import ./scene { Scene }
 import ./serpent { Spacing }
-import ./session { Change, Cue, Session }
+import ./session { Change, Session }
 import ./settings
 import ./stage
 import ./step { Step }
@@ -92,6 +92,17 @@ fn play_from_start() {
 pub fn replay() {
   _ = stage.swap_in(stage.scene.restarted(stage.session.spacing))
   play_from_start()
+}
+
+// An ink or a pattern is no step to undo. One that's tried on a linked print isn't saved.
+pub fn set_ink(ink: Ink) {
+  settings.adopt(Look { ..settings.look, ink })
+  if not stage.is_visiting { saving.save_part(design => design.ink = ink) }
+}
+
+pub fn set_pattern(pattern: Pattern) {
+  settings.adopt(Look { ..settings.look, pattern })
+  if not stage.is_visiting { saving.save_part(design => design.pattern = pattern) }
 }
 
 pub fn set_spacing(spacing: Spacing) {
