@@ -5,8 +5,9 @@ import ./inks { Ink }
 import ./paths { closed_path }
 import ./patterns { Pattern }
 import ./serpent { Spacing }
-import ./session { Cue, Spot }
+import ./session { Cue }
 import ./settings
+import ./spot { Spot }
 import ./stage
 import ./studio
 import ./symmetry { Symmetry }

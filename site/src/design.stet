@@ -8,7 +8,8 @@ import ./geometry { perimeter }
 import ./inks { Ink }
 import ./patterns { Pattern }
 import ./serpent { Spacing }
-import ./session { Change, Coordinate, Cue, Spot }
+import ./session { Change, Cue }
+import ./spot { Coordinate, Spot }
 import ./symmetry { Stroke, Symmetry }
 
 pub data Design { ink: Ink, pattern: Pattern, spacing: Spacing, cues: List<Cue> }

@@ -1,6 +1,6 @@
 // A shape that's being put together, and hasn't hatched yet.
 import ./design { read_spots, write_spots }
-import ./session { Coordinate, Spot }
+import ./spot { Coordinate, Spot }
 
 // A corner is a piece with just one spot.
 pub type Piece = List<Spot> where not it.is_empty()

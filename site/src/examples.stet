@@ -3,7 +3,8 @@ import math { pi, tau }
 import random { Rng }
 import ./geometry { Point, distance, polar, sheet_size }
 import ./labyrinth
-import ./session { Change, Cue, Spot }
+import ./session { Change, Cue }
+import ./spot { Spot }
 import ./symmetry { Stroke }
 
 pub table Example | label: Str {

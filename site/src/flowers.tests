@@ -6,9 +6,10 @@ import ./design { read_design }
 import ./geometry { Point, area, polar, sheet_middle }
 import ./helpers { are_simple_and_apart, box, closed_box, distance_to, next_copy, spots }
 import ./page_helpers { drawing_of, has_areas, open_drafting, tap_each }
-import ./session { Session, Spot }
+import ./session { Session }
 import ./sheet { Sheet }
 import ./sheet_helpers { living_bodies }
+import ./spot { Spot }
 import ./symmetry { Stroke, Symmetry }
 
 fn hatched(stroke: Stroke) -> Sheet {

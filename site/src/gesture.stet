@@ -2,8 +2,9 @@
 // a tap.
 import ./draft { Piece, snapped }
 import ./geometry { Point, distance }
-import ./session { Change, Spot }
+import ./session { Change }
 import ./sheet { Sheet }
+import ./spot { Spot }
 import ./symmetry { Stroke, Symmetry }
 
 // Points that are closer than this add nothing but the shaking of the hand.

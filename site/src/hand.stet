@@ -3,8 +3,8 @@ import browser
 import ./drafting
 import ./geometry { Point, point, sheet_size }
 import ./gesture { Gesture, pin_under }
-import ./session { Spot }
 import ./settings
+import ./spot { Spot }
 import ./stage
 import ./studio
 

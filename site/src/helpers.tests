@@ -1,7 +1,7 @@
 // Shapes to test with, and slow, plain answers to questions about them.
 import math { tau }
 import ./geometry { Point, distance, nearest_on_edge, point, polar, sheet_middle }
-import ./session { Spot }
+import ./spot { Spot }
 import ./symmetry { Symmetry }
 
 pub fn polygon(corners: [(Int, Int)]) -> List<Point> {

@@ -3,9 +3,10 @@ import random
 import ./design { read_design }
 import ./helpers { box, encloses }
 import ./geometry { point, polar, sheet_middle }
-import ./session { Session, Spot }
+import ./session { Session }
 import ./sheet { Sheet }
 import ./sheet_helpers { living_bodies }
+import ./spot { Spot }
 import ./symmetry { Stroke }
 
 test "a serpent that's drawn round another is printed under it" {

@@ -3,7 +3,7 @@ import test_tabs
 import ./geometry { Point, point, polar }
 import ./helpers { box, closed_box, spots }
 import ./page_helpers { count, draw, open_with, square }
-import ./session { Spot }
+import ./spot { Spot }
 
 const left_out = "That went round so often that some turns were left out."
 

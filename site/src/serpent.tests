@@ -2,9 +2,9 @@ import random
 import ./geometry { point, polar }
 import ./helpers { are_simple_and_apart }
 import ./pens { count_fences, survey }
-import ./session { Spot }
 import ./sheet { Sheet }
 import ./sheet_helpers { living_bodies }
+import ./spot { Spot }
 
 // A stroke round the middle of the sheet, with 120 points to a turn, in whole millimeters.
 fn round_and_round(turns: Int, radius_at: fn(F64) -> F64) -> List<Point> {

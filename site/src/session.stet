@@ -1,21 +1,10 @@
 // A sheet, with a record of what was done to it and when. Nothing in the flow is random, so playing
 // the record again gives the same print.
-import ./geometry { Point, point }
 import ./promises { keeps_held, keeps_print, leaves_stopped, takes_no_time, takes_one_tick }
 import ./serpent { Spacing }
 import ./sheet { Sheet }
+import ./spot { Spot }
 import ./symmetry { Stroke }
-
-// A whole number of millimeters, leaving a margin for the width of a body.
-pub type Coordinate = Int where 20 <= it <= 980
-
-pub data Spot { x: Coordinate, y: Coordinate }
-
-pub fn Spot.nearest(at: Point) -> Spot {
-  Spot { x: at.x.round().to_int_clamped(20, 980), y: at.y.round().to_int_clamped(20, 980) }
-}
-
-pub fn Spot.point(self) -> Point { point(F64(@x), F64(@y)) }
 
 pub type Change = draw(Stroke) | add_pin(Spot) | pull_pin(Spot) | move_pin(from: Spot, to: Spot)
 

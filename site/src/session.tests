@@ -1,5 +1,6 @@
 import random
 import ./design { Design, read_design }
+import ./geometry { point }
 import ./helpers { are_simple_and_apart, box }
 import ./sheet_helpers { has_no_slipped_pin, is_rightly_at_rest, living_bodies }
 import ./symmetry { Symmetry }

@@ -1,4 +1,4 @@
-import ./session { Spot }
+import ./spot { Spot }
 
 fn drawing(take cues: List<Cue>) -> Design {
   Design { ink: :woad, pattern: :beads, spacing: :often, cues }

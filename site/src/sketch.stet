@@ -5,8 +5,8 @@ import ./drafting
 import ./geometry { point, polar, sheet_middle, sheet_size }
 import ./hand
 import ./paths { circle_path, open_path }
-import ./session { Spot }
 import ./settings
+import ./spot { Spot }
 import ./symmetry { Stroke, Symmetry, rim_radius }
 
 pub view Guides(symmetry: Symmetry, has_grid: Bool) {

@@ -1,7 +1,7 @@
 // The copies that symmetry makes of a line, and how they're joined up.
 import math { tau }
 import ./geometry { Point, distance, next_index, polar, sheet_middle }
-import ./session { Spot }
+import ./spot { Spot }
 
 // The names are written in links.
 pub table Symmetry | label: Str | copies: Int {

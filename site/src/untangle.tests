@@ -1,7 +1,7 @@
 import random
 import ./geometry { point }
 import ./helpers { are_simple_and_apart, box, circle, distance_to, encloses, polygon, turns_round }
-import ./session { Spot }
+import ./spot { Spot }
 
 // Whether the outlines have these areas, to within 3%.
 fn have_areas(outlines: [List<Point>], expected: [F64]) -> Bool {

@@ -1,5 +1,5 @@
 import ./helpers { distance_to, next_copy, turns_round }
-import ./session { Spot }
+import ./spot { Spot }
 import ./symmetry { Stroke }
 
 // Some 200 cells, from all over the wheel.
