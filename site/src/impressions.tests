@@ -4,21 +4,21 @@ import ./design { read_design }
 import ./helpers { box, encloses }
 import ./geometry { point, polar, sheet_middle }
 import ./session { Session }
-import ./sheet { Sheet }
+import ./sheet { Sheet, draw_line }
 import ./sheet_helpers { living_bodies }
 import ./spot { Spot }
 import ./symmetry { Stroke }
 
 test "a serpent that's drawn round another is printed under it" {
   var sheet = Sheet()
-  sheet.draw(box(400, 400, 600, 600), :steadily)
-  sheet.draw(box(200, 200, 800, 800), :steadily)
+  draw_line(edit sheet, box(400, 400, 600, 600), :steadily)
+  draw_line(edit sheet, box(200, 200, 800, 800), :steadily)
   expect printed(sheet) == [(2, 1), (1, 1)]
 }
 
 test "each skin has a later shade than the one before, and a held serpent's use them all" {
   var sheet = Sheet()
-  sheet.draw(box(300, 300, 700, 700), :steadily)
+  draw_line(edit sheet, box(300, 300, 700, 700), :steadily)
   for pin in [point(400.0, 400.0), point(600.0, 400.0), point(500.0, 600.0)] { sheet.add_pin(pin) }
   while sheet.is_moving() { sheet.tick() }
   impression = impressions_of(sheet.serpents)[0]
@@ -142,9 +142,9 @@ fn draw_at_random(edit sheet: Sheet, edit rng: random.Rng) {
   })
 
   if rng.below(3) == 0 {
-    sheet.draw_symmetric(Stroke { line: corners[..2].map(Spot.nearest), symmetry: :fold4 }, :often)
+    sheet.draw(Stroke { line: corners[..2].map(Spot.nearest), symmetry: :fold4 }, :often)
   } else {
-    sheet.draw(corners, :often)
+    draw_line(edit sheet, corners, :often)
   }
 
   if is_star {

@@ -1,6 +1,6 @@
 // Which serpents go round which. Living bodies never cross, so for any two, that's settled when the
 // later one hatches.
-import ./geometry { is_inside }
+import ./geometry { Point, is_inside }
 import ./serpent { Serpent }
 
 // Serpents are numbered from 1. The inner one had shed `earlier_skins` before the outer went round
@@ -25,4 +25,9 @@ pub fn new_nestings(serpents: [Serpent], older: Int) -> List<Nesting> {
 // Two living bodies never touch, so any one bead tells.
 fn goes_round(outer: Serpent, inner: Serpent) -> Bool {
   outer.phase != :tiny and inner.phase != :tiny and is_inside(inner.body.beads[0], outer.body.beads)
+}
+
+// How many of the loops an outline is inside. They never touch, so any one of its points tells.
+pub fn nesting_depth(outline: [Point], loops: [List<Point>]) -> Int {
+  loops.count(other => other[0] != outline[0] and is_inside(outline[0], other))
 }

@@ -1,12 +1,12 @@
 import ./geometry { point }
 import ./helpers { circle, distance_to, polygon }
 import ./serpent
-import ./sheet { Sheet }
+import ./sheet { Sheet, draw_line }
 
 // The first two skins of a circle whose radius is 100.
 fn two_skins() -> (Skin, Skin) {
   var sheet = Sheet()
-  sheet.draw(circle(500.0, 500.0, 100.0), :seldom)
+  draw_line(edit sheet, circle(500.0, 500.0, 100.0), :seldom)
   while sheet.serpents[0].skins.all.size < 2 { sheet.tick() }
   (sheet.serpents[0].skins.first(), sheet.serpents[0].skins.latest())
 }
@@ -40,7 +40,7 @@ test "each pattern has its own shape" {
 fn skins_between_pins(bulge: Int, spacing: serpent.Spacing) -> List<Frozen<Skin>> {
   var sheet = Sheet()
   top = [(50, 490), (500, 490 - bulge), (950, 490)]
-  sheet.draw(polygon(top + [(950, 510), (500, 510 + bulge), (50, 510)]), spacing)
+  draw_line(edit sheet, polygon(top + [(950, 510), (500, 510 + bulge), (50, 510)]), spacing)
   for x in [65.0, 935.0] { sheet.add_pin(point(x, 500.0)) }
   while sheet.is_moving() { sheet.tick() }
   sheet.serpents[0].skins.all

@@ -2,7 +2,7 @@ import random
 import ./geometry { point, polar }
 import ./helpers { are_simple_and_apart }
 import ./pens { count_fences, survey }
-import ./sheet { Sheet }
+import ./sheet { Sheet, draw_line }
 import ./sheet_helpers { living_bodies }
 import ./spot { Spot }
 
@@ -18,7 +18,7 @@ fn round_and_round(turns: Int, radius_at: fn(F64) -> F64) -> List<Point> {
 // That's each step of each bead, and a fence costs about half as much again.
 fn work_of_three(strokes: [List<Point>]) -> Int {
   var sheet = Sheet(), work = 0
-  for stroke in strokes { sheet.draw(stroke, :steadily) }
+  for stroke in strokes { draw_line(edit sheet, stroke, :steadily) }
   for tick in 0..2000 {
     bodies = living_bodies(sheet)
     if tick % 5 == 0 { expect are_simple_and_apart(bodies) }

@@ -101,9 +101,7 @@ fn Session.perform(edit self, change: Change) {
   claim lifts_pin(change) or keeps_held(old @sheet.serpents, @sheet.serpents)
 
   match change {
-    :draw(stroke) if stroke.symmetry == :off =>
-      @sheet.draw(stroke.line.map(spot => spot.point()), @spacing)
-    :draw(stroke) => @sheet.draw_symmetric(stroke, @spacing)
+    :draw(stroke) => @sheet.draw(stroke, @spacing)
     :add_pin(spot) => @sheet.add_pin(spot.point())
     :pull_pin(spot) => @sheet.pull_pin(spot.point())
     :move_pin(from, to) => @sheet.move_pin(from.point(), to.point())

@@ -1,10 +1,10 @@
 // The sheet of paper, with its serpents and pins.
 import ./geometry { Point, distance, is_inside, is_simple }
-import ./nesting { Nesting, new_nestings }
+import ./nesting { Nesting, nesting_depth, new_nestings }
 import ./pens { Surroundings, survey }
 import ./promises { keeps_held, keeps_print, leaves_stopped, takes_no_time, takes_one_tick }
 import ./serpent { Serpent, Spacing }
-import ./symmetry { Stroke }
+import ./symmetry { Stroke, Symmetry }
 import ./untangle { untangle }
 
 pub const most_serpents = 40
@@ -46,52 +46,48 @@ pub fn Sheet.loops_of(self, stroke: Stroke) -> List<List<Point>> {
 
 pub fn Sheet.room(self) -> Int { most_serpents - @serpents.size }
 
-// Every other serpent's shading runs the other way, to stand out from its neighbors.
-fn Sheet.is_next_reversed(self) -> Bool { @serpents.size % 2 == 1 }
+// Hatches a serpent from each of the stroke's loops.
+pub fn Sheet.draw(edit self, stroke: Stroke, spacing: Spacing) {
+  spec loops = untangle(stroke.outlines(), old @bodies(), symmetry: stroke.symmetry)
+  spec first = old @serpents.size
+  spec is_plain = stroke.symmetry == :off
 
-// Hatches a serpent from each of the stroke's loops, for as long as there's room.
-pub fn Sheet.draw(edit self, stroke: [Point], spacing: Spacing) {
-  spec loops = untangle([stroke], old @bodies())
-  claim @serpents.size == min(old @serpents.size + loops.size, most_serpents)
-  claim every i, serpent in @serpents[old @serpents.size..] { has_hatched(serpent, loops[i]) }
-  claim every i in old @serpents.size..@serpents.size { @serpents[i].is_reversed == (i % 2 == 1) }
+  // If there isn't room for them all, a plain stroke fills the sheet and a symmetric one hatches
+  // nothing.
+  claim @serpents.size
+    == if first + loops.size <= 40 { first + loops.size } else if is_plain { 40 } else { first }
+  claim every i, serpent in @serpents[first..] { has_hatched(serpent, loops[i]) }
 
-  older = @serpents.size
-  for outline in untangle([stroke], @bodies()) {
-    if @room() > 0 {
-      @serpents.push(Serpent.hatch(outline, spacing, @is_next_reversed()))
+  // A plain stroke's serpents alternate in their shading.
+  claim if is_plain {
+    every i in first..@serpents.size { @serpents[i].is_reversed == (i % 2 == 1) }
+  }
+
+  // A symmetric one's are each shaded as the first would be alone, but reversed once for each loop
+  // that they're inside.
+  claim if not is_plain {
+    every i, serpent in @serpents[first..] {
+      serpent.is_reversed == ((first + nesting_depth(loops[i], loops)) % 2 == 1)
     }
   }
 
-  @nestings += new_nestings(@serpents, older)
+  @hatch(@loops_of(stroke), stroke.symmetry, spacing)
 }
 
-// Hatches all of a symmetric stroke's loops or none, since some alone would be lopsided.
-pub fn Sheet.draw_symmetric(edit self, stroke: Stroke, spacing: Spacing) {
-  spec loops = untangle(stroke.outlines(), old @bodies(), symmetry: stroke.symmetry)
-  spec first = old @serpents.size
-  claim @serpents.size == if first + loops.size <= 40 { first + loops.size } else { first }
-  claim every i, serpent in @serpents[first..] { has_hatched(serpent, loops[i]) }
+fn Sheet.hatch(edit self, loops: [List<Point>], symmetry: Symmetry, spacing: Spacing) {
+  proved require every outline in loops { is_simple(outline) }
 
-  // Each is shaded as the first would be alone, but reversed once for each loop that it's inside.
-  claim every i, serpent in @serpents[first..] {
-    serpent.is_reversed == ((first + nesting_depth(loops[i], loops)) % 2 == 1)
-  }
-
-  outlines = @loops_of(stroke)
-  if outlines.size > @room() { return }
-  (older, is_first_reversed) = (@serpents.size, @is_next_reversed())
-  for outline in outlines {
-    is_flipped = nesting_depth(outline, outlines) % 2 == 1
-    @serpents.push(Serpent.hatch(outline, spacing, is_first_reversed != is_flipped))
+  // Some of a symmetric stroke's loops alone would be lopsided.
+  if symmetry != :off and loops.size > @room() { return }
+  older = @serpents.size
+  for i, outline in loops[..min(loops.size, @room())] {
+    // Every other serpent's shading runs the other way, to stand out from its neighbors, but copies
+    // are shaded alike.
+    reversals = older + if symmetry == :off { i } else { nesting_depth(outline, loops) }
+    @serpents.push(Serpent.hatch(outline, spacing, reversals % 2 == 1))
   }
 
   @nestings += new_nestings(@serpents, older)
-}
-
-// How many of the loops an outline is inside. They never touch, so any one of its points tells.
-fn nesting_depth(outline: [Point], loops: [List<Point>]) -> Int {
-  loops.count(other => other[0] != outline[0] and is_inside(outline[0], other))
 }
 
 // Its body and its only skin are this outline, and it's about to move.

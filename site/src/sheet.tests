@@ -5,9 +5,14 @@ import ./helpers { are_simple_and_apart, box, circle, encloses }
 import ./pens { body_gap, pin_gap }
 import ./sheet_helpers { has_no_slipped_pin, is_rightly_at_rest }
 
+// Draws a plain stroke whose points needn't be whole millimeters.
+pub fn draw_line(edit sheet: Sheet, line: [Point], spacing: Spacing) {
+  sheet.hatch(untangle([line], sheet.bodies()), :off, spacing)
+}
+
 fn sheet_of(strokes: [List<Point>], pins: [Point] = []) -> Sheet {
   var sheet = Sheet()
-  for stroke in strokes { sheet.draw(stroke, :steadily) }
+  for stroke in strokes { draw_line(edit sheet, stroke, :steadily) }
   for pin in pins { sheet.add_pin(pin) }
   sheet
 }
@@ -40,7 +45,7 @@ test "a free serpent sheds bands of equal area, and stops when it's tiny" {
 test "shedding often gives a skin for each 9 mm of width, and seldom one for each 28" {
   (spacing, interval, skins) = each((Spacing.often, 19, 45), (Spacing.seldom, 59, 15))
   var sheet = Sheet()
-  sheet.draw(box(300, 300, 700, 700), spacing)
+  draw_line(edit sheet, box(300, 300, 700, 700), spacing)
   sheet.run_to_rest()
   expect sheet.serpents[0].interval == interval and sheet.serpents[0].skins.all.size == skins
 }
@@ -85,7 +90,7 @@ test "whatever its shape, a free serpent's bands are equal once its sharp bends 
   seed = each(0..24)
   var rng = random.new(seed), sheet = Sheet()
   largest = untangle([List.filled_by(3 + seed % 12, _ => random_point(edit rng))], [])[0]
-  sheet.draw(largest, Spacing.all[seed % 3])
+  draw_line(edit sheet, largest, Spacing.all[seed % 3])
   sheet.run_to_rest()
   skins = sheet.serpents[0].skins.all
   var judged = 0
@@ -304,7 +309,7 @@ test "a sheet takes only so many serpents and pins" {
   var sheet = Sheet()
   for i in 0..64 {
     (x, y) = (60 + 110 * (i % 8), 60 + 110 * (i / 8))
-    sheet.draw(box(x, y, x + 60, y + 60), :often)
+    draw_line(edit sheet, box(x, y, x + 60, y + 60), :often)
     sheet.add_pin(point(F64(x), F64(y)))
   }
 

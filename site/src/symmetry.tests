@@ -1,7 +1,7 @@
 import random
 import ./geometry { area, point, signed_area }
 import ./helpers { are_simple_and_apart, box, closed_box, distance_to, encloses, polygon, spots }
-import ./sheet { Sheet }
+import ./sheet { Sheet, draw_line }
 import ./sheet_helpers { living_bodies }
 
 fn outlines_of(symmetry: Symmetry, corners: [(Int, Int)]) -> List<List<Point>> {
@@ -124,7 +124,7 @@ test "an empty line has no joins, and a closed box has joins of no length" {
 }
 
 fn Sheet.add(edit self, symmetry: Symmetry, corners: [(Int, Int)]) {
-  @draw_symmetric(Stroke { line: spots(corners), symmetry }, :steadily)
+  @draw(Stroke { line: spots(corners), symmetry }, :steadily)
 }
 
 // Whether the serpents have these areas, in cm², to within 2%.
@@ -146,17 +146,17 @@ test "copies that overlap hatch their outline, and their overlap with its shadin
 
 test "copies are shaded as their first is, and plain strokes go on taking turns" {
   var sheet = Sheet()
-  sheet.draw(box(50, 50, 150, 150), :steadily)
+  draw_line(edit sheet, box(50, 50, 150, 150), :steadily)
   sheet.add(:mirror, closed_box(300, 100, 420, 200))
   sheet.add(:mirror, diamond)
-  sheet.draw(box(50, 850, 150, 950), :steadily)
-  sheet.draw(box(850, 850, 950, 950), :steadily)
+  draw_line(edit sheet, box(50, 850, 150, 950), :steadily)
+  draw_line(edit sheet, box(850, 850, 950, 950), :steadily)
   expect reversals(sheet) == [false, true, true, true, false, true, false]
 }
 
 test "only the stroke's own loops reverse its shading, once each" {
   var sheet = Sheet()
-  sheet.draw(box(30, 30, 970, 970), :steadily)
+  draw_line(edit sheet, box(30, 30, 970, 970), :steadily)
 
   // Three boxes that all cover the middle.
   sheet.add(:fold3, closed_box(400, 200, 600, 600))
