@@ -43,37 +43,57 @@ fn is_big_enough(outline: [Point]) -> Bool {
   perimeter(outline) >= least_length and area(outline) >= least_area
 }
 
+// The cells that a stroke goes round at least `turns` times in one direction. Each level lies
+// strictly inside the one before, so that no two of their borders touch.
+data Level { direction: Int, turns: Int, region: Region }
+
+fn Level.outermost(grid: Grid, direction: Int) -> Level {
+  windings = grid.windings
+  Level { direction, turns: 0, region: grid.region_of(cell => windings[cell] * direction >= 0) }
+}
+
+// Goes on to the next level. Returns false if the stroke has none.
+fn Level.step_in(edit self, grid: Grid) -> Bool {
+  if not grid.windings.any(winding => winding * @direction > @turns) { return false }
+  @turns += 1
+  @region = @part_inside(@region, grid)
+  true
+}
+
+// The cells with this level's turns that lie strictly inside a region.
+fn Level.part_inside(self, outer: Region, grid: Grid) -> Region {
+  windings = grid.windings
+  grid.inner_part(outer, cell => windings[cell] * @direction >= @turns)
+}
+
+// The borders of each level, once the cells that serpents have taken are cut out of it.
+fn contours(grid: Grid, direction: Int, taken: Region) -> List<List<Point>> {
+  claim every outline in result { is_simple(outline) }
+
+  var found = List<List<Point>>(), level = Level.outermost(grid, direction)
+  var free = grid.region_of(cell => level.region.has(cell) and not taken.has(cell))
+  while level.turns < most_turns and level.step_in(grid) {
+    free = level.part_inside(free, grid)
+    found.append(grid.outlines(free, level.region, follows_stroke => follows_stroke))
+  }
+
+  found
+}
+
 // Whether a loop that's big enough to hatch is left out, for being a turn or a retracing too many.
 pub fn loses_turns(stroke: [List<Point>], symmetry: Symmetry) -> Bool {
   grid = Grid(stroke, symmetry)
-  windings = grid.windings
   for direction in [1, -1] {
-    var level = grid.region_of(cell => windings[cell] * direction >= 0)
-    for turns in 1..=most_turns + 1 {
-      if not windings.any(winding => winding * direction >= turns) { break }
-      level = grid.inner_part(level, cell => windings[cell] * direction >= turns)
-      lost = grid.outlines(level, level, follows_stroke => turns > most_turns or not follows_stroke)
+    var level = Level.outermost(grid, direction)
+    while level.turns <= most_turns and level.step_in(grid) {
+      lost = grid.outlines(
+        level.region,
+        level.region,
+        follows_stroke => level.turns > most_turns or not follows_stroke,
+      )
       if lost.any(outline => is_big_enough(outline)) { return true }
     }
   }
 
   false
-}
-
-// Each level lies strictly inside the one before, so that no two of their borders touch.
-fn contours(grid: Grid, direction: Int, taken: Region) -> List<List<Point>> {
-  claim every outline in result { is_simple(outline) }
-
-  windings = grid.windings
-  var found = List<List<Point>>()
-  var uncut = grid.region_of(cell => windings[cell] * direction >= 0)
-  var level = grid.region_of(cell => uncut.has(cell) and not taken.has(cell))
-  for turns in 1..=most_turns {
-    if not windings.any(winding => winding * direction >= turns) { break }
-    uncut = grid.inner_part(uncut, cell => windings[cell] * direction >= turns)
-    level = grid.inner_part(level, cell => windings[cell] * direction >= turns)
-    found.append(grid.outlines(level, uncut, follows_stroke => follows_stroke))
-  }
-
-  found
 }
