@@ -2,8 +2,9 @@
 // wheel, since its copies would each meet a square grid at their own angle, and fare differently.
 import ./geometry { Point, is_simple }
 import ./loops { Loop }
-import ./region { Region, cell_at, cell_size, winding_numbers }
+import ./region { Region }
 import ./smoothing { smoothed }
+import ./square_grid { cell_at, cell_size }
 import ./symmetry { Symmetry }
 import ./threading { threaded }
 import ./wheel { Gate, Wheel, widest_step }
@@ -20,7 +21,11 @@ pub type Grid { layout: Layout, pub readonly windings: List<Int>, inked: Region 
 
 pub fn Grid.new(stroke: [List<Point>], symmetry: Symmetry) -> Grid {
   if symmetry == :off {
-    return Grid { layout: :square, windings: winding_numbers(stroke), inked: Region.along(stroke) }
+    return Grid {
+      layout: :square,
+      windings: square_grid.winding_numbers(stroke),
+      inked: square_grid.region_along(stroke),
+    }
   }
 
   wheel = Wheel(symmetry, stroke)
@@ -37,7 +42,7 @@ pub fn Grid.region_of(self, has_cell: fn(Int) -> Bool) -> Region {
 
 pub fn Grid.taken_by(self, bodies: [List<Point>]) -> Region {
   match @layout {
-    :square => Region.along(bodies)
+    :square => square_grid.region_along(bodies)
     :round(wheel, _) => Region {
       cells: wheel.distances(bodies, body_reach).map(gap => gap < body_reach),
     }
@@ -47,7 +52,7 @@ pub fn Grid.taken_by(self, bodies: [List<Point>]) -> Region {
 // The wanted cells that are surrounded by a region.
 pub fn Grid.inner_part(self, region: Region, is_wanted: fn(Int) -> Bool) -> Region {
   match @layout {
-    :square => region.inner_part(is_wanted)
+    :square => square_grid.inner_part(region, is_wanted)
     :round(wheel, _) => wheel.inner_part(region, is_wanted)
   }
 }
@@ -63,8 +68,9 @@ pub fn Grid.outlines(
   claim every outline in result { is_simple(outline) }
 
   match @layout {
-    :square =>
-      level.borders().filter(ring => is_wanted(@ring_follows_stroke(ring, uncut))).map(smoothed)
+    :square => square_grid.borders(level)
+      .filter(ring => is_wanted(@ring_follows_stroke(ring, uncut)))
+      .map(smoothed)
     :round(wheel, gaps) => wheel.borders(level)
       .filter(gates => is_wanted(@gates_follow_stroke(gates, uncut)))
       .map(gates => threaded(wheel, gates, @windings, gaps))
@@ -80,7 +86,7 @@ fn top_left_of(outline: [Point]) -> (Int, Int) {
 
 // The parts of a border that are inside `uncut` were made by a serpent, and the rest were drawn.
 fn Grid.ring_follows_stroke(self, ring: Loop, uncut: Region) -> Bool {
-  drawn = ring.corners.filter(corner => not uncut.is_all_round(corner))
+  drawn = ring.corners.filter(corner => not square_grid.is_all_round(uncut, corner))
   @are_by_ink(drawn.map(corner => cell_at(corner.x, corner.y)))
 }
 

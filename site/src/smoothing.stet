@@ -2,7 +2,7 @@
 // and no point strays half a cell from its corner, so this can't make two of them meet.
 import ./geometry { Point, is_simple, midpoint, neighbors }
 import ./loops { Corner, Loop }
-import ./region { cell_size, cells_across, position }
+import ./square_grid { cell_size, cells_across, position }
 
 pub fn smoothed(ring: Loop) -> List<Point> {
   require ring.corners.all(is_on_grid)

@@ -6,7 +6,8 @@ import math { pi, tau }
 import ./geometry {
   Point, distance, nearest_on_edge, next_index, polar, previous_index, sheet_middle,
 }
-import ./region { Region, cell_size }
+import ./region { Region }
+import ./square_grid { cell_size }
 import ./symmetry { Symmetry }
 
 // There's no cell inside the first ring, and a spoke runs in to that through any gap of over 10°.
