@@ -11,7 +11,7 @@ import ./stage
 task tighten {
   run while stage.session.is_running()
     and not settings.is_paused
-    and hand.gesture is none
+    and not hand.is_busy
     and drafting.current.is_empty()
     and not stage.is_returning
 
@@ -29,7 +29,7 @@ task tighten {
 // It plays the way back after a reload. The sheet never changes under a hand, so this waits for one
 // too.
 task catch_up {
-  run while stage.is_returning and hand.gesture is none
+  run while stage.is_returning and not hand.is_busy
 
   loop {
     _ = await Window.next_frame()

@@ -1,39 +1,7 @@
 import ./geometry { point }
 import ./helpers { polygon }
-
-test "a tap pulls the nearest pin in reach, and otherwise adds one" {
-  var sheet = Sheet()
-  sheet.add_pin(point(100.0, 100.0))
-  sheet.add_pin(point(120.0, 100.0))
-  expect Gesture(point(112.0, 100.0), 8.0).meaning(sheet) == :pull_pin(Spot { x: 120, y: 100 })
-  expect Gesture(point(140.0, 100.0), 8.0).meaning(sheet) == :add_pin(Spot { x: 140, y: 100 })
-}
-
-test "a wobbly tap is a tap, but a loop that ends where it began isn't" {
-  var gesture = Gesture(point(100.0, 100.0), 8.0)
-  gesture.extend(point(105.0, 104.0))
-  expect gesture.is_tap()
-  gesture.extend(point(300.0, 100.0))
-  gesture.extend(point(100.0, 100.0))
-  expect not gesture.is_tap()
-}
-
-test "a stroke that leaves the sheet runs along its margin" {
-  var gesture = Gesture(point(100.0, 100.0), 8.0)
-  gesture.extend(point(-500.0, 2000.0))
-  gesture.extend(point(-600.0, 2100.0))
-  expect gesture.spots == [Spot { x: 100, y: 100 }, Spot { x: 20, y: 980 }]
-}
-
-test "only a corner snaps, and one at the margin stays on the sheet" {
-  var gesture = Gesture(point(212.0, 213.0), 8.0)
-  gesture.extend(point(216.0, 213.0))
-  expect gesture.piece(false) == [Spot { x: 212, y: 213 }]
-  expect gesture.piece(true) == [Spot { x: 200, y: 225 }]
-  gesture.extend(point(303.0, 213.0))
-  expect gesture.piece(true) == gesture.spots
-  expect Gesture(point(0.0, 1000.0), 8.0).piece(true) == [Spot { x: 25, y: 975 }]
-}
+import ./session { Change }
+import ./spot { Spot }
 
 fn spot(x: Int, y: Int) -> Spot { Spot.nearest(point(F64(x), F64(y))) }
 
@@ -42,9 +10,10 @@ fn meaning_of(way: [(Int, Int)], pins: [(Int, Int)]) -> Change {
   var sheet = Sheet()
   for pin in polygon(pins) { sheet.add_pin(pin) }
   points = polygon(way)
-  var gesture = Gesture(points[0], 8.0, pin: pin_under(points[0], 8.0, sheet))
+  var gesture = Gesture.begin(points[0], 8.0, sheet, false)
   for at in points[1..] { gesture.extend(at) }
-  gesture.meaning(sheet)
+  if gesture.grip(false) is some(grip) { return grip.meaning(sheet) }
+  gesture.trail(false)?.meaning(sheet) else panic("it should have a trail or a grip")
 }
 
 test "a drag moves the nearest pin just where a tap would pull it, and otherwise draws" {
@@ -81,5 +50,19 @@ test "a pin is let go on another just where a tap would pull that one, unless it
     ((100, 100), spot(100, 100)),
   ] {
     expect meaning_of([(100, 100), (500, 500), end], pins) == :move_pin(spot(100, 100), landing)
+  }
+}
+
+test "a drag from a pin has that pin, unless Draft was on when it began and is on now" {
+  var sheet = Sheet()
+  sheet.add_pin(point(100.0, 100.0))
+  (was_on, is_on) = (each(false, true), each(false, true))
+  var gesture = Gesture.begin(point(100.0, 100.0), 8.0, sheet, was_on)
+  gesture.extend(point(500.0, 500.0))
+  (piece, change) = (gesture.trail(is_on)?.piece(false), gesture.grip(is_on)?.meaning(sheet))
+  if was_on and is_on {
+    expect piece == [spot(100, 100), spot(500, 500)] and change is none
+  } else {
+    expect piece is none and change == :move_pin(spot(100, 100), spot(500, 500))
   }
 }

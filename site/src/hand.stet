@@ -2,13 +2,14 @@
 import browser
 import ./drafting
 import ./geometry { Point, point, sheet_size }
-import ./gesture { Gesture, pin_under }
+import ./gesture { Gesture }
+import ./grip { pin_under }
 import ./settings
 import ./spot { Spot }
 import ./stage
 import ./studio
 
-pub var gesture: Gesture? = none
+var gesture: Gesture? = none
 
 // Only the pointer that began a gesture can go on with it.
 var pointer_id: Int? = none
@@ -19,19 +20,13 @@ pub var cursor: Spot? = none
 // Where a pointer last was on the sheet, and the slack that a press there would have.
 var hover: (Point, F64)? = none
 
-var began_with_draft_on = false
+pub live is_busy = @gesture is not none
+pub live trail = @gesture?.trail(drafting.is_on)
+pub live grip = @gesture?.grip(drafting.is_on)
 
-// With Draft on, a gesture is a piece of the draft wherever it began. But a pin that's in hand
-// stays there if Undo brings a draft back.
-pub live has_pin = @gesture?.pin is not none and not (@began_with_draft_on and drafting.is_on)
+pub live shown_pins = @grip?.shown(stage.session.sheet.pins) else stage.session.sheet.pins
 
-pub live shown_pins = if @has_pin and @gesture is some(gesture) {
-  gesture.shown(stage.session.sheet.pins)
-} else {
-  stage.session.sheet.pins
-}
-
-pub live is_gripping = @has_pin and @pointer_id is not none
+pub live is_gripping = @grip is not none and @pointer_id is not none
 
 pub live could_grip = @pointer_id is none
   and not drafting.is_on
@@ -46,8 +41,7 @@ fn slack_of(event: PointerEvent) -> F64 {
 }
 
 fn begin(at: Point, slack: F64) {
-  @gesture = Gesture(at, slack, pin: pin_under(at, slack, stage.session.sheet))
-  @began_with_draft_on = drafting.is_on
+  @gesture = Gesture.begin(at, slack, stage.session.sheet, drafting.is_on)
 }
 
 pub fn press(event: PointerEvent) {
@@ -110,11 +104,13 @@ pub fn put_pen_away() {
 }
 
 fn finish() {
-  if @gesture is some(gesture) {
-    if drafting.is_on and not @has_pin {
-      studio.revise_draft(:add(gesture.piece(drafting.snaps)))
+  if @grip is some(grip) {
+    _ = studio.make(grip.meaning(stage.session.sheet))
+  } else if @trail is some(trail) {
+    if drafting.is_on {
+      studio.revise_draft(:add(trail.piece(drafting.snaps)))
     } else {
-      _ = studio.make(gesture.meaning(stage.session.sheet, symmetry: settings.symmetry))
+      _ = studio.make(trail.meaning(stage.session.sheet, symmetry: settings.symmetry))
     }
   }
 

@@ -16,8 +16,8 @@ pub view Plate() {
   live impressions = impressions_of(stage.session.sheet.serpents)
   live nestings = stage.session.sheet.nestings
   live layers = layers_of(@impressions, @nestings)
-  live is_drawing = not drafting.current.is_empty()
-    or (hand.gesture is some(gesture) and not gesture.is_tap() and not hand.has_pin)
+  live is_drawing =
+    not drafting.current.is_empty() or (hand.trail is some(trail) and not trail.is_tap())
 
   <div
     class="plate"

@@ -58,16 +58,15 @@ view FaintLines(path: Str, ...g) {
 // The stroke that's being made: the draft, and then what's in hand.
 pub view Sketch() {
   live drafted = drafting.current.line()
-  live gesture = if hand.has_pin { none } else { hand.gesture }
 
-  if @gesture is some(gesture) and not drafting.is_on {
+  if hand.trail is some(trail) and not drafting.is_on {
     // A tap would be a pin, and pins aren't copied.
-    symmetry = if gesture.is_tap() { Symmetry.off } else { settings.symmetry }
-    <WetStroke drafted={[]} in_hand={gesture.spots} symmetry={symmetry}/>
-  } else if @gesture is not none or not @drafted.is_empty() {
+    symmetry = if trail.is_tap() { Symmetry.off } else { settings.symmetry }
+    <WetStroke drafted={[]} in_hand={trail.spots} symmetry={symmetry}/>
+  } else if hand.trail is not none or not @drafted.is_empty() {
     <WetStroke
       drafted={@drafted}
-      in_hand={@gesture?.piece(drafting.snaps) else []}
+      in_hand={hand.trail?.piece(drafting.snaps) else []}
       symmetry={settings.symmetry}
     />
     <Corners corners={drafting.current.corners()} symmetry={settings.symmetry}/>
