@@ -1,8 +1,8 @@
 import test_tabs { BrowserTab, css, open_tab, wait }
-import ./helpers { closed_box, distance_to, polygon }
+import ./helpers { closed_box, distance_to, has_areas, polygon }
 import ./page_helpers {
-  count, draw, drafted, drawing_of, first_skin, has_areas, open_drafting, open_with, passes_through,
-  points_of, square, surface, tap, tap_each, trace_through,
+  count, drafted, draw, drawing_of, first_shade, first_skin, first_skins, open_drafting, open_with,
+  passes_through, points_of, square, surface, tap, tap_each, trace_through,
 }
 
 with test_tabs
@@ -20,7 +20,9 @@ test "corners and pieces hatch as one stroke, and each is a step to undo" {
   expect count(tab, ".corners circle") == 3
 
   tab.click("Hatch")
-  expect has_areas(tab, [3600.0]) and drafted(tab).is_empty() and tab.is_checked("Draft")
+  expect has_areas(first_skins(tab), [3600.0])
+    and drafted(tab).is_empty()
+    and tab.is_checked("Draft")
   tab.click("Undo")
   expect count(tab, ".serpent") == 0 and passes_through(drafted(tab), line)
   tab.click("Take back")
@@ -83,7 +85,9 @@ test "a draft can be made and hatched by keyboard, and only then replaces the op
   expect tab.is_visible("The serpents wait. Space draws a piece, and Enter a corner.")
   expect count(tab, ".serpent") == 1 and count(tab, ".pin") == 0 and count(tab, ".making-way") == 1
   tab.press_in("Hatch", "enter")
-  expect has_areas(tab, [100.0]) and tab.is_focused(surface()) and count(tab, ".making-way") == 0
+  expect has_areas(first_skins(tab), [100.0])
+    and tab.is_focused(surface())
+    and count(tab, ".making-way") == 0
 }
 
 test "a draft that hatches nothing is explained, stays, and isn't a step to undo" {
@@ -197,14 +201,10 @@ test "the copies of a draft join by the nearer neighbor" {
   tab.type("Symmetry", "4-fold")
   tap_each(tab, [(500, 100), (each(600, 400), 400)])
   tab.click("Hatch")
-  expect has_areas(tab, [1600.0])
+  expect has_areas(first_skins(tab), [1600.0])
   skin = first_skin(tab, 1)
   tips = polygon([(500, 100), (900, 500), (500, 900), (100, 500)])
   expect tips.all(tip => distance_to(skin, tip) < 8.0)
-}
-
-fn shade_of(tab: BrowserTab, serpent: Int) -> Text? {
-  tab.attribute(css(".impression:nth-of-type({serpent}) .band:first-child .skin"), "fill")
 }
 
 test "a mirrored draft hatches a diamond, or two eyes that are shaded alike, even from a link" {
@@ -213,11 +213,11 @@ test "a mirrored draft hatches a diamond, or two eyes that are shaded alike, eve
   tab.type("Symmetry", "Mirror")
   tap_each(tab, [(500, 200), (800, 500), (500, 800)])
   tab.click("Hatch")
-  expect has_areas(tab, [1800.0])
+  expect has_areas(first_skins(tab), [1800.0])
   tab.click("Clear")
   tap_each(tab, closed_box(300, 400, 420, 500))
   for label in ["Hatch", "Copy a link"] { tab.click(label) }
-  expect has_areas(tab, [120.0, 120.0]) and shade_of(tab, 1) == shade_of(tab, 2)
+  expect has_areas(first_skins(tab), [120.0, 120.0]) and first_shade(tab, 1) == first_shade(tab, 2)
   across = points_of(tab, "#shape-2 path").map(at => at.x)
   expect across.min()?.is_near(580.0, 2.5) == true and across.max()?.is_near(700.0, 2.5) == true
 
@@ -232,8 +232,8 @@ test "where mirrored copies overlap, the overlap hatches with its shading revers
   tab.type("Symmetry", "Mirror")
   tap_each(tab, [(250, 500), (425, 325), (600, 500), (425, 675), (250, 500)])
   tab.click("Hatch")
-  expect has_areas(tab, [1025.0, 200.0])
-  expect shade_of(tab, 1) == "rgb(18 63 77)" and shade_of(tab, 2) == "rgb(226 130 58)"
+  expect has_areas(first_skins(tab), [1025.0, 200.0])
+  expect first_shade(tab, 1) == "rgb(18 63 77)" and first_shade(tab, 2) == "rgb(226 130 58)"
 }
 
 test "a draft with no room for all its copies stays, and hatches with fewer" {

@@ -1,11 +1,11 @@
 // Every copy of a symmetric stroke fares alike.
 import math { tau }
 import random
-import test_tabs { css, open_tab }
+import test_tabs { open_tab }
 import ./design { read_design }
 import ./geometry { Point, area, polar, sheet_middle }
-import ./helpers { are_simple_and_apart, box, closed_box, distance_to, next_copy, spots }
-import ./page_helpers { drawing_of, has_areas, open_drafting, tap_each }
+import ./helpers { are_simple_and_apart, box, closed_box, distance_to, has_areas, next_copy, spots }
+import ./page_helpers { drawing_of, first_shade, first_skins, open_drafting, tap_each }
 import ./session { Session }
 import ./sheet { Sheet }
 import ./sheet_helpers { living_bodies }
@@ -31,13 +31,6 @@ fn petal(width: Int) -> List<(Int, Int)> {
   [(500, 500), (500 + width, 250), (500, 75), (500 - width, 250), (500, 500)]
 }
 
-// They're in cm², the largest first.
-fn areas_of(sheet: Sheet) -> List<F64> { sheet.serpents.map(it => area(it.body.beads) / 100.0) }
-
-fn are_about(areas: [F64], expected: [F64]) -> Bool {
-  areas.size == expected.size and every i, size in expected { areas[i].is_near(size, size * 0.02) }
-}
-
 test "six petals from the middle are six serpents, shaded alike, and so is their link"
     with test_tabs {
   set_time_limit(120s)
@@ -46,9 +39,8 @@ test "six petals from the middle are six serpents, shaded alike, and so is their
   tab.type("Symmetry", "6-fold")
   tap_each(tab, petal(75))
   tab.click("Hatch")
-  expect has_areas(tab, List.filled(6, 319.0))
-  shades =
-    List.filled_by(6, i => tab.attribute(css(".impression:nth-of-type({i + 1}) .skin"), "fill"))
+  expect has_areas(first_skins(tab), List.filled(6, 319.0))
+  shades = List.filled_by(6, i => first_shade(tab, i + 1))
   expect shades == List.filled(6, some("rgb(18 63 77)"))
   other = open_tab("/#verdigris.scales.steadily.fold6-0-fkfkhv7qfk2bd97qfkfk", browser: "friend")
   expect drawing_of(other) == drawing_of(tab)
@@ -56,18 +48,20 @@ test "six petals from the middle are six serpents, shaded alike, and so is their
 
 test "three wide petals hatch apart, and so do five" {
   symmetry = each(Symmetry.fold3, Symmetry.fold5)
-  expect are_about(areas_of(tapped(symmetry, petal(100))), List.filled(symmetry.copies, 425.0))
+  expect has_areas(living_bodies(tapped(symmetry, petal(100))), List.filled(symmetry.copies, 425.0))
 }
 
 test "twelve petals that are 7° apart are all parted or all joined" {
-  areas = areas_of(tapped(:fold12, petal(50)))
-  expect are_about(areas, List.filled(12, 212.0)) or are_about(areas, [2550.0])
+  bodies = living_bodies(tapped(:fold12, petal(50)))
+  expect has_areas(bodies, List.filled(12, 212.0)) or has_areas(bodies, [2550.0])
 }
 
 test "nine copies that nearly touch are all parted, or joined in a ring" {
-  areas = areas_of(tapped(:fold9, [(400, 375), (525, 125), (650, 275), (500, 275), (400, 375)]))
-  expect are_about(areas, List.filled(9, 175.0))
-    or (areas.size == 2 and are_about([areas[0] - areas[1]], [9.0 * 175.0]))
+  bodies =
+    living_bodies(tapped(:fold9, [(400, 375), (525, 125), (650, 275), (500, 275), (400, 375)]))
+  ring = 9.0 * 17_500.0
+  expect has_areas(bodies, List.filled(9, 175.0))
+    or (bodies.size == 2 and (area(bodies[0]) - area(bodies[1])).is_near(ring, 0.02 * ring))
 }
 
 test "a box of 7 cm² hatches in all twelve copies or in none" {
@@ -75,20 +69,22 @@ test "a box of 7 cm² hatches in all twelve copies or in none" {
 }
 
 test "a ring of five blades is broken at every neck or at none" {
-  areas = areas_of(linked("fold5-0-a9r87fdnoo6dh15r"))
-  expect are_about(areas, [906.0] + List.filled(5, 204.0))
-    or are_about(areas, [2799.0, 1779.0, 906.0])
+  bodies = living_bodies(linked("fold5-0-a9r87fdnoo6dh15r"))
+  expect has_areas(bodies, [906.0] + List.filled(5, 204.0))
+    or has_areas(bodies, [2799.0, 1779.0, 906.0])
 }
 
 test "the small loops of a 4-fold stroke come in fours of one size" {
-  areas = areas_of(tapped(:fold4, [(600, 75), (350, 325), (675, 375)]))
-  expect are_about(areas[..1], [902.0])
-  for four in areas[1..].chunks(4) { expect are_about(four, List.filled(4, four[0])) }
+  bodies = living_bodies(tapped(:fold4, [(600, 75), (350, 325), (675, 375)]))
+  expect has_areas(bodies[..1], [902.0])
+  for four in bodies[1..].chunks(4) {
+    expect has_areas(four, List.filled(4, area(four[0]) / 100.0))
+  }
 }
 
 test "twelve petals that overlap hatch their outline, and twelve overlaps that are reversed" {
   sheet = tapped(:fold12, petal(100))
-  expect are_about(areas_of(sheet), [3953.0] + List.filled(12, 96.0))
+  expect has_areas(living_bodies(sheet), [3953.0] + List.filled(12, 96.0))
   expect sheet.serpents.map(it => it.is_reversed) == [false] + List.filled(12, true)
 }
 
@@ -175,7 +171,10 @@ test "petals that meet only at the middle hatch apart, with 20° between them" {
   )
   line = ([sheet_middle] + edge + [sheet_middle]).map(Spot.nearest)
   size = area(line.map(spot => spot.point())) / 100.0
-  expect are_about(areas_of(hatched(Stroke { line, symmetry })), List.filled(symmetry.copies, size))
+  expect has_areas(
+    living_bodies(hatched(Stroke { line, symmetry })),
+    List.filled(symmetry.copies, size),
+  )
 }
 
 test "so do freehand petals, whose every point is rounded" {
@@ -216,8 +215,8 @@ test "a neck or a gap of 6 mm is kept, whichever way it runs" {
 }
 
 test "a bar through the middle stays whole if it's 14 mm wide" {
-  expect are_about(
-    areas_of(tapped(each(Symmetry.mirror, Symmetry.fold2), closed_box(300, 493, 500, 507))),
+  expect has_areas(
+    living_bodies(tapped(each(Symmetry.mirror, Symmetry.fold2), closed_box(300, 493, 500, 507))),
     [56.0],
   )
 }
@@ -226,7 +225,7 @@ test "a symmetric stroke close round a serpent hatches no second loop between th
   var session = Session([], :steadily)
   _ = session.make(:draw(Stroke { line: spots(closed_box(300, 300, 700, 700)) }))
   _ = session.make(:draw(Stroke { line: spots([(283, 283), (717, 283)]), symmetry: :fold4 }))
-  expect are_about(areas_of(session.sheet), [1600.0, 1884.0])
+  expect has_areas(living_bodies(session.sheet), [1600.0, 1884.0])
 }
 
 test "a symmetric drawing never crosses itself as it moves, and replays exactly" {

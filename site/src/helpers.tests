@@ -1,6 +1,6 @@
 // Shapes to test with, and slow, plain answers to questions about them.
 import math { tau }
-import ./geometry { Point, distance, nearest_on_edge, point, polar, sheet_middle }
+import ./geometry { Point, area, distance, nearest_on_edge, point, polar, sheet_middle }
 import ./spot { Spot }
 import ./symmetry { Symmetry }
 
@@ -57,6 +57,12 @@ pub fn turns_round(line: [Point], at: Point) -> Int {
   }
 
   (swept / tau).round().to_int_clamped()
+}
+
+// Whether the outlines have these areas, in cm². `tolerance` is a share of each.
+pub fn has_areas(outlines: [List<Point>], expected: [F64], tolerance: F64 = 0.02) -> Bool {
+  outlines.size == expected.size
+    and every i, size in expected { (area(outlines[i]) / 100.0).is_near(size, size * tolerance) }
 }
 
 pub fn next_copy(symmetry: Symmetry, at: Point) -> Point {

@@ -1,6 +1,6 @@
 import test_tabs { BrowserTab, css, open_tab, wait }
 import ./geometry { perimeter }
-import ./page_helpers { count, draw, open_with, points_of, square, tap }
+import ./page_helpers { count, draw, in_layer, open_with, points_of, square, tap }
 
 with test_tabs
 
@@ -31,8 +31,7 @@ test "each serpent's row says what it's doing, from hatching to being held and l
 
   // There and back between the pins is 400, and once round a pin is about 73.
   expect length_in(tab, "li:first-child .length").is_near(473.0, 5.0)
-  expect tab.texts(css(".count"))[0]
-    == "{count(tab, "#print .impression:nth-of-type(1) .skin")} skins"
+  expect tab.texts(css(".count"))[0] == "{count(tab, in_layer(1, ".skin"))} skins"
 
   tap(tab, 600, 500)
   expect tab.texts(css(".phase")) == ["Tightening", "Tiny"]

@@ -1,6 +1,6 @@
 // Ways to use the page in a test, and to read its drawings back.
 import test_tabs { BrowserTab, css, open_tab }
-import ./geometry { Point, area, distance, point }
+import ./geometry { Point, distance, point }
 import ./helpers { polygon }
 
 pub fn surface() -> Text { css("#surface") }
@@ -42,11 +42,11 @@ pub fn points_of(tab: BrowserTab, selector: Str) -> List<Point> {
   })
 }
 
-// The outline and the color of every skin.
+// The outline and the color of every skin, from the bottom of the print to the top.
 pub fn drawing_of(tab: BrowserTab) -> List<Text> {
   var skins = List<Text>()
-  for serpent in 1..=count(tab, ".impression") {
-    bands = ".impression:nth-of-type({serpent}) .band"
+  for layer in 1..=count(tab, ".impression") {
+    bands = in_layer(layer, ".band")
     for number in 1..=count(tab, bands) {
       skin = css("{bands}:nth-child({number}) .skin")
       for name in ["d", "fill"] {
@@ -66,16 +66,21 @@ pub fn open_cleared() -> BrowserTab {
   tab
 }
 
-// The skin of a serpent that has only just hatched. They're counted from 1, the widest first.
-pub fn first_skin(tab: BrowserTab, serpent: Int) -> List<Point> {
-  points_of(tab, ".impression:nth-of-type({serpent}) .band:first-child .skin")
+// The print's layers are counted from 1, at the bottom. A serpent has several if a later loop has
+// gone round it, but on a sheet that has only just hatched, each has one, and the widest is first.
+pub fn in_layer(layer: Int, selector: Str) -> Text { ".impression:nth-of-type({layer}) {selector}" }
+
+pub fn first_skin(tab: BrowserTab, layer: Int) -> List<Point> {
+  points_of(tab, in_layer(layer, ".band:first-child .skin"))
 }
 
-// Whether the first skins have these areas, in cm², to within 2%.
-pub fn has_areas(tab: BrowserTab, expected: [F64]) -> Bool {
-  count(tab, ".serpent") == expected.size and every i, size in expected {
-    (area(first_skin(tab, i + 1)) / 100.0).is_near(size, size * 0.02)
-  }
+// The outline of each serpent, on a sheet that has only just hatched.
+pub fn first_skins(tab: BrowserTab) -> List<List<Point>> {
+  List.filled_by(count(tab, ".serpent"), i => first_skin(tab, i + 1))
+}
+
+pub fn first_shade(tab: BrowserTab, layer: Int) -> Text? {
+  tab.attribute(css(in_layer(layer, ".band:first-child .skin")), "fill")
 }
 
 // A cleared, paused sheet with Draft on.

@@ -1,7 +1,7 @@
 import test_tabs { css }
-import ./helpers { closed_box, distance_to, polygon }
+import ./helpers { closed_box, distance_to, has_areas, polygon }
 import ./page_helpers {
-  count, draw, drawing_of, first_skin, has_areas, open_cleared, passes_through, points_of,
+  count, draw, drawing_of, first_skin, first_skins, open_cleared, passes_through, points_of,
   trace_through,
 }
 
@@ -14,7 +14,7 @@ test "with Mirror, a drag shows both halves and hatches a diamond, and a tap is 
   trace_through(tab, [(500, 200), (800, 500), (500, 800)])
   expect passes_through(points_of(tab, ".line:last-of-type"), [(500, 200), (200, 500), (500, 800)])
   tab.pointer_up()
-  expect has_areas(tab, [1800.0])
+  expect has_areas(first_skins(tab), [1800.0])
 
   trace_through(tab, [(400, 500)])
   expect count(tab, ".line") == 1

@@ -1,6 +1,8 @@
 import random
-import ./geometry { area, point, signed_area }
-import ./helpers { are_simple_and_apart, box, closed_box, distance_to, encloses, polygon, spots }
+import ./geometry { point, signed_area }
+import ./helpers {
+  are_simple_and_apart, box, closed_box, distance_to, encloses, has_areas, polygon, spots,
+}
 import ./sheet { Sheet, draw_line }
 import ./sheet_helpers { living_bodies }
 
@@ -127,13 +129,6 @@ fn Sheet.add(edit self, symmetry: Symmetry, corners: [(Int, Int)]) {
   @draw(Stroke { line: spots(corners), symmetry }, :steadily)
 }
 
-// Whether the serpents have these areas, in cm², to within 2%.
-fn has_areas(sheet: Sheet, expected: [F64]) -> Bool {
-  sheet.serpents.size == expected.size and every i, size in expected {
-    (area(sheet.serpents[i].body.beads) / 100.0).is_near(size, size * 0.02)
-  }
-}
-
 fn reversals(sheet: Sheet) -> List<Bool> { sheet.serpents.map(it => it.is_reversed) }
 
 const diamond: List<(Int, Int)> = [(250, 500), (425, 325), (600, 500), (425, 675), (250, 500)]
@@ -141,7 +136,7 @@ const diamond: List<(Int, Int)> = [(250, 500), (425, 325), (600, 500), (425, 675
 test "copies that overlap hatch their outline, and their overlap with its shading reversed" {
   var sheet = Sheet()
   sheet.add(:mirror, if each(true, false) { diamond } else { diamond.reversed() })
-  expect has_areas(sheet, [1025.0, 200.0]) and reversals(sheet) == [false, true]
+  expect has_areas(living_bodies(sheet), [1025.0, 200.0]) and reversals(sheet) == [false, true]
 }
 
 test "copies are shaded as their first is, and plain strokes go on taking turns" {

@@ -1,13 +1,12 @@
 import random
 import ./geometry { point }
-import ./helpers { are_simple_and_apart, box, circle, distance_to, encloses, polygon, turns_round }
+import ./helpers {
+  are_simple_and_apart, box, circle, distance_to, encloses, has_areas, polygon, turns_round,
+}
 import ./spot { Spot }
 
-// Whether the outlines have these areas, to within 3%.
-fn have_areas(outlines: [List<Point>], expected: [F64]) -> Bool {
-  outlines.size == expected.size
-    and every i, size in expected { area(outlines[i]).is_near(size, size * 0.03) }
-}
+// How far an area may be out, since the grid cuts corners.
+const leeway = 0.03
 
 test "a simple stroke gives one loop of its own shape, whichever way it was drawn" {
   for stroke in [circle(500.0, 400.0, 200.0), circle(500.0, 400.0, 200.0).reversed()] {
@@ -18,25 +17,29 @@ test "a simple stroke gives one loop of its own shape, whichever way it was draw
 
 test "a figure of eight gives its two lobes, the larger first" {
   lobes = untangle([polygon([(100, 400), (700, 700), (700, 300), (100, 600)])], [])
-  expect have_areas(lobes, [80_000.0, 20_000.0])
+  expect has_areas(lobes, [800.0, 200.0], tolerance: leeway)
   expect encloses(lobes[0], point(600.0, 500.0)) and encloses(lobes[1], point(150.0, 500.0))
 }
 
 test "a five-pointed star gives its outline, with a pentagon nested inside" {
   star = polygon([(500, 100), (735, 824), (120, 376), (880, 376), (265, 824)])
-  expect have_areas(untangle([star], []), [179_600.0, 55_500.0])
+  expect has_areas(untangle([star], []), [1796.0, 555.0], tolerance: leeway)
 }
 
 test "a stroke that goes round twice on the same line gives two nested loops" {
   twice = untangle([box(200, 200, 800, 800) + box(200, 200, 800, 800)], [])
-  expect have_areas(twice, [360_000.0, 354_000.0]) and are_simple_and_apart(twice)
+  expect has_areas(twice, [3600.0, 3540.0], tolerance: leeway) and are_simple_and_apart(twice)
 }
 
 test "a stroke that goes round and round gives a loop for each of its first eight turns" {
   turns = each(7, 8, 9, 12)
   squares = List.filled_by(turns, i => box(100 + 25 * i, 100 + 25 * i, 900 - 25 * i, 900 - 25 * i))
   outlines = untangle([squares.flat_map(square => square + [square[0]])], [])
-  expect have_areas(outlines, squares[..min(turns, 8)].map(square => area(square)))
+  expect has_areas(
+    outlines,
+    squares[..min(turns, 8)].map(square => area(square) / 100.0),
+    tolerance: leeway,
+  )
 }
 
 test "turns that retrace the very same line give only three loops" {
@@ -71,18 +74,23 @@ test "nothing comes of a dot, a line, a speck or a stroke that's retraced backwa
 
 test "a stroke round a serpent or inside one is left whole" {
   serpent = box(300, 300, 700, 700)
-  expect have_areas(untangle([box(200, 200, 800, 800)], [serpent]), [360_000.0])
-  expect have_areas(untangle([box(400, 400, 600, 600)], [serpent]), [40_000.0])
+  expect has_areas(untangle([box(200, 200, 800, 800)], [serpent]), [3600.0], tolerance: leeway)
+  expect has_areas(untangle([box(400, 400, 600, 600)], [serpent]), [400.0], tolerance: leeway)
 }
 
 test "a stroke across a serpent is cut in two by it" {
   serpent = box(100, 100, 400, 900)
   pieces = untangle([box(200, 300, 900, 700)], [serpent])
-  expect have_areas(pieces, [196_000.0, 77_000.0]) and are_simple_and_apart(pieces + [serpent])
+  expect has_areas(pieces, [1960.0, 770.0], tolerance: leeway)
+    and are_simple_and_apart(pieces + [serpent])
 }
 
 test "a stroke that's close round a serpent hatches no second loop between them" {
-  expect have_areas(untangle([box(288, 288, 712, 712)], [box(300, 300, 700, 700)]), [180_000.0])
+  expect has_areas(
+    untangle([box(288, 288, 712, 712)], [box(300, 300, 700, 700)]),
+    [1800.0],
+    tolerance: leeway,
+  )
 }
 
 // It has five bays, each 6 cm wide and 50 deep, and fills the square from 200 to 860.
@@ -127,7 +135,11 @@ test "a stroke that keeps 17 mm or more outside a serpent is the only loop that 
   gap = F64(each(17..30))
   (radius, off_center) = each((200.0, 0.0), (80.0, 0.0), (200.0, 30.0), (80.0, 150.0))
   stroke = circle(500.0 + off_center, 500.0, radius + off_center + gap)
-  expect have_areas(untangle([stroke], [circle(500.0, 500.0, radius)]), [area(stroke)])
+  expect has_areas(
+    untangle([stroke], [circle(500.0, 500.0, radius)]),
+    [area(stroke) / 100.0],
+    tolerance: leeway,
+  )
 }
 
 test "any stroke gives simple loops that keep apart" (corners: List<Spot>) {
