@@ -1,8 +1,8 @@
-import test_tabs { BrowserTab, css, open_tab, wait }
+import test_tabs { css, open_tab, wait }
 import ./helpers { closed_box, distance_to, has_areas, polygon }
 import ./page_helpers {
-  count, drafted, draw, drawing_of, first_shade, first_skin, first_skins, open_drafting, open_with,
-  passes_through, points_of, square, surface, tap, tap_each, trace_through,
+  copy_link, count, drafted, draw, drawing_of, first_shade, first_skin, first_skins, open_drafting,
+  open_with, passes_through, points_of, press_each, square, surface, tap, tap_each, trace_through,
 }
 
 with test_tabs
@@ -79,7 +79,7 @@ test "a draft can be made and hatched by keyboard, and only then replaces the op
   tab.press_in("Draft", "space")
   tab.press_in(surface(), "left")
   keys = "enter right right right right space down down down down space left left left left enter"
-  for key in keys.split(' ') { tab.press(key) }
+  press_each(tab, keys)
   piece = List.filled_by(5, i => (575, 500 + 25 * i))
   expect drafted(tab) == polygon([(475, 500)] + piece + [(475, 600)])
   expect tab.is_visible("The serpents wait. Space draws a piece, and Enter a corner.")
@@ -216,13 +216,12 @@ test "a mirrored draft hatches a diamond, or two eyes that are shaded alike, eve
   expect has_areas(first_skins(tab), [1800.0])
   tab.click("Clear")
   tap_each(tab, closed_box(300, 400, 420, 500))
-  for label in ["Hatch", "Copy a link"] { tab.click(label) }
+  tab.click("Hatch")
   expect has_areas(first_skins(tab), [120.0, 120.0]) and first_shade(tab, 1) == first_shade(tab, 2)
   across = points_of(tab, "#shape-2 path").map(at => at.x)
   expect across.min()?.is_near(580.0, 2.5) == true and across.max()?.is_near(700.0, 2.5) == true
 
-  (_, fragment) = (tab.copied() else "").cut('#')
-  other = open_tab("/#{fragment else ""}", browser: "friend")
+  other = open_tab(copy_link(tab), browser: "friend")
   expect drawing_of(other) == drawing_of(tab) and other.value("Symmetry") == "off"
 }
 

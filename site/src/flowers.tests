@@ -2,13 +2,12 @@
 import math { tau }
 import random
 import test_tabs { open_tab }
-import ./design { read_design }
 import ./geometry { Point, area, polar, sheet_middle }
 import ./helpers { are_simple_and_apart, box, closed_box, distance_to, has_areas, next_copy, spots }
 import ./page_helpers { drawing_of, first_shade, first_skins, open_drafting, tap_each }
 import ./session { Session }
 import ./sheet { Sheet }
-import ./sheet_helpers { living_bodies }
+import ./sheet_helpers { living_bodies, session_of }
 import ./spot { Spot }
 import ./symmetry { Stroke, Symmetry }
 
@@ -22,10 +21,7 @@ fn tapped(symmetry: Symmetry, corners: [(Int, Int)]) -> Sheet {
   hatched(Stroke { line: spots(corners), symmetry })
 }
 
-fn linked(cue: Str) -> Sheet {
-  design = read_design("verdigris.scales.steadily.{cue}") else panic("the link should be readable")
-  Session(design.cues, design.spacing).sheet
-}
+fn linked(cue: Str) -> Sheet { session_of("verdigris.scales.steadily.{cue}").sheet }
 
 fn petal(width: Int) -> List<(Int, Int)> {
   [(500, 500), (500 + width, 250), (500, 75), (500 - width, 250), (500, 500)]

@@ -1,8 +1,9 @@
-import test_tabs { BrowserTab, becomes_true, css, open_tab, wait }
+import test_tabs { becomes_true, css, open_tab, wait }
 import ./geometry { area, distance }
 import ./helpers { closed_box }
 import ./page_helpers {
-  count, draw, open_cleared, open_with, points_of, square, surface, tap, trace_through,
+  count, draw, lengths_in_cm, open_cleared, open_with, points_of, press_each, square, surface, tap,
+  trace_through,
 }
 
 with test_tabs
@@ -81,17 +82,13 @@ test "the page says when the pins have run out" {
   expect tab.is_visible("All 60 pins are in. Tap one to pull it out.")
 }
 
-fn press_times(tab: BrowserTab, key: Str, times: Int) {
-  for _ in 0..times { tab.press(key) }
-}
-
 test "a loop can be drawn and pinned with the keyboard alone" {
   tab = open_tab("/")
   tab.click("Pause")
   tab.press_in(surface(), "space")
   expect tab.is_visible("Arrows move the pen, Space starts or ends a loop, and Enter pins.")
   tab.press("space")
-  for key in ["right", "down", "left"] { press_times(tab, key, 4) }
+  for key in ["right", "down", "left"] { press_each(tab, "{key} ".repeat(4)) }
   tab.press("space")
   expect area(points_of(tab, ".skin")).is_near(100.0 * 100.0, 300.0)
 
@@ -119,10 +116,10 @@ test "a stroke that's half drawn with the keyboard is still there after a look a
   tab.click("Pause")
   tab.press_in(surface(), "space")
   tab.press("space")
-  for key in ["right", "down"] { press_times(tab, key, 4) }
+  for key in ["right", "down"] { press_each(tab, "{key} ".repeat(4)) }
   tab.hide()
   tab.show()
-  press_times(tab, "left", 4)
+  press_each(tab, "left left left left")
   tab.press("space")
   expect area(points_of(tab, ".skin")).is_near(100.0 * 100.0, 300.0)
 }
@@ -132,7 +129,7 @@ test "a keyboard's stroke stays as it is through whatever happens while the shee
   tab = open_tab("/")
   tab.set_frame_rate(4)
   tab.press_in(surface(), "space")
-  for key in ["space", "right", "down"] { tab.press(key) }
+  press_each(tab, "space right down")
   stroke = points_of(tab, ".line")
   for key in ["p", "r", "x", "ctrl+z", "ctrl+shift+z", "p"] {
     tab.press(key)
@@ -165,8 +162,7 @@ test "with room for one more serpent, a plain figure of eight hatches only its l
   tab.type("Symmetry", "Off")
   draw(tab, [(20, 60), (170, 160), (170, 40), (20, 120)])
   expect count(tab, ".serpent") == 40
-  length = tab.texts(css(".length"))[39].replace(" cm", "").to_float() else panic("no length")
-  expect length.is_near(34.0, 1.0)
+  expect lengths_in_cm(tab, ".length")[39].is_near(34.0, 1.0)
   expect tab.is_visible("The sheet is now full, so any more loops were left out.")
 }
 

@@ -1,11 +1,9 @@
 import math { tau }
 import random
-import ./design { read_design }
 import ./helpers { box, encloses }
 import ./geometry { point, polar, sheet_middle }
-import ./session { Session }
 import ./sheet { Sheet, draw_line }
-import ./sheet_helpers { living_bodies }
+import ./sheet_helpers { living_bodies, session_of }
 import ./spot { Spot }
 import ./symmetry { Stroke }
 
@@ -31,8 +29,7 @@ test "each skin has a later shade than the one before, and a held serpent's use 
 test "an older link keeps its print" {
   set_time_limit(120s)
   link = "woad.beads.seldom.draw-0-c8c8ioioioc8c8io.pin-9-hkfk.draw-20-9a9am09am0m09am0.draw-31-3434683468683468"
-  design = read_design(link) else panic("the link should be readable")
-  var session = Session(design.cues, design.spacing)
+  var session = session_of(link)
   while session.is_running() { session.advance() }
   summaries = impressions_of(session.sheet.serpents).map(it => {
     lengths = it.skins.sum(skin => skin.length).to_fixed(6)
@@ -56,11 +53,6 @@ fn printed(sheet: Sheet) -> List<(Int, Int)> {
 
 fn skins_of(serpent: Int, first: Int, last: Int) -> List<(Int, Int)> {
   List.filled_by(last - first + 1, i => (serpent, first + i))
-}
-
-fn session_of(link: Str) -> Session {
-  design = read_design(link) else panic("the link should be readable")
-  Session(design.cues, design.spacing)
 }
 
 test "a loop that's drawn round a shrunken serpent covers its older skins, and none of its later" {

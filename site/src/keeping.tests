@@ -1,6 +1,8 @@
 import test_tabs { BrowserTab, becomes_true, css, open_blank_tab, open_tab, wait }
 import ./helpers { closed_box }
-import ./page_helpers { count, draw, open_cleared, open_with, points_of, square, tap }
+import ./page_helpers {
+  copy_link, count, draw, open_cleared, open_with, points_of, saved_drawing, square, tap,
+}
 
 with test_tabs
 
@@ -48,10 +50,9 @@ test "a copied link makes the very same print in another browser" {
   tap(tab, 420, 560)
   tab.click("Fast")
   wait(6s)
-  tab.click("Copy a link")
-  (_, fragment) = (tab.copied() else "").cut('#')
+  link = copy_link(tab)
 
-  other = open_tab("/#{fragment else ""}", browser: "friend")
+  other = open_tab(link, browser: "friend")
   other.click("Fast")
   wait(6s)
   expect other.texts(css(".phase")) == ["Held tight"]
@@ -100,9 +101,7 @@ test "trying another ink on a linked print doesn't replace the person's own draw
 
 const own_cues = "draw-0-cgcgiocgioiocgio"
 
-fn saved_cues(tab: BrowserTab) -> Text {
-  (tab.stored(:local, "design") else "").split('.').list()[3..].join(".")
-}
+fn saved_cues(tab: BrowserTab) -> Text { saved_drawing(tab).split('.').list()[3..].join(".") }
 
 // A tab whose sheet isn't the saved drawing, which another tab has made since it opened.
 fn tab_showing(start: Str) -> BrowserTab {

@@ -1,17 +1,12 @@
 import test_tabs { BrowserTab, css, open_tab, wait }
 import ./geometry { perimeter }
-import ./page_helpers { count, draw, in_layer, open_with, points_of, square, tap }
+import ./page_helpers { count, draw, in_layer, lengths_in_cm, open_with, points_of, square, tap }
 
 with test_tabs
 
-// The length that an element shows, in millimeters.
-fn length_in(tab: BrowserTab, selector: Str) -> F64 {
-  10.0
-    * (tab.texts(css(selector))[0].replace(" cm", "").to_float() else panic("that isn't a length"))
-}
-
+// It's in centimeters.
 fn skin_on_sheet(tab: BrowserTab, number: Int) -> F64 {
-  perimeter(points_of(tab, ".band:nth-child({number}) .skin"))
+  perimeter(points_of(tab, ".band:nth-child({number}) .skin")) / 10.0
 }
 
 test "each serpent's row says what it's doing, from hatching to being held and let go" {
@@ -22,15 +17,15 @@ test "each serpent's row says what it's doing, from hatching to being held and l
   expect tab.texts(css(".name")) == ["Ouroboros", "Jörmungandr"]
   expect tab.texts(css(".phase")) == ["Tightening", "Tightening"]
   expect tab.texts(css(".count")) == ["1 skin", "1 skin"]
-  expect length_in(tab, "li:first-child .length").is_near(1200.0, 10.0)
+  expect lengths_in_cm(tab, "li:first-child .length")[0].is_near(120.0, 1.0)
 
   tab.click("Fast")
   wait(8s)
   expect tab.texts(css(".phase")) == ["Held tight", "Tiny"]
   expect tab.is_visible("Held tight. Tap a pin to pull it out.")
 
-  // There and back between the pins is 400, and once round a pin is about 73.
-  expect length_in(tab, "li:first-child .length").is_near(473.0, 5.0)
+  // There and back between the pins is 40 cm, and once round a pin is about 7.3.
+  expect lengths_in_cm(tab, "li:first-child .length")[0].is_near(47.3, 0.5)
   expect tab.texts(css(".count"))[0] == "{count(tab, in_layer(1, ".skin"))} skins"
 
   tap(tab, 600, 500)
@@ -50,7 +45,7 @@ test "the slider, the chart and the sheet agree on every skin, and each is short
     tab.type("Trace a skin", "{number}")
     length = skin_on_sheet(tab, number)
     expect tab.is_visible("Skin {number} of 13")
-    expect length_in(tab, ".reading .number").is_near(length, 1.0)
+    expect lengths_in_cm(tab, ".reading .number")[0].is_near(length, 0.1)
     bar = tab.attribute(css(".skins rect:nth-child({number})"), "height") else ""
     expect (bar.to_float() else 0.0).is_near(100.0 * length / skin_on_sheet(tab, 1), 0.2)
     if number > 1 { expect length < skin_on_sheet(tab, number - 1) }
@@ -79,7 +74,8 @@ test "the chart shows the serpent that's chosen, and starts afresh with a new sh
   tab.click("Nest")
   tab.click(css(".serpents li:nth-child(3) button"))
   expect tab.texts(css(".skins h2")) == ["Mehen’s skins"]
-  expect length_in(tab, ".reading .number") == length_in(tab, "li:nth-child(3) .length")
+  expect lengths_in_cm(tab, ".reading .number")[0]
+    == lengths_in_cm(tab, "li:nth-child(3) .length")[0]
   tab.click("Spiral")
   expect tab.texts(css(".skins h2")) == ["Ouroboros’s skins"]
   tab.click("Clear")

@@ -1,9 +1,9 @@
 // Moving a pin, on the page.
 import test_tabs { BrowserTab, becomes_true, css, open_blank_tab, open_tab, wait }
-import ./helpers { closed_box, polygon }
+import ./helpers { polygon }
 import ./page_helpers {
-  count, drafted, draw, drawing_of, open_cleared, points_of, saved_drawing, square, surface, tap,
-  tap_each, trace_through,
+  copy_link, count, drafted, draw, drawing_of, lengths_in_cm, open_cleared, points_of, press_each,
+  saved_drawing, square, surface, tap, tap_each, trace_through,
 }
 
 with test_tabs
@@ -22,10 +22,6 @@ fn open_pinned(pins: [(Int, Int)]) -> BrowserTab {
 fn has_pins(tab: BrowserTab, pins: [(Int, Int)]) -> Bool {
   count(tab, ".pin") == pins.size
     and every (x, y) in pins { count(tab, ".pin[transform='translate({x}.0,{y}.0)']") == 1 }
-}
-
-fn press_each(tab: BrowserTab, keys: [Str]) {
-  for key in keys { tab.press(key) }
 }
 
 test "a dragged pin moves in one step, outlasts a reload, and can still be pulled" {
@@ -75,13 +71,13 @@ test "a pin goes back from another pin, or on Escape, and neither is a step to u
 test "the keyboard carries a pin, and pulls one that it hasn't carried anywhere" {
   tab = open_cleared()
   tab.press_in(surface(), "space")
-  press_each(tab, ["enter", "space", "right", "right", "right", "right"])
+  press_each(tab, "enter space right right right right")
   expect has_pins(tab, [(600, 500)]) and count(tab, ".wet-stroke") == 0
   expect tab.is_visible("Arrows carry the pin, and Space or Enter sets it down.")
   tab.press(each("space", "enter"))
   expect has_pins(tab, [(600, 500)])
   expect tab.stored(:local, "design")?.ends_with(".pin-0-fkfk.move-0-fkfkiofk") == true
-  press_each(tab, ["space", "space"])
+  press_each(tab, "space space")
   expect has_pins(tab, [])
 }
 
@@ -94,16 +90,15 @@ test "a serpent is held by a pin where it was moved to, and a replay, a reload a
   draw(tab, [(600, 500), (700, 500)])
   tab.click("Play")
   print = finished_print(tab)
-  centimeters = tab.texts(css(".length"))[0].replace(" cm", "").to_float() else panic("no length")
-  expect centimeters.is_near(87.0, 1.0) and has_pins(tab, [(300, 500), (700, 500)])
+  expect lengths_in_cm(tab, ".length")[0].is_near(87.0, 1.0)
+    and has_pins(tab, [(300, 500), (700, 500)])
 
-  tab.click("Copy a link")
-  (_, fragment) = (tab.copied() else "").cut('#')
+  link = copy_link(tab)
   tab.click("Replay")
   expect finished_print(tab) == print
   tab.reload()
   expect finished_print(tab) == print
-  expect finished_print(open_tab("/#{fragment else ""}", browser: "friend")) == print
+  expect finished_print(open_tab(link, browser: "friend")) == print
 }
 
 // The skins and the body of a lone serpent that's moving now, once it's held.
@@ -166,12 +161,12 @@ test "a pin that's brought home, or dropped in any way, is back in its place wit
   } else if way == "window" {
     trace_through(tab, [(500, 500), (525, 500)])
   } else {
-    press_each(tab, ["space", "space", "right"])
+    press_each(tab, "space space right")
   }
 
   expect has_pins(tab, [(525, 500)])
   match way {
-    "home" => press_each(tab, ["left", "space"])
+    "home" => press_each(tab, "left space")
     "tab" => tab.press("tab")
     "touch" => tab.cancel_touch()
     else => {
@@ -202,8 +197,8 @@ test "a pin that Undo takes out of the hand isn't put in again, and no other mov
 test "a pin that's undone before it has been carried anywhere isn't put in again" {
   tab = open_cleared()
   tab.press_in(surface(), "space")
-  press_each(tab, ["enter", "space", "right", "right", "right", "right", "space"])
-  press_each(tab, ["space", "ctrl+z", "space"])
+  press_each(tab, "enter space right right right right space")
+  press_each(tab, "space ctrl+z space")
   expect has_pins(tab, [(500, 500)]) and tab.is_visible(pin_gone)
   tab.click("Redo")
   expect has_pins(tab, [(600, 500)])
@@ -229,7 +224,7 @@ test "a pin that Replay takes out of the hand isn't recorded again" {
   tab.press("enter")
   saved = saved_drawing(tab)
   expect saved.ends_with("-fkfk") and not saved.contains("pin-0-")
-  press_each(tab, ["space", "r", "space"])
+  press_each(tab, "space r space")
   expect tab.stored(:local, "design") == saved and tab.is_visible(pin_gone)
 }
 
@@ -250,14 +245,14 @@ test "however a pin leaves the hand, and wherever it has been, letting go change
 
   // The second Undo brings the draft back, and so turns Draft on.
   way = each("Undo", "Undo twice", "Redo", "Replay", "a link")
-  if way == "Redo" { press_each(tab, ["enter", "ctrl+z"]) }
+  if way == "Redo" { press_each(tab, "enter ctrl+z") }
   tab.press("space")
-  for key in each("", "right", "right left").words() { tab.press(key) }
+  press_each(tab, each("", "right", "right left"))
   match way {
     "Undo" => tab.press("ctrl+z")
-    "Undo twice" => press_each(tab, ["ctrl+z", "ctrl+z"])
+    "Undo twice" => press_each(tab, "ctrl+z ctrl+z")
     "Redo" => tab.press("ctrl+shift+z")
-    "Replay" => press_each(tab, ["r", "p"])
+    "Replay" => press_each(tab, "r p")
     else => tab.visit("/#woad.beads.often.pin-0-c8c8")
   }
 

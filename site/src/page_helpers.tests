@@ -108,3 +108,20 @@ pub fn passes_through(line: [Point], corners: [(Int, Int)]) -> Bool {
 pub fn saved_drawing(tab: BrowserTab) -> Text {
   tab.stored(:local, "design") else panic("nothing was saved")
 }
+
+// The lengths that these elements show.
+pub fn lengths_in_cm(tab: BrowserTab, selector: Str) -> List<F64> {
+  tab.texts(css(selector)).map(text => text.replace(" cm", "").to_float() else panic("no length"))
+}
+
+// Presses "Copy a link", and returns an address to open.
+pub fn copy_link(tab: BrowserTab) -> Text {
+  tab.click("Copy a link")
+  (_, fragment) = (tab.copied() else panic("nothing was copied")).cut('#')
+  "/#{fragment else panic("that isn't a link")}"
+}
+
+// The keys are separated by spaces.
+pub fn press_each(tab: BrowserTab, keys: Str) {
+  for key in keys.words() { tab.press(key) }
+}

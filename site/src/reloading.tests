@@ -2,15 +2,11 @@
 import random
 import test_tabs { BrowserTab, becomes_true, css, open_tab, wait }
 import ./page_helpers {
-  count, drafted, draw, open_cleared, passes_through, points_of, saved_drawing, square, tap,
-  tap_each,
+  count, drafted, draw, lengths_in_cm, open_cleared, passes_through, points_of, saved_drawing,
+  square, tap, tap_each,
 }
 
 with test_tabs
-
-fn centimeters(tab: BrowserTab, serpent: Int) -> F64 {
-  tab.texts(css(".length"))[serpent - 1].replace(" cm", "").to_float() else panic("no length")
-}
 
 test "a draft over a finished print hatches whole after a reload, just as it would have" {
   set_time_limit(120s)
@@ -28,7 +24,7 @@ test "a draft over a finished print hatches whole after a reload, just as it wou
   expect becomes_true(10s, () => count(tab, ".tiny") == 1)
   expect tab.texts(css(".count")) == ["32 skins"]
   for label in ["Pause", "Hatch"] { tab.click(label) }
-  expect count(tab, ".serpent") == 2 and centimeters(tab, 2).is_near(199.0, 1.0)
+  expect count(tab, ".serpent") == 2 and lengths_in_cm(tab, ".length")[1].is_near(199.0, 1.0)
   expect tab.stored(:local, "design") == without_reload
 }
 
@@ -37,7 +33,7 @@ test "a serpent comes back to where it was waiting, but with no draft it plays f
   tab = open_cleared()
   draw(tab, square(100, 900))
   for label in ["Fast", "Play"] { tab.click(label) }
-  expect becomes_true(60s, () => centimeters(tab, 1) < 202.0)
+  expect becomes_true(60s, () => lengths_in_cm(tab, ".length")[0] < 202.0)
   for label in ["Pause", "Draft"] { tab.click(label) }
   tap_each(tab, square(400, 600))
   (body, skins) = (points_of(tab, ".trunk"), count(tab, ".skin"))
@@ -94,7 +90,7 @@ fn open_after(steps: [Text], browser: Str = "tab") -> BrowserTab {
 }
 
 // All that's on the sheet, as a download has it.
-fn sheet_of(tab: BrowserTab) -> Text {
+fn download_of(tab: BrowserTab) -> Text {
   if tab.is_disabled("Download as SVG") { return "blank" }
   tab.click("Download as SVG")
   tab.downloads().last()?.text() else panic("no download")
@@ -107,10 +103,10 @@ fn expect_reload_changes_nothing(steps: [Text]) {
     tab = open_after(steps, browser: browser)
     if tab.is_disabled("Discard") { take_steps(tab, ["corners"]) }
     if browser == "reloads" {
-      sheet = sheet_of(tab)
+      sheet = download_of(tab)
       tab.reload()
       wait(1s)
-      expect sheet_of(tab) == sheet
+      expect download_of(tab) == sheet
       tab.click("Pause")
     }
 
@@ -225,15 +221,15 @@ test "a draft on the opening example waits on the drawing that another tab has m
 test "a new tab waits at the same moment, and nothing that it shows moves the first tab's" {
   set_time_limit(120s)
   first = open_after(["stroke", "time", "corners"])
-  sheet = sheet_of(first)
+  sheet = download_of(first)
   second = open_tab("/")
   wait(1s)
-  expect sheet_of(second) == sheet
+  expect download_of(second) == sheet
   second.type("Symmetry", "Mirror")
   take_steps(second, ["Replay", "Ember", "link"])
   first.reload()
   wait(1s)
-  expect sheet_of(first) == sheet and first.value("Symmetry") == "off"
+  expect download_of(first) == sheet and first.value("Symmetry") == "off"
 }
 
 test "a draft that replaces another tab's brings its own moment" {
@@ -245,17 +241,17 @@ test "a draft that replaces another tab's brings its own moment" {
   take_steps(first, ["Replay"])
   first.reload()
   wait(1s)
-  expect drafted(first).size == 3 and sheet_of(first) == sheet_of(second)
+  expect drafted(first).size == 3 and download_of(first) == download_of(second)
 }
 
 test "a linked print comes back whatever is saved meanwhile, and an empty draft leaves no bookmark" {
   set_time_limit(120s)
   tab = open_after(["link", "time", "corners"])
-  sheet = sheet_of(tab)
+  sheet = download_of(tab)
   tab.store(:local, "design", "ember.teeth.steadily.pin-0-c8c8")
   tab.reload()
   wait(1s)
-  expect sheet_of(tab) == sheet and tab.stored(:session, "bookmark") is not none
+  expect download_of(tab) == sheet and tab.stored(:session, "bookmark") is not none
   tab.click("Hatch")
   expect count(tab, ".earlier circle") == 1
   expect tab.stored(:session, "bookmark") is none and tab.stored(:local, "bookmark") is none

@@ -1,11 +1,11 @@
 import random
-import ./design { Design, read_design }
+import ./design { Design }
 import ./geometry { point }
 import ./helpers { are_simple_and_apart, box }
-import ./sheet_helpers { has_no_slipped_pin, is_rightly_at_rest, living_bodies }
+import ./sheet_helpers { has_no_slipped_pin, is_rightly_at_rest, living_bodies, session_of }
 import ./symmetry { Symmetry }
 
-fn square(from: Int, to: Int) -> Change {
+fn draw_square(from: Int, to: Int) -> Change {
   :draw(Stroke { line: box(from, from, to, to).map(Spot.nearest) })
 }
 
@@ -17,15 +17,23 @@ fn Session.finish(edit self) {
   while @is_running() { @advance() }
 }
 
+// What its link comes to, once that has played to the end.
+fn Session.replayed_from_link(self) -> Session {
+  design = Design { ink: :woad, pattern: :beads, spacing: @spacing, cues: @cues }
+  var again = session_of(design.written())
+  again.finish()
+  again
+}
+
 const left_pin = Spot { x: 400, y: 500 }
 const right_pin = Spot { x: 600, y: 500 }
 
 test "playing the record again gives exactly the same sheet" {
   var session = Session([], :steadily)
-  expect session.make(square(300, 700)) == 1
+  expect session.make(draw_square(300, 700)) == 1
   session.advance_by(100)
   expect session.make(:add_pin(left_pin)) == 0 and session.make(:add_pin(right_pin)) == 0
-  expect session.make(square(200, 800)) == 1
+  expect session.make(draw_square(200, 800)) == 1
   session.finish()
   _ = session.make(:pull_pin(left_pin))
   session.finish()
@@ -38,7 +46,7 @@ test "playing the record again gives exactly the same sheet" {
 
 test "a change during a replay goes before the cues that are still to come" {
   var session = Session(
-    [Cue { tick: 0, change: square(300, 700) }, Cue { tick: 50, change: :add_pin(left_pin) }],
+    [Cue { tick: 0, change: draw_square(300, 700) }, Cue { tick: 50, change: :add_pin(left_pin) }],
     :often,
   )
   session.advance_by(20)
@@ -50,7 +58,7 @@ test "a change during a replay goes before the cues that are still to come" {
 
 test "a move is played again at the moment when it was made" {
   var session = Session([], :often)
-  for change in [square(300, 700), :add_pin(left_pin)] { _ = session.make(change) }
+  for change in [draw_square(300, 700), :add_pin(left_pin)] { _ = session.make(change) }
   session.advance_by(30)
   _ = session.make(:move_pin(left_pin, right_pin))
 
@@ -64,7 +72,10 @@ test "a move is played again at the moment when it was made" {
 test "a recorded move does nothing if a move during the replay has taken its pin or its place" {
   (top, bottom) = (Spot { x: 500, y: 400 }, Spot { x: 500, y: 600 })
   var session = Session([], :often)
-  for change in [square(300, 700), :add_pin(left_pin), :add_pin(top)] { _ = session.make(change) }
+  for change in [draw_square(300, 700), :add_pin(left_pin), :add_pin(top)] {
+    _ = session.make(change)
+  }
+
   session.advance_by(30)
   _ = session.make(:move_pin(left_pin, right_pin))
 
@@ -79,7 +90,7 @@ test "a recorded move does nothing if a move during the replay has taken its pin
 
 test "playing the record up to any moment gives the sheet as it was then, even once time runs out" {
   start = each(u32(0), 40, u32.max_value())
-  var session = Session([Cue { tick: start, change: square(450, 550) }], :often)
+  var session = Session([Cue { tick: start, change: draw_square(450, 550) }], :often)
   for _ in 0..10 {
     session.advance_by(7)
     var again = Session(session.cues, :often)
@@ -89,7 +100,7 @@ test "playing the record up to any moment gives the sheet as it was then, even o
 }
 
 test "an empty wait is skipped, however long it is" {
-  var session = Session([Cue { tick: u32.max_value(), change: square(450, 550) }], :often)
+  var session = Session([Cue { tick: u32.max_value(), change: draw_square(450, 550) }], :often)
   expect session.is_running() and session.sheet.serpents.is_empty()
   session.advance()
   expect session.sheet.serpents.size == 1
@@ -98,7 +109,7 @@ test "an empty wait is skipped, however long it is" {
 
 test "a stroke that hatches nothing isn't recorded" {
   var session = Session([], :often)
-  expect session.make(square(500, 505)) == 0 and session.cues.is_empty()
+  expect session.make(draw_square(500, 505)) == 0 and session.cues.is_empty()
 }
 
 fn random_spot(edit rng: random.Rng, low: Int, high: Int) -> Spot {
@@ -205,11 +216,7 @@ test "any mix of strokes, pins and waits plays again exactly, from the text of i
   }
 
   session.finish()
-  link = Design { ink: :woad, pattern: :beads, spacing: :often, cues: session.cues }.written()
-  design = read_design(link) else panic("the link should be readable")
-  var again = Session(design.cues, design.spacing)
-  again.finish()
-  expect again == session and not session.sheet.serpents.is_empty()
+  expect session.replayed_from_link() == session and not session.sheet.serpents.is_empty()
 }
 
 test "as pins move among serpents, nothing crosses or slips, and the link plays it all exactly" {
@@ -231,18 +238,13 @@ test "as pins move among serpents, nothing crosses or slips, and the link plays 
 
   session.watch_for(3000)
   expect is_rightly_at_rest(session.sheet) and session.sheet.pins.size == 8
-  link = Design { ink: :woad, pattern: :beads, spacing: :seldom, cues: session.cues }.written()
-  design = read_design(link) else panic("the link should be readable")
-  var again = Session(design.cues, design.spacing)
-  again.finish()
-  expect again == session and not session.sheet.serpents.is_empty()
+  expect session.replayed_from_link() == session and not session.sheet.serpents.is_empty()
 }
 
 test "a sliver that goes round one pin slips free of the pins that crowd its tip" {
   set_time_limit(120s)
   link = "woad.beads.seldom.draw-0-gvdsnqm1njm8goe3.pin-0-lmk7.pin-0-n5lc.pin-0-kmie.draw-61-osocca84c482omoa.pin-61-esbl.pin-61-cm8k.pin-61-gjds.pin-61-hbet.pin-61-e5as.pin-61-i7g4.pin-61-i6fl.draw-137-hikop0gcovglhhl1.pin-164-eiat.pin-164-lujj.pin-164-h4e9.pin-164-kdi3.pin-164-kqjc.pin-164-dlac"
-  design = read_design(link) else panic("the link should be readable")
-  var session = Session(design.cues, design.spacing)
+  var session = session_of(link)
   session.advance_by(164)
   session.watch_for(3000)
   (serpents, pins) = (session.sheet.serpents, session.sheet.pins)
@@ -264,9 +266,5 @@ test "a symmetric drawing comes to rest with no crossing, and plays again exactl
 
   session.watch_for(3000)
   expect is_rightly_at_rest(session.sheet) and not session.sheet.serpents.is_empty()
-  link = Design { ink: :woad, pattern: :beads, spacing: :seldom, cues: session.cues }.written()
-  design = read_design(link) else panic("the link should be readable")
-  var again = Session(design.cues, design.spacing)
-  again.finish()
-  expect again == session
+  expect session.replayed_from_link() == session
 }

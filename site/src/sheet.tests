@@ -10,7 +10,7 @@ pub fn draw_line(edit sheet: Sheet, line: [Point], spacing: Spacing) {
   sheet.hatch(untangle([line], sheet.bodies()), :off, spacing)
 }
 
-fn sheet_of(strokes: [List<Point>], pins: [Point] = []) -> Sheet {
+fn sheet_with(strokes: [List<Point>], pins: [Point] = []) -> Sheet {
   var sheet = Sheet()
   for stroke in strokes { draw_line(edit sheet, stroke, :steadily) }
   for pin in pins { sheet.add_pin(pin) }
@@ -29,7 +29,7 @@ fn Sheet.run_to_rest(edit self) {
 fn Sheet.phases(self) -> List<serpent.Phase> { @serpents.map(it => it.phase) }
 
 test "a free serpent sheds bands of equal area, and stops when it's tiny" {
-  var sheet = sheet_of([box(300, 300, 700, 700)])
+  var sheet = sheet_with([box(300, 300, 700, 700)])
   sheet.run_to_rest()
   [only] = sheet.serpents else panic("there should be one serpent")
   expect only.phase == :tiny and 60.0 < only.length() <= 80.0
@@ -79,7 +79,7 @@ fn comb(tooth: Int) -> List<Point> {
 test "a star's and a comb's first bands are thin, since their points can't go fast enough" {
   star = helpers.polygon([(500, 100), (735, 824), (120, 376), (880, 376), (265, 824)])
   for (stroke, thin) in [(star, [0.59, 1.0]), (comb(15), [0.67, 0.68])] {
-    var sheet = sheet_of([stroke])
+    var sheet = sheet_with([stroke])
     sheet.run_to_rest()
     expect every i, band in bands_of(sheet.serpents[0]) { band.is_near(thin.get(i) else 1.0, 0.02) }
   }
@@ -112,7 +112,7 @@ fn is_taut(held: Serpent, spans: F64) -> Bool {
 }
 
 test "pins hold a serpent as tight as a rubber band, until they're pulled" {
-  var sheet = sheet_of([box(200, 200, 800, 900)], triangle)
+  var sheet = sheet_with([box(200, 200, 800, 900)], triangle)
   sheet.run_to_rest()
   expect sheet.phases() == [:held]
   expect is_taut(sheet.serpents[0], 300.0 + 400.0 + 500.0)
@@ -129,7 +129,7 @@ test "pins hold a serpent as tight as a rubber band, until they're pulled" {
 }
 
 test "a held serpent follows a pin that's moved in, and loses one that's lifted over its body" {
-  var sheet = sheet_of([box(200, 200, 800, 900)], triangle)
+  var sheet = sheet_with([box(200, 200, 800, 900)], triangle)
   sheet.run_to_rest()
   sheet.move_pin(triangle[2], point(350.0, 625.0))
   expect sheet.phases() == [:tightening]
@@ -143,7 +143,7 @@ test "a held serpent follows a pin that's moved in, and loses one that's lifted 
 }
 
 test "a move from an empty place, or to one that's taken, changes nothing" {
-  var sheet = sheet_of([box(450, 450, 550, 550)], box(470, 470, 530, 530))
+  var sheet = sheet_with([box(450, 450, 550, 550)], box(470, 470, 530, 530))
   sheet.run_to_rest()
   before = copy sheet
   sheet.move_pin(point(100.0, 100.0), point(200.0, 200.0))
@@ -152,7 +152,7 @@ test "a move from an empty place, or to one that's taken, changes nothing" {
 }
 
 test "a snagged serpent pulls harder, but sheds after the same number of ticks" {
-  var sheet = sheet_of([box(200, 200, 800, 900)], triangle)
+  var sheet = sheet_with([box(200, 200, 800, 900)], triangle)
   var shed_at = List<Int>()
   while sheet.is_moving() {
     skins = sheet.serpents[0].skins.all.size
@@ -169,7 +169,7 @@ test "a snagged serpent pulls harder, but sheds after the same number of ticks" 
 test "a serpent with a pin close inside each corner doesn't swell to make room for them" {
   inset = each(2, 4, 6, 10, 14)
   var sheet =
-    sheet_of([box(450, 450, 550, 550)], box(450 + inset, 450 + inset, 550 - inset, 550 - inset))
+    sheet_with([box(450, 450, 550, 550)], box(450 + inset, 450 + inset, 550 - inset, 550 - inset))
   while sheet.is_moving() {
     length = sheet.serpents[0].length()
     sheet.tick()
@@ -184,7 +184,8 @@ test "a pin in a bay snags the body from outside" {
   horseshoe = helpers.polygon([
     (200, 200), (400, 200), (400, 600), (600, 600), (600, 200), (800, 200), (800, 800), (200, 800),
   ])
-  var sheet = sheet_of([horseshoe], [point(300.0, 250.0), point(700.0, 250.0), point(500.0, 550.0)])
+  var sheet =
+    sheet_with([horseshoe], [point(300.0, 250.0), point(700.0, 250.0), point(500.0, 550.0)])
   sheet.run_to_rest()
   expect sheet.phases() == [:held] and not encloses(sheet.serpents[0].body.beads, sheet.pins[2])
 
@@ -195,7 +196,7 @@ test "a pin in a bay snags the body from outside" {
 test "pins that pinch a thin serpent from outside don't hold it" {
   pins =
     helpers.polygon([(305, 492), (305, 507), (each(590, 594, 597), each(492, 494)), (594, 507)])
-  var sheet = sheet_of([box(300, 495, 600, 505)], pins)
+  var sheet = sheet_with([box(300, 495, 600, 505)], pins)
   sheet.run_to_rest()
   expect sheet.phases() == [:tiny]
 }
@@ -203,7 +204,7 @@ test "pins that pinch a thin serpent from outside don't hold it" {
 test "a sliver whose tip is squeezed to a point beside a pin isn't held by it" {
   sliver = helpers.polygon([(287, 773), (468, 289), (473, 288), (292, 772)])
   pins = helpers.polygon([(330, 672), (457, 312), (468, 292), (395, 476), (303, 747), (441, 348)])
-  var sheet = sheet_of([sliver], pins)
+  var sheet = sheet_with([sliver], pins)
   sheet.run_to_rest()
   expect is_rightly_at_rest(sheet)
 }
@@ -215,7 +216,7 @@ test "wherever pins are put by the tips of a sliver, it ends up tiny or taut rou
   var rng = random.new(each(0..600))
   (from, across) = (point(400.0, 400.0), geometry.polar(7.0, tau * rng.float()))
   to = from + geometry.polar(150.0, tau * rng.float())
-  var sheet = sheet_of([[from, to, to + across, from + across]])
+  var sheet = sheet_with([[from, to, to + across, from + across]])
   for part in [0.0, 0.1, 0.2, 0.8, 0.9, 1.0] { sheet.add_pin(from.mix(to, part) + nudge(edit rng)) }
   sheet.run_to_rest()
   expect is_rightly_at_rest(sheet)
@@ -226,7 +227,7 @@ test "however many pins crowd a sliver from outside, it gets past them all and e
   var rng = random.new(each(0..400))
   (from, heading) = (point(400.0, 400.0), tau * rng.float())
   (to, across) = (from + geometry.polar(150.0, heading), geometry.polar(7.0, heading + 1.0))
-  var sheet = sheet_of([[from, to, to + across, from + across]])
+  var sheet = sheet_with([[from, to, to + across, from + across]])
   beads = copy sheet.serpents[0].body.beads
   for _ in 0..50 {
     pin = beads[rng.below(beads.size)] + nudge(edit rng) * rng.float()
@@ -241,7 +242,7 @@ test "however many pins crowd a sliver from outside, it gets past them all and e
 }
 
 test "nested serpents on the same pins end up side by side" {
-  var sheet = sheet_of([box(300, 300, 750, 850), box(200, 200, 850, 950)], triangle)
+  var sheet = sheet_with([box(300, 300, 750, 850), box(200, 200, 850, 950)], triangle)
   sheet.run_to_rest()
   expect sheet.phases() == [:held, :held]
   expect (sheet.serpents[1].length() - sheet.serpents[0].length()).is_near(tau * body_gap, 8.0)
@@ -254,7 +255,7 @@ fn retraced(ring: [Point], turns: Int) -> List<Point> {
 
 test "a circle that's drawn three times round ends as three tiny serpents" {
   set_time_limit(120s)
-  var sheet = sheet_of([retraced(circle(500.0, 500.0, 64.0), 3)])
+  var sheet = sheet_with([retraced(circle(500.0, 500.0, 64.0), 3)])
   for _ in 0..200 { sheet.tick() }
   expect sheet.phases() == [:tiny, :tiny, :tiny]
 }
@@ -269,13 +270,13 @@ test "with no pins, serpents that hatch side by side are all tiny about when the
   })
 
   // Each has to wait for the one inside it to draw away, which is given 20 ticks.
-  var sheet = sheet_of([retraced(ring, 3)])
+  var sheet = sheet_with([retraced(ring, 3)])
   for _ in 0..(area(ring) / (30.0 * tau)).to_int_clamped(0, 1000) + 40 { sheet.tick() }
   expect sheet.phases() == [:tiny, :tiny, :tiny]
 }
 
 test "pulling a pin lets go of every serpent that it held, even through another" {
-  var sheet = sheet_of([box(300, 300, 750, 850), box(200, 200, 850, 950)], triangle)
+  var sheet = sheet_with([box(300, 300, 750, 850), box(200, 200, 850, 950)], triangle)
   sheet.run_to_rest()
   sheet.pull_pin(triangle[2])
   expect sheet.phases() == [:tightening, :tightening]
@@ -291,7 +292,7 @@ test "serpents that lean on each other wait for the rest, but one on its own pin
     box(50, 50, 250, 150),
     box(400, 400, 900, 900),
   ]
-  var sheet = sheet_of(strokes, pins)
+  var sheet = sheet_with(strokes, pins)
   for _ in 0..500 { sheet.tick() }
   expect sheet.serpents.map(it => it.is_still()) == [true, true, true, false]
   expect sheet.phases() == [:held, :tightening, :tightening, :tightening]
@@ -300,7 +301,7 @@ test "serpents that lean on each other wait for the rest, but one on its own pin
 }
 
 test "a serpent that has stopped is in nobody's way if it's tiny" {
-  var sheet = sheet_of([circle(500.0, 500.0, 200.0), circle(560.0, 500.0, 60.0)])
+  var sheet = sheet_with([circle(500.0, 500.0, 200.0), circle(560.0, 500.0, 60.0)])
   sheet.run_to_rest()
   expect sheet.phases() == [:tiny, :tiny]
 }
@@ -332,7 +333,7 @@ test "whatever is scribbled and pinned, nothing crosses, no pin slips, and all c
   var rng = random.new(seed)
   strokes =
     List.filled_by(1 + seed % 3, _ => List.filled_by(4 + seed % 11, _ => random_point(edit rng)))
-  var sheet = sheet_of(strokes, List.filled_by(seed % 4 * 9, _ => random_point(edit rng)))
+  var sheet = sheet_with(strokes, List.filled_by(seed % 4 * 9, _ => random_point(edit rng)))
 
   // A pin that's exactly on a body is on neither side, so the sides are taken after one tick.
   sheet.tick()

@@ -1,7 +1,14 @@
-// Slow, plain answers to questions about a whole sheet.
+// Ways to get a whole sheet in a test, and slow, plain answers to questions about one.
+import ./design { read_design }
 import ./geometry { Point, distance, nearest_on_edge, neighbors }
 import ./helpers { distance_to, encloses }
+import ./session { Session }
 import ./sheet { Sheet }
+
+pub fn session_of(link: Str) -> Session {
+  design = read_design(link) else panic("the link should be readable")
+  Session(design.cues, design.spacing)
+}
 
 // There's one for each serpent, which is empty if it's tiny.
 pub fn living_bodies(sheet: Sheet) -> List<List<Point>> {
