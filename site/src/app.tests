@@ -15,7 +15,7 @@ test "the page opens on a serpent that's already shedding, until it's paused" {
   expect tab.count(css(".skin")) == shed
 }
 
-test "it waits to be played for someone who has asked for less motion" {
+test "the page waits to be played for someone who has asked for less motion" {
   tab = open_blank_tab()
   tab.set_reduced_motion(true)
   tab.visit("/")
@@ -23,7 +23,7 @@ test "it waits to be played for someone who has asked for less motion" {
   expect tab.count(css(".skin")) == 1 and tab.is_visible("Play")
 }
 
-test "a link waits to be played for them too" {
+test "a link waits to be played for someone who has asked for less motion" {
   tab = open_blank_tab()
   tab.set_reduced_motion(true)
   tab.visit("/#woad.beads.often.draw-0-c8c8ioc8ioio")
@@ -31,7 +31,7 @@ test "a link waits to be played for them too" {
   expect tab.count(css(".skin")) == 1 and tab.is_visible("Play")
 }
 
-test "however they come to a print, it moves by itself just if they haven't asked for less motion" {
+test "however a print is opened, it moves by itself just if less motion hasn't been asked for" {
   set_time_limit(120s)
   (wants_less, design) = (each(true, false), "woad.beads.often.draw-0-c8c8ioc8ioio")
   tab = open_blank_tab()
@@ -57,7 +57,7 @@ test "each dialog opens, and closes by its button or Escape" {
   expect tab.count(css("dialog")) == 0
 }
 
-test "it fits a phone, a tablet and a laptop" {
+test "the page fits a phone, a tablet and a laptop" {
   tab = open_tab("/")
   tab.click("Pause")
   for (width, height) in [(320, 640), (390, 800), (820, 1180), (1100, 700), (1280, 800)] {
@@ -109,7 +109,7 @@ test "on an upright phone and a desktop, the sheet keeps its size" {
   }
 }
 
-test "it survives being used at random" {
+test "the page survives being used at random" {
   set_time_limit(120s)
   tab = open_tab("/")
   tab.set_frame_rate(4)

@@ -12,7 +12,7 @@ test "edges that are in line are apart unless they overlap" {
   expect not has_no_crossing(polygon([(0, 0), (2, 2), (1, 1), (3, 3), (0, 3)]))
 }
 
-test "it agrees with a plain search, on a circle that has some of its points moved" {
+test "the check for crossings agrees with a plain search, on a circle with some points moved" {
   var rng = random.new(each(0..200)), outline = circle(500.0, 500.0, 300.0)
   for _ in 0..2 {
     outline[rng.below(outline.size)] += point(rng.float() - 0.5, rng.float() - 0.5) * 60.0

@@ -217,7 +217,7 @@ test "a link of 100 strokes opens, and one with more is too large" {
   expect count(open_tab("/#{squares(100)}"), ".serpent") == 1
 }
 
-test "a link with too much of anything else is refused too" {
+test "a link with too many pins, points or characters, or too much line, is refused" {
   set_time_limit(120s)
   (start, part, times) = each(
     ("", ".pin-0-c8c8.pull-0-c8c8", 2501),

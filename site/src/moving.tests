@@ -204,7 +204,7 @@ test "a pin that's undone before it has been carried anywhere isn't put in again
   expect has_pins(tab, [(600, 500)])
 }
 
-test "nor is its neighbor pulled instead" {
+test "a press on a pin that's then undone doesn't pull its neighbor instead" {
   set_time_limit(120s)
   tab = open_pinned([(280, 300), (300, 300)])
   trace_through(tab, [(292, 300)])

@@ -48,7 +48,7 @@ test "a survey finds which bodies are pressed against a pin or each other" {
     == [(false, true), (false, true), (true, false)]
 }
 
-test "it finds just what measuring every bead, edge and pin finds" {
+test "a survey finds just what measuring every bead, edge and pin finds" {
   var rng = random.new(each(0..40))
 
   // Two rings and a pin, each within 2 mm of being pressed against the next, anywhere on the sheet.

@@ -143,7 +143,7 @@ const all_steps: List<Text> = [
   "Redo", "Replay", "Clear", "Seldom", "Ember",
 ]
 
-test "nor does it after steps that are taken at random" {
+test "after random steps, a reload changes neither the sheet nor what Hatch makes" {
   set_time_limit(120s)
   var rng = random.new(each(0..8)), steps: List<Text> = ["stroke", "time"]
   for _ in 0..10 { steps.push(copy all_steps[rng.below(all_steps.size)]) }

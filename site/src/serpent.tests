@@ -39,7 +39,7 @@ test "a circle drawn three times round takes under ten times the work of three t
   expect work_of_three([round_and_round(3, _ => 300.0)]) < 10 * work_of_three(apart)
 }
 
-test "so does any rounded shape, however steady the hand that goes over it" {
+test "any rounded shape drawn three times round takes under ten times the work of three apart" {
   set_time_limit(300s)
   seed = each(0..6)
   var rng = random.new(seed)

@@ -1,10 +1,7 @@
-import random
+// The copies that symmetry makes of a line, and their joins. What they hatch is tested in
+// symmetric_hatching.tests.
 import ./geometry { point, signed_area }
-import ./helpers {
-  are_simple_and_apart, box, closed_box, distance_to, encloses, has_areas, polygon, spots,
-}
-import ./sheet { Sheet, draw_line }
-import ./sheet_helpers { living_bodies }
+import ./helpers { closed_box, polygon, spots }
 
 fn outlines_of(symmetry: Symmetry, corners: [(Int, Int)]) -> List<List<Point>> {
   Stroke { line: spots(corners), symmetry }.outlines()
@@ -47,7 +44,7 @@ test "with turns, a far point counts as moved in to the rim, even for closing a 
 }
 
 // Where a spot belongs in a copy, worked out by its angle and its distance from the middle.
-fn true_place(symmetry: Symmetry, number: Int, spot: Spot) -> Point {
+pub fn true_place(symmetry: Symmetry, number: Int, spot: Spot) -> Point {
   (x, y) = (F64(spot.x), F64(spot.y))
   if symmetry is :off | :mirror {
     return point(if number == 0 { x } else { 1000.0 - x }, y)
@@ -89,7 +86,8 @@ test "any stroke's outlines are within a millimeter of the true ones" (
   expect made.size == expected.size and expected.all(it => made.any(other => is_near(it, other)))
 }
 
-test "so is every copy of the sheet's margin, which is where a copy could fall off" {
+// The margin is where a copy could fall off.
+test "every copy of the sheet's margin is within a millimeter of its true place" {
   symmetry = Symmetry.all[each(0..13)]
   margin = spots(List.filled_by(961, i => 20 + i).flat_map(at => [(at, 20), (980, at)]))
   for number in 0..symmetry.copies {
@@ -123,69 +121,4 @@ test "an empty line has no joins, and a closed box has joins of no length" {
   expect Stroke { line: [], symmetry: :fold3 }.joins().is_empty()
   joins = Stroke { line: spots(closed_box(300, 300, 400, 400)), symmetry: :fold3 }.joins()
   expect joins.size == 3 and joins.all(((from, to)) => from == to)
-}
-
-fn Sheet.add(edit self, symmetry: Symmetry, corners: [(Int, Int)]) {
-  @draw(Stroke { line: spots(corners), symmetry }, :steadily)
-}
-
-fn reversals(sheet: Sheet) -> List<Bool> { sheet.serpents.map(it => it.is_reversed) }
-
-const diamond: List<(Int, Int)> = [(250, 500), (425, 325), (600, 500), (425, 675), (250, 500)]
-
-test "copies that overlap hatch their outline, and their overlap with its shading reversed" {
-  var sheet = Sheet()
-  sheet.add(:mirror, if each(true, false) { diamond } else { diamond.reversed() })
-  expect has_areas(living_bodies(sheet), [1025.0, 200.0]) and reversals(sheet) == [false, true]
-}
-
-test "copies are shaded as their first is, and plain strokes go on taking turns" {
-  var sheet = Sheet()
-  draw_line(edit sheet, box(50, 50, 150, 150), :steadily)
-  sheet.add(:mirror, closed_box(300, 100, 420, 200))
-  sheet.add(:mirror, diamond)
-  draw_line(edit sheet, box(50, 850, 150, 950), :steadily)
-  draw_line(edit sheet, box(850, 850, 950, 950), :steadily)
-  expect reversals(sheet) == [false, true, true, true, false, true, false]
-}
-
-test "only the stroke's own loops reverse its shading, once each" {
-  var sheet = Sheet()
-  draw_line(edit sheet, box(30, 30, 970, 970), :steadily)
-
-  // Three boxes that all cover the middle.
-  sheet.add(:fold3, closed_box(400, 200, 600, 600))
-  expect reversals(sheet) == [false, true, false, true]
-}
-
-test "a symmetric stroke hatches whole or not at all" {
-  var sheet = Sheet()
-  for top in [60, 160, 260] { sheet.add(:fold12, closed_box(470, top, 530, top + 60)) }
-  expect sheet.serpents.size == 36
-  before = copy sheet
-  sheet.add(:fold6, closed_box(480, 380, 520, 420))
-  expect sheet == before
-  sheet.add(:fold4, closed_box(480, 380, 520, 420))
-  expect sheet.serpents.size == 40
-}
-
-test "a symmetric scribble's loops keep apart, and favor no copy" {
-  set_time_limit(120s)
-  seed = each(0..24)
-  var rng = random.new(seed), sheet = Sheet()
-  symmetry = Symmetry.all[1 + seed / 2]
-  var corners = List.filled_by(3, _ => (rng.between(200, 800), rng.between(200, 800)))
-  if seed % 2 == 0 { corners.push(corners[0]) }
-  outlines = outlines_of(symmetry, corners)
-  sheet.add(symmetry, corners)
-  bodies = living_bodies(sheet)
-  expect not bodies.is_empty() and are_simple_and_apart(bodies)
-  for spot in spots(List.filled_by(60, _ => (rng.between(200, 800), rng.between(200, 800)))) {
-    if outlines.any(outline => distance_to(outline, spot.point()) < 20.0) { continue }
-    depths = List.filled_by(symmetry.copies, k => {
-      bodies.count(body => encloses(body, true_place(symmetry, k, spot)))
-    })
-
-    expect depths.min() == depths.max()
-  }
 }

@@ -148,7 +148,7 @@ test "any stroke gives simple loops that keep apart" (corners: List<Spot>) {
   expect are_simple_and_apart(untangle([stroke], [serpent]) + [serpent])
 }
 
-test "so does a furious scribble" {
+test "a furious scribble gives simple loops that keep apart" {
   seed = each(1..=6)
   var rng = random.new(seed)
   stroke = List.filled_by(20 * seed, _ => point(1000.0 * rng.float(), 1000.0 * rng.float()))

@@ -1,20 +1,26 @@
-// Every copy of a symmetric stroke fares alike.
+// What a symmetric stroke hatches: all of its copies or none, each faring alike and shaded alike.
 import math { tau }
 import random
 import test_tabs { open_tab }
 import ./geometry { Point, area, polar, sheet_middle }
-import ./helpers { are_simple_and_apart, box, closed_box, distance_to, has_areas, next_copy, spots }
+import ./helpers {
+  are_simple_and_apart, box, closed_box, distance_to, encloses, has_areas, next_copy, spots,
+}
 import ./page_helpers { drawing_of, first_shade, first_skins, open_drafting, tap_each }
 import ./session { Session }
 import ./sheet { Sheet }
 import ./sheet_helpers { living_bodies, session_of }
 import ./spot { Spot }
-import ./symmetry { Stroke, Symmetry }
+import ./symmetry { Stroke, Symmetry, true_place }
+
+fn Sheet.add(edit self, symmetry: Symmetry, corners: [(Int, Int)]) {
+  @draw(Stroke { line: spots(corners), symmetry }, :steadily)
+}
 
 fn hatched(stroke: Stroke) -> Sheet {
-  var session = Session([], :steadily)
-  _ = session.make(:draw(stroke))
-  session.sheet
+  var sheet = Sheet()
+  sheet.draw(stroke, :steadily)
+  sheet
 }
 
 fn tapped(symmetry: Symmetry, corners: [(Int, Int)]) -> Sheet {
@@ -26,6 +32,8 @@ fn linked(cue: Str) -> Sheet { session_of("verdigris.scales.steadily.{cue}").she
 fn petal(width: Int) -> List<(Int, Int)> {
   [(500, 500), (500 + width, 250), (500, 75), (500 - width, 250), (500, 500)]
 }
+
+fn reversals(sheet: Sheet) -> List<Bool> { sheet.serpents.map(it => it.is_reversed) }
 
 test "six petals from the middle are six serpents, shaded alike, and so is their link"
     with test_tabs {
@@ -81,7 +89,44 @@ test "the small loops of a 4-fold stroke come in fours of one size" {
 test "twelve petals that overlap hatch their outline, and twelve overlaps that are reversed" {
   sheet = tapped(:fold12, petal(100))
   expect has_areas(living_bodies(sheet), [3953.0] + List.filled(12, 96.0))
-  expect sheet.serpents.map(it => it.is_reversed) == [false] + List.filled(12, true)
+  expect reversals(sheet) == [false] + List.filled(12, true)
+}
+
+const diamond: List<(Int, Int)> = [(250, 500), (425, 325), (600, 500), (425, 675), (250, 500)]
+
+test "copies that overlap hatch their outline, and their overlap with its shading reversed" {
+  sheet = tapped(:mirror, if each(true, false) { diamond } else { diamond.reversed() })
+  expect has_areas(living_bodies(sheet), [1025.0, 200.0]) and reversals(sheet) == [false, true]
+}
+
+test "copies are shaded as their first is, and plain strokes go on taking turns" {
+  var sheet = Sheet()
+  sheet.add(:off, closed_box(50, 50, 150, 150))
+  sheet.add(:mirror, closed_box(300, 100, 420, 200))
+  sheet.add(:mirror, diamond)
+  sheet.add(:off, closed_box(50, 850, 150, 950))
+  sheet.add(:off, closed_box(850, 850, 950, 950))
+  expect reversals(sheet) == [false, true, true, true, false, true, false]
+}
+
+test "only the stroke's own loops reverse its shading, once each" {
+  var sheet = Sheet()
+  sheet.add(:off, closed_box(30, 30, 970, 970))
+
+  // Three boxes that all cover the middle.
+  sheet.add(:fold3, closed_box(400, 200, 600, 600))
+  expect reversals(sheet) == [false, true, false, true]
+}
+
+test "a symmetric stroke hatches whole or not at all" {
+  var sheet = Sheet()
+  for top in [60, 160, 260] { sheet.add(:fold12, closed_box(470, top, 530, top + 60)) }
+  expect sheet.serpents.size == 36
+  before = copy sheet
+  sheet.add(:fold6, closed_box(480, 380, 520, 420))
+  expect sheet == before
+  sheet.add(:fold4, closed_box(480, 380, 520, 420))
+  expect sheet.serpents.size == 40
 }
 
 // Whether the first lies along the second, going by 50 of its points. Tips may differ a little.
@@ -120,7 +165,7 @@ test "a snapped draft of a few corners hatches evenly" {
   expect_even(Stroke { line: spots(corners), symmetry: symmetry_for(seed) })
 }
 
-test "so does a freehand stroke" {
+test "a freehand stroke hatches evenly" {
   set_time_limit(120s)
   seed = each(0..48)
   var rng = random.new(seed), line = List<Spot>()
@@ -136,9 +181,30 @@ test "so does a freehand stroke" {
   expect_even(Stroke { line, symmetry: symmetry_for(seed) })
 }
 
-test "so does any stroke at all" (line: List<Spot>, symmetry: Symmetry) {
+test "any symmetric stroke hatches evenly" (line: List<Spot>, symmetry: Symmetry) {
   set_time_limit(120s)
   if symmetry != :off { expect_even(Stroke { line, symmetry }) }
+}
+
+test "a symmetric scribble's loops keep apart, and favor no copy" {
+  set_time_limit(120s)
+  seed = each(0..24)
+  var rng = random.new(seed), sheet = Sheet()
+  symmetry = Symmetry.all[1 + seed / 2]
+  var corners = List.filled_by(3, _ => (rng.between(200, 800), rng.between(200, 800)))
+  if seed % 2 == 0 { corners.push(corners[0]) }
+  outlines = Stroke { line: spots(corners), symmetry }.outlines()
+  sheet.add(symmetry, corners)
+  bodies = living_bodies(sheet)
+  expect not bodies.is_empty() and are_simple_and_apart(bodies)
+  for spot in spots(List.filled_by(60, _ => (rng.between(200, 800), rng.between(200, 800)))) {
+    if outlines.any(outline => distance_to(outline, spot.point()) < 20.0) { continue }
+    depths = List.filled_by(symmetry.copies, k => {
+      bodies.count(body => encloses(body, true_place(symmetry, k, spot)))
+    })
+
+    expect depths.min() == depths.max()
+  }
 }
 
 test "a loop that's near the least area or length hatches in every copy or in none" {
@@ -173,7 +239,7 @@ test "petals that meet only at the middle hatch apart, with 20° between them" {
   )
 }
 
-test "so do freehand petals, whose every point is rounded" {
+test "freehand petals that meet only at the middle hatch apart, though every point is rounded" {
   set_time_limit(120s)
   seed = each(0..44)
   var rng = random.new(seed)
