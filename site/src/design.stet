@@ -21,10 +21,10 @@ pub fn Design.look(self) -> Look { Look { ink: @ink, pattern: @pattern } }
 
 const digits = "0123456789abcdefghijklmnopqrstuv"
 
-// Any more could hang the tab. A tap is a pin, a pull or a move, and the line is all the strokes'
-// length. Every copy's points and line count.
+// Any more could hang the tab. A pin change is a pin, a pull or a move, and the line is all the
+// strokes' length. Every copy's points and line count.
 const most_strokes = 100
-const most_taps = 5000
+const most_pin_changes = 5000
 const most_points = 100_000
 const longest_line = 1_000_000.0
 const longest_link = 1_000_000
@@ -34,7 +34,7 @@ pub fn fits_in_link(cues: [Cue]) -> Bool {
   claim if result { cues.sum(points_in) <= 100_000 }
 
   strokes = cues.count(is_stroke)
-  if strokes > most_strokes or cues.size - strokes > most_taps { return false }
+  if strokes > most_strokes or cues.size - strokes > most_pin_changes { return false }
   var points = 0, line = 0.0
   for cue in cues {
     :draw(stroke) = cue.change else continue

@@ -53,8 +53,9 @@ fn opens(cues: Str) -> Bool {
 }
 
 test "a move counts as one of a link's 5,000 pins and pulls" {
-  taps = ".pin-0-c8c8.pull-0-c8c8".repeat(2499) + ".pin-0-c8c8"
-  expect opens(taps + ".move-0-c8c8fkfk") and not opens(taps + ".move-0-c8c8fkfk".repeat(2))
+  pin_changes = ".pin-0-c8c8.pull-0-c8c8".repeat(2499) + ".pin-0-c8c8"
+  expect opens(pin_changes + ".move-0-c8c8fkfk")
+    and not opens(pin_changes + ".move-0-c8c8fkfk".repeat(2))
 }
 
 test "a symmetric stroke is one stroke in a link, but every copy's points and line count" {

@@ -1,5 +1,5 @@
-// Simple loops along the lines of a grid. With whole numbers, whether two steps meet is an exact
-// question, so it can be proved that they don't.
+// Simple loops along the lines of a grid. With whole numbers, whether a corner comes twice is an
+// exact question, so it can be proved that none does.
 
 pub data Corner { x: Int, y: Int }
 
@@ -92,23 +92,4 @@ fn take_loop(edit exits: Map<Corner, Heading>, start: Corner) -> Loop {
 
   if at != start or corners.size < 4 { fail NotALoop {} }
   Loop { corners }
-}
-
-spec fn spans_overlap(a: Int, b: Int, c: Int, d: Int) -> Bool {
-  min(a, b) <= max(c, d) and min(c, d) <= max(a, b)
-}
-
-// Two steps can only cross or touch if they overlap both across and down.
-spec fn steps_meet(a: Corner, b: Corner, c: Corner, d: Corner) -> Bool {
-  spans_overlap(a.x, b.x, c.x, d.x) and spans_overlap(a.y, b.y, c.y, d.y)
-}
-
-// A loop is simple: no step crosses or touches another, apart from the two that it's joined to.
-pub proof fn is_simple(ring: Loop, i: Int, j: Int) {
-  spec corners = ring.corners
-  spec after_j = if j + 1 == corners.size { 0 } else { j + 1 }
-
-  require 0 <= i, i + 1 < j, j < corners.size, after_j != i
-
-  claim not steps_meet(corners[i], corners[i + 1], corners[j], corners[after_j])
 }

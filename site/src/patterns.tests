@@ -8,7 +8,7 @@ fn two_skins() -> (Skin, Skin) {
   var sheet = Sheet()
   draw_line(edit sheet, circle(500.0, 500.0, 100.0), :seldom)
   while sheet.serpents[0].skins.all.size < 2 { sheet.tick() }
-  (sheet.serpents[0].skins.first(), sheet.serpents[0].skins.latest())
+  (sheet.serpents[0].skins.all[0], sheet.serpents[0].skins.latest())
 }
 
 fn radius(at: Point) -> F64 { distance(at, point(500.0, 500.0)) }

@@ -25,8 +25,6 @@ pub fn Skins.new(outline: [Point]) -> Skins {
   Skins { all: [Frozen.of(first)] }
 }
 
-pub fn Skins.first(self) -> read Skin { @all[0] }
-
 pub fn Skins.latest(self) -> read Skin { @all[@all.size - 1] }
 
 pub fn Skins.would_accept(self, outline: [Point]) -> Bool {
