@@ -82,11 +82,9 @@ fn kind_of(symmetry: Symmetry) -> Str {
 
 pub fn write_spots(spots: [Spot]) -> Text { spots.map(write_spot).join("") }
 
-fn write_spot(spot: Spot) -> Text {
-  [spot.x / 32, spot.x % 32, spot.y / 32, spot.y % 32]
-    .map(digit => "{Char(digits[digit])}")
-    .join("")
-}
+fn write_spot(spot: Spot) -> Text { write_coordinate(spot.x) + write_coordinate(spot.y) }
+
+fn write_coordinate(at: Coordinate) -> Text { "{Char(digits[at / 32])}{Char(digits[at % 32])}" }
 
 // It's none if the text isn't a design.
 pub fn read_design(text: Str) -> Design? {
