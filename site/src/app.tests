@@ -109,6 +109,16 @@ test "on an upright phone and a desktop, the sheet keeps its size" {
   }
 }
 
+test "the README's example is a square that ends up tiny, with 50 skins" {
+  set_time_limit(120s)
+  tab = open_tab("/#woad.scales.steadily.draw-0-3434s434s4s434s4")
+  tab.set_frame_rate(20)
+  wait(30s)
+  expect tab.texts(css(".phase")) == ["Tightening"]
+  wait(10s)
+  expect tab.texts(css(".phase")) == ["Tiny"] and tab.texts(css(".count")) == ["50 skins"]
+}
+
 test "the page survives being used at random" {
   set_time_limit(120s)
   tab = open_tab("/")
