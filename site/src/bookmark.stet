@@ -38,6 +38,11 @@ table name_of(showing: Showing) -> Str {
   :visit(_) => "visit"
 }
 
+// Only the name is written, so a visit sets aside whichever drawing is saved by now.
+fn read_showing(name: Str, saved: Design) -> Showing? {
+  [Showing.own, :opening, :visit(Frozen.of(saved))].first_where(it => name_of(it) == name)
+}
+
 // A bookmark is good for just one draft, with one link in the address or none.
 fn fingerprint(draft: Draft, link: Str) -> Text { "{fnv.hash_32("{draft.written()} {link}")}" }
 
@@ -45,15 +50,12 @@ pub fn Bookmark.written(self, draft: Draft, link: Str) -> Text {
   "{fingerprint(draft, link)} {name_of(@showing)} {@moment} {@symmetry.name} {@design.written()}"
 }
 
-// It's none if the text is damaged, or was written for another draft or link. A visit sets aside
-// whichever drawing is `saved` by now.
+// It's none if the text is damaged, or was written for another draft or link.
 pub fn read_bookmark(text: Str, draft: Draft, link: Str, saved: Design) -> Bookmark? {
   [owner, showing, moment, symmetry, design] = text.split(' ').list() else return none
   if owner != fingerprint(draft, link) { return none }
   Bookmark {
-    showing: try [Showing.own, :opening, :visit(Frozen.of(saved))].first_where(
-      it => name_of(it) == showing
-    ),
+    showing: try read_showing(showing, saved),
     design: try read_design(design),
     moment: try moment.parse_digits(10),
     symmetry: try Symmetry.from_name(symmetry),
